@@ -1,0 +1,75 @@
+// A two-way table of singulars and plurals, which may be whole words or just their endings.
+
+pub type Number = singular | plural
+
+pub data Pair { singular: Text, plural: Text }
+
+pub fn Pair.form(self, number: Number) -> Str {
+  match number {
+    :singular => @singular
+    :plural => @plural
+  }
+}
+
+pub type Lexicon {
+  plural_of: Map<Text, Text> = Map(),
+  singulars_of: Map<Text, List<Text>> = Map(),
+  // The size of the longest form, in bytes.
+  pub readonly longest: Size = 0,
+}
+
+pub fn Lexicon.new() -> Lexicon { Lexicon {} }
+
+// Where two pairs share a form, the earlier one ranks higher.
+pub fn Lexicon.of_ranked(pairs: [Pair]) -> Lexicon {
+  var lexicon = Lexicon.new()
+  for pair in reverse pairs { lexicon.add(pair.singular, pair.plural) }
+  lexicon
+}
+
+// Adds a pair, which outranks the earlier ones in both directions.
+pub fn Lexicon.add(edit self, singular: Str, plural: Str) {
+  @longest = max(@longest, max(singular.size, plural.size))
+  @plural_of[singular] = plural
+  edit singulars = @singulars_of.get_or_insert(plural, [])
+  singulars.retain(other => other != singular)
+  singulars.insert(0, singular)
+}
+
+pub fn Lexicon.knows(self, form: Str) -> Bool { @plural_of.has(form) or @singulars_of.has(form) }
+
+// Returns the pairs that put `form` in the wanted number, best first. If it's only known to have
+// that number already, the result is one pair that says so.
+pub fn Lexicon.find(self, form: Str, wanted: Number) -> List<Pair> {
+  as_singular: List<Pair> = match @plural_of.get(form) {
+    some(plural) => [Pair { singular: form, plural }]
+    none => []
+  }
+
+  as_plural: List<Pair> = match @singulars_of.get(form) {
+    some(singulars) => singulars.map(singular => Pair { singular, plural: form })
+    none => []
+  }
+
+  match wanted {
+    :singular => if as_plural.is_empty() { as_singular } else { as_plural }
+    :plural => if as_singular.is_empty() { as_plural.first_items(1) } else { as_singular }
+  }
+}
+
+// Returns where the longest known ending of `word` starts.
+pub fn Lexicon.find_longest_ending(self, word: Str) -> Int? {
+  for at in max(0, word.size - @longest)..word.size + 1 {
+    if word.is_boundary(at) and @knows(word[at..]) { return at }
+  }
+
+  none
+}
+
+// Reads a built-in table, in which each pair is written as "singular/plural".
+pub fn parse_pairs(listing: Str) -> List<Pair> {
+  listing.words().map(item => {
+    (singular, plural) = item.cut('/')
+    Pair { singular, plural: plural else panic("each listed pair has a slash") }
+  })
+}
