@@ -3,20 +3,21 @@
 pub module
 
 import ./src/lexicon { Number }
-import ./src/suffixes
+import ./src/nouns
 
-// What decided a word's form.
-pub type Rule = suffix(singular: Text, plural: Text)
+pub type Rule = nouns.Rule
 
 pub data Inflection { text: Text, rule: Rule }
 
 // Returns the plural of a noun. One that's already plural comes back unchanged.
-pub fn plural(noun: Str) -> Inflection { inflect(noun, :plural) }
+pub fn plural(noun: Str) -> Inflection { inflect(noun, :plural)[0] }
 
-// Returns the singular of a noun. One that's already singular comes back unchanged.
-pub fn singular(noun: Str) -> Inflection { inflect(noun, :singular) }
+// Returns the likeliest singular of a noun. One that's already singular comes back unchanged.
+pub fn singular(noun: Str) -> Inflection { inflect(noun, :singular)[0] }
 
-fn inflect(noun: Str, wanted: Number) -> Inflection {
-  applied = suffixes.apply(noun, wanted)
-  Inflection { text: applied.word, rule: :suffix(applied.rule.singular, applied.rule.plural) }
+// Returns every singular of a noun, likeliest first. There's always at least one.
+pub fn singulars(noun: Str) -> List<Inflection> { inflect(noun, :singular) }
+
+fn inflect(noun: Str, wanted: Number) -> List<Inflection> {
+  nouns.forms(noun, wanted).map(form => Inflection { text: form.word, rule: form.rule })
 }

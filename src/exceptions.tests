@@ -1,0 +1,30 @@
+import ../plurals { plural, singular, singulars }
+
+test "every listed irregular works in both directions" {
+  for pair in preferred_pairs {
+    expect plural(pair.singular).text == pair.plural
+    expect singulars(pair.plural).count(answer => answer.text == pair.singular) == 1
+  }
+}
+
+test "a listed word that already has the wanted number is unchanged" {
+  for pair in preferred_pairs + other_pairs {
+    expect plural(pair.plural).text == pair.plural
+    expect singular(pair.singular).text == pair.singular
+  }
+}
+
+test "every second plural is understood, and none is given" {
+  for pair in other_pairs {
+    expect singulars(pair.plural).any(answer => answer.text == pair.singular)
+    expect plural(pair.singular).text != pair.plural
+  }
+}
+
+test "every uncountable noun comes back unchanged" {
+  for noun in uncountables {
+    for answer in [plural(noun), singular(noun)] {
+      expect answer.text == noun and answer.rule is :uncountable
+    }
+  }
+}
