@@ -1,23 +1,41 @@
-// Puts English nouns in the plural or the singular, and names the rule behind each answer.
+// Puts English nouns and noun phrases in the plural or the singular, and names the rule behind each
+// answer.
 
 pub module
 
+import ./src/capitals
 import ./src/lexicon { Number }
 import ./src/nouns
+import ./src/words
 
 pub type Rule = nouns.Rule
 
-pub data Inflection { text: Text, rule: Rule }
+pub data Inflection {
+  // The whole phrase, in the number that was asked for.
+  text: Text,
+  rule: Rule,
+  // The word that carries the number, as it was given, and the byte at which it starts.
+  head: Text,
+  head_at: Size,
+}
 
-// Returns the plural of a noun. One that's already plural comes back unchanged.
-pub fn plural(noun: Str) -> Inflection { inflect(noun, :plural)[0] }
+// Returns the plural of a phrase. One that's already plural comes back unchanged.
+pub fn plural(phrase: Str) -> Inflection { inflect(phrase, :plural)[0] }
 
-// Returns the likeliest singular of a noun. One that's already singular comes back unchanged.
-pub fn singular(noun: Str) -> Inflection { inflect(noun, :singular)[0] }
+// Returns the likeliest singular of a phrase. One that's already singular comes back unchanged.
+pub fn singular(phrase: Str) -> Inflection { inflect(phrase, :singular)[0] }
 
-// Returns every singular of a noun, likeliest first. There's always at least one.
-pub fn singulars(noun: Str) -> List<Inflection> { inflect(noun, :singular) }
+// Returns every singular of a phrase, likeliest first. There's always at least one.
+pub fn singulars(phrase: Str) -> List<Inflection> { inflect(phrase, :singular) }
 
-fn inflect(noun: Str, wanted: Number) -> List<Inflection> {
-  nouns.forms(noun, wanted).map(form => Inflection { text: form.word, rule: form.rule })
+fn inflect(phrase: Str, wanted: Number) -> List<Inflection> {
+  all_words = words.split(phrase)
+  word =
+    all_words.last() else return [Inflection { text: phrase, rule: :no_word, head: "", head_at: 0 }]
+
+  head = phrase[word.start..word.end]
+  nouns.forms(word.key, wanted).map(form => {
+    text = phrase[..word.start] + capitals.restyle(head, form.word) + phrase[word.end..]
+    Inflection { text, rule: form.rule, head, head_at: word.start }
+  })
 }

@@ -1,5 +1,17 @@
-expect plural("category") == Inflection { text: "categories", rule: :suffix("y", "ies") }
-expect singular("categories") == Inflection { text: "category", rule: :suffix("y", "ies") }
+fn is_answer(answer: Inflection, text: Str, rule: Rule) -> Bool {
+  answer.text == text and answer.rule == rule
+}
+
+// Expects either form to lead to both.
+fn expect_pair(one: Str, many: Str) {
+  for given in [one, many] {
+    expect plural(given).text == many
+    expect singular(given).text == one
+  }
+}
+
+expect is_answer(plural("category"), "categories", :suffix("y", "ies"))
+expect is_answer(singular("categories"), "category", :suffix("y", "ies"))
 
 fn singular_texts(phrase: Str) -> List<Text> { singulars(phrase).map(answer => answer.text) }
 
@@ -12,15 +24,15 @@ test "a plural with several singulars offers them all in order" {
 }
 
 test "an exception beats a suffix rule" {
-  expect plural("ox") == Inflection { text: "oxen", rule: :exception }
-  expect plural("box") == Inflection { text: "boxes", rule: :suffix("x", "xes") }
+  expect is_answer(plural("ox"), "oxen", :exception)
+  expect is_answer(plural("box"), "boxes", :suffix("x", "xes"))
   expect singular("pies").text == "pie" and singular("spies").text == "spy"
   expect plural("talisman").text == "talismans" and plural("salesman").text == "salesmen"
 }
 
 test "an uncountable noun is told from one that's the same in both numbers" {
-  expect plural("advice") == Inflection { text: "advice", rule: :uncountable }
-  expect plural("sheep") == Inflection { text: "sheep", rule: :exception }
+  expect is_answer(plural("advice"), "advice", :uncountable)
+  expect is_answer(plural("sheep"), "sheep", :exception)
 }
 
 test "data is uncountable first, and then the plural of datum" {
@@ -32,4 +44,24 @@ test "data is uncountable first, and then the plural of datum" {
 test "a second plural is understood, but isn't given" {
   expect plural("formula").text == "formulas" and singular("formulae").text == "formula"
   expect plural("index").text == "indices" and singular("indexes").text == "index"
+}
+
+test "the rest of a phrase is kept exactly" {
+  expect_pair("Product Category", "Product Categories")
+  expect_pair("  \"naïve\u{a0}child\":\n", "  \"naïve\u{a0}children\":\n")
+  expect_pair("user_status", "user_statuses")
+  expect_pair("children's book", "children's books")
+  expect_pair("field-mouse", "field-mice")
+  expect singular_texts("Two AXES!") == ["Two AXIS!", "Two AXE!", "Two AX!"]
+}
+
+test "an answer says where its head is" {
+  answer = plural("é Child.")
+  expect answer.head == "Child" and answer.head_at == 3
+}
+
+test "a phrase with no word is unchanged" {
+  phrase = each("", "  ", "?!")
+  expect is_answer(plural(phrase), phrase, :no_word)
+  expect singular_texts(phrase) == [phrase]
 }

@@ -1,3 +1,4 @@
+import unicode
 import ../plurals { plural, singular, singulars }
 
 test "every listed irregular works in both directions" {
@@ -28,3 +29,17 @@ test "every uncountable noun comes back unchanged" {
     }
   }
 }
+
+test "every listed irregular keeps its style of capitals" {
+  for pair in preferred_pairs {
+    for (one, many) in [
+      (title(pair.singular), title(pair.plural)),
+      (unicode.upper(pair.singular), unicode.upper(pair.plural)),
+    ] {
+      expect plural(one).text == many
+      expect singulars(many).any(answer => answer.text == one)
+    }
+  }
+}
+
+fn title(word: Str) -> Text { word[..1].upper_ascii() + word[1..] }

@@ -9,6 +9,7 @@ pub type Rule =
   | exception  // It's a built-in exception, such as "child" or "sheep".
   | uncountable  // It's a built-in noun that has only one form, such as "advice" or "scissors".
   | suffix(singular: Text, plural: Text)  // These are the endings that the rule swaps.
+  | no_word  // The phrase has no letter or digit, so it's unchanged.
 
 pub data Form { word: Text, rule: Rule }
 

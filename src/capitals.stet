@@ -1,0 +1,37 @@
+// Reads a word's style of capitals, and carries it over to another form of the word.
+import unicode
+
+// Writes `form`, which is in lower case, in the style of `original`. The letters that they start
+// with in common are kept as they were, so "iPhone" and "McCoy" need no style of their own.
+pub fn restyle(original: Str, form: Str) -> Text {
+  var changed = original, ending = form
+  loop {
+    var next_changed = changed, next_ending = ending
+    c = next_changed.next_char() else break
+    if next_ending.next_char() != unicode.lower_char(c) { break }
+    changed = next_changed
+    ending = next_ending
+  }
+
+  kept = original[..original.size - changed.size]
+  if is_all_capitals(original) and original.char_count() > 1 { return kept + unicode.upper(ending) }
+  if kept.is_empty() and starts_with_capital(original) { return capitalized(ending) }
+  kept + ending
+}
+
+// Returns true if the word has a capital and no small letter.
+pub fn is_all_capitals(word: Str) -> Bool {
+  chars = word.char_list()
+  chars.any(unicode.is_upper) and not chars.any(unicode.is_lower)
+}
+
+fn starts_with_capital(word: Str) -> Bool {
+  var rest = word
+  rest.next_char() is some(first) and unicode.is_upper(first)
+}
+
+fn capitalized(word: Str) -> Text {
+  var rest = word
+  first = rest.next_char() else return ""
+  "{unicode.title_char(first)}{rest}"
+}

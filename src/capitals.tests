@@ -1,0 +1,17 @@
+expect restyle("Child", "children") == "Children"
+expect restyle("MOUSE", "mice") == "MICE"
+expect restyle("Mice", "mouse") == "Mouse"
+expect restyle("iPhone", "iphones") == "iPhones"
+expect restyle("SalesPerson", "salespeople") == "SalesPeople"
+expect restyle("CHÂTEAU", "châteaux") == "CHÂTEAUX"
+
+test "a form with a different first letter still keeps the style" {
+  expect restyle("cow", "kine") == "kine"
+  expect restyle("Cow", "kine") == "Kine"
+  expect restyle("COW", "kine") == "KINE"
+  expect restyle("I", "we") == "We"
+}
+
+test "a word whose form doesn't change is kept exactly" (word: Text) {
+  expect restyle(word, unicode.lower_simple(word)) == word
+}

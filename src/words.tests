@@ -1,0 +1,21 @@
+fn spellings(phrase: Str) -> List<Str> { split(phrase).map(word => phrase[word.start..word.end]) }
+
+expect spellings("  mother-in-law's\tuser_id (old).")
+  == ["mother", "in", "law's", "user", "id", "old"]
+
+expect spellings("R&D & C++, 'o’clock'") == ["R&D", "C++", "o’clock"]
+expect spellings("a Ph.D. or Ph.D.s in v1.2.") == ["a", "Ph.D.", "or", "Ph.D.s", "in", "v1.2"]
+expect spellings("Élan cafe\u{301} ❤️") == ["Élan", "cafe\u{301}"]
+expect split(each("", " ", "--", "'")).is_empty()
+
+test "words are in order, and hold every letter and digit" (phrase: Text) {
+  var at = 0
+  for word in split(phrase) {
+    expect at <= word.start < word.end
+    expect not phrase[at..word.start].char_list().any(starts_word)
+    expect word.key.char_count() == phrase[word.start..word.end].char_count()
+    at = word.end
+  }
+
+  expect not phrase[at..].char_list().any(starts_word)
+}
