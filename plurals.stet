@@ -4,11 +4,13 @@
 pub module
 
 import ./src/capitals
+import ./src/heads
 import ./src/lexicon { Number }
 import ./src/nouns
 import ./src/words
 
 pub type Rule = nouns.Rule
+pub type HeadRule = heads.HeadRule
 
 pub data Inflection {
   // The whole phrase, in the number that was asked for.
@@ -17,6 +19,7 @@ pub data Inflection {
   // The word that carries the number, as it was given, and the byte at which it starts.
   head: Text,
   head_at: Size,
+  head_rule: HeadRule,
 }
 
 // Returns the plural of a phrase. One that's already plural comes back unchanged.
@@ -30,12 +33,17 @@ pub fn singulars(phrase: Str) -> List<Inflection> { inflect(phrase, :singular) }
 
 fn inflect(phrase: Str, wanted: Number) -> List<Inflection> {
   all_words = words.split(phrase)
-  word =
-    all_words.last() else return [Inflection { text: phrase, rule: :no_word, head: "", head_at: 0 }]
+  if all_words.is_empty() {
+    return [
+      Inflection { text: phrase, rule: :no_word, head: "", head_at: 0, head_rule: :last_word },
+    ]
+  }
 
+  found = heads.find(all_words)
+  word = all_words[found.index]
   head = phrase[word.start..word.end]
   nouns.forms(word.key, wanted).map(form => {
     text = phrase[..word.start] + capitals.restyle(head, form.word) + phrase[word.end..]
-    Inflection { text, rule: form.rule, head, head_at: word.start }
+    Inflection { text, rule: form.rule, head, head_at: word.start, head_rule: found.rule }
   })
 }

@@ -6,23 +6,39 @@ pub data Word {
   start: Size,
   end: Size,
   key: Text,
+  // How many brackets are open around it.
+  depth: Size,
+  // Whether a hyphen, and nothing else, joins it to the word before.
+  is_hyphenated: Bool,
 }
 
 // Returns the spelling by which a word is looked up. It has one character for each of the word's.
 pub fn key_of(word: Str) -> Text { unicode.lower_simple(word) }
 
 pub fn split(phrase: Str) -> List<Word> {
-  var words = List<Word>(), rest = phrase
+  var words = List<Word>(), rest = phrase, depth = 0
   while not rest.is_empty() {
-    (_, from_word) = unicode.split_prefix_where(rest, c => not starts_word(c))
+    (gap, from_word) = unicode.split_prefix_where(rest, c => not starts_word(c))
     if from_word.is_empty() { break }
     start = phrase.size - from_word.size
     rest = after_word(from_word)
     end = phrase.size - rest.size
-    words.push(Word { start, end, key: key_of(phrase[start..end]) })
+    depth = depth_after(gap, depth)
+    is_hyphenated = gap is "-" | "\u{2010}" | "\u{2011}"
+    words.push(Word { start, end, key: key_of(phrase[start..end]), depth, is_hyphenated })
   }
 
   words
+}
+
+fn depth_after(gap: Str, depth_before: Size) -> Size {
+  var depth = depth_before
+  for byte in gap.bytes {
+    if byte is '(' | '[' | '{' { depth += 1 }
+    if byte is ')' | ']' | '}' and depth > 0 { depth -= 1 }
+  }
+
+  depth
 }
 
 // Returns what follows the word that `text` starts with. A word carries on over the punctuation

@@ -19,3 +19,6 @@ test "words are in order, and hold every letter and digit" (phrase: Text) {
 
   expect not phrase[at..].char_list().any(starts_word)
 }
+
+expect split("a) (b [c]) d").map(word => word.depth) == [0, 1, 2, 0]
+expect split("a-b - c--d").map(word => word.is_hyphenated) == [false, true, false, false]

@@ -1,0 +1,173 @@
+// Finds the word of a phrase that carries its number.
+import ./nouns
+import ./words { Word }
+
+// Why a word was taken as the head.
+pub type HeadRule =
+  | last_word           // As in "product category".
+  | before_preposition  // As in "point of view" and "mother-in-law".
+  | before_modifier     // As in "president-elect", "file changed" and "file (optional)".
+  | compound            // It's in a built-in compound, such as "attorney general".
+
+pub data Head { index: Size, rule: HeadRule }
+
+// These include the words that start a clause, since they end the head's part in the same way.
+const prepositions = word_set("""
+  about above across after against along among around as at before behind below beneath beside
+  between beyond by during for from in into near of on onto over per through to toward towards
+  under until upon versus via vs with within without à de du that which who whose
+  """)
+
+// The word after one of these is part of the name, as in "the on switch" and "the accused".
+const determiners = word_set("a an the my your his her its our their each every")
+
+// A verb and its particle act as one word, as in "sign in page".
+const phrasal_verbs = Set.of([
+  ("add", "on"),
+  ("built", "in"),
+  ("check", "in"),
+  ("drive", "through"),
+  ("drop", "in"),
+  ("follow", "on"),
+  ("hands", "on"),
+  ("log", "in"),
+  ("log", "on"),
+  ("logged", "in"),
+  ("opt", "in"),
+  ("pass", "through"),
+  ("plug", "in"),
+  ("sign", "in"),
+  ("sign", "on"),
+  ("signed", "in"),
+  ("trade", "in"),
+  ("walk", "in"),
+])
+
+// Adjectives and participles that follow their noun. Those in -ed don't have to be listed.
+const modifiers = word_set("""
+  ago apparent available bought chosen designate done due elect emeritus errant found given hidden
+  incarnate known lost made missing overdue paid payable pending presumptive receivable remaining
+  seen sent shown sold spent taken used written
+  """)
+
+const nouns_in_ed = word_set("""
+  airbed biped daybed deathbed embed flatbed flowerbed hatred hotbed hundred moped newlywed oled
+  amoled purebred quadruped riverbed seabed shred sickbed sunbed testbed thoroughbred toolshed
+  waterbed watershed woodshed bloodshed bobsled
+  """)
+
+// Phrases that the other rules would misread. A star marks the head.
+const compounds = parse_compounds("""
+  *attorney-general *auditor-general *comptroller-general *consul-general *director-general
+  *governor-general *inspector-general *postmaster-general *secretary-general *solicitor-general
+  *surgeon-general *adjutant-general *sergeant-major *court-martial *notary-public *poet-laureate
+  *body-politic *minister-plenipotentiary *passer-by *runner-up *hanger-on *looker-on *listener-in
+  *summing-up *going-over jack-in-the-*box stick-in-the-*mud free-for-*all
+  good-for-*nothing two-by-*four four-by-*four one-on-*one head-to-*head face-to-*face tête-à-*tête
+  hors-*d'oeuvre hors-*d’oeuvre
+  """)
+
+type Compound { keys: List<Text>, head: Size }
+
+pub fn find(words: [Word]) -> Head {
+  require not words.is_empty()
+
+  head = find_by_grammar(words)
+  find_in_compound(words, head.index) else head
+}
+
+// Drops words from the end of the phrase until the head is the last that's left.
+fn find_by_grammar(words: [Word]) -> Head {
+  require not words.is_empty()
+
+  outer_depth = words.map(word => word.depth).min() else panic("there's a word")
+  var head = Head { index: words.size - 1, rule: :last_word }
+
+  // A preposition inside hyphens doesn't count yet, since "end-of-line marker" is a marker.
+  for at in 1..words.size - 1 {
+    stands_alone = not words[at].is_hyphenated and not words[at + 1].is_hyphenated
+    if stands_alone and words[at].depth == outer_depth and starts_complement(words, at) {
+      head = Head { index: at - 1, rule: :before_preposition }
+      break
+    }
+  }
+
+  while head.index > 0
+      and (words[head.index].depth > outer_depth or is_modifier(words, head.index)) {
+    head = Head { index: head.index - 1, rule: :before_modifier }
+  }
+
+  var first = head.index
+  while first > 0 and words[first].is_hyphenated { first -= 1 }
+  for at in first + 1..head.index {
+    if starts_complement(words, at) { return Head { index: at - 1, rule: :before_preposition } }
+  }
+
+  head
+}
+
+// Returns true if the word at `at` starts a part like "of view", which describes the word before.
+fn starts_complement(words: [Word], at: Int) -> Bool {
+  require 0 < at < words.size - 1
+
+  (before, word, after) = (words[at - 1].key, words[at].key, words[at + 1].key)
+  if determiners.has(before) and at == 1 { return false }
+  if phrasal_verbs.has((before, word)) { return determiners.has(after) }
+  prepositions.has(word)
+}
+
+fn is_modifier(words: [Word], at: Int) -> Bool {
+  require 0 < at < words.size
+
+  word = words[at].key
+  if determiners.has(words[at - 1].key) and at == 1 { return false }
+  modifiers.has(word) or is_participle(word) or is_french_complement(word)
+}
+
+fn is_participle(word: Str) -> Bool {
+  word.size > 4 and word.ends_with("ed") and not word.ends_with("eed") and not nouns_in_ed.has(word)
+}
+
+// As in "coup d'état".
+fn is_french_complement(word: Str) -> Bool {
+  rest = word.strip_prefix("d'") else word.strip_prefix("d’") else return false
+  rest != "s"
+}
+
+// Looks for a compound that includes the word at `index`, so that "attorney general" counts in
+// "deputy attorney general" and not in "attorney general election".
+fn find_in_compound(words: [Word], index: Size) -> Head? {
+  for compound in compounds {
+    size = compound.keys.size
+    for start in max(0, index - size + 1)..min(index, words.size - size) + 1 {
+      if compound.matches(words[start..start + size]) {
+        return Head { index: start + compound.head, rule: :compound }
+      }
+    }
+  }
+
+  none
+}
+
+// The head may be in either number.
+fn Compound.matches(self, words: [Word]) -> Bool {
+  for at, key in @keys {
+    if at != @head and words[at].key != key { return false }
+  }
+
+  nouns.forms(words[@head].key, :singular).any(form => form.word == @keys[@head])
+}
+
+fn parse_compounds(listing: Str) -> List<Compound> {
+  listing.words().map(item => {
+    parts = item.split('-').list()
+    head = parts.find_where(part => part.starts_with("*")) else panic("each compound has a star")
+    Compound { keys: parts.map(part => part.trim_prefix("*")), head }
+  })
+}
+
+fn word_set(listing: Str) -> Set<Text> {
+  var set = Set<Text>()
+  for word in listing.words() { set.add(word) }
+  set
+}

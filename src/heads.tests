@@ -1,0 +1,69 @@
+import ../plurals { plural, singular }
+
+// Expects either form to lead to both, with the head found by the given rule.
+fn expect_head(one: Str, many: Str, rule: HeadRule) {
+  for given in [one, many] {
+    expect plural(given).text == many
+    expect singular(given).text == one
+    expect plural(given).head_rule == rule
+  }
+}
+
+test "the head comes before the first preposition" {
+  expect_head("point of view", "points of view", :before_preposition)
+  expect_head("Bill of Sale for a Car", "Bills of Sale for a Car", :before_preposition)
+  expect_head("mother-in-law", "mothers-in-law", :before_preposition)
+  expect_head("old man-at-arms", "old men-at-arms", :before_preposition)
+  expect_head("POINT_OF_SALE", "POINTS_OF_SALE", :before_preposition)
+  expect_head("son-in-law of a king", "sons-in-law of a king", :before_preposition)
+  expect_head("sign in the window", "signs in the window", :before_preposition)
+  expect_head("user who left", "users who left", :before_preposition)
+  expect_head("(point of view)", "(points of view)", :before_preposition)
+}
+
+test "a preposition that's part of a name is passed over" {
+  expect_head("end-of-line marker", "end-of-line markers", :last_word)
+  expect_head("mother-in-law suite", "mother-in-law suites", :last_word)
+  expect_head("check-in", "check-ins", :last_word)
+  expect_head("check-in time", "check-in times", :last_word)
+  expect_head("sign in page", "sign in pages", :last_word)
+  expect_head("in tray", "in trays", :last_word)
+  expect_head("the on switch", "the on switches", :last_word)
+  expect_head("large (up to 5 kg) box", "large (up to 5 kg) boxes", :last_word)
+}
+
+test "a modifier at the end is passed over" {
+  expect_head("president-elect", "presidents-elect", :before_modifier)
+  expect_head("Account Payable", "Accounts Payable", :before_modifier)
+  expect_head("file changed", "files changed", :before_modifier)
+  expect_head("item sold by you", "items sold by you", :before_modifier)
+  expect_head("entry (out of date)", "entries (out of date)", :before_modifier)
+  expect_head("coup d'état", "coups d'état", :before_modifier)
+}
+
+test "a noun that looks like a modifier is still the head" {
+  expect_head("news feed", "news feeds", :last_word)
+  expect_head("network testbed", "network testbeds", :last_word)
+  expect_head("the receivable", "the receivables", :last_word)
+  expect_head("receivable", "receivables", :last_word)
+}
+
+test "a compound counts only where it holds the head" {
+  expect_head("Attorney General", "Attorneys General", :compound)
+  expect_head("Deputy Attorney General of Ohio", "Deputy Attorneys General of Ohio", :compound)
+  expect_head("attorney general election", "attorney general elections", :last_word)
+  expect_head("major general", "major generals", :last_word)
+  expect_head("runner-up", "runners-up", :compound)
+  expect_head("cover-up", "cover-ups", :last_word)
+  expect_head("jack-in-the-box", "jack-in-the-boxes", :compound)
+}
+
+test "every listed compound works in both directions" {
+  separator = each(" ", "-")
+  for compound in compounds {
+    var many = copy compound.keys
+    many[compound.head] = plural(compound.keys[compound.head]).text
+    expect many != compound.keys
+    expect_head(compound.keys.join(separator), many.join(separator), :compound)
+  }
+}
