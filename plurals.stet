@@ -3,7 +3,6 @@
 
 pub module
 
-import ./src/capitals
 import ./src/heads
 import ./src/lexicon { Number }
 import ./src/nouns
@@ -42,8 +41,8 @@ fn inflect(phrase: Str, wanted: Number) -> List<Inflection> {
   found = heads.find(all_words)
   word = all_words[found.index]
   head = phrase[word.start..word.end]
-  nouns.forms(word.key, wanted).map(form => {
-    text = phrase[..word.start] + capitals.restyle(head, form.word) + phrase[word.end..]
+  nouns.forms(head, wanted).map(form => {
+    text = phrase[..word.start] + form.word + phrase[word.end..]
     Inflection { text, rule: form.rule, head, head_at: word.start, head_rule: found.rule }
   })
 }

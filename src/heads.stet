@@ -1,6 +1,6 @@
 // Finds the word of a phrase that carries its number.
 import ./nouns
-import ./words { Word }
+import ./words { Word, word_set }
 
 // Why a word was taken as the head.
 pub type HeadRule =
@@ -164,10 +164,4 @@ fn parse_compounds(listing: Str) -> List<Compound> {
     head = parts.find_where(part => part.starts_with("*")) else panic("each compound has a star")
     Compound { keys: parts.map(part => part.trim_prefix("*")), head }
   })
-}
-
-fn word_set(listing: Str) -> Set<Text> {
-  var set = Set<Text>()
-  for word in listing.words() { set.add(word) }
-  set
 }

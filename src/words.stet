@@ -65,3 +65,10 @@ fn starts_word(c: Char) -> Bool { unicode.is_letter(c) or unicode.is_digit(c) }
 fn continues_word(c: Char) -> Bool {
   starts_word(c) or c is '+' | '#' | '%' | '\u{300}'..='\u{36f}'
 }
+
+// Reads a built-in list of words.
+pub fn word_set(listing: Str) -> Set<Text> {
+  var set = Set<Text>()
+  for word in listing.words() { set.add(word) }
+  set
+}

@@ -1,0 +1,87 @@
+// Acronyms, letters and numbers, which keep their spelling and add a small ending, as in "URLs".
+import ./capitals { is_all_capitals }
+import ./lexicon { Lexicon, Number, Pair }
+import ./words { key_of, word_set }
+
+// These are acronyms however they're written. Most are here because their spelling wouldn't show
+// it.
+const always = """
+  abi acl adr ai api apk atm aws cd ceo cio cli cms cpu csv cv dbms dns ecu emr erp eta etl faq gif
+  gps gpu gui guid https iban ico ide ios iou ip ipo iq ira isbn iso isp jpeg json lan mcu oem os
+  otp pc pdf pos pr psu roi sdk sku sla slo sms suv tls tpu tv uav ufo ui uid upc uri url usb uuid
+  vcs vip vm vpn yaml
+  """
+
+// These are ordinary words unless they're in capitals.
+const only_in_capitals = "coo id led oled pin ram rom sim wan"
+
+const in_any_case = listed_with_endings(always)
+const in_capitals = listed_with_endings(only_in_capitals)
+
+// The consonants that an English word can start with, where there's more than one.
+const onsets = word_set("""
+  bl br ch chl chr cl cr cz dh dj dr dw fj fl fr gh gl gn gr kh kl kn kr ll mc mn ph phl phr pl pn
+  pr ps pt rh sc sch schl schm schn scl scr sh shm shr sk sl sm sn sp sph spl spr sq st str sv sw
+  th thr thw tr ts tw wh wr zh zl
+  """)
+
+// Returns the word in the wanted number, spelled in full, or none if it isn't an acronym.
+pub fn inflect(word: Str, wanted: Number) -> Text? {
+  stem = try singular_of(word)
+  match wanted {
+    :singular => stem
+    :plural => if stem == word { word + ending_for(word) } else { word }
+  }
+}
+
+fn singular_of(word: Str) -> Str? {
+  if without_small_ending(word) is some(stem) { return stem }
+
+  // The listed ones are ASCII, so their sizes hold for a word that's ASCII too.
+  if word.bytes.is_ascii() {
+    key = key_of(word)
+    if in_any_case.find(key, :singular).first() is some(pair) { return word[..pair.singular.size] }
+    if is_all_capitals(word) and in_capitals.find(key, :singular).first() is some(pair) {
+      return word[..pair.singular.size]
+    }
+  }
+
+  if is_letter(word) or is_all_capitals(word) and is_spelled_out(word) { word } else { none }
+}
+
+// Undoes "URLs", "OSes" and "x's", and also "CD's" and "1990's".
+fn without_small_ending(word: Str) -> Str? {
+  if (word.strip_suffix("'s") else word.strip_suffix("’s")) is some(owner) {
+    return if is_letter(owner) or is_code(owner) { owner } else { none }
+  }
+
+  stem = if word.ends_with("Ses") { word.trim_suffix("es") } else { try word.strip_suffix("s") }
+  if is_all_capitals(stem) { stem } else { none }
+}
+
+fn ending_for(acronym: Str) -> Str {
+  // Without the apostrophe, "a" would become "as".
+  if is_letter(acronym) and not is_all_capitals(acronym) { return "'s" }
+  if acronym.ends_with("S") or acronym.ends_with("s") { "es" } else { "s" }
+}
+
+fn is_letter(word: Str) -> Bool { word.size == 1 and word[0].is_letter() }
+
+fn is_code(word: Str) -> Bool { is_all_capitals(word) or word.to_u64() is not none }
+
+// Returns true if a word in capitals couldn't be an English word, like "MP3", "R&D" or "KPI".
+fn is_spelled_out(word: Str) -> Bool {
+  if word.bytes.any(byte => byte.is_digit() or byte is '&' | '+' | '#') or word.ends_with(".") {
+    return true
+  }
+
+  if not word.bytes.all(byte => byte.is_letter()) { return false }
+  vowel_at = word.bytes.find_where(byte => "AEIOUY".has(byte)) else return true
+  vowel_at > 1 and not onsets.has(key_of(word[..vowel_at]))
+}
+
+fn listed_with_endings(listing: Str) -> Lexicon {
+  Lexicon.of_ranked(listing.words().map(acronym => {
+    Pair { singular: acronym, plural: acronym + ending_for(acronym) }
+  }))
+}

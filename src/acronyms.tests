@@ -1,0 +1,45 @@
+import ../plurals { plural, singular }
+import ./lexicon { parse_pairs }
+
+const examples = """
+  URL/URLs ID/IDs PIN/PINs OS/OSes SMS/SMSes DNS/DNSes HTML/HTMLs KPI/KPIs NGO/NGOs MP3/MP3s
+  B2B/B2Bs R&D/R&Ds U.F.O./U.F.O.s A/As S/Ses X/Xs x/x's s/s's cpu/cpus Api/Apis dns/dnses
+  """
+
+test "an acronym keeps its spelling, and adds a small ending" {
+  for pair in parse_pairs(examples) {
+    for given in [pair.singular, pair.plural] {
+      expect plural("my {given}").text == "my {pair.plural}"
+      expect singular("my {given}").text == "my {pair.singular}"
+      expect plural(given).rule is :acronym
+    }
+  }
+}
+
+test "every listed acronym works in both directions" {
+  for listed in (always + " " + only_in_capitals).words() {
+    acronym = listed.upper_ascii()
+    many = acronym + if acronym.ends_with("S") { "es" } else { "s" }
+    expect plural(acronym).text == many
+    expect singular(many).text == acronym and singular(many.upper_ascii()).text == acronym
+    expect singular(acronym).text == acronym
+  }
+}
+
+test "a word in capitals isn't taken for an acronym" {
+  for pair in parse_pairs("CAT/CATS CITY/CITIES BOX/BOXES FLY/FLIES MYTH/MYTHS STRING/STRINGS") {
+    expect plural("big {pair.singular}").text == "big {pair.plural}"
+    expect singular(pair.plural).text == pair.singular
+  }
+
+  expect plural("pin").rule is :suffix(_, _)
+}
+
+test "other ways to write an ending are understood" {
+  for pair in parse_pairs("CD/CD's CD/CD’s 1990/1990's 747/747s Ph.D./Ph.D.s NASA/NASAs") {
+    expect singular(pair.plural).text == pair.singular
+    expect plural(pair.plural).text == pair.plural
+  }
+
+  expect singular("baker's").text == "baker's"
+}
