@@ -2,8 +2,9 @@
 import unicode
 
 // Writes `form`, which is in lower case, in the style of `original`. The letters that they start
-// with in common are kept as they were, so "iPhone" and "McCoy" need no style of their own.
-pub fn restyle(original: Str, form: Str) -> Text {
+// with in common are kept as they were, so "iPhone" and "McCoy" need no style of their own. An
+// acronym's ending stays in lower case.
+pub fn restyle(original: Str, form: Str, is_acronym: Bool = false) -> Text {
   var changed = original, ending = form
   loop {
     var next_changed = changed, next_ending = ending
@@ -14,6 +15,7 @@ pub fn restyle(original: Str, form: Str) -> Text {
   }
 
   kept = original[..original.size - changed.size]
+  if is_acronym { return kept + ending }
   if is_all_capitals(original) and original.char_count() > 1 { return kept + unicode.upper(ending) }
   if kept.is_empty() and starts_with_capital(original) { return capitalized(ending) }
   kept + ending

@@ -1,5 +1,6 @@
 // Finds the word of a phrase that carries its number.
 import ./nouns
+import ./vocabulary { Vocabulary }
 import ./words { Word, word_set }
 
 // Why a word was taken as the head.
@@ -69,15 +70,15 @@ const compounds = parse_compounds("""
 
 type Compound { keys: List<Text>, head: Size }
 
-pub fn find(words: [Word]) -> Head {
+pub fn find(words: [Word], vocabulary: Vocabulary) -> Head {
   require not words.is_empty()
 
-  head = find_by_grammar(words)
-  find_in_compound(words, head.index) else head
+  head = find_by_grammar(words, vocabulary)
+  find_in_compound(words, head.index, vocabulary) else head
 }
 
 // Drops words from the end of the phrase until the head is the last that's left.
-fn find_by_grammar(words: [Word]) -> Head {
+fn find_by_grammar(words: [Word], vocabulary: Vocabulary) -> Head {
   require not words.is_empty()
 
   outer_depth = words.map(word => word.depth).min() else panic("there's a word")
@@ -93,7 +94,7 @@ fn find_by_grammar(words: [Word]) -> Head {
   }
 
   while head.index > 0
-      and (words[head.index].depth > outer_depth or is_modifier(words, head.index)) {
+      and (words[head.index].depth > outer_depth or is_modifier(words, head.index, vocabulary)) {
     head = Head { index: head.index - 1, rule: :before_modifier }
   }
 
@@ -116,11 +117,12 @@ fn starts_complement(words: [Word], at: Int) -> Bool {
   prepositions.has(word)
 }
 
-fn is_modifier(words: [Word], at: Int) -> Bool {
+fn is_modifier(words: [Word], at: Int, vocabulary: Vocabulary) -> Bool {
   require 0 < at < words.size
 
   word = words[at].key
   if determiners.has(words[at - 1].key) and at == 1 { return false }
+  if vocabulary.knows(word) { return false }
   modifiers.has(word) or is_participle(word) or is_french_complement(word)
 }
 
@@ -136,11 +138,11 @@ fn is_french_complement(word: Str) -> Bool {
 
 // Looks for a compound that includes the word at `index`, so that "attorney general" counts in
 // "deputy attorney general" and not in "attorney general election".
-fn find_in_compound(words: [Word], index: Size) -> Head? {
+fn find_in_compound(words: [Word], index: Size, vocabulary: Vocabulary) -> Head? {
   for compound in compounds {
     size = compound.keys.size
     for start in max(0, index - size + 1)..min(index, words.size - size) + 1 {
-      if compound.matches(words[start..start + size]) {
+      if compound.matches(words[start..start + size], vocabulary) {
         return Head { index: start + compound.head, rule: :compound }
       }
     }
@@ -150,12 +152,12 @@ fn find_in_compound(words: [Word], index: Size) -> Head? {
 }
 
 // The head may be in either number.
-fn Compound.matches(self, words: [Word]) -> Bool {
+fn Compound.matches(self, words: [Word], vocabulary: Vocabulary) -> Bool {
   for at, key in @keys {
     if at != @head and words[at].key != key { return false }
   }
 
-  nouns.forms(words[@head].key, :singular).any(form => form.word == @keys[@head])
+  nouns.forms(words[@head].key, :singular, vocabulary).any(form => form.word == @keys[@head])
 }
 
 fn parse_compounds(listing: Str) -> List<Compound> {

@@ -2,13 +2,15 @@
 import ./acronyms
 import ./capitals { restyle }
 import ./exceptions
-import ./lexicon { Number, Pair }
+import ./lexicon { Number }
 import ./suffixes
+import ./vocabulary { Vocabulary }
 import ./words { key_of }
 
 // What decided a word's form. A word that already has the wanted number gets the rule that
 // recognized it, so "cats" is plural by `suffix("", "s")`.
 pub type Rule =
+  | user_entry  // It's in the caller's vocabulary.
   | exception  // It's a built-in exception, such as "child" or "sheep".
   | uncountable  // It's a built-in noun that has only one form, such as "advice" or "scissors".
   | acronym  // It's an acronym or a single letter, and only its ending changes.
@@ -18,24 +20,34 @@ pub type Rule =
 pub data Form { word: Text, rule: Rule }
 
 // Returns the forms that a word has in the wanted number, best first, in its own style of capitals.
-pub fn forms(word: Str, wanted: Number) -> List<Form> {
-  key = key_of(word)
-  listed = exceptions.listed.find(key, wanted)
-  if not listed.is_empty() {
-    return listed.map(pair => Form {
-      word: restyle(word, pair.form(wanted)),
-      rule: listed_rule(pair),
-    })
+pub fn forms(word: Str, wanted: Number, vocabulary: Vocabulary) -> List<Form> {
+  own = vocabulary.forms(word, wanted).map(form => Form { word: form, rule: :user_entry })
+  listed = listed_forms(word, wanted)
+
+  if not own.is_empty() {
+    // An entry for "axes" comes first, but it doesn't stop that from being the plural of "axis".
+    if wanted is :plural or own[0].word == word { return own }
+    return own
+      + listed.filter(other => other.word != word and own.all(form => form.word != other.word))
   }
 
+  if not listed.is_empty() { return listed }
   if acronyms.inflect(word, wanted) is some(form) { return [Form { word: form, rule: :acronym }] }
-
-  applied = suffixes.apply(key, wanted)
-  rule = Rule.suffix(applied.rule.singular, applied.rule.plural)
-  [Form { word: restyle(word, applied.word), rule }]
+  [suffix_form(word, wanted)]
 }
 
-fn listed_rule(pair: Pair) -> Rule {
-  is_uncountable = pair.singular == pair.plural and exceptions.uncountables.has(pair.singular)
-  if is_uncountable { :uncountable } else { :exception }
+fn listed_forms(word: Str, wanted: Number) -> List<Form> {
+  exceptions.listed.find(key_of(word), wanted).map(pair => {
+    is_uncountable = pair.singular == pair.plural and exceptions.uncountables.has(pair.singular)
+    rule: Rule = if is_uncountable { :uncountable } else { :exception }
+    Form { word: restyle(word, pair.form(wanted)), rule }
+  })
+}
+
+fn suffix_form(word: Str, wanted: Number) -> Form {
+  applied = suffixes.apply(key_of(word), wanted)
+  Form {
+    word: restyle(word, applied.word),
+    rule: :suffix(applied.rule.singular, applied.rule.plural),
+  }
 }

@@ -1,0 +1,41 @@
+// Puts a whole phrase in a number, by changing its head.
+import ./heads { HeadRule }
+import ./lexicon { Number }
+import ./nouns { Form, Rule }
+import ./vocabulary { Vocabulary }
+import ./words { Word }
+
+// An answer, and how it was reached.
+pub data Inflection {
+  // The whole phrase, in the number that was asked for.
+  text: Text,
+  rule: Rule,
+  // The word that carries the number, as it was given, and the byte at which it starts.
+  head: Text,
+  head_at: Size,
+  head_rule: HeadRule,
+}
+
+pub fn inflect(phrase: Str, wanted: Number, vocabulary: Vocabulary) -> List<Inflection> {
+  all_words = words.split(phrase)
+  if all_words.is_empty() {
+    return [
+      Inflection { text: phrase, rule: :no_word, head: "", head_at: 0, head_rule: :last_word },
+    ]
+  }
+
+  head = heads.find(all_words, vocabulary)
+  word = all_words[head.index]
+  forms = nouns.forms(phrase[word.start..word.end], wanted, vocabulary)
+  forms.map(form => replace_head(phrase, word, form, head.rule))
+}
+
+fn replace_head(phrase: Str, word: Word, form: Form, head_rule: HeadRule) -> Inflection {
+  Inflection {
+    text: phrase[..word.start] + form.word + phrase[word.end..],
+    rule: form.rule,
+    head: phrase[word.start..word.end],
+    head_at: word.start,
+    head_rule,
+  }
+}
