@@ -9,6 +9,7 @@ pub type HeadRule =
   | before_preposition  // As in "point of view" and "mother-in-law".
   | before_modifier     // As in "president-elect", "file changed" and "file (optional)".
   | compound            // It's in a built-in compound, such as "attorney general".
+  | user_entry          // It's in a phrase in the caller's vocabulary.
 
 pub data Head { index: Size, rule: HeadRule }
 

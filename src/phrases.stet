@@ -25,8 +25,16 @@ pub fn inflect(phrase: Str, wanted: Number, vocabulary: Vocabulary) -> List<Infl
   }
 
   head = heads.find(all_words, vocabulary)
+  changes = vocabulary.phrase_changes(phrase, all_words, head.index, wanted)
+  if not changes.is_empty() {
+    return changes.map(change => {
+      form = Form { word: change.word, rule: :user_entry }
+      replace_head(phrase, all_words[change.index], form, :user_entry)
+    })
+  }
+
   word = all_words[head.index]
-  forms = nouns.forms(phrase[word.start..word.end], wanted, vocabulary)
+  forms = nouns.forms(word.spelling(phrase), wanted, vocabulary)
   forms.map(form => replace_head(phrase, word, form, head.rule))
 }
 
@@ -34,7 +42,7 @@ fn replace_head(phrase: Str, word: Word, form: Form, head_rule: HeadRule) -> Inf
   Inflection {
     text: phrase[..word.start] + form.word + phrase[word.end..],
     rule: form.rule,
-    head: phrase[word.start..word.end],
+    head: word.spelling(phrase),
     head_at: word.start,
     head_rule,
   }

@@ -1,13 +1,17 @@
 // The user's own entries, which beat everything that's built in.
 import ./capitals { is_all_capitals, restyle }
-import ./lexicon { Lexicon, Number }
-import ./words { key_of }
+import ./lexicon { Lexicon, Number, Pair }
+import ./words { Word, key_of }
 
-// Extra nouns, and overrides of the built-in ones. An entry matches whatever the capitals.
+// Extra nouns, and overrides of the built-in ones. An entry matches whatever the capitals, and
+// whatever separates its words.
 pub type Vocabulary {
+  // A phrase is listed by its words' keys, with a space between each two.
   entries: Lexicon = Lexicon.new(),
   // The singulars that were entered like "NASA" and "NASAs".
   acronyms: Set<Text> = Set(),
+  // The numbers of words that the entries for phrases have, in rising order.
+  phrase_sizes: List<Size> = [],
 }
 
 // Why an entry was refused.
@@ -24,28 +28,40 @@ EntryError is Shown {
 
 pub fn Vocabulary.new() -> Vocabulary { Vocabulary {} }
 
-// Adds a noun, which then works in both directions. It beats any earlier entry that shares one of
-// its forms. To add an acronym, write its ending in lower case, as in `add("NASA", "NASAs")`.
+// Adds a noun or a phrase, which then works in both directions. It beats any earlier entry that
+// shares one of its forms. The word in which a phrase's forms differ is its head. To add an
+// acronym, write its ending in lower case, as in `add("NASA", "NASAs")`.
 pub fn Vocabulary.add(edit self, singular: Str, plural: Str) fails EntryError {
-  one = only_word(singular)
-  many = only_word(plural)
-  @entries.add(key_of(one), key_of(many))
-  if is_all_capitals(one) and many.starts_with(one) and not is_all_capitals(many) {
-    @acronyms.add(key_of(one))
-  } else {
-    _ = @acronyms.swap_remove(key_of(one))
+  (one, many) = (words.split(singular), words.split(plural))
+  if one.is_empty() or many.is_empty() { fail :no_word }
+  if one.size != many.size { fail :not_one_head }
+
+  var changed = 0, is_acronym = false
+  for at, word in one {
+    if word.key == many[at].key { continue }
+    changed += 1
+    is_acronym = has_small_ending(word.spelling(singular), many[at].spelling(plural))
+  }
+
+  if changed > 1 { fail :not_one_head }
+
+  key = phrase_key(one)
+  @entries.add(key, phrase_key(many))
+  if is_acronym { @acronyms.add(key) } else { _ = @acronyms.swap_remove(key) }
+  if one.size > 1 and not @phrase_sizes.has(one.size) {
+    @phrase_sizes.push(one.size)
+    @phrase_sizes.sort()
   }
 }
 
 // Adds a noun that comes back unchanged in both directions.
 pub fn Vocabulary.add_uncountable(edit self, noun: Str) fails EntryError { @add(noun, noun) }
 
-fn only_word(text: Str) -> Str fails EntryError {
-  found = words.split(text)
-  if found.is_empty() { fail :no_word }
-  if found.size > 1 { fail :not_one_head }
-  text[found[0].start..found[0].end]
+fn has_small_ending(singular: Str, plural: Str) -> Bool {
+  is_all_capitals(singular) and plural.starts_with(singular) and not is_all_capitals(plural)
 }
+
+fn phrase_key(span: [Word]) -> Text { span.map(word => word.key).join(" ") }
 
 internal fn Vocabulary.knows(self, key: Str) -> Bool { @entries.knows(key) }
 
@@ -54,4 +70,41 @@ internal fn Vocabulary.forms(self, word: Str, wanted: Number) -> List<Text> {
   @entries.find(key_of(word), wanted).map(pair => {
     restyle(word, pair.form(wanted), is_acronym: @acronyms.has(pair.singular))
   })
+}
+
+// A new spelling for the word at `index`.
+internal data Change { index: Size, word: Text }
+
+// Finds the longest entry of several words that includes the word at `head`, and returns the
+// changes that it offers, latest first. An entry that doesn't include that word only describes the
+// head, as "attorney general" does in "attorney general election".
+internal fn Vocabulary.phrase_changes(
+  self,
+  phrase: Str,
+  all_words: [Word],
+  head: Size,
+  wanted: Number,
+) -> List<Change> {
+  for size in reverse @phrase_sizes {
+    for start in max(0, head - size + 1)..min(head, all_words.size - size) + 1 {
+      span = all_words[start..start + size]
+      pairs = @entries.find(phrase_key(span), wanted)
+      if pairs.is_empty() { continue }
+
+      return pairs.map(pair => {
+        at = changed_word(pair) else (head - start)
+        form = pair.form(wanted).split(' ').get(at) else panic("both forms have `size` words")
+        word = restyle(span[at].spelling(phrase), form, is_acronym: @acronyms.has(pair.singular))
+        Change { index: start + at, word }
+      })
+    }
+  }
+
+  []
+}
+
+// Returns none for an uncountable entry.
+fn changed_word(pair: Pair) -> Int? {
+  if pair.singular == pair.plural { return none }
+  pair.singular.common_prefix(pair.plural).count(" ")
 }

@@ -73,5 +73,73 @@ test "a refused entry changes nothing" {
   expect vocabulary.add("cow", "") fails :no_word
   expect vocabulary.add_uncountable("?") fails :no_word
   expect vocabulary.add("cow", "many cows") fails :not_one_head
+  expect vocabulary.add("femme fatale", "femmes fatales") fails :not_one_head
   expect vocabulary == Vocabulary.new()
+}
+
+test "an entry for a phrase chooses its head" {
+  vocabulary = vocabulary_of([
+    ("attorney general", "attorney generals"),
+    ("terms of service agreement", "terms of service agreements"),
+    ("filet mignon", "filets mignon"),
+  ])
+
+  expect_entry("Deputy Attorney-General", "Deputy Attorney-Generals", vocabulary)
+  expect_entry("Terms of Service Agreement", "Terms of Service Agreements", vocabulary)
+  expect_entry("FILET MIGNON with rice", "FILETS MIGNON with rice", vocabulary)
+  answer = plural("a filet mignon", vocabulary)
+  expect answer.head == "filet" and answer.head_rule is :user_entry
+}
+
+test "an entry for a phrase doesn't reach its words elsewhere" {
+  vocabulary = vocabulary_of([("computer mouse", "computer mouses")])
+  expect_entry("computer mouse", "computer mouses", vocabulary)
+  expect plural("field mouse", vocabulary).text == "field mice"
+  expect plural("computer mouse pad", vocabulary).text == "computer mouse pads"
+  expect plural("box for a computer mouse", vocabulary).text == "boxes for a computer mouse"
+}
+
+test "the longest entry wins, whenever it was added" {
+  vocabulary =
+    vocabulary_of([("big red cow", "big red kye"), ("red cow", "red kine"), ("cow", "cowen")])
+  expect_entry("big red cow", "big red kye", vocabulary)
+  expect_entry("old red cow", "old red kine", vocabulary)
+  expect_entry("big cow", "big cowen", vocabulary)
+}
+
+test "a phrase can be uncountable, or end in an acronym" {
+  var vocabulary = vocabulary_of([("gold EULA", "gold EULAs")])
+  vocabulary.add_uncountable("terms of use")
+  expect_entry("new Terms of Use", "new Terms of Use", vocabulary)
+  expect_entry("Gold EULA", "Gold EULAs", vocabulary)
+}
+
+// With so few words, entries often overlap each other and the built-in rules.
+table Sample | spelling: Str {
+  child      | "child"
+  children   | "children"
+  axes       | "axes"
+  of         | "of"
+  attorney   | "attorney"
+  general    | "general"
+  used       | "used"
+  accented   | "é"
+}
+
+data Entry { before: List<Sample>, one: Sample, many: Sample, after: List<Sample> }
+
+fn Entry.with_head(self, head: Sample) -> Text {
+  (@before + [head] + @after).map(word => word.spelling).join(" ")
+}
+
+test "the latest entry works in both directions, whatever came before" (entries: List<Entry>) {
+  var vocabulary = Vocabulary.new()
+  for entry in entries {
+    (one, many) = (entry.with_head(entry.one), entry.with_head(entry.many))
+    vocabulary.add(one, many)
+    expect plural(one, vocabulary).text == many
+    expect singular(many, vocabulary).text == one
+    offered = singular_texts(many, vocabulary)
+    expect Set.of(offered).size == offered.size
+  }
 }

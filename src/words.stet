@@ -12,6 +12,8 @@ pub data Word {
   is_hyphenated: Bool,
 }
 
+pub fn Word.spelling(self, phrase: Str) -> Str { phrase[@start..@end] }
+
 // Returns the spelling by which a word is looked up. It has one character for each of the word's.
 pub fn key_of(word: Str) -> Text { unicode.lower_simple(word) }
 
