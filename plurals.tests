@@ -65,3 +65,13 @@ test "a phrase with no word is unchanged" {
   expect is_answer(plural(phrase), phrase, :no_word)
   expect singular_texts(phrase) == [phrase]
 }
+
+test "a name in camel case is inflected by its last part" {
+  expect_pair("SearchIndex", "SearchIndices")
+  expect_pair("userInformation", "userInformation")
+  expect_pair("userID", "userIDs")
+  expect_pair("macOS", "macOSes")
+  expect_pair("PhD", "PhDs")
+  expect_pair("Ph.D.", "Ph.D.s")
+  expect_pair("WoodLouse", "WoodLice")
+}

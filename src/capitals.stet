@@ -27,6 +27,22 @@ pub fn is_all_capitals(word: Str) -> Bool {
   chars.any(unicode.is_upper) and not chars.any(unicode.is_lower)
 }
 
+// Returns where the last part of a name like "userID" or "XMLIndex" starts, or 0 if it has one
+// part.
+pub fn last_part_start(word: Str) -> Size {
+  (rest, tail) = unicode.split_suffix_where(word, c => not unicode.is_upper(c))
+  if tail.char_list().any(unicode.is_lower) and tail is not ("s" | "es" | "'s" | "’s") {
+    var before = rest
+    _ = before.next_back()
+    return before.size
+  }
+
+  // The name ends in an acronym, which starts at the first capital after its other small letters.
+  (words, acronym) = unicode.split_suffix_where(rest, c => not unicode.is_lower(c))
+  if words.is_empty() { return 0 }
+  rest.size - unicode.split_prefix_where(acronym, c => not unicode.is_upper(c)).1.size
+}
+
 fn starts_with_capital(word: Str) -> Bool {
   var rest = word
   rest.next_char() is some(first) and unicode.is_upper(first)

@@ -1,4 +1,6 @@
 // Puts a whole phrase in a number, by changing its head.
+import ./capitals
+import ./exceptions
 import ./heads { HeadRule }
 import ./lexicon { Number }
 import ./nouns { Form, Rule }
@@ -33,9 +35,16 @@ pub fn inflect(phrase: Str, wanted: Number, vocabulary: Vocabulary) -> List<Infl
     })
   }
 
-  word = all_words[head.index]
+  word = inflected_part(phrase, all_words[head.index], vocabulary)
   forms = nouns.forms(word.spelling(phrase), wanted, vocabulary)
   forms.map(form => replace_head(phrase, word, form, head.rule))
+}
+
+// A name like "SearchIndex" is inflected by its last part, unless it's listed as a whole.
+fn inflected_part(phrase: Str, word: Word, vocabulary: Vocabulary) -> Word {
+  if vocabulary.knows(word.key) or exceptions.listed.knows(word.key) { return word }
+  start = word.start + capitals.last_part_start(word.spelling(phrase))
+  Word { ..word, start, key: words.key_of(phrase[start..word.end]) }
 }
 
 fn replace_head(phrase: Str, word: Word, form: Form, head_rule: HeadRule) -> Inflection {

@@ -143,3 +143,9 @@ test "the latest entry works in both directions, whatever came before" (entries:
     expect Set.of(offered).size == offered.size
   }
 }
+
+test "an entry matches a name in camel case, or else its last part" {
+  vocabulary = vocabulary_of([("salesperson", "salespersons"), ("index", "indexes")])
+  expect_entry("SalesPerson", "SalesPersons", vocabulary)
+  expect_entry("SearchIndex", "SearchIndexes", vocabulary)
+}
