@@ -28,3 +28,9 @@ pub fn singular(phrase: Str, vocabulary: Vocabulary = Vocabulary.new()) -> Infle
 pub fn singulars(phrase: Str, vocabulary: Vocabulary = Vocabulary.new()) -> List<Inflection> {
   inflect(phrase, :singular, vocabulary)
 }
+
+// Returns the form that goes with a count, which is the singular for 1 and -1, and otherwise the
+// plural. The phrase may be given in either number, and the count isn't added to it.
+pub fn for_count(phrase: Str, count: Int, vocabulary: Vocabulary = Vocabulary.new()) -> Inflection {
+  if count is 1 | -1 { singular(phrase, vocabulary) } else { plural(phrase, vocabulary) }
+}

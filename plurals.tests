@@ -75,3 +75,22 @@ test "a name in camel case is inflected by its last part" {
   expect_pair("Ph.D.", "Ph.D.s")
   expect_pair("WoodLouse", "WoodLice")
 }
+
+test "only a count of one takes the singular" {
+  given = each("Point of View", "Points of View")
+  for count in [1, -1] { expect for_count(given, count).text == "Point of View" }
+  for count in [0, 2, -2, 21, Int.min_value(), Int.max_value()] {
+    expect for_count(given, count).text == "Points of View"
+  }
+}
+
+test "a count goes with a vocabulary" {
+  var vocabulary = Vocabulary.new()
+  vocabulary.add("cow", "kine")
+  expect for_count("cow", 2, vocabulary).text == "kine"
+  expect for_count("kine", 1, vocabulary).text == "cow"
+}
+
+expect "3 {for_count("category", 3)}" == "3 categories"
+expect "{plural("category").rule}" == "suffix -y/-ies"
+expect "{plural("cat").rule}" == "suffix (none)/-s"

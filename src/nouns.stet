@@ -17,6 +17,23 @@ pub type Rule =
   | suffix(singular: Text, plural: Text)  // These are the endings that the rule swaps.
   | no_word  // The phrase has no letter or digit, so it's unchanged.
 
+pub Rule is Shown {
+  fn text(self) -> Text {
+    match self {
+      :user_entry => "user entry"
+      :exception => "exception"
+      :uncountable => "uncountable"
+      :acronym => "acronym"
+      :suffix(singular, plural) => "suffix {ending_name(singular)}/{ending_name(plural)}"
+      :no_word => "no word"
+    }
+  }
+}
+
+fn ending_name(ending: Str) -> Text {
+  if ending.is_empty() { "(none)" } else { "-{ending}" }
+}
+
 pub data Form { word: Text, rule: Rule }
 
 // Returns the forms that a word has in the wanted number, best first, in its own style of capitals.

@@ -18,6 +18,10 @@ pub data Inflection {
   head_rule: HeadRule,
 }
 
+pub Inflection is Shown {
+  fn text(self) -> Text { @text }
+}
+
 pub fn inflect(phrase: Str, wanted: Number, vocabulary: Vocabulary) -> List<Inflection> {
   all_words = words.split(phrase)
   if all_words.is_empty() {
