@@ -94,3 +94,12 @@ test "a count goes with a vocabulary" {
 expect "3 {for_count("category", 3)}" == "3 categories"
 expect "{plural("category").rule}" == "suffix -y/-ies"
 expect "{plural("cat").rule}" == "suffix (none)/-s"
+
+test "nouns that a suffix rule would misread are listed" {
+  expect_pair("standby", "standbys")
+  expect_pair("walkie-talkie", "walkie-talkies")
+  expect_pair("thank-you", "thank-yous")
+  expect_pair("chrysalis", "chrysalises")
+  expect_pair("miniseries", "miniseries")
+  expect_pair("misery", "miseries")
+}

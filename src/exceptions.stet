@@ -16,6 +16,7 @@ const mass_nouns = """
   ramen research rice robotics rubbish scenery semantics shipping software spaghetti spinach
   stationery sunshine telemetry tennis thermodynamics traffic underwear vermin violence wealth
   weather wildlife analytics asbestos herpes semen
+  cannabis hubris lingerie
   """
 
 // Nouns that have a plural and no singular.
@@ -29,6 +30,7 @@ const unchanging_nouns = """
   aircraft barracks biceps bison chassis chinese cod corps crossroads deer fish gallows haddock
   headquarters hertz hovercraft japanese means moose offspring portuguese precis rendezvous salmon
   samurai series sheep spacecraft species squid swine swiss trout vietnamese watercraft yen
+  miniseries timeseries
   """
 
 const shared_plurals = """
@@ -60,6 +62,7 @@ const latin = """
 const greek = """
   automaton/automata criterion/criteria ganglion/ganglia mitochondrion/mitochondria
   phenomenon/phenomena crisis/crises emphasis/emphases nemesis/nemeses oasis/oases stoma/stomata
+  catharsis/catharses cirrhosis/cirrhoses exegesis/exegeses
   """
 
 const borrowed = """
@@ -73,21 +76,25 @@ const respelled = "fez/fezzes quiz/quizzes whiz/whizzes chili/chilies"
 const nouns_with_es = """
   alias atlas bias canvas christmas gas pancreas cosmos rhinoceros thermos lens summons yes
   clitoris dais epidermis ibis iris mantis marquis pelvis penis portcullis trellis
+  aegis chrysalis fracas glottis proboscis sassafras topaz
   buffalo cargo domino echo embargo go hero mango mosquito motto potato tomato tornado torpedo veto
   volcano
   """
 
 // These only add -s, though a suffix rule would change them or misread their plurals.
 const nouns_with_s = """
-  auntie beanie birdie boogie bookie brasserie brownie budgie collie coterie cutie foodie freebie
+  auntie beanie birdie boogie bookie brownie budgie collie coterie cutie foodie freebie
   genie goalie groupie hippie indie junkie lie magpie menagerie necktie newbie pie pixie prairie
   quickie reverie roadie selfie smoothie sortie sweetie techie tie trie veggie wheelie yuppie
-  aloe backhoe canoe doe floe foe hoe oboe roe sloe throe tiptoe toe woe
-  brioche cliche creche douche pastiche psyche quiche tranche czech eunuch loch
-  crevasse finesse impasse mousse posse annexe muse overuse recluse ruse hypotenuse use
+  aerie baddie bowtie eyrie hottie lassie nightie oldie onesie potpie sharpie talkie
+  flyby layby pty standby tty
+  aloe backhoe canoe doe floe foe hoe oboe roe sloe throe tiptoe toe woe joe mistletoe
+  brioche cliche creche douche pastiche psyche quiche tranche czech eunuch loch cloche mech
+  crevasse finesse impasse mousse posse annexe battleaxe pickaxe muse overuse recluse ruse hypotenuse use
   bayou caribou emu gnu guru haiku impromptu luau sudoku tiramisu tofu tutu
-  caiman cayman doberman german ottoman roman shaman talisman walkman
-  abdomen amen hymen omen stamen mongoose lowlife pumice salve twelve bivalve
+  bijou hindu snafu tabu you yuzu
+  caiman cayman doberman german ottoman roman shaman talisman walkman norman oklahoman
+  abdomen amen hymen omen stamen cyclamen dolmen foramen mongoose lowlife pumice salve twelve bivalve
   """
 
 // Other plurals that are in use. They're understood, but never given.

@@ -16,25 +16,26 @@ const hissing = """
 
 const in_us = """
   us/uses ouse/ouses ause/auses euse/euses fuse/fuses abuse/abuses xcuse/xcuses isuse/isuses
-  eau/eaus eau/eaux menu/menus
+  eau/eaus eau/eaux ieu/ieus menu/menus cpu/cpus
   """
 
-const greek = """
+const classical = """
   se/ses sis/ses ysis/yses thesis/theses genesis/geneses gnosis/gnoses opsis/opses stasis/stases
   chosis/choses rphosis/rphoses eurosis/euroses lerosis/leroses iosis/ioses mbosis/mboses
-  itis/itises polis/polises hedron/hedra
+  otheosis/otheoses itosis/itoses pnosis/pnoses enosis/enoses brosis/broses crosis/croses epsis/epses
+  itis/itises polis/polises hedron/hedra matrix/matrices index/indices
   """
 
 const in_y = """
   y/ies ay/ays ey/eys oy/oys uy/uys quy/quies
-  movie/movies ookie/ookies zombie/zombies calorie/calories
+  movie/movies ookie/ookies zombie/zombies calorie/calories sserie/sseries
   """
 
 const in_o = "o/os o/oes oe/oes shoe/shoes hero/heroes potato/potatoes tomato/tomatoes"
 
 const in_f = """
   elf/elves alf/alves valve/valves wolf/wolves leaf/leaves loaf/loaves thief/thieves
-  knife/knives wife/wives life/lives olive/olives scarf/scarves
+  knife/knives wife/wives life/lives olive/olives alive/alives scarf/scarves
   """
 
 // Irregular nouns that end solid compounds, such as "grandchild" and "salesperson".
@@ -48,9 +49,17 @@ const unchanging = """
   fish/fish deer/deer sheep/sheep ware/ware data/data species/species 's/'s ’s/’s
   """
 
-const ranked = [regular, hissing, in_us, greek, in_y, in_o, in_f, compounded, unchanging].flat_map(
-  listing => parse_pairs(listing)
-)
+const ranked = [
+  regular,
+  hissing,
+  in_us,
+  classical,
+  in_y,
+  in_o,
+  in_f,
+  compounded,
+  unchanging,
+].flat_map(listing => parse_pairs(listing))
 
 pub const rules = Lexicon.of_ranked(ranked)
 

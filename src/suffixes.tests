@@ -9,6 +9,8 @@ const examples = """
   penknife/penknives olive/olives roof/roofs archive/archives woman/women human/humans
   specimen/specimens salesperson/salespeople grandchild/grandchildren dormouse/dormice
   goldfish/goldfish software/software café/cafés
+  keepalive/keepalives midwife/midwives milieu/milieus vcpu/vcpus submatrix/submatrices
+  mitosis/mitoses fibrosis/fibroses nose/noses patisserie/patisseries nursery/nurseries
   """
 
 test "each example reaches either number from either number" {
