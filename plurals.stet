@@ -5,7 +5,7 @@ pub module
 
 import ./src/heads
 import ./src/nouns
-import ./src/phrases { inflect }
+import ./src/phrases { changes_only_head, follows_precedence, inflect }
 import ./src/vocabulary as entries
 
 pub type Inflection = phrases.Inflection
@@ -16,21 +16,30 @@ pub type EntryError = entries.EntryError
 
 // Returns the plural of a phrase. One that's already plural comes back unchanged.
 pub fn plural(phrase: Str, vocabulary: Vocabulary = Vocabulary.new()) -> Inflection {
+  claim changes_only_head(phrase, result) and follows_precedence(result, vocabulary)
+
   inflect(phrase, :plural, vocabulary)[0]
 }
 
 // Returns the likeliest singular of a phrase. One that's already singular comes back unchanged.
 pub fn singular(phrase: Str, vocabulary: Vocabulary = Vocabulary.new()) -> Inflection {
+  claim changes_only_head(phrase, result) and follows_precedence(result, vocabulary)
+
   singulars(phrase, vocabulary)[0]
 }
 
 // Returns every singular of a phrase, likeliest first. There's always at least one.
 pub fn singulars(phrase: Str, vocabulary: Vocabulary = Vocabulary.new()) -> List<Inflection> {
+  claim result.size > 0 and follows_precedence(result[0], vocabulary)
+  claim every answer in result { changes_only_head(phrase, answer) }
+
   inflect(phrase, :singular, vocabulary)
 }
 
 // Returns the form that goes with a count, which is the singular for 1 and -1, and otherwise the
 // plural. The phrase may be given in either number, and the count isn't added to it.
 pub fn for_count(phrase: Str, count: Int, vocabulary: Vocabulary = Vocabulary.new()) -> Inflection {
+  claim changes_only_head(phrase, result) and follows_precedence(result, vocabulary)
+
   if count is 1 | -1 { singular(phrase, vocabulary) } else { plural(phrase, vocabulary) }
 }

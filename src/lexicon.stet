@@ -17,6 +17,8 @@ pub type Lexicon {
   // The size of the longest form, in bytes.
   pub readonly longest: Size = 0,
 }
+  claim every singular, _ in @plural_of { singular.size <= @longest }
+  claim every plural, singulars in @singulars_of { plural.size <= @longest and singulars.size > 0 }
 
 pub fn Lexicon.new() -> Lexicon { Lexicon {} }
 
@@ -29,6 +31,12 @@ pub fn Lexicon.of_ranked(pairs: [Pair]) -> Lexicon {
 
 // Adds a pair, which outranks the earlier ones in both directions.
 pub fn Lexicon.add(edit self, singular: Str, plural: Str) {
+  claim @find(singular, :plural).first() is some(pair) and pair.plural == plural
+  claim @find(plural, :singular).first() is some(pair) and pair.singular == singular
+  claim every form: Text {
+    if (old self).knows(form) { @knows(form) }
+  }
+
   @longest = max(@longest, max(singular.size, plural.size))
   @plural_of[singular] = plural
   edit singulars = @singulars_of.get_or_insert(plural, [])
@@ -41,6 +49,9 @@ pub fn Lexicon.knows(self, form: Str) -> Bool { @plural_of.has(form) or @singula
 // Returns the pairs that put `form` in the wanted number, best first. If it's only known to have
 // that number already, the result is one pair that says so.
 pub fn Lexicon.find(self, form: Str, wanted: Number) -> List<Pair> {
+  claim result.is_empty() == not @knows(form)
+  claim every pair in result { pair.singular == form or pair.plural == form }
+
   as_singular: List<Pair> = match @plural_of.get(form) {
     some(plural) => [Pair { singular: form, plural }]
     none => []
@@ -57,8 +68,15 @@ pub fn Lexicon.find(self, form: Str, wanted: Number) -> List<Pair> {
   }
 }
 
+pub spec fn Lexicon.knows_ending(self, word: Str, at: Int) -> Bool {
+  0 <= at <= word.size and word.is_boundary(at) and @knows(word[at..])
+}
+
 // Returns where the longest known ending of `word` starts.
 pub fn Lexicon.find_longest_ending(self, word: Str) -> Int? {
+  claim if result is some(start) { 0 <= start <= word.size and @knows_ending(word, start) }
+  claim every at in 0..(result else (word.size + 1)) { not @knows_ending(word, at) }
+
   for at in max(0, word.size - @longest)..word.size + 1 {
     if word.is_boundary(at) and @knows(word[at..]) { return at }
   }

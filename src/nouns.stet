@@ -38,6 +38,17 @@ pub data Form { word: Text, rule: Rule }
 
 // Returns the forms that a word has in the wanted number, best first, in its own style of capitals.
 pub fn forms(word: Str, wanted: Number, vocabulary: Vocabulary) -> List<Form> {
+  spec is_entered = vocabulary.knows(key_of(word))
+  spec is_listed = exceptions.listed.knows(key_of(word))
+
+  claim result.size > 0
+  claim (result[0].rule is :user_entry) == is_entered
+  claim if is_entered { result[0].word == vocabulary.forms(word, wanted)[0] }
+  claim (result[0].rule is :exception | :uncountable) == (is_listed and not is_entered)
+  claim every form in result {
+    if form.rule is :suffix(_, _) { not is_entered and not is_listed }
+  }
+
   own = vocabulary.forms(word, wanted).map(form => Form { word: form, rule: :user_entry })
   listed = listed_forms(word, wanted)
 

@@ -22,7 +22,33 @@ pub Inflection is Shown {
   fn text(self) -> Text { @text }
 }
 
+// The answer's head is where it says in the phrase, and the text on each side of it is kept.
+pub spec fn changes_only_head(phrase: Str, answer: Inflection) -> Bool {
+  (given, text) = (phrase.bytes, answer.text.bytes)
+  (start, end) = (answer.head_at, answer.head_at + answer.head.size)
+  after = given.size - end
+  after >= 0
+    and text.size >= start + after
+    and given[start..end] == answer.head.bytes
+    and text[..start] == given[..start]
+    and text[text.size - after..] == given[end..]
+}
+
+// A head that the user has entered gets an entry, and a listed one never gets a weaker rule.
+pub spec fn follows_precedence(answer: Inflection, vocabulary: Vocabulary) -> Bool {
+  key = words.key_of(answer.head)
+  match answer.rule {
+    :user_entry | :no_word => true
+    :exception | :uncountable => not vocabulary.knows(key)
+    :acronym | :suffix(_, _) => not vocabulary.knows(key) and not exceptions.listed.knows(key)
+  }
+}
+
 pub fn inflect(phrase: Str, wanted: Number, vocabulary: Vocabulary) -> List<Inflection> {
+  claim result.size > 0
+  claim every answer in result { changes_only_head(phrase, answer) }
+  claim follows_precedence(result[0], vocabulary)
+
   all_words = words.split(phrase)
   if all_words.is_empty() {
     return [
@@ -52,6 +78,8 @@ fn inflected_part(phrase: Str, word: Word, vocabulary: Vocabulary) -> Word {
 }
 
 fn replace_head(phrase: Str, word: Word, form: Form, head_rule: HeadRule) -> Inflection {
+  claim changes_only_head(phrase, result)
+
   Inflection {
     text: phrase[..word.start] + form.word + phrase[word.end..],
     rule: form.rule,

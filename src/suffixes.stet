@@ -65,8 +65,18 @@ pub const rules = Lexicon.of_ranked(ranked)
 
 pub data Applied { word: Text, rule: Pair }
 
+spec fn is_longest_ending(word: Str, ending: Str) -> Bool {
+  start = word.size - ending.size
+  rules.knows_ending(word, start)
+    and word[start..] == ending
+    and every at in 0..start { not rules.knows_ending(word, at) }
+}
+
 // Puts a word that's in lower case in the wanted number.
 pub fn apply(word: Str, wanted: Number) -> Applied {
+  // The rule is for an ending of the word, and no rule is for a longer one.
+  claim is_longest_ending(word, result.rule.singular) or is_longest_ending(word, result.rule.plural)
+
   at = rules.find_longest_ending(word) else panic("the empty ending matches every word")
   rule = rules.find(word[at..], wanted)[0]
   Applied { word: word[..at] + rule.form(wanted), rule }

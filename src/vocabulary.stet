@@ -32,6 +32,8 @@ pub fn Vocabulary.new() -> Vocabulary { Vocabulary {} }
 // shares one of its forms. The word in which a phrase's forms differ is its head. To add an
 // acronym, write its ending in lower case, as in `add("NASA", "NASAs")`.
 pub fn Vocabulary.add(edit self, singular: Str, plural: Str) fails EntryError {
+  claim if fails { identical(self, old self) }
+
   (one, many) = (words.split(singular), words.split(plural))
   if one.is_empty() or many.is_empty() { fail :no_word }
   if one.size != many.size { fail :not_one_head }
