@@ -23,8 +23,8 @@ const prepositions = word_set("""
 // The word after one of these is part of the name, as in "the on switch" and "the accused".
 const determiners = word_set("a an the my your his her its our their each every")
 
-// A verb and its particle act as one word, as in "sign in page".
-const phrasal_verbs = Set.of([
+// These pairs act as one word, as in "sign in page" and "how to guide".
+const bound_pairs = Set.of([
   ("add", "on"),
   ("built", "in"),
   ("check", "in"),
@@ -43,6 +43,9 @@ const phrasal_verbs = Set.of([
   ("signed", "in"),
   ("trade", "in"),
   ("walk", "in"),
+  ("how", "to"),
+  ("out", "of"),
+  ("up", "to"),
 ])
 
 // Adjectives and participles that follow their noun. Those in -ed don't have to be listed.
@@ -50,6 +53,12 @@ const modifiers = word_set("""
   ago apparent available bought chosen designate done due elect emeritus errant found given hidden
   incarnate known lost made missing overdue paid payable pending presumptive receivable remaining
   seen sent shown sold spent taken used written
+  """)
+
+// These belong to the modifier or preposition after them, as in "page not found".
+const adverbs = word_set("""
+  already automatically being currently first just last manually never newly not previously
+  recently still successfully yet
   """)
 
 const nouns_in_ed = word_set("""
@@ -114,8 +123,8 @@ fn starts_complement(words: [Word], at: Int) -> Bool {
 
   (before, word, after) = (words[at - 1].key, words[at].key, words[at + 1].key)
   if determiners.has(before) and at == 1 { return false }
-  if phrasal_verbs.has((before, word)) { return determiners.has(after) }
-  prepositions.has(word)
+  if bound_pairs.has((before, word)) { return determiners.has(after) }
+  prepositions.has(word) or word == "out" and after == "of"
 }
 
 fn is_modifier(words: [Word], at: Int, vocabulary: Vocabulary) -> Bool {
@@ -124,6 +133,7 @@ fn is_modifier(words: [Word], at: Int, vocabulary: Vocabulary) -> Bool {
   word = words[at].key
   if determiners.has(words[at - 1].key) and at == 1 { return false }
   if vocabulary.knows(word) { return false }
+  if adverbs.has(word) { return at < words.size - 1 and not words[at].is_hyphenated }
   modifiers.has(word) or is_participle(word) or is_french_complement(word)
 }
 

@@ -67,3 +67,13 @@ test "every listed compound works in both directions" {
     expect_head(compound.keys.join(separator), many.join(separator), :compound)
   }
 }
+
+test "an adverb goes with what follows it" {
+  expect_head("page not found", "pages not found", :before_modifier)
+  expect_head("file recently changed", "files recently changed", :before_modifier)
+  expect_head("item not in stock", "items not in stock", :before_modifier)
+  expect_head("item out of stock", "items out of stock", :before_preposition)
+  expect_head("out of office reply", "out of office replies", :last_word)
+  expect_head("forget-me-not in a vase", "forget-me-nots in a vase", :before_preposition)
+  expect_head("family invited", "families invited", :before_modifier)
+}
