@@ -86,6 +86,8 @@ pub fn Lexicon.find_longest_ending(self, word: Str) -> Int? {
 
 // Reads a built-in table, in which each pair is written as "singular/plural".
 pub fn parse_pairs(listing: Str) -> List<Pair> {
+  require listing.words().all(item => item.has('/'))
+
   listing.words().map(item => {
     (singular, plural) = item.cut('/')
     Pair { singular, plural: plural else panic("each listed pair has a slash") }
