@@ -13,3 +13,19 @@
 5. An uncountable noun comes back unchanged.
 6. When a plural has several singulars, I'm offered all of them, once each, with the best first.
 7. Any text gets an answer, and the rule that's named is the one that gave it.
+
+## Other rules that a user would notice
+- Each noun has one plural. Other accepted ones, such as "formulae" and "indexes", are understood but never given.
+- Only exceptions and entries give several singulars. A suffix rule gives its one best guess.
+- "Data" is uncountable, so its first singular is "data", and "datum" is its second.
+- Nouns with no singular, such as "scissors", count as uncountable.
+- An entry's singular comes before the built-in ones for that word, which are still offered. They aren't if the entry leaves the word unchanged, or is for several words.
+- When a later entry replaces a plural, the earlier plural is still understood.
+- An entry for a phrase matches whatever separates its words, and only where it includes the word that would otherwise be the head.
+- A word in the vocabulary is taken for a noun, and never for a modifier.
+- Articles and verbs aren't made to agree, so "a box" becomes "a boxes".
+- Spaces, hyphens, underscores and slashes all separate words. A name in camel case is inflected by its last part, unless it's listed whole.
+- Words in brackets at the end of a phrase are passed over, as in "files (optional)".
+- An acronym's ending is small even among capitals, as in "USER IDs". "IDS", "CD's" and "1990's" are understood as plurals.
+- A head that's a possessive, such as "baker's", is unchanged.
+- Accents have to match: an entry with "é" doesn't match "e", or "e" followed by a combining accent.
