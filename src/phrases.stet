@@ -38,7 +38,8 @@ pub spec fn changes_only_head(phrase: Str, answer: Inflection) -> Bool {
 pub spec fn follows_precedence(answer: Inflection, vocabulary: Vocabulary) -> Bool {
   key = words.key_of(answer.head)
   match answer.rule {
-    :user_entry | :no_word => true
+    :user_entry => true
+    :no_word => answer.head.is_empty()
     :exception | :uncountable => not vocabulary.knows(key)
     :acronym | :suffix(_, _) => not vocabulary.knows(key) and not exceptions.listed.knows(key)
   }
