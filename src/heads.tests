@@ -1,4 +1,4 @@
-import ../plurals { plural, singular }
+import ../plurals { for_count, plural, singular }
 
 // Expects either form to lead to both, with the head found by the given rule.
 fn expect_head(one: Str, many: Str, rule: HeadRule) {
@@ -76,4 +76,42 @@ test "an adverb goes with what follows it" {
   expect_head("out of office reply", "out of office replies", :last_word)
   expect_head("forget-me-not in a vase", "forget-me-nots in a vase", :before_preposition)
   expect_head("family invited", "families invited", :before_modifier)
+}
+
+test "a state at the end describes the noun before it" {
+  expect_head("item left", "items left", :before_modifier)
+  expect_head("User Online", "Users Online", :before_modifier)
+  expect_head("JOB_RUNNING", "JOBS_RUNNING", :before_modifier)
+  expect_head("year old", "years old", :before_modifier)
+  expect_head("order placed online", "orders placed online", :before_modifier)
+  expect_head("user still online", "users still online", :before_modifier)
+  expect for_count("items left", 1).text == "item left"
+  expect for_count("items left", 3).text == "items left"
+}
+
+test "a participle takes its particle with it" {
+  expect_head("user signed in", "users signed in", :before_modifier)
+  expect_head("user signed-in", "users signed-in", :before_modifier)
+  expect_head("person signed up today", "people signed up today", :before_modifier)
+  expect_head("ticket sold out", "tickets sold out", :before_modifier)
+  expect_head("light left on", "lights left on", :before_modifier)
+}
+
+test "two descriptions may be joined" {
+  expect_head("file added or removed", "files added or removed", :before_modifier)
+  expect_head("user signed in and not away", "users signed in and not away", :before_modifier)
+}
+
+test "a state that follows no noun is the head, and one in front of a noun isn't" {
+  expect_head("five-year-old", "five-year-olds", :last_word)
+  expect_head("left turn", "left turns", :last_word)
+  expect_head("open ticket", "open tickets", :last_word)
+  expect_head("signed in user", "signed in users", :last_word)
+  expect_head("scheduled check in", "scheduled check ins", :last_word)
+  expect_head("drop off", "drop offs", :last_word)
+  expect_head("open", "opens", :last_word)
+  expect_head("the left", "the lefts", :last_word)
+  expect_head("signed in", "signed ins", :last_word)
+  expect_head("right or left", "right or lefts", :last_word)
+  expect_head("active or inactive", "active or inactives", :last_word)
 }

@@ -68,6 +68,21 @@ test "an entry works inside a built-in compound, and where it looks like a modif
   expect_entry("red coped", "red copeds", vocabulary)
 }
 
+test "an entry beats a state, whether it's for a word or a phrase" {
+  expect_entry("email open", "email opens", vocabulary_of([("open", "opens")]))
+  expect_entry("user signed in", "user signed ins", vocabulary_of([("in", "ins")]))
+
+  vocabulary = vocabulary_of([
+    ("checked out", "checked outs"),
+    ("lost and found", "lost and founds"),
+    ("user online", "userz online"),
+  ])
+
+  expect_entry("book checked out", "book checked outs", vocabulary)
+  expect_entry("school lost and found", "school lost and founds", vocabulary)
+  expect_entry("user online or away", "userz online or away", vocabulary)
+}
+
 test "a refused entry changes nothing" {
   var vocabulary = Vocabulary.new()
   expect vocabulary.add("cow", "") fails :no_word
