@@ -1,0 +1,106 @@
+// Labels that are built around a known noun, so that the right answer doesn't come from the code.
+// For the same reason, the words are written out here and not read from the package's lists.
+import plurals { Vocabulary, plural, singular }
+
+table Noun | one: Str           | many: Str {
+  regular  | "item"             | "items"
+  in_y     | "category"         | "categories"
+  listed   | "person"           | "people"
+  in_law   | "mother-in-law"    | "mothers-in-law"
+  general  | "attorney general" | "attorneys general"
+  age      | "five-year-old"    | "five-year-olds"
+}
+
+table Opening | spelling: Str {
+  nothing     | ""
+  article     | "the "
+  state       | "open "
+  particle    | "signed in "
+  joined      | "added or removed "
+}
+
+table Closing | spelling: Str {
+  nothing     | ""
+  preposition | " in a queue"
+  brackets    | " (optional)"
+  stop        | "."
+}
+
+type Style = lower | upper | snake | constant
+
+data Frame { opening: Opening, closing: Closing, style: Style }
+
+fn Frame.around(self, middle: Str) -> Text {
+  label = "{@opening.spelling}{middle}{@closing.spelling}"
+  match @style {
+    :lower => label
+    :upper => label.upper_ascii()
+    :snake => label.replace(" ", "_")
+    :constant => label.replace(" ", "_").upper_ascii()
+  }
+}
+
+// Expects either form to lead to both.
+fn expect_pair(one: Str, many: Str, vocabulary: Vocabulary = Vocabulary.new()) {
+  for given in [one, many] {
+    expect plural(given, vocabulary).text == many
+    expect singular(given, vocabulary).text == one
+  }
+}
+
+const states = """
+  left open online offline active inactive unread running failing passing waiting going attending
+  won late old away today yesterday
+  """
+
+const with_particles: List<Text> = ["signed", "checked", "paid"].flat_map(participle => {
+  ["in", "out", "up", "down", "on", "off"].map(particle => "{participle} {particle}")
+})
+
+const descriptions = "{states} changed pending".words().map(word => "{word}") + with_particles
+
+type Description = Int where 0 <= it < 39
+
+expect descriptions.size == 39
+
+table Link    | spelling: Str {
+  space       | " "
+  both        | " and "
+  either      | " or "
+  adverb      | " still "
+  with_adverb | " and not "
+}
+
+test "the noun changes, whatever descriptions follow it" (
+  frame: Frame,
+  noun: Noun,
+  first: Description,
+  others: List<(Link, Description)>,
+) {
+  var ending = " {descriptions[first]}"
+  for (link, other) in others { ending += link.spelling + descriptions[other] }
+  expect_pair(frame.around(noun.one + ending), frame.around(noun.many + ending))
+}
+
+test "the noun changes before any two descriptions" {
+  for first in descriptions {
+    for second in descriptions {
+      for link in [" ", " and ", " or "] {
+        expect_pair("user {first}{link}{second}", "users {first}{link}{second}")
+      }
+    }
+  }
+}
+
+test "a state is the head if it's alone, joined by a hyphen or entered" {
+  for state in states.words() {
+    expect_pair(state, "{state}s")
+    expect_pair("user-{state}", "user-{state}s")
+
+    for entry in ["{state}", "daily {state}"] {
+      var vocabulary = Vocabulary.new()
+      vocabulary.add(entry, "{entry}z")
+      expect_pair("user daily {state}", "user daily {state}z", vocabulary)
+    }
+  }
+}
