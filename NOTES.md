@@ -2,8 +2,6 @@
 
 ## Open questions
 - **Is "SLUG" an acronym, or a word in capitals?** The spec asks for both "URLs" and "CATEGORIES", and spelling can't always tell. A word in capitals counts as an ordinary word, unless it's a listed acronym or couldn't be an English word.
-- **May a user's entry change two words,** as in "femmes fatales"? The spec says that only the head word changes, so such an entry is refused.
-- **What if the phrase already has the number that's asked for?** It comes back unchanged. The price is that an unlisted singular that looks plural, such as "Jones", needs an entry.
 
 ## Rules that must always hold
 1. My own entry beats a built-in exception, which beats the longest matching suffix rule.
@@ -15,6 +13,7 @@
 7. Any text gets an answer, and the rule that's named is the one that gave it.
 
 ## Other rules that a user would notice
+- A phrase that already has the wanted number comes back unchanged, so an unlisted singular that looks plural, such as "Jones", needs an entry.
 - Each noun has one plural. Other accepted ones, such as "formulae" and "indexes", are understood but never given.
 - Only exceptions and entries give several singulars. A suffix rule gives its one best guess.
 - "Data" is uncountable, so its first singular is "data", and "datum" is its second.
@@ -22,7 +21,9 @@
 - An entry's singular comes before the built-in ones for that word, which are still offered. They aren't if the entry leaves the word unchanged, or is for several words.
 - When a later entry replaces a plural, the earlier plural is still understood.
 - An entry for a phrase matches whatever separates its words, and only where it includes the word that would otherwise be the head.
-- A word in the vocabulary is taken for a noun, and never for a modifier.
+- A word in the vocabulary is taken for a noun, and never for a description. A state, a particle, "and" or "or" is also kept as the head where an entry for a phrase includes it.
+- An irregular participle takes a particle too, as in "tickets sold out" and "lights left on".
+- A phrase's first word is never a description, so "signed in" becomes "signed ins". "And" and "or" only join two descriptions, so the head of "right or left" is "left".
 - Articles and verbs aren't made to agree, so "a box" becomes "a boxes".
 - Spaces, hyphens, underscores and slashes all separate words. A name in camel case is inflected by its last part, unless it's listed whole.
 - Words in brackets at the end of a phrase are passed over, as in "files (optional)".

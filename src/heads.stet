@@ -7,7 +7,7 @@ import ./words { Word, word_set }
 pub type HeadRule =
   | last_word           // As in "product category".
   | before_preposition  // As in "point of view" and "mother-in-law".
-  | before_modifier     // As in "president-elect", "file changed" and "file (optional)".
+  | before_modifier     // As in "president-elect", "item left" and "file (optional)".
   | compound            // It's in a built-in compound, such as "attorney general".
   | user_entry          // It's in a phrase in the caller's vocabulary.
 
@@ -48,12 +48,29 @@ const bound_pairs = Set.of([
   ("up", "to"),
 ])
 
-// Adjectives and participles that follow their noun. Those in -ed don't have to be listed.
+// Adjectives that follow their noun.
 const modifiers = word_set("""
-  ago apparent available bought chosen designate done due elect emeritus errant found given hidden
-  incarnate known lost made missing overdue paid payable pending presumptive receivable remaining
-  seen sent shown sold spent taken used written
+  ago apparent available designate due elect emeritus errant incarnate missing overdue payable
+  pending presumptive receivable remaining
   """)
+
+// Participles follow their noun too. These are the ones whose spelling doesn't show it.
+const participles = word_set("""
+  bought chosen done found given hidden known lost made paid seen sent shown sold spent taken used
+  written
+  """)
+
+// These also follow their noun, but they're the head if a hyphen joins them to the word before, as
+// in "five-year-old".
+const states = word_set("""
+  active attending away failing going inactive late left offline old online open passing running
+  today unread waiting won yesterday
+  """)
+
+// One of these makes a state of the participle before it, as in "user signed in".
+const particles = word_set("down in off on out up")
+
+const conjunctions = word_set("and or")
 
 // These belong to the modifier or preposition after them, as in "page not found".
 const adverbs = word_set("""
@@ -103,10 +120,8 @@ fn find_by_grammar(words: [Word], vocabulary: Vocabulary) -> Head {
     }
   }
 
-  while head.index > 0
-      and (words[head.index].depth > outer_depth or is_modifier(words, head.index, vocabulary)) {
-    head = Head { index: head.index - 1, rule: :before_modifier }
-  }
+  described = skip_descriptions(words, head.index, outer_depth, vocabulary)
+  if described < head.index { head = Head { index: described, rule: :before_modifier } }
 
   var first = head.index
   while first > 0 and words[first].is_hyphenated { first -= 1 }
@@ -115,6 +130,33 @@ fn find_by_grammar(words: [Word], vocabulary: Vocabulary) -> Head {
   }
 
   head
+}
+
+// Goes back from the word at `last`, over any modifiers and states, to the noun that they describe.
+fn skip_descriptions(words: [Word], last: Size, outer_depth: Size, vocabulary: Vocabulary) -> Size {
+  before_modifiers = skip_modifiers(words, last, outer_depth, vocabulary)
+  var at = before_modifiers
+  while at > 0 {
+    is_conjunction = at < last and conjunctions.has(words[at].key)
+    if not is_conjunction and not ends_state(words, at, vocabulary) { break }
+    if vocabulary.has_entry_at(words, at) { break }
+
+    // In "right or left", there's no noun for the state to describe.
+    if is_conjunction and not ends_description(words, at - 1, vocabulary) {
+      return before_modifiers
+    }
+
+    at = skip_modifiers(words, at - 1, outer_depth, vocabulary)
+  }
+
+  at
+}
+
+// Goes back from the word at `last`, over modifiers and whatever is in brackets.
+fn skip_modifiers(words: [Word], last: Size, outer_depth: Size, vocabulary: Vocabulary) -> Size {
+  var at = last
+  while at > 0 and (words[at].depth > outer_depth or is_modifier(words, at, vocabulary)) { at -= 1 }
+  at
 }
 
 // Returns true if the word at `at` starts a part like "of view", which describes the word before.
@@ -127,17 +169,35 @@ fn starts_complement(words: [Word], at: Int) -> Bool {
   prepositions.has(word) or word == "out" and after == "of"
 }
 
-fn is_modifier(words: [Word], at: Int, vocabulary: Vocabulary) -> Bool {
-  require 0 < at < words.size
+fn ends_description(words: [Word], at: Size, vocabulary: Vocabulary) -> Bool {
+  is_modifier(words, at, vocabulary) or ends_state(words, at, vocabulary)
+}
+
+// Returns true at "online", and at the "in" of "signed in".
+fn ends_state(words: [Word], at: Size, vocabulary: Vocabulary) -> Bool {
+  if is_surely_noun(words, at, vocabulary) { return false }
+  if states.has(words[at].key) { return not words[at].is_hyphenated }
+  if not particles.has(words[at].key) or is_surely_noun(words, at - 1, vocabulary) { return false }
+
+  before = words[at - 1].key
+  is_participle(before) or before is "left" | "won"
+}
+
+fn is_modifier(words: [Word], at: Size, vocabulary: Vocabulary) -> Bool {
+  if is_surely_noun(words, at, vocabulary) { return false }
 
   word = words[at].key
-  if determiners.has(words[at - 1].key) and at == 1 { return false }
-  if vocabulary.knows(word) { return false }
   if adverbs.has(word) { return at < words.size - 1 and not words[at].is_hyphenated }
   modifiers.has(word) or is_participle(word) or is_french_complement(word)
 }
 
+// A word is a noun if it's in the vocabulary, or if there's nothing before it to describe.
+fn is_surely_noun(words: [Word], at: Size, vocabulary: Vocabulary) -> Bool {
+  at == 0 or at == 1 and determiners.has(words[0].key) or vocabulary.knows(words[at].key)
+}
+
 fn is_participle(word: Str) -> Bool {
+  if participles.has(word) { return true }
   word.size > 4 and word.ends_with("ed") and not word.ends_with("eed") and not nouns_in_ed.has(word)
 }
 

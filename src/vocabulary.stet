@@ -77,9 +77,9 @@ internal fn Vocabulary.forms(self, word: Str, wanted: Number) -> List<Text> {
 // A new spelling for the word at `index`.
 internal data Change { index: Size, word: Text }
 
-// Finds the longest entry of several words that includes the word at `head`, and returns the
-// changes that it offers, latest first. An entry that doesn't include that word only describes the
-// head, as "attorney general" does in "attorney general election".
+// Returns the changes that the longest entry of several words offers, latest first, if one includes
+// the word at `head`. An entry that doesn't include that word only describes the head, as "attorney
+// general" does in "attorney general election".
 internal fn Vocabulary.phrase_changes(
   self,
   phrase: Str,
@@ -87,22 +87,31 @@ internal fn Vocabulary.phrase_changes(
   head: Size,
   wanted: Number,
 ) -> List<Change> {
-  for size in reverse @phrase_sizes {
-    for start in max(0, head - size + 1)..min(head, all_words.size - size) + 1 {
-      span = all_words[start..start + size]
-      pairs = @entries.find(phrase_key(span), wanted)
-      if pairs.is_empty() { continue }
+  (start, end) = @find_phrase(all_words, head) else return []
+  span = all_words[start..end]
+  @entries.find(phrase_key(span), wanted).map(pair => {
+    at = changed_word(pair) else (head - start)
+    form = pair.form(wanted).split(' ').get(at) else panic("both forms have the span's size")
+    word = restyle(span[at].spelling(phrase), form, is_acronym: @acronyms.has(pair.singular))
+    Change { index: start + at, word }
+  })
+}
 
-      return pairs.map(pair => {
-        at = changed_word(pair) else (head - start)
-        form = pair.form(wanted).split(' ').get(at) else panic("both forms have `size` words")
-        word = restyle(span[at].spelling(phrase), form, is_acronym: @acronyms.has(pair.singular))
-        Change { index: start + at, word }
-      })
+// Returns true if an entry, of one word or of several, includes the word at `index`.
+internal fn Vocabulary.has_entry_at(self, all_words: [Word], index: Size) -> Bool {
+  @knows(all_words[index].key) or @find_phrase(all_words, index) is not none
+}
+
+// Finds the start and the end of the longest entry of several words that includes the one at
+// `index`.
+fn Vocabulary.find_phrase(self, all_words: [Word], index: Size) -> (Size, Size)? {
+  for size in reverse @phrase_sizes {
+    for start in max(0, index - size + 1)..min(index, all_words.size - size) + 1 {
+      if @knows(phrase_key(all_words[start..start + size])) { return (start, start + size) }
     }
   }
 
-  []
+  none
 }
 
 // Returns none for an uncountable entry.
