@@ -115,3 +115,18 @@ test "a state that follows no noun is the head, and one in front of a noun isn't
   expect_head("right or left", "right or lefts", :last_word)
   expect_head("active or inactive", "active or inactives", :last_word)
 }
+
+test "a preposition between a word and its repeat is read as if it had hyphens" {
+  expect_head("face to face meeting", "face to face meetings", :last_word)
+  expect_head("End to end test", "End to end tests", :last_word)
+  expect_head(
+    "one on one meeting with a client",
+    "one on one meetings with a client",
+    :before_preposition,
+  )
+  expect_head("friend of friend", "friends of friend", :before_preposition)
+}
+
+test "a word that starts a clause doesn't join a repeat" {
+  expect_head("file that file owners share", "files that file owners share", :before_preposition)
+}
