@@ -104,3 +104,41 @@ test "a state is the head if it's alone, joined by a hyphen or entered" {
     }
   }
 }
+
+// These have each part that a word can play in choosing the head.
+table Sample | spelling: Str {
+  noun       | "end"
+  plural     | "Tests"
+  face       | "face"
+  one        | "one"
+  sign       | "sign"
+  signed     | "signed"
+  state      | "old"
+  adverb     | "not"
+  article    | "the"
+  and_word   | "and"
+  of         | "of"
+}
+
+type Preposition = to | on | by | of | after | vs
+
+fn spelled(samples: [Sample]) -> Text { samples.map(sample => sample.spelling).join(" ") }
+
+test "a repeated word has the head that it would have with hyphens" (
+  before: List<Sample>,
+  repeated: Sample,
+  preposition: Preposition,
+  after: List<Sample>,
+  closing: Closing,
+) {
+  word = repeated.spelling
+  three = [word, preposition.name, word.upper_ascii()[..]]
+  spaced = plural("{spelled(before)} {three.join(" ")} {spelled(after)}{closing.spelling}")
+  hyphenated = plural("{spelled(before)} {three.join("-")} {spelled(after)}{closing.spelling}")
+  expect spaced.head_at == hyphenated.head_at and spaced.head_rule == hyphenated.head_rule
+}
+
+test "the noun changes after a repeated word" (frame: Frame, noun: Noun, preposition: Preposition) {
+  repeat = "step {preposition.name} step"
+  expect_pair(frame.around("{repeat} {noun.one}"), frame.around("{repeat} {noun.many}"))
+}
