@@ -13,12 +13,14 @@ pub type HeadRule =
 
 pub data Head { index: Size, rule: HeadRule }
 
-// These include the words that start a clause, since they end the head's part in the same way.
 const prepositions = word_set("""
   about above across after against along among around as at before behind below beneath beside
   between beyond by during for from in into near of on onto over per through to toward towards
-  under until upon versus via vs with within without à de du that which who whose
+  under until upon versus via vs with within without à de du
   """)
+
+// These start a clause, which ends the head's part as a preposition does.
+const relatives = word_set("that which who whose")
 
 // The word after one of these is part of the name, as in "the on switch" and "the accused".
 const determiners = word_set("a an the my your his her its our their each every")
@@ -113,7 +115,7 @@ fn find_by_grammar(words: [Word], vocabulary: Vocabulary) -> Head {
 
   // A preposition inside hyphens doesn't count yet, since "end-of-line marker" is a marker.
   for at in 1..words.size - 1 {
-    stands_alone = not words[at].is_hyphenated and not words[at + 1].is_hyphenated
+    stands_alone = not is_joined(words, at) and not is_joined(words, at + 1)
     if stands_alone and words[at].depth == outer_depth and starts_complement(words, at) {
       head = Head { index: at - 1, rule: :before_preposition }
       break
@@ -124,12 +126,24 @@ fn find_by_grammar(words: [Word], vocabulary: Vocabulary) -> Head {
   if described < head.index { head = Head { index: described, rule: :before_modifier } }
 
   var first = head.index
-  while first > 0 and words[first].is_hyphenated { first -= 1 }
+  while first > 0 and is_joined(words, first) { first -= 1 }
   for at in first + 1..head.index {
     if starts_complement(words, at) { return Head { index: at - 1, rule: :before_preposition } }
   }
 
   head
+}
+
+// Returns true if a hyphen joins a word to the one before. "End to end" is read as "end-to-end".
+fn is_joined(words: [Word], at: Size) -> Bool {
+  words[at].is_hyphenated or links_repeat(words, at) or links_repeat(words, at - 1)
+}
+
+// Returns true if there's a preposition at `at`, with the same word on both sides.
+fn links_repeat(words: [Word], at: Int) -> Bool {
+  0 < at < words.size - 1
+    and words[at - 1].key == words[at + 1].key
+    and prepositions.has(words[at].key)
 }
 
 // Goes back from the word at `last`, over any modifiers and states, to the noun that they describe.
@@ -166,7 +180,7 @@ fn starts_complement(words: [Word], at: Int) -> Bool {
   (before, word, after) = (words[at - 1].key, words[at].key, words[at + 1].key)
   if determiners.has(before) and at == 1 { return false }
   if bound_pairs.has((before, word)) { return determiners.has(after) }
-  prepositions.has(word) or word == "out" and after == "of"
+  prepositions.has(word) or relatives.has(word) or word == "out" and after == "of"
 }
 
 fn ends_description(words: [Word], at: Size, vocabulary: Vocabulary) -> Bool {
@@ -176,7 +190,7 @@ fn ends_description(words: [Word], at: Size, vocabulary: Vocabulary) -> Bool {
 // Returns true at "online", and at the "in" of "signed in".
 fn ends_state(words: [Word], at: Size, vocabulary: Vocabulary) -> Bool {
   if is_surely_noun(words, at, vocabulary) { return false }
-  if states.has(words[at].key) { return not words[at].is_hyphenated }
+  if states.has(words[at].key) { return not is_joined(words, at) }
   if not particles.has(words[at].key) or is_surely_noun(words, at - 1, vocabulary) { return false }
 
   before = words[at - 1].key
@@ -187,7 +201,7 @@ fn is_modifier(words: [Word], at: Size, vocabulary: Vocabulary) -> Bool {
   if is_surely_noun(words, at, vocabulary) { return false }
 
   word = words[at].key
-  if adverbs.has(word) { return at < words.size - 1 and not words[at].is_hyphenated }
+  if adverbs.has(word) { return at < words.size - 1 and not is_joined(words, at) }
   modifiers.has(word) or is_participle(word) or is_french_complement(word)
 }
 
