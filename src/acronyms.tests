@@ -35,6 +35,41 @@ test "a word in capitals isn't taken for an acronym" {
   expect plural("pin").rule is :suffix(_, _)
 }
 
+test "a head in capitals beside small letters is an acronym, if it would only add S" {
+  for (one, many) in [
+    ("new ETF", "new ETFs"),
+    ("Open PO", "Open POs"),
+    ("EV for sale", "EVs for sale"),
+    ("big CAT", "big CATs"),
+    ("my newETF", "my newETFs"),
+  ] {
+    for given in [one, many] {
+      expect plural(given).text == many and plural(given).rule is :acronym
+      expect singular(given).text == one and singular(given).rule is :acronym
+    }
+  }
+}
+
+test "any other head in capitals keeps its rule" {
+  for (one, many) in [
+    ("big CITY", "big CITIES"),
+    ("big BOX", "big BOXES"),
+    ("new CHILD", "new CHILDREN"),
+    ("big PIE", "big PIES"),
+    ("NEW ETF", "NEW ETFS"),
+    ("2 ETF", "2 ETFS"),
+    ("ETF", "ETFS"),
+    ("newETF", "newETFS"),
+  ] {
+    for given in [one, many] {
+      expect plural(given).text == many and plural(given).rule is not :acronym
+      expect singular(given).text == one and singular(given).rule is not :acronym
+    }
+  }
+
+  expect plural("new ETFS").text == "new ETFS" and singular("new ETFS").text == "new ETF"
+}
+
 test "other ways to write an ending are understood" {
   for pair in parse_pairs("CD/CD's CD/CD’s 1990/1990's 747/747s Ph.D./Ph.D.s NASA/NASAs") {
     expect singular(pair.plural).text == pair.singular

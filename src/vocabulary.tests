@@ -40,6 +40,10 @@ test "an entry can be an acronym, or stop being one" {
   expect_entry("NASA", "NASAS", vocabulary)
 }
 
+test "an entry beats the guess that a head in capitals is an acronym" {
+  expect_entry("big CAT", "big CATS", vocabulary_of([("cat", "cats")]))
+}
+
 test "an uncountable entry comes back unchanged, with nothing else on offer" {
   var vocabulary = Vocabulary.new()
   noun = each("Pokémon", "axes", "child")
