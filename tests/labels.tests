@@ -142,3 +142,37 @@ test "the noun changes after a repeated word" (frame: Frame, noun: Noun, preposi
   repeat = "step {preposition.name} step"
   expect_pair(frame.around("{repeat} {noun.one}"), frame.around("{repeat} {noun.many}"))
 }
+
+type Capital = u8 where 'A' <= it <= 'Z'
+
+// Expects a word in capitals to differ from how it is alone only if that just adds "S".
+fn expect_small_ending(word: Str, before: Str, after: Str) {
+  alone = plural(word)
+  answer = plural(before + word + after)
+
+  // Some words, such as "OLD", describe the one before them.
+  if answer.head != word { return }
+
+  if alone.rule is :suffix(_, _) and alone.text == "{word}S" {
+    expect answer.text == "{before}{word}s{after}" and answer.rule is :acronym
+
+    // An exception still comes first, so "GAs" is read as "gas".
+    back = singular(answer.text)
+    expect back.text == before + word + after or back.rule is :exception | :uncountable
+  } else {
+    expect answer.text == before + alone.text + after and answer.rule == alone.rule
+  }
+}
+
+test "capitals beside small letters never just gain an S from a suffix rule" (
+  first: Capital,
+  second: Capital,
+  others: List<Capital>,
+) {
+  word = ([first, second] + others).map(letter => "{Char(letter)}").join("")
+  for (before, after) in [("new ", ""), ("NEW ", " (é)"), ("2 Big-", "."), ("ONE ", " for sale")] {
+    expect_small_ending(word, before, after)
+  }
+
+  expect plural("{word} (2 BIG)").text == "{plural(word)} (2 BIG)"
+}
