@@ -1,12 +1,12 @@
 # Notes
 
 ## Open questions
-- **Is "SLUG" an acronym, or a word in capitals?** The spec asks for both "URLs" and "CATEGORIES", and spelling can't always tell. A word in capitals counts as an ordinary word, unless it's a listed acronym or couldn't be an English word.
+- **Do the parts of a name in camel case count as other words** for the acronym rule? They don't, so "newETF" is a head that's alone and becomes "newETFS", while "my newETF" becomes "my newETFs".
 
 ## Rules that must always hold
 1. My own entry beats a built-in exception, which beats the longest matching suffix rule.
 2. Only the head word changes. Every other character of my phrase comes back as I wrote it.
-3. The head word keeps its style of capitals.
+3. The head word keeps its style of capitals, apart from an acronym's small ending.
 4. Every listed irregular works in both directions, and so does each entry that I add.
 5. An uncountable noun comes back unchanged.
 6. When a plural has several singulars, I'm offered all of them, once each, with the best first.
@@ -29,5 +29,7 @@
 - Spaces, hyphens, underscores and slashes all separate words. A name in camel case is inflected by its last part, unless it's listed whole.
 - Words in brackets at the end of a phrase are passed over, as in "files (optional)".
 - An acronym's ending is small even among capitals, as in "USER IDs". "IDS", "CD's" and "1990's" are understood as plurals.
+- A word in capitals that's alone or among capitals is an ordinary word, unless it's a listed acronym or couldn't be an English word.
+- An acronym's plural that spells an exception is read as the exception, so "new GA" gives "new GAs", but the way back needs an entry.
 - A head that's a possessive, such as "baker's", is unchanged.
 - Accents have to match: an entry with "é" doesn't match "e", or "e" followed by a combining accent.

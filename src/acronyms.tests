@@ -26,9 +26,9 @@ test "every listed acronym works in both directions" {
   }
 }
 
-test "a word in capitals isn't taken for an acronym" {
+test "a word among capitals isn't taken for an acronym" {
   for pair in parse_pairs("CAT/CATS CITY/CITIES BOX/BOXES FLY/FLIES MYTH/MYTHS STRING/STRINGS") {
-    expect plural("big {pair.singular}").text == "big {pair.plural}"
+    expect plural("BIG {pair.singular}").text == "BIG {pair.plural}"
     expect singular(pair.plural).text == pair.singular
   }
 
@@ -41,6 +41,8 @@ test "a head in capitals beside small letters is an acronym, if it would only ad
     ("Open PO", "Open POs"),
     ("EV for sale", "EVs for sale"),
     ("big CAT", "big CATs"),
+    ("big MYTH", "big MYTHs"),
+    ("big STRING", "big STRINGs"),
     ("my newETF", "my newETFs"),
   ] {
     for given in [one, many] {
@@ -54,6 +56,7 @@ test "any other head in capitals keeps its rule" {
   for (one, many) in [
     ("big CITY", "big CITIES"),
     ("big BOX", "big BOXES"),
+    ("big FLY", "big FLIES"),
     ("new CHILD", "new CHILDREN"),
     ("big PIE", "big PIES"),
     ("NEW ETF", "NEW ETFS"),

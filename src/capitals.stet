@@ -23,8 +23,15 @@ pub fn restyle(original: Str, form: Str, is_acronym: Bool = false) -> Text {
 
 // Returns true if the word has a capital and no small letter.
 pub fn is_all_capitals(word: Str) -> Bool {
-  chars = word.char_list()
-  chars.any(unicode.is_upper) and not chars.any(unicode.is_lower)
+  not has_small_letter(word) and word.char_list().any(unicode.is_upper)
+}
+
+pub fn has_small_letter(text: Str) -> Bool {
+  for c in text.chars {
+    if unicode.is_lower(c) { return true }
+  }
+
+  false
 }
 
 // Returns where the last part of a name like "userID" or "XMLIndex" starts, or 0 if it has one

@@ -1,6 +1,6 @@
 // Decides which rule gives a word its form.
 import ./acronyms
-import ./capitals { restyle }
+import ./capitals { is_all_capitals, restyle }
 import ./exceptions
 import ./lexicon { Number }
 import ./suffixes
@@ -37,7 +37,13 @@ fn ending_name(ending: Str) -> Text {
 pub data Form { word: Text, rule: Rule }
 
 // Returns the forms that a word has in the wanted number, best first, in its own style of capitals.
-pub fn forms(word: Str, wanted: Number, vocabulary: Vocabulary) -> List<Form> {
+// `is_among_small_letters` says that another word of its phrase has a small letter.
+pub fn forms(
+  word: Str,
+  wanted: Number,
+  vocabulary: Vocabulary,
+  is_among_small_letters: Bool = false,
+) -> List<Form> {
   spec is_entered = vocabulary.knows(key_of(word))
   spec is_listed = exceptions.listed.knows(key_of(word))
 
@@ -61,7 +67,16 @@ pub fn forms(word: Str, wanted: Number, vocabulary: Vocabulary) -> List<Form> {
 
   if not listed.is_empty() { return listed }
   if acronyms.inflect(word, wanted) is some(form) { return [Form { word: form, rule: :acronym }] }
+  if is_among_small_letters and may_be_acronym(word) {
+    return [Form { word: if wanted is :plural { word + "s" } else { word }, rule: :acronym }]
+  }
+
   [suffix_form(word, wanted)]
+}
+
+// Spelling can't tell "ETF" from "CAT", but "CITY" and "BOX" keep the endings of ordinary words.
+fn may_be_acronym(word: Str) -> Bool {
+  is_all_capitals(word) and suffix_form(word, :plural).word == word + "S"
 }
 
 fn listed_forms(word: Str, wanted: Number) -> List<Form> {

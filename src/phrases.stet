@@ -67,7 +67,11 @@ pub fn inflect(phrase: Str, wanted: Number, vocabulary: Vocabulary) -> List<Infl
   }
 
   word = inflected_part(phrase, all_words[head.index], vocabulary)
-  forms = nouns.forms(word.spelling(phrase), wanted, vocabulary)
+  is_among_small_letters = all_words.any(other => {
+    other.end != word.end and capitals.has_small_letter(other.spelling(phrase))
+  })
+
+  forms = nouns.forms(word.spelling(phrase), wanted, vocabulary, is_among_small_letters)
   forms.map(form => replace_head(phrase, word, form, head.rule))
 }
 
