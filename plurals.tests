@@ -103,3 +103,9 @@ test "nouns that a suffix rule would misread are listed" {
   expect_pair("miniseries", "miniseries")
   expect_pair("misery", "miseries")
 }
+
+test "passerby changes in the middle" {
+  expect_pair("passerby", "passersby")
+  expect_pair("Passerby", "Passersby")
+  expect_pair("PasserBy", "PassersBy")
+}

@@ -58,6 +58,12 @@ test "a compound counts only where it holds the head" {
   expect_head("jack-in-the-box", "jack-in-the-boxes", :compound)
 }
 
+test "day off is a compound, but only where it holds the head" {
+  expect_head("day off", "days off", :compound)
+  expect_head("paid day off", "paid days off", :compound)
+  expect_head("day off request", "day off requests", :last_word)
+}
+
 test "every listed compound works in both directions" {
   separator = each(" ", "-")
   for compound in compounds {

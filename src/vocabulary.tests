@@ -87,6 +87,13 @@ test "an entry beats a state, whether it's for a word or a phrase" {
   expect_entry("user online or away", "userz online or away", vocabulary)
 }
 
+test "an entry beats day off and passerby" {
+  expect_entry("day off", "day offs", vocabulary_of([
+    each(("day off", "day offs"), ("off", "offs")),
+  ]))
+  expect_entry("passerby", "passerbys", vocabulary_of([("passerby", "passerbys")]))
+}
+
 test "a refused entry changes nothing" {
   var vocabulary = Vocabulary.new()
   expect vocabulary.add("cow", "") fails :no_word
