@@ -9,6 +9,8 @@ table Noun | one: Str           | many: Str {
   in_law   | "mother-in-law"    | "mothers-in-law"
   general  | "attorney general" | "attorneys general"
   age      | "five-year-old"    | "five-year-olds"
+  passerby | "passerby"         | "passersby"
+  day_off  | "day off"          | "days off"
 }
 
 table Opening | spelling: Str {
@@ -45,6 +47,14 @@ fn expect_pair(one: Str, many: Str, vocabulary: Vocabulary = Vocabulary.new()) {
   for given in [one, many] {
     expect plural(given, vocabulary).text == many
     expect singular(given, vocabulary).text == one
+  }
+}
+
+test "each noun changes in any label, and one in front of it doesn't" (frame: Frame, other: Noun) {
+  for noun in Noun.all {
+    for before in ["", "{other.one} "] {
+      expect_pair(frame.around(before + noun.one), frame.around(before + noun.many))
+    }
   }
 }
 
