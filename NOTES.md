@@ -2,6 +2,7 @@
 
 ## Open questions
 - **Do the parts of a name in camel case count as other words** for the acronym rule? They don't, so "newETF" is a head that's alone and becomes "newETFS", while "my newETF" becomes "my newETFs".
+- **Does an entry for "off" beat "day off"?** It does, and gives "day offs", since the ticket that added the compound puts entries above it. An entry for "up" or "general" doesn't move the head of "runner up" or "attorney general".
 
 ## Rules that must always hold
 1. My own entry beats a built-in exception, which beats the longest matching suffix rule.

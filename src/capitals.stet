@@ -18,6 +18,10 @@ pub fn restyle(original: Str, form: Str, is_acronym: Bool = false) -> Text {
   if is_acronym { return kept + ending }
   if is_all_capitals(original) and original.char_count() > 1 { return kept + unicode.upper(ending) }
   if kept.is_empty() and starts_with_capital(original) { return capitalized(ending) }
+
+  // If letters are only added or dropped, the ones after them are kept too, as in "PassersBy".
+  tail = changed.last_bytes(ending.size)
+  if ending.strip_suffix(unicode.lower_simple(tail)) is some(added) { return kept + added + tail }
   kept + ending
 }
 

@@ -70,7 +70,7 @@ const borrowed = """
   kibbutz/kibbutzim seraph/seraphim paparazzo/paparazzi
   """
 
-const respelled = "fez/fezzes quiz/quizzes whiz/whizzes chili/chilies"
+const respelled = "fez/fezzes quiz/quizzes whiz/whizzes chili/chilies passerby/passersby"
 
 // These add -es, though they look like plurals or like nouns that only add -s.
 const nouns_with_es = """

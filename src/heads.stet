@@ -92,7 +92,7 @@ const compounds = parse_compounds("""
   *governor-general *inspector-general *postmaster-general *secretary-general *solicitor-general
   *surgeon-general *adjutant-general *sergeant-major *court-martial *notary-public *poet-laureate
   *body-politic *minister-plenipotentiary *passer-by *runner-up *hanger-on *looker-on *listener-in
-  *summing-up *going-over jack-in-the-*box stick-in-the-*mud free-for-*all
+  *summing-up *going-over *day-off jack-in-the-*box stick-in-the-*mud free-for-*all
   good-for-*nothing two-by-*four four-by-*four one-on-*one head-to-*head face-to-*face tête-à-*tête
   hors-*d'oeuvre hors-*d’oeuvre
   """)
@@ -103,6 +103,9 @@ pub fn find(words: [Word], vocabulary: Vocabulary) -> Head {
   require not words.is_empty()
 
   head = find_by_grammar(words, vocabulary)
+
+  // An entry for "off" makes it a noun, even in "day off".
+  if words[head.index].key == "off" and vocabulary.has_entry_at(words, head.index) { return head }
   find_in_compound(words, head.index, vocabulary) else head
 }
 
