@@ -109,3 +109,17 @@ test "passerby changes in the middle" {
   expect_pair("Passerby", "Passersby")
   expect_pair("PasserBy", "PassersBy")
 }
+
+test "everyday nouns that can't be counted come back unchanged" {
+  phrase = each("API documentation", "Paperwork", "SUNGLASSES", "proceeds")
+  expect is_answer(plural(phrase), phrase, :uncountable)
+  expect is_answer(for_count(phrase, 1), phrase, :uncountable)
+}
+
+test "an uncountable noun gives way to a later head, or to an entry" {
+  expect_pair("storage unit", "storage units")
+
+  var vocabulary = Vocabulary.new()
+  vocabulary.add("storage", "storages")
+  expect is_answer(plural("storage", vocabulary), "storages", :user_entry)
+}
