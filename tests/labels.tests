@@ -1,6 +1,6 @@
 // Labels that are built around a known noun, so that the right answer doesn't come from the code.
 // For the same reason, the words are written out here and not read from the package's lists.
-import plurals { Vocabulary, plural, singular }
+import plurals { Vocabulary, plural, singular, singulars }
 
 table Noun | one: Str           | many: Str {
   regular  | "item"             | "items"
@@ -185,4 +185,20 @@ test "capitals beside small letters never just gain an S from a suffix rule" (
   }
 
   expect plural("{word} (2 BIG)").text == "{plural(word)} (2 BIG)"
+}
+
+const uncountables = """
+  documentation paperwork coursework storage spam overtime freight lumber trash footwear fun pork
+  acoustics sunglasses proceeds advice equipment scissors
+  """
+
+test "a label whose noun can't be counted never changes" (frame: Frame, description: Description) {
+  for noun in uncountables.words() {
+    for middle in ["{noun}", "new {noun.upper_ascii()}", "{noun} {descriptions[description]}"] {
+      label = frame.around(middle)
+      for answer in singulars(label) + [plural(label)] {
+        expect answer.text == label and answer.rule is :uncountable
+      }
+    }
+  }
 }
