@@ -16,13 +16,15 @@ const mass_nouns = """
   ramen research rice robotics rubbish scenery semantics shipping software spaghetti spinach
   stationery sunshine telemetry tennis thermodynamics traffic underwear vermin violence wealth
   weather wildlife analytics asbestos herpes semen
-  cannabis hubris lingerie
+  cannabis hubris lingerie acoustics coursework documentation footwear freight fun lumber overtime
+  paperwork pork spam storage trash
   """
 
 // Nouns that have a plural and no singular.
 const plural_only_nouns = """
   belongings binoculars cattle clothes congratulations earnings goggles jeans outskirts pajamas
-  pants personnel pliers police pyjamas scissors surroundings thanks tongs trousers tweezers
+  pants personnel pliers police proceeds pyjamas scissors sunglasses surroundings thanks tongs
+  trousers tweezers
   """
 
 // Nouns that can be counted, and are spelled the same in both numbers.
