@@ -69,9 +69,14 @@ internal fn Vocabulary.knows(self, key: Str) -> Bool { @entries.knows(key) }
 
 // Returns the forms that the entries give a word, latest first, in its own style of capitals.
 internal fn Vocabulary.forms(self, word: Str, wanted: Number) -> List<Text> {
-  @entries.find(key_of(word), wanted).map(pair => {
-    restyle(word, pair.form(wanted), is_acronym: @acronyms.has(pair.singular))
-  })
+  key = key_of(word)
+  is_acronym = @adds_small_ending(key, wanted)
+  @entries.find(key, wanted).map(pair => restyle(word, pair.form(wanted), is_acronym))
+}
+
+// Only an acronym's plural has a small ending. Its singular keeps the capitals that it's given.
+fn Vocabulary.adds_small_ending(self, key: Str, wanted: Number) -> Bool {
+  wanted is :plural and @acronyms.has(key)
 }
 
 // A new spelling for the word at `index`.
@@ -89,10 +94,11 @@ internal fn Vocabulary.phrase_changes(
 ) -> List<Change> {
   (start, end) = @find_phrase(all_words, head) else return []
   span = all_words[start..end]
-  @entries.find(phrase_key(span), wanted).map(pair => {
+  key = phrase_key(span)
+  @entries.find(key, wanted).map(pair => {
     at = changed_word(pair) else (head - start)
     form = pair.form(wanted).split(' ').get(at) else panic("both forms have the span's size")
-    word = restyle(span[at].spelling(phrase), form, is_acronym: @acronyms.has(pair.singular))
+    word = restyle(span[at].spelling(phrase), form, @adds_small_ending(key, wanted))
     Change { index: start + at, word }
   })
 }

@@ -40,6 +40,14 @@ test "an entry can be an acronym, or stop being one" {
   expect_entry("NASA", "NASAS", vocabulary)
 }
 
+test "an acronym's earlier plural keeps its capitals in the singular" {
+  before = each("", "old ")
+  vocabulary =
+    vocabulary_of([("{before}unix", "{before}unices"), ("{before}UNIX", "{before}UNIXes")])
+  expect_entry("{before}UNIX", "{before}UNIXes", vocabulary)
+  expect singular("{before}UNICES", vocabulary).text == "{before}UNIX"
+}
+
 test "an entry beats the guess that a head in capitals is an acronym" {
   expect_entry("big CAT", "big CATS", vocabulary_of([("cat", "cats")]))
 }
