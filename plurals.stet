@@ -25,15 +25,17 @@ pub fn plural(phrase: Str, vocabulary: Vocabulary = Vocabulary.new()) -> Inflect
 pub fn singular(phrase: Str, vocabulary: Vocabulary = Vocabulary.new()) -> Inflection {
   claim changes_only_head(phrase, result) and follows_precedence(result, vocabulary)
 
-  singulars(phrase, vocabulary)[0]
+  inflect(phrase, :singular, vocabulary)[0]
 }
 
-// Returns every singular of a phrase, likeliest first. There's always at least one.
+// Returns every singular of a phrase, once each and likeliest first. There's always at least one.
 pub fn singulars(phrase: Str, vocabulary: Vocabulary = Vocabulary.new()) -> List<Inflection> {
   claim result.size > 0 and follows_precedence(result[0], vocabulary)
   claim every answer in result { changes_only_head(phrase, answer) }
+  claim result.all_distinct(answer => answer.text)
+  claim result[0] == singular(phrase, vocabulary)
 
-  inflect(phrase, :singular, vocabulary)
+  phrases.without_repeats(inflect(phrase, :singular, vocabulary))
 }
 
 // Returns the form that goes with a count, which is the singular for 1 and -1, and otherwise the

@@ -37,7 +37,8 @@ fn ending_name(ending: Str) -> Text {
 pub data Form { word: Text, rule: Rule }
 
 // Returns the forms that a word has in the wanted number, best first, in its own style of capitals.
-// `is_among_small_letters` says that another word of its phrase has a small letter.
+// Two may be spelled alike. `is_among_small_letters` says that another word of its phrase has a
+// small letter.
 pub fn forms(
   word: Str,
   wanted: Number,
@@ -61,8 +62,7 @@ pub fn forms(
   if not own.is_empty() {
     // An entry for "axes" comes first, but it doesn't stop that from being the plural of "axis".
     if wanted is :plural or own[0].word == word { return own }
-    return own
-      + listed.filter(other => other.word != word and own.all(form => form.word != other.word))
+    return own + listed.filter(other => other.word != word)
   }
 
   if not listed.is_empty() { return listed }

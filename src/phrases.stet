@@ -93,3 +93,19 @@ fn replace_head(phrase: Str, word: Word, form: Form, head_rule: HeadRule) -> Inf
     head_rule,
   }
 }
+
+// Keeps the first answer that has each text. An entry may repeat an exception, and two entries may
+// be spelled alike in capitals, as "maß" and "mass" are.
+pub fn without_repeats(take answers: List<Inflection>) -> List<Inflection> {
+  claim result.all_distinct(answer => answer.text)
+  claim every answer in result { (old answers).has(answer) }
+  claim every answer in old answers { result.any(kept => kept.text == answer.text) }
+  claim if (old answers).size > 0 { result.size > 0 and result[0] == (old answers)[0] }
+
+  var kept = List<Inflection>()
+  for answer in take answers {
+    if kept.all(other => other.text != answer.text) { kept.push(answer) }
+  }
+
+  kept
+}

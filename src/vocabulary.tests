@@ -67,6 +67,13 @@ test "an entry's singular is offered before the built-in ones" {
   expect singular_texts("data", vocabulary) == ["datum"]
 }
 
+test "two singulars that are spelled alike in capitals are offered once" {
+  before = each("", "big ")
+  vocabulary = vocabulary_of([("{before}maß", "{before}maxen"), ("{before}mass", "{before}maxen")])
+  expect singular_texts("{before}maxen", vocabulary) == ["{before}mass", "{before}maß"]
+  expect singular_texts("{before}MAXEN", vocabulary) == ["{before}MASS"]
+}
+
 test "a later entry wins, and an earlier plural is still understood" {
   vocabulary = vocabulary_of([("cow", "kine"), ("cow", "kye"), ("ky", "kye")])
   expect plural("cow", vocabulary).text == "kye"
