@@ -12,19 +12,56 @@ pub data Word {
   is_hyphenated: Bool,
 }
 
+// Returns true if the word is one or more whole characters of the phrase.
+pub fn Word.is_in(self, phrase: Str) -> Bool {
+  @start < @end and phrase.is_boundary(@start) and phrase.is_boundary(@end)
+}
+
 pub fn Word.spelling(self, phrase: Str) -> Str { phrase[@start..@end] }
+
+pub spec fn has_word(text: Str) -> Bool {
+  any c in text.chars { unicode.is_letter(c) or unicode.is_digit(c) }
+}
+
+// The text has nothing that separates words, such as a space, a dash, a slash or a bracket.
+pub spec fn is_unbroken(text: Str) -> Bool {
+  every c in text.chars {
+    unicode.is_letter(c)
+      or unicode.is_digit(c)
+      or c is '\'' | '’' | '&' | '.' | '+' | '#' | '%' | '\u{300}'..='\u{36f}'
+  }
+}
+
+// The word is an unbroken piece of the phrase, and its key is for that piece.
+pub spec fn Word.is_word_of(self, phrase: Str) -> Bool {
+  opaque
+  @is_in(phrase) and is_unbroken(phrase[@start..@end]) and @key == key_of(phrase[@start..@end])
+}
 
 // Returns the spelling by which a word is looked up. It has one character for each of the word's.
 pub fn key_of(word: Str) -> Text { unicode.lower_simple(word) }
 
 pub fn split(phrase: Str) -> List<Word> {
+  claim result.is_empty() == not has_word(phrase)
+  claim every word in result { word.is_word_of(phrase) }
+  claim every word in result { word.is_in(phrase) and not word.key.bytes.has(' ') }
+
   var words = List<Word>(), rest = phrase, depth = 0
   while not rest.is_empty() {
-    (gap, from_word) = unicode.split_prefix_where(rest, c => not starts_word(c))
+    decreases rest.size
+    invariant is_end_of(rest, phrase)
+    invariant 0 <= depth <= phrase.size - rest.size
+    invariant if words.is_empty() { rest == phrase } else { has_word(phrase) }
+    invariant every word in words { word.is_word_of(phrase) }
+    invariant every word in words { word.is_in(phrase) and not word.key.bytes.has(' ') }
+
+    (gap, from_word) = split_run(rest, c => not starts_word(c))
     if from_word.is_empty() { break }
     start = phrase.size - from_word.size
     rest = after_word(from_word)
     end = phrase.size - rest.size
+    prove phrase[start..end] == from_word[..from_word.size - rest.size]
+    proof has_no_space(phrase[start..end])
     depth = depth_after(gap, depth)
     is_hyphenated = gap is "-" | "\u{2010}" | "\u{2011}"
     words.push(Word { start, end, key: key_of(phrase[start..end]), depth, is_hyphenated })
@@ -34,6 +71,9 @@ pub fn split(phrase: Str) -> List<Word> {
 }
 
 fn depth_after(gap: Str, depth_before: Size) -> Size {
+  require depth_before <= Size.largest() - gap.size
+  claim result <= depth_before + gap.size
+
   var depth = depth_before
   for byte in gap.bytes {
     if byte is '(' | '[' | '{' { depth += 1 }
@@ -46,12 +86,20 @@ fn depth_after(gap: Str, depth_before: Size) -> Size {
 // Returns what follows the word that `text` starts with. A word carries on over the punctuation
 // inside "o'clock", "R&D" and "Ph.D.".
 fn after_word(text: Str) -> Str {
-  var rest = unicode.split_prefix_where(text, continues_word).1
+  claim is_end_of(result, text) and is_unbroken(text[..text.size - result.size])
+  claim if text.chars.remaining().first() is some(c) and starts_word(c) { result.size < text.size }
+
+  var rest = split_run(text, continues_word).1
   var ends_in_initial = false
   loop {
+    decreases rest.size
+    invariant is_end_of(rest, text) and is_unbroken(text[..text.size - rest.size])
+
     var ahead = rest
     mark = ahead.next_char() else return rest
-    (part, after) = unicode.split_prefix_where(ahead, continues_word)
+    (part, after) = split_run(ahead, continues_word)
+    proof takes_characters(text, rest, ahead)
+    proof takes_characters(text, ahead, after)
     if part.is_empty() or mark is not ('\'' | '’' | '&' | '.') {
       return if mark == '.' and ends_in_initial { ahead } else { rest }
     }
@@ -59,6 +107,70 @@ fn after_word(text: Str) -> Str {
     ends_in_initial = mark == '.' and part.size == 1 and part[0].is_letter()
     rest = after
   }
+}
+
+// Splits a text after the characters at its start that `accepts` is true of. It does what
+// `unicode.split_prefix_where` does, which has no claims.
+inline fn split_run(text: Str, accepts: fn(Char) -> Bool) -> (Str, Str) {
+  claim is_end_of(result.1, text) and result.0 == text[..text.size - result.1.size]
+  claim result.0.chars.remaining() + result.1.chars.remaining() == text.chars.remaining()
+  claim every c in result.0.chars { accepts(c) }
+  claim if result.1.chars.remaining().first() is some(c) { not accepts(c) }
+
+  var rest = text
+  spec var run = List<Char>()
+  loop {
+    invariant is_end_of(rest, text)
+    invariant run + rest.chars.remaining() == text.chars.remaining()
+    invariant every c in run { accepts(c) }
+
+    var ahead = rest
+    c = ahead.next_char() else break
+    if not accepts(c) { break }
+    spec run = run + [c]
+    rest = ahead
+  }
+
+  proof utf8_chars_cut(text, text.size - rest.size)
+  (text[..text.size - rest.size], rest)
+}
+
+pub spec fn is_end_of(rest: Str, text: Str) -> Bool {
+  text.is_boundary(text.size - rest.size) and rest == text[text.size - rest.size..]
+}
+
+// The characters that a scan has passed are those before its last step, and those of that step.
+proof fn takes_characters(text: Str, before: Str, after: Str) {
+  require is_end_of(before, text), is_end_of(after, before)
+  claim is_end_of(after, text)
+  claim text[..text.size - after.size].chars.remaining()
+    == text[..text.size - before.size].chars.remaining()
+      + before[..before.size - after.size].chars.remaining()
+
+  passed = text[..text.size - after.size]
+  at = text.size - before.size
+  prove passed[..at] == text[..at] and passed[at..] == before[..before.size - after.size]
+  chars_cut(passed, at)
+}
+
+pub proof fn chars_cut(text: Str, at: Int) {
+  require text.is_boundary(at)
+  claim text.chars.remaining() == text[..at].chars.remaining() + text[at..].chars.remaining()
+
+  decreases at
+
+  if at > 0 {
+    utf8_rest(text)
+    width = utf8_width(text[0])
+    prove text[..at][width..] == text[width..][..at - width]
+    prove text[at..] == text[width..][at - width..]
+    chars_cut(text[width..], at - width)
+  }
+}
+
+proof fn has_no_space(text: Str) {
+  require is_unbroken(text)
+  claim not text.bytes.has(' ')
 }
 
 fn starts_word(c: Char) -> Bool { unicode.is_letter(c) or unicode.is_digit(c) }

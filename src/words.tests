@@ -22,3 +22,8 @@ test "words are in order, and hold every letter and digit" (phrase: Text) {
 
 expect split("a) (b [c]) d").map(word => word.depth) == [0, 1, 2, 0]
 expect split("a-b - c--d").map(word => word.is_hyphenated) == [false, true, false, false]
+
+test "any space, dash, underscore or slash separates words" {
+  gap = each(" ", "\t", "\n", "\u{a0}", "\u{3000}", "-", "\u{2010}", "\u{2011}", "—", "_", "/", ",")
+  expect spellings("é{gap}猫") == ["é", "猫"]
+}
