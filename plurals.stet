@@ -3,6 +3,10 @@
 
 pub module
 
+// Any text gets an answer.
+must not panic
+must terminate
+
 import ./src/heads
 import ./src/nouns
 import ./src/phrases { changes_only_head, follows_precedence, inflect }

@@ -15,8 +15,11 @@ const always = """
 // These are ordinary words unless they're in capitals.
 const only_in_capitals = "coo id led oled pin ram rom sim wan"
 
-const in_any_case = listed_with_endings(always)
-const in_capitals = listed_with_endings(only_in_capitals)
+// The build checks the `where` of each constant, and proofs then rely on it.
+type Listed { lexicon: Lexicon } where lexicon.all(adds_ending)
+
+const in_any_case = Listed { lexicon: with_endings(always) }
+const in_capitals = Listed { lexicon: with_endings(only_in_capitals) }
 
 // The consonants that an English word can start with, where there's more than one.
 const onsets = word_set("""
@@ -40,10 +43,8 @@ fn singular_of(word: Str) -> Str? {
   // The listed ones are ASCII, so their sizes hold for a word that's ASCII too.
   if word.bytes.is_ascii() {
     key = key_of(word)
-    if in_any_case.find(key, :singular).first() is some(pair) { return word[..pair.singular.size] }
-    if is_all_capitals(word) and in_capitals.find(key, :singular).first() is some(pair) {
-      return word[..pair.singular.size]
-    }
+    if in_any_case.stem_size(key) is some(size) { return word[..size] }
+    if is_all_capitals(word) and in_capitals.stem_size(key) is some(size) { return word[..size] }
   }
 
   if is_letter(word) or is_all_capitals(word) and is_spelled_out(word) { word } else { none }
@@ -80,7 +81,18 @@ fn is_spelled_out(word: Str) -> Bool {
   vowel_at > 1 and not onsets.has(key_of(word[..vowel_at]))
 }
 
-fn listed_with_endings(listing: Str) -> Lexicon {
+// Returns the size of the listed acronym that `key` spells, in either number.
+fn Listed.stem_size(self, key: Str) -> Size? {
+  claim if result is some(size) { size <= key.size and key.bytes[size..] is "" | "s" | "es" }
+
+  (try @lexicon.find(key, :singular).first()).singular.size
+}
+
+fn adds_ending(singular: Str, plural: Str) -> Bool {
+  plural.strip_prefix(singular) is some(ending) and ending is "s" | "es"
+}
+
+fn with_endings(listing: Str) -> Lexicon {
   Lexicon.of_ranked(listing.words().map(acronym => {
     Pair { singular: acronym, plural: acronym + ending_for(acronym) }
   }))

@@ -1,5 +1,6 @@
 // Reads a word's style of capitals, and carries it over to another form of the word.
 import unicode
+import ./words { is_end_of }
 
 // Writes `form`, which is in lower case, in the style of `original`. The letters that they start
 // with in common are kept as they were, so "iPhone" and "McCoy" need no style of their own. An
@@ -7,6 +8,8 @@ import unicode
 pub fn restyle(original: Str, form: Str, is_acronym: Bool = false) -> Text {
   var changed = original, ending = form
   loop {
+    invariant is_end_of(changed, original)
+
     var next_changed = changed, next_ending = ending
     c = next_changed.next_char() else break
     if next_ending.next_char() != unicode.lower_char(c) { break }
@@ -41,6 +44,8 @@ pub fn has_small_letter(text: Str) -> Bool {
 // Returns where the last part of a name like "userID" or "XMLIndex" starts, or 0 if it has one
 // part.
 pub fn last_part_start(word: Str) -> Size {
+  claim word.is_boundary(result) and (result < word.size or word.is_empty())
+
   (rest, tail) = unicode.split_suffix_where(word, c => not unicode.is_upper(c))
   if tail.char_list().any(unicode.is_lower) and tail is not ("s" | "es" | "'s" | "’s") {
     var before = rest

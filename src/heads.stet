@@ -87,7 +87,7 @@ const nouns_in_ed = word_set("""
   """)
 
 // Phrases that the other rules would misread. A star marks the head.
-const compounds = parse_compounds("""
+const compound_listing = """
   *attorney-general *auditor-general *comptroller-general *consul-general *director-general
   *governor-general *inspector-general *postmaster-general *secretary-general *solicitor-general
   *surgeon-general *adjutant-general *sergeant-major *court-martial *notary-public *poet-laureate
@@ -95,12 +95,16 @@ const compounds = parse_compounds("""
   *summing-up *going-over *day-off jack-in-the-*box stick-in-the-*mud free-for-*all
   good-for-*nothing two-by-*four four-by-*four one-on-*one head-to-*head face-to-*face tête-à-*tête
   hors-*d'oeuvre hors-*d’oeuvre
-  """)
+  """
 
-type Compound { keys: List<Text>, head: Size }
+const compounds = compound_listing.words()
+  .map(item => { parse_compound(item) else panic("each compound has a star") })
+
+type Compound { keys: List<Text>, head: Size } where head < keys.size
 
 pub fn find(words: [Word], vocabulary: Vocabulary) -> Head {
   require not words.is_empty()
+  claim result.index < words.size
 
   head = find_by_grammar(words, vocabulary)
 
@@ -112,8 +116,9 @@ pub fn find(words: [Word], vocabulary: Vocabulary) -> Head {
 // Drops words from the end of the phrase until the head is the last that's left.
 fn find_by_grammar(words: [Word], vocabulary: Vocabulary) -> Head {
   require not words.is_empty()
+  claim result.index < words.size
 
-  outer_depth = words.map(word => word.depth).min() else panic("there's a word")
+  outer_depth = words.map(word => word.depth).min() else never
   var head = Head { index: words.size - 1, rule: :last_word }
 
   // A preposition inside hyphens doesn't count yet, since "end-of-line marker" is a marker.
@@ -139,6 +144,8 @@ fn find_by_grammar(words: [Word], vocabulary: Vocabulary) -> Head {
 
 // Returns true if a hyphen joins a word to the one before. "End to end" is read as "end-to-end".
 fn is_joined(words: [Word], at: Size) -> Bool {
+  require at < words.size
+
   words[at].is_hyphenated or links_repeat(words, at) or links_repeat(words, at - 1)
 }
 
@@ -151,9 +158,15 @@ fn links_repeat(words: [Word], at: Int) -> Bool {
 
 // Goes back from the word at `last`, over any modifiers and states, to the noun that they describe.
 fn skip_descriptions(words: [Word], last: Size, outer_depth: Size, vocabulary: Vocabulary) -> Size {
+  require last < words.size
+  claim result <= last
+
   before_modifiers = skip_modifiers(words, last, outer_depth, vocabulary)
   var at = before_modifiers
   while at > 0 {
+    decreases at
+    invariant at <= last
+
     is_conjunction = at < last and conjunctions.has(words[at].key)
     if not is_conjunction and not ends_state(words, at, vocabulary) { break }
     if vocabulary.has_entry_at(words, at) { break }
@@ -171,6 +184,9 @@ fn skip_descriptions(words: [Word], last: Size, outer_depth: Size, vocabulary: V
 
 // Goes back from the word at `last`, over modifiers and whatever is in brackets.
 fn skip_modifiers(words: [Word], last: Size, outer_depth: Size, vocabulary: Vocabulary) -> Size {
+  require last < words.size
+  claim result <= last
+
   var at = last
   while at > 0 and (words[at].depth > outer_depth or is_modifier(words, at, vocabulary)) { at -= 1 }
   at
@@ -187,11 +203,15 @@ fn starts_complement(words: [Word], at: Int) -> Bool {
 }
 
 fn ends_description(words: [Word], at: Size, vocabulary: Vocabulary) -> Bool {
+  require at < words.size
+
   is_modifier(words, at, vocabulary) or ends_state(words, at, vocabulary)
 }
 
 // Returns true at "online", and at the "in" of "signed in".
 fn ends_state(words: [Word], at: Size, vocabulary: Vocabulary) -> Bool {
+  require at < words.size
+
   if is_surely_noun(words, at, vocabulary) { return false }
   if states.has(words[at].key) { return not is_joined(words, at) }
   if not particles.has(words[at].key) or is_surely_noun(words, at - 1, vocabulary) { return false }
@@ -201,6 +221,8 @@ fn ends_state(words: [Word], at: Size, vocabulary: Vocabulary) -> Bool {
 }
 
 fn is_modifier(words: [Word], at: Size, vocabulary: Vocabulary) -> Bool {
+  require at < words.size
+
   if is_surely_noun(words, at, vocabulary) { return false }
 
   word = words[at].key
@@ -210,6 +232,8 @@ fn is_modifier(words: [Word], at: Size, vocabulary: Vocabulary) -> Bool {
 
 // A word is a noun if it's in the vocabulary, or if there's nothing before it to describe.
 fn is_surely_noun(words: [Word], at: Size, vocabulary: Vocabulary) -> Bool {
+  require at < words.size
+
   at == 0 or at == 1 and determiners.has(words[0].key) or vocabulary.knows(words[at].key)
 }
 
@@ -227,6 +251,8 @@ fn is_french_complement(word: Str) -> Bool {
 // Looks for a compound that includes the word at `index`, so that "attorney general" counts in
 // "deputy attorney general" and not in "attorney general election".
 fn find_in_compound(words: [Word], index: Size, vocabulary: Vocabulary) -> Head? {
+  claim if result is some(head) { head.index < words.size }
+
   for compound in compounds {
     size = compound.keys.size
     for start in max(0, index - size + 1)..min(index, words.size - size) + 1 {
@@ -241,6 +267,8 @@ fn find_in_compound(words: [Word], index: Size, vocabulary: Vocabulary) -> Head?
 
 // The head may be in either number.
 fn Compound.matches(self, words: [Word], vocabulary: Vocabulary) -> Bool {
+  require words.size == @keys.size
+
   for at, key in @keys {
     if at != @head and words[at].key != key { return false }
   }
@@ -248,10 +276,8 @@ fn Compound.matches(self, words: [Word], vocabulary: Vocabulary) -> Bool {
   nouns.forms(words[@head].key, :singular, vocabulary).any(form => form.word == @keys[@head])
 }
 
-fn parse_compounds(listing: Str) -> List<Compound> {
-  listing.words().map(item => {
-    parts = item.split('-').list()
-    head = parts.find_where(part => part.starts_with("*")) else panic("each compound has a star")
-    Compound { keys: parts.map(part => part.trim_prefix("*")), head }
-  })
+fn parse_compound(item: Str) -> Compound? {
+  parts = item.split('-').list()
+  head = try parts.find_where(part => part.starts_with("*"))
+  Compound { keys: parts.map(part => part.trim_prefix("*")), head }
 }

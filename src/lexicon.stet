@@ -22,6 +22,12 @@ pub type Lexicon {
 
 pub fn Lexicon.new() -> Lexicon { Lexicon {} }
 
+// Some call of `add` gave it this pair.
+pub spec fn Lexicon.has_pair(self, singular: Str, plural: Str) -> Bool {
+  @plural_of.get(singular) is some(latest) and latest == plural
+    or @singulars_of.get(plural) is some(singulars) and singulars.any(other => other == singular)
+}
+
 // Where two pairs share a form, the earlier one ranks higher.
 pub fn Lexicon.of_ranked(pairs: [Pair]) -> Lexicon {
   var lexicon = Lexicon.new()
@@ -34,7 +40,13 @@ pub fn Lexicon.add(edit self, singular: Str, plural: Str) {
   claim @find(singular, :plural).first() is some(pair) and pair.plural == plural
   claim @find(plural, :singular).first() is some(pair) and pair.singular == singular
   claim every form: Text {
-    if (old self).knows(form) { @knows(form) }
+    @knows(form) == ((old self).knows(form) or form == singular or form == plural)
+  }
+
+  claim every one: Text, many: Text {
+    if @has_pair(one, many) {
+      (old self).has_pair(one, many) or one == singular and many == plural
+    }
   }
 
   @longest = max(@longest, max(singular.size, plural.size))
@@ -44,6 +56,18 @@ pub fn Lexicon.add(edit self, singular: Str, plural: Str) {
   singulars.insert(0, singular)
 }
 
+// Returns true if `holds` is true of every pair's singular and plural.
+pub fn Lexicon.all(self, holds: fn(Str, Str) -> Bool) -> Bool {
+  claim if result {
+    every singular: Text, plural: Text {
+      if @has_pair(singular, plural) { holds(singular, plural) }
+    }
+  }
+
+  @plural_of.all((singular, plural) => holds(singular, plural))
+    and @singulars_of.all((plural, singulars) => singulars.all(singular => holds(singular, plural)))
+}
+
 pub fn Lexicon.knows(self, form: Str) -> Bool { @plural_of.has(form) or @singulars_of.has(form) }
 
 // Returns the pairs that put `form` in the wanted number, best first. If it's only known to have
@@ -51,6 +75,7 @@ pub fn Lexicon.knows(self, form: Str) -> Bool { @plural_of.has(form) or @singula
 pub fn Lexicon.find(self, form: Str, wanted: Number) -> List<Pair> {
   claim result.is_empty() == not @knows(form)
   claim every pair in result { pair.singular == form or pair.plural == form }
+  claim every pair in result { @has_pair(pair.singular, pair.plural) }
 
   as_singular: List<Pair> = match @plural_of.get(form) {
     some(plural) => [Pair { singular: form, plural }]
@@ -84,12 +109,13 @@ pub fn Lexicon.find_longest_ending(self, word: Str) -> Int? {
   none
 }
 
-// Reads a built-in table, in which each pair is written as "singular/plural".
-pub fn parse_pairs(listing: Str) -> List<Pair> {
-  require listing.words().all(item => item.has('/'))
+pub type MissingSlash { item: Text }
 
+// Reads a built-in table, in which each pair is written as "singular/plural". Only constants call
+// it, so a failure stops the build.
+pub fn parse_pairs(listing: Str) -> List<Pair> {
   listing.words().map(item => {
     (singular, plural) = item.cut('/')
-    Pair { singular, plural: plural else panic("each listed pair has a slash") }
+    Pair { singular, plural: plural else fail MissingSlash { item } }
   })
 }

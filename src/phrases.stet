@@ -77,12 +77,16 @@ pub fn inflect(phrase: Str, wanted: Number, vocabulary: Vocabulary) -> List<Infl
 
 // A name like "SearchIndex" is inflected by its last part, unless it's listed as a whole.
 fn inflected_part(phrase: Str, word: Word, vocabulary: Vocabulary) -> Word {
+  require word.is_in(phrase)
+  claim result.is_in(phrase)
+
   if vocabulary.knows(word.key) or exceptions.listed.knows(word.key) { return word }
   start = word.start + capitals.last_part_start(word.spelling(phrase))
   Word { ..word, start, key: words.key_of(phrase[start..word.end]) }
 }
 
 fn replace_head(phrase: Str, word: Word, form: Form, head_rule: HeadRule) -> Inflection {
+  require word.is_in(phrase)
   claim changes_only_head(phrase, result)
 
   Inflection {

@@ -63,6 +63,9 @@ const ranked = [
 
 pub const rules = Lexicon.of_ranked(ranked)
 
+// The empty ending matches every word, so some rule always applies.
+const has_fallback = rules.knows("")
+
 pub data Applied { word: Text, rule: Pair }
 
 spec fn is_longest_ending(word: Str, ending: Str) -> Bool {
@@ -77,7 +80,8 @@ pub fn apply(word: Str, wanted: Number) -> Applied {
   // The rule is for an ending of the word, and no rule is for a longer one.
   claim is_longest_ending(word, result.rule.singular) or is_longest_ending(word, result.rule.plural)
 
-  at = rules.find_longest_ending(word) else panic("the empty ending matches every word")
+  prove has_fallback and rules.knows_ending(word, word.size)
+  at = rules.find_longest_ending(word) else never
   rule = rules.find(word[at..], wanted)[0]
   Applied { word: word[..at] + rule.form(wanted), rule }
 }

@@ -1,7 +1,7 @@
 // The user's own entries, which beat everything that's built in.
 import ./capitals { is_all_capitals, restyle }
 import ./lexicon { Lexicon, Number, Pair }
-import ./words { Word, key_of }
+import ./words { Word, have_no_spaces, key_of }
 
 // Extra nouns, and overrides of the built-in ones. An entry matches whatever the capitals, and
 // whatever separates its words.
@@ -12,6 +12,14 @@ pub type Vocabulary {
   acronyms: Set<Text> = Set(),
   // The numbers of words that the entries for phrases have, in rising order.
   phrase_sizes: List<Size> = [],
+}
+  claim every singular: Text, plural: Text {
+    if @entries.has_pair(singular, plural) { is_entry(singular, plural) }
+  }
+
+// The two forms have the same number of words.
+spec fn is_entry(singular: Str, plural: Str) -> Bool {
+  singular.parts(' ').size == plural.parts(' ').size
 }
 
 // Why an entry was refused.
@@ -63,7 +71,21 @@ fn has_small_ending(singular: Str, plural: Str) -> Bool {
   is_all_capitals(singular) and plural.starts_with(singular) and not is_all_capitals(plural)
 }
 
-fn phrase_key(span: [Word]) -> Text { span.map(word => word.key).join(" ") }
+fn phrase_key(span: [Word]) -> Text {
+  claim if span.size > 0 and have_no_spaces(span) {
+    result.parts(' ') == span.map(word => word.key.bytes)
+  } by {
+    join_splits_back(span.map(word => word.key.bytes))
+  }
+
+  span.map(word => word.key).join(" ")
+}
+
+proof fn join_splits_back(keys: [[u8]]) {
+  claim if keys.size > 0 and every key in keys { not key.has(' ') } {
+    keys.join(" ").parts(' ') == keys
+  }
+}
 
 internal fn Vocabulary.knows(self, key: Str) -> Bool { @entries.knows(key) }
 
@@ -92,12 +114,15 @@ internal fn Vocabulary.phrase_changes(
   head: Size,
   wanted: Number,
 ) -> List<Change> {
+  proved require have_no_spaces(all_words) and every word in all_words { word.is_in(phrase) }
+  claim every change in result { change.index < all_words.size }
+
   (start, end) = @find_phrase(all_words, head) else return []
   span = all_words[start..end]
   key = phrase_key(span)
   @entries.find(key, wanted).map(pair => {
     at = changed_word(pair) else (head - start)
-    form = pair.form(wanted).split(' ').get(at) else panic("both forms have the span's size")
+    form = pair.form(wanted).split(' ').list()[at]
     word = restyle(span[at].spelling(phrase), form, @adds_small_ending(key, wanted))
     Change { index: start + at, word }
   })
@@ -105,12 +130,16 @@ internal fn Vocabulary.phrase_changes(
 
 // Returns true if an entry, of one word or of several, includes the word at `index`.
 internal fn Vocabulary.has_entry_at(self, all_words: [Word], index: Size) -> Bool {
+  require index < all_words.size
+
   @knows(all_words[index].key) or @find_phrase(all_words, index) is not none
 }
 
 // Finds the start and the end of the longest entry of several words that includes the one at
 // `index`.
 fn Vocabulary.find_phrase(self, all_words: [Word], index: Size) -> (Size, Size)? {
+  claim if result is some((start, end)) { start <= index < end <= all_words.size }
+
   for size in reverse @phrase_sizes {
     for start in max(0, index - size + 1)..min(index, all_words.size - size) + 1 {
       if @knows(phrase_key(all_words[start..start + size])) { return (start, start + size) }
@@ -122,6 +151,13 @@ fn Vocabulary.find_phrase(self, all_words: [Word], index: Size) -> (Size, Size)?
 
 // Returns none for an uncountable entry.
 fn changed_word(pair: Pair) -> Int? {
-  if pair.singular == pair.plural { return none }
-  pair.singular.common_prefix(pair.plural).count(" ")
+  proved require is_entry(pair.singular, pair.plural)
+  claim if result is some(at) { 0 <= at < pair.singular.parts(' ').size }
+
+  (one, many) = (pair.singular.split(' ').list(), pair.plural.split(' ').list())
+  for at, key in one {
+    if key != many[at] { return at }
+  }
+
+  none
 }

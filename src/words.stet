@@ -17,7 +17,11 @@ pub fn Word.is_in(self, phrase: Str) -> Bool {
   @start < @end and phrase.is_boundary(@start) and phrase.is_boundary(@end)
 }
 
-pub fn Word.spelling(self, phrase: Str) -> Str { phrase[@start..@end] }
+pub fn Word.spelling(self, phrase: Str) -> Str {
+  require @is_in(phrase)
+
+  phrase[@start..@end]
+}
 
 pub spec fn has_word(text: Str) -> Bool {
   any c in text.chars { unicode.is_letter(c) or unicode.is_digit(c) }
@@ -32,6 +36,10 @@ pub spec fn is_unbroken(text: Str) -> Bool {
   }
 }
 
+pub spec fn have_no_spaces(words: [Word]) -> Bool {
+  every word in words { not word.key.bytes.has(' ') }
+}
+
 // The word is an unbroken piece of the phrase, and its key is for that piece.
 pub spec fn Word.is_word_of(self, phrase: Str) -> Bool {
   opaque
@@ -44,7 +52,8 @@ pub fn key_of(word: Str) -> Text { unicode.lower_simple(word) }
 pub fn split(phrase: Str) -> List<Word> {
   claim result.is_empty() == not has_word(phrase)
   claim every word in result { word.is_word_of(phrase) }
-  claim every word in result { word.is_in(phrase) and not word.key.bytes.has(' ') }
+  claim every word in result { word.is_in(phrase) }
+  claim have_no_spaces(result)
 
   var words = List<Word>(), rest = phrase, depth = 0
   while not rest.is_empty() {
@@ -53,12 +62,14 @@ pub fn split(phrase: Str) -> List<Word> {
     invariant 0 <= depth <= phrase.size - rest.size
     invariant if words.is_empty() { rest == phrase } else { has_word(phrase) }
     invariant every word in words { word.is_word_of(phrase) }
-    invariant every word in words { word.is_in(phrase) and not word.key.bytes.has(' ') }
+    invariant (every word in words { word.is_in(phrase) }) and have_no_spaces(words)
 
     (gap, from_word) = split_run(rest, c => not starts_word(c))
-    if from_word.is_empty() { break }
+    var after_first = from_word
+    if after_first.next_char() is none { break }
     start = phrase.size - from_word.size
-    rest = after_word(from_word)
+    rest = after_word(after_first)
+    proof takes_characters(from_word, after_first, rest)
     end = phrase.size - rest.size
     prove phrase[start..end] == from_word[..from_word.size - rest.size]
     proof has_no_space(phrase[start..end])
@@ -83,11 +94,11 @@ fn depth_after(gap: Str, depth_before: Size) -> Size {
   depth
 }
 
-// Returns what follows the word that `text` starts with. A word carries on over the punctuation
-// inside "o'clock", "R&D" and "Ph.D.".
+// Returns what follows a word, given the text after its first character. A word carries on over the
+// punctuation inside "o'clock", "R&D" and "Ph.D.".
 fn after_word(text: Str) -> Str {
+  claim result.size <= text.size
   claim is_end_of(result, text) and is_unbroken(text[..text.size - result.size])
-  claim if text.chars.remaining().first() is some(c) and starts_word(c) { result.size < text.size }
 
   var rest = split_run(text, continues_word).1
   var ends_in_initial = false
