@@ -9,7 +9,8 @@ must terminate
 
 import ./src/heads
 import ./src/nouns
-import ./src/phrases { changes_only_head, follows_precedence, inflect }
+import ./src/phrases { inflect }
+import ./src/promises { changes_only_head, follows_precedence, has_one_word_as_head }
 import ./src/vocabulary as entries
 
 pub type Inflection = phrases.Inflection
@@ -20,14 +21,16 @@ pub type EntryError = entries.EntryError
 
 // Returns the plural of a phrase. One that's already plural comes back unchanged.
 pub fn plural(phrase: Str, vocabulary: Vocabulary = Vocabulary.new()) -> Inflection {
-  claim changes_only_head(phrase, result) and follows_precedence(result, vocabulary)
+  claim changes_only_head(phrase, result) and has_one_word_as_head(phrase, result)
+  claim follows_precedence(result, vocabulary)
 
   inflect(phrase, :plural, vocabulary)[0]
 }
 
 // Returns the likeliest singular of a phrase. One that's already singular comes back unchanged.
 pub fn singular(phrase: Str, vocabulary: Vocabulary = Vocabulary.new()) -> Inflection {
-  claim changes_only_head(phrase, result) and follows_precedence(result, vocabulary)
+  claim changes_only_head(phrase, result) and has_one_word_as_head(phrase, result)
+  claim follows_precedence(result, vocabulary)
 
   inflect(phrase, :singular, vocabulary)[0]
 }
@@ -35,7 +38,10 @@ pub fn singular(phrase: Str, vocabulary: Vocabulary = Vocabulary.new()) -> Infle
 // Returns every singular of a phrase, once each and likeliest first. There's always at least one.
 pub fn singulars(phrase: Str, vocabulary: Vocabulary = Vocabulary.new()) -> List<Inflection> {
   claim result.size > 0 and follows_precedence(result[0], vocabulary)
-  claim every answer in result { changes_only_head(phrase, answer) }
+  claim every answer in result {
+    changes_only_head(phrase, answer) and has_one_word_as_head(phrase, answer)
+  }
+
   claim result.all_distinct(answer => answer.text)
   claim result[0] == singular(phrase, vocabulary)
 
@@ -45,7 +51,8 @@ pub fn singulars(phrase: Str, vocabulary: Vocabulary = Vocabulary.new()) -> List
 // Returns the form that goes with a count, which is the singular for 1 and -1, and otherwise the
 // plural. The phrase may be given in either number, and the count isn't added to it.
 pub fn for_count(phrase: Str, count: Int, vocabulary: Vocabulary = Vocabulary.new()) -> Inflection {
-  claim changes_only_head(phrase, result) and follows_precedence(result, vocabulary)
+  claim changes_only_head(phrase, result) and has_one_word_as_head(phrase, result)
+  claim follows_precedence(result, vocabulary)
 
   if count is 1 | -1 { singular(phrase, vocabulary) } else { plural(phrase, vocabulary) }
 }

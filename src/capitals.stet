@@ -1,6 +1,6 @@
 // Reads a word's style of capitals, and carries it over to another form of the word.
 import unicode
-import ./words { is_end_of }
+import ./words { chars_cut, is_end_of, split_run }
 
 // Writes `form`, which is in lower case, in the style of `original`. The letters that they start
 // with in common are kept as they were, so "iPhone" and "McCoy" need no style of their own. An
@@ -45,21 +45,41 @@ pub fn has_small_letter(text: Str) -> Bool {
 // part.
 pub fn last_part_start(word: Str) -> Size {
   claim word.is_boundary(result) and (result < word.size or word.is_empty())
+  claim result == 0 or starts_with_capital(word[result..])
 
-  (rest, tail) = unicode.split_suffix_where(word, c => not unicode.is_upper(c))
-  if tail.char_list().any(unicode.is_lower) and tail is not ("s" | "es" | "'s" | "’s") {
-    var before = rest
-    _ = before.next_back()
-    return before.size
-  }
+  last_capital = find_last(word, unicode.is_upper) else return 0
+  var tail = word[last_capital..]
+  _ = tail.next_char()
+  if has_small_letter(tail) and tail is not ("s" | "es" | "'s" | "’s") { return last_capital }
 
   // The name ends in an acronym, which starts at the first capital after its other small letters.
-  (words, acronym) = unicode.split_suffix_where(rest, c => not unicode.is_lower(c))
-  if words.is_empty() { return 0 }
-  rest.size - unicode.split_prefix_where(acronym, c => not unicode.is_upper(c)).1.size
+  last_small = find_last(word[..last_capital], unicode.is_lower) else return 0
+  proof chars_cut(word[last_small..], last_capital - last_small)
+  prove word[last_small..][last_capital - last_small..] == word[last_capital..]
+  prove any c in word[last_small..].chars { unicode.is_upper(c) }
+  acronym = split_run(word[last_small..], c => not unicode.is_upper(c)).1
+  prove word[word.size - acronym.size..] == acronym
+  word.size - acronym.size
 }
 
-fn starts_with_capital(word: Str) -> Bool {
+// Returns the byte at which the last character that `accepts` is true of starts.
+inline fn find_last(text: Str, accepts: fn(Char) -> Bool) -> Size? {
+  claim if result is some(at) {
+    text.is_boundary(at) and text[at..].chars.remaining().first() is some(c) and accepts(c)
+  }
+
+  var rest = text
+  loop {
+    invariant text.is_boundary(rest.size) and rest == text[..rest.size]
+
+    c = try rest.next_back()
+    if accepts(c) { return rest.size }
+  }
+}
+
+pub fn starts_with_capital(word: Str) -> Bool {
+  claim result == (word.chars.remaining().first() is some(first) and unicode.is_upper(first))
+
   var rest = word
   rest.next_char() is some(first) and unicode.is_upper(first)
 }

@@ -49,6 +49,7 @@ pub fn forms(
   spec is_listed = exceptions.listed.knows(key_of(word))
 
   claim result.size > 0
+  claim every form in result { form.rule is not :no_word }
   claim (result[0].rule is :user_entry) == is_entered
   claim if is_entered { result[0].word == vocabulary.forms(word, wanted)[0] }
   claim (result[0].rule is :exception | :uncountable) == (is_listed and not is_entered)

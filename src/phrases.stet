@@ -4,6 +4,7 @@ import ./exceptions
 import ./heads { HeadRule }
 import ./lexicon { Number }
 import ./nouns { Form, Rule }
+import ./promises { changes_only_head, follows_precedence, has_one_word_as_head, is_head_in }
 import ./vocabulary { Vocabulary }
 import ./words { Word }
 
@@ -22,32 +23,10 @@ pub Inflection is Shown {
   fn text(self) -> Text { @text }
 }
 
-// The answer's head is where it says in the phrase, and the text on each side of it is kept.
-pub spec fn changes_only_head(phrase: Str, answer: Inflection) -> Bool {
-  (given, text) = (phrase.bytes, answer.text.bytes)
-  (start, end) = (answer.head_at, answer.head_at + answer.head.size)
-  after = given.size - end
-  after >= 0
-    and text.size >= start + after
-    and given[start..end] == answer.head.bytes
-    and text[..start] == given[..start]
-    and text[text.size - after..] == given[end..]
-}
-
-// A head that the user has entered gets an entry, and a listed one never gets a weaker rule.
-pub spec fn follows_precedence(answer: Inflection, vocabulary: Vocabulary) -> Bool {
-  key = words.key_of(answer.head)
-  match answer.rule {
-    :user_entry => true
-    :no_word => answer.head.is_empty()
-    :exception | :uncountable => not vocabulary.knows(key)
-    :acronym | :suffix(_, _) => not vocabulary.knows(key) and not exceptions.listed.knows(key)
-  }
-}
-
 pub fn inflect(phrase: Str, wanted: Number, vocabulary: Vocabulary) -> List<Inflection> {
   claim result.size > 0
   claim every answer in result { changes_only_head(phrase, answer) }
+  claim every answer in result { has_one_word_as_head(phrase, answer) }
   claim follows_precedence(result[0], vocabulary)
 
   all_words = words.split(phrase)
@@ -78,10 +57,14 @@ pub fn inflect(phrase: Str, wanted: Number, vocabulary: Vocabulary) -> List<Infl
 // A name like "SearchIndex" is inflected by its last part, unless it's listed as a whole.
 fn inflected_part(phrase: Str, word: Word, vocabulary: Vocabulary) -> Word {
   require word.is_in(phrase)
-  claim result.is_in(phrase)
+  proved require word.is_word_of(phrase)
+  claim result.is_in(phrase) and result.is_word_of(phrase)
+  claim is_head_in(word, result.spelling(phrase), result.start)
 
   if vocabulary.knows(word.key) or exceptions.listed.knows(word.key) { return word }
   start = word.start + capitals.last_part_start(word.spelling(phrase))
+  proof words.chars_cut(word.spelling(phrase), start - word.start)
+  prove phrase[start..word.end] == word.spelling(phrase)[start - word.start..]
   Word { ..word, start, key: words.key_of(phrase[start..word.end]) }
 }
 

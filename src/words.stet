@@ -122,7 +122,7 @@ fn after_word(text: Str) -> Str {
 
 // Splits a text after the characters at its start that `accepts` is true of. It does what
 // `unicode.split_prefix_where` does, which has no claims.
-inline fn split_run(text: Str, accepts: fn(Char) -> Bool) -> (Str, Str) {
+pub inline fn split_run(text: Str, accepts: fn(Char) -> Bool) -> (Str, Str) {
   claim is_end_of(result.1, text) and result.0 == text[..text.size - result.1.size]
   claim result.0.chars.remaining() + result.1.chars.remaining() == text.chars.remaining()
   claim every c in result.0.chars { accepts(c) }

@@ -1,0 +1,48 @@
+// The terms in which the public functions' claims describe an answer.
+import ./capitals { starts_with_capital }
+import ./exceptions
+import ./phrases { Inflection }
+import ./vocabulary { Vocabulary }
+import ./words { Word, has_word, is_unbroken }
+
+// The answer's head is where it says in the phrase, and the text on each side of it is kept.
+pub spec fn changes_only_head(phrase: Str, answer: Inflection) -> Bool {
+  (given, text) = (phrase.bytes, answer.text.bytes)
+  (start, end) = (answer.head_at, answer.head_at + answer.head.size)
+  after = given.size - end
+  after >= 0
+    and text.size >= start + after
+    and given[start..end] == answer.head.bytes
+    and text[..start] == given[..start]
+    and text[text.size - after..] == given[end..]
+}
+
+// The head is one of the phrase's words, or the end of one from a capital on, as in "SearchIndex".
+// Only a phrase with no letter or digit has no head, and that's unchanged.
+pub spec fn has_one_word_as_head(phrase: Str, answer: Inflection) -> Bool {
+  opaque
+  if not has_word(phrase) {
+    return answer.rule is :no_word and answer.head.is_empty() and answer.text == phrase
+  }
+
+  answer.rule is not :no_word
+    and not answer.head.is_empty()
+    and is_unbroken(answer.head)
+    and any word in words.split(phrase) { is_head_in(word, answer.head, answer.head_at) }
+}
+
+pub spec fn is_head_in(word: Word, head: Str, head_at: Int) -> Bool {
+  head_at + head.size == word.end
+    and (head_at == word.start or head_at > word.start and starts_with_capital(head))
+}
+
+// A head that the user has entered gets an entry, and a listed one never gets a weaker rule.
+pub spec fn follows_precedence(answer: Inflection, vocabulary: Vocabulary) -> Bool {
+  key = words.key_of(answer.head)
+  match answer.rule {
+    :user_entry => true
+    :no_word => answer.head.is_empty()
+    :exception | :uncountable => not vocabulary.knows(key)
+    :acronym | :suffix(_, _) => not vocabulary.knows(key) and not exceptions.listed.knows(key)
+  }
+}
