@@ -8,9 +8,12 @@ must not panic
 must terminate
 
 import ./src/heads
+import ./src/lexicon { Number }
 import ./src/nouns
 import ./src/phrases { inflect }
-import ./src/promises { changes_only_head, follows_precedence, has_one_word_as_head }
+import ./src/promises {
+  changes_only_head, comes_from_its_rule, follows_precedence, has_one_word_as_head,
+}
 import ./src/vocabulary as entries
 
 pub type Inflection = phrases.Inflection
@@ -22,7 +25,8 @@ pub type EntryError = entries.EntryError
 // Returns the plural of a phrase. One that's already plural comes back unchanged.
 pub fn plural(phrase: Str, vocabulary: Vocabulary = Vocabulary.new()) -> Inflection {
   claim changes_only_head(phrase, result) and has_one_word_as_head(phrase, result)
-  claim follows_precedence(result, vocabulary)
+  claim comes_from_its_rule(phrase, :plural, vocabulary, result)
+  claim follows_precedence(phrase, :plural, vocabulary, result)
 
   inflect(phrase, :plural, vocabulary)[0]
 }
@@ -30,18 +34,20 @@ pub fn plural(phrase: Str, vocabulary: Vocabulary = Vocabulary.new()) -> Inflect
 // Returns the likeliest singular of a phrase. One that's already singular comes back unchanged.
 pub fn singular(phrase: Str, vocabulary: Vocabulary = Vocabulary.new()) -> Inflection {
   claim changes_only_head(phrase, result) and has_one_word_as_head(phrase, result)
-  claim follows_precedence(result, vocabulary)
+  claim comes_from_its_rule(phrase, :singular, vocabulary, result)
+  claim follows_precedence(phrase, :singular, vocabulary, result)
 
   inflect(phrase, :singular, vocabulary)[0]
 }
 
 // Returns every singular of a phrase, once each and likeliest first. There's always at least one.
 pub fn singulars(phrase: Str, vocabulary: Vocabulary = Vocabulary.new()) -> List<Inflection> {
-  claim result.size > 0 and follows_precedence(result[0], vocabulary)
+  claim result.size > 0 and follows_precedence(phrase, :singular, vocabulary, result[0])
   claim every answer in result {
     changes_only_head(phrase, answer) and has_one_word_as_head(phrase, answer)
   }
 
+  claim every answer in result { comes_from_its_rule(phrase, :singular, vocabulary, answer) }
   claim result.all_distinct(answer => answer.text)
   claim result[0] == singular(phrase, vocabulary)
 
@@ -51,8 +57,13 @@ pub fn singulars(phrase: Str, vocabulary: Vocabulary = Vocabulary.new()) -> List
 // Returns the form that goes with a count, which is the singular for 1 and -1, and otherwise the
 // plural. The phrase may be given in either number, and the count isn't added to it.
 pub fn for_count(phrase: Str, count: Int, vocabulary: Vocabulary = Vocabulary.new()) -> Inflection {
+  spec number = if count == 1 or count == -1 { Number.singular } else { Number.plural }
+
   claim changes_only_head(phrase, result) and has_one_word_as_head(phrase, result)
-  claim follows_precedence(result, vocabulary)
+  claim comes_from_its_rule(phrase, number, vocabulary, result)
+  claim follows_precedence(phrase, number, vocabulary, result)
+  claim result
+    == if number is :singular { singular(phrase, vocabulary) } else { plural(phrase, vocabulary) }
 
   if count is 1 | -1 { singular(phrase, vocabulary) } else { plural(phrase, vocabulary) }
 }

@@ -28,8 +28,30 @@ const onsets = word_set("""
   th thr thw tr ts tw wh wr zh zl
   """)
 
+// The plural is the word with a small ending, unless it already ends in "s". The singular is the
+// word, less any ending.
+pub spec fn changes_only_ending(word: [u8], wanted: Number, form: [u8]) -> Bool {
+  opaque
+  match wanted {
+    :singular => has_ending(word, form) or form == word
+    :plural => form == word + "s"
+      or form == word + "es"
+      or form == word + "'s"
+      or form == word and word.last() is some('s' | 'S')
+  }
+}
+
+spec fn has_ending(word: [u8], stem: [u8]) -> Bool {
+  0 < stem.size < word.size
+    and word[..stem.size] == stem
+    and word[word.size - 1] is 's' | 'S'
+    and word[stem.size..word.size - 1] is "" | "e" | "E" | "'" | "’"
+}
+
 // Returns the word in the wanted number, spelled in full, or none if it isn't an acronym.
 pub fn inflect(word: Str, wanted: Number) -> Text? {
+  claim if result is some(form) { changes_only_ending(word, wanted, form) }
+
   stem = try singular_of(word)
   match wanted {
     :singular => stem
@@ -38,6 +60,8 @@ pub fn inflect(word: Str, wanted: Number) -> Text? {
 }
 
 fn singular_of(word: Str) -> Str? {
+  claim if result is some(stem) { stem == word or has_ending(word, stem) }
+
   if without_small_ending(word) is some(stem) { return stem }
 
   // The listed ones are ASCII, so their sizes hold for a word that's ASCII too.
@@ -52,6 +76,8 @@ fn singular_of(word: Str) -> Str? {
 
 // Undoes "URLs", "OSes" and "x's", and also "CD's" and "1990's".
 fn without_small_ending(word: Str) -> Str? {
+  claim if result is some(stem) { has_ending(word, stem) }
+
   if (word.strip_suffix("'s") else word.strip_suffix("’s")) is some(owner) {
     return if is_letter(owner) or is_code(owner) { owner } else { none }
   }
@@ -83,13 +109,15 @@ fn is_spelled_out(word: Str) -> Bool {
 
 // Returns the size of the listed acronym that `key` spells, in either number.
 fn Listed.stem_size(self, key: Str) -> Size? {
-  claim if result is some(size) { size <= key.size and key.bytes[size..] is "" | "s" | "es" }
+  claim if result is some(size) {
+    0 < size <= key.size and key.bytes[size..] is "" | "s" | "es"
+  }
 
   (try @lexicon.find(key, :singular).first()).singular.size
 }
 
 fn adds_ending(singular: Str, plural: Str) -> Bool {
-  plural.strip_prefix(singular) is some(ending) and ending is "s" | "es"
+  not singular.is_empty() and plural.strip_prefix(singular) is some(ending) and ending is "s" | "es"
 }
 
 fn with_endings(listing: Str) -> Lexicon {

@@ -104,7 +104,7 @@ type Compound { keys: List<Text>, head: Size } where head < keys.size
 
 pub fn find(words: [Word], vocabulary: Vocabulary) -> Head {
   require not words.is_empty()
-  claim result.index < words.size
+  claim result.index < words.size and result.rule is not :user_entry
 
   head = find_by_grammar(words, vocabulary)
 
@@ -116,7 +116,7 @@ pub fn find(words: [Word], vocabulary: Vocabulary) -> Head {
 // Drops words from the end of the phrase until the head is the last that's left.
 fn find_by_grammar(words: [Word], vocabulary: Vocabulary) -> Head {
   require not words.is_empty()
-  claim result.index < words.size
+  claim result.index < words.size and result.rule is not :user_entry
 
   outer_depth = words.map(word => word.depth).min() else never
   var head = Head { index: words.size - 1, rule: :last_word }
@@ -251,7 +251,7 @@ fn is_french_complement(word: Str) -> Bool {
 // Looks for a compound that includes the word at `index`, so that "attorney general" counts in
 // "deputy attorney general" and not in "attorney general election".
 fn find_in_compound(words: [Word], index: Size, vocabulary: Vocabulary) -> Head? {
-  claim if result is some(head) { head.index < words.size }
+  claim if result is some(head) { head.index < words.size and head.rule is :compound }
 
   for compound in compounds {
     size = compound.keys.size

@@ -70,12 +70,21 @@ pub fn Lexicon.all(self, holds: fn(Str, Str) -> Bool) -> Bool {
 
 pub fn Lexicon.knows(self, form: Str) -> Bool { @plural_of.has(form) or @singulars_of.has(form) }
 
+// The highest ranking way to put `form` in the wanted number, or itself if there's none.
+pub spec fn Lexicon.best(self, form: Str, wanted: Number) -> Str {
+  match wanted {
+    :singular => if @singulars_of.get(form) is some(singulars) { singulars[0] } else { form }
+    :plural => if @plural_of.get(form) is some(plural) { plural } else { form }
+  }
+}
+
 // Returns the pairs that put `form` in the wanted number, best first. If it's only known to have
 // that number already, the result is one pair that says so.
 pub fn Lexicon.find(self, form: Str, wanted: Number) -> List<Pair> {
   claim result.is_empty() == not @knows(form)
   claim every pair in result { pair.singular == form or pair.plural == form }
   claim every pair in result { @has_pair(pair.singular, pair.plural) }
+  claim if @knows(form) { result[0].form(wanted) == @best(form, wanted) }
 
   as_singular: List<Pair> = match @plural_of.get(form) {
     some(plural) => [Pair { singular: form, plural }]

@@ -36,6 +36,52 @@ fn ending_name(ending: Str) -> Text {
 
 pub data Form { word: Text, rule: Rule }
 
+// The rule that's named is one that gives `word` this form.
+pub spec fn rule_gives(
+  rule: Rule,
+  form: [u8],
+  word: Str,
+  wanted: Number,
+  vocabulary: Vocabulary,
+) -> Bool {
+  opaque
+  key = key_of(word)
+  match rule {
+    :user_entry => vocabulary.gives(word, wanted, form)
+    :exception | :uncountable => any pair in exceptions.listed.find(key, wanted) {
+      form == restyle(word, pair.form(wanted))
+    }
+    :acronym => acronyms.changes_only_ending(word, wanted, form)
+    :suffix(singular, plural) => {
+      applied = suffixes.apply(key, wanted)
+      suffixes.swaps_longest_ending(key, wanted, applied)
+        and (singular, plural) == (applied.rule.singular, applied.rule.plural)
+        and form == restyle(word, applied.word)
+    }
+    :no_word => false
+  }
+}
+
+// The form is from the latest entry for `word`, or failing that from its first exception. Only a
+// word that has neither is left to the other rules.
+pub spec fn ranks_first(
+  rule: Rule,
+  form: [u8],
+  word: Str,
+  wanted: Number,
+  vocabulary: Vocabulary,
+) -> Bool {
+  opaque
+  key = key_of(word)
+  if vocabulary.knows(key) {
+    rule is :user_entry and vocabulary.gives_first(word, wanted, form)
+  } else if exceptions.listed.knows(key) {
+    rule is :exception | :uncountable and form == restyle(word, exceptions.listed.best(key, wanted))
+  } else {
+    rule is :acronym | :suffix(_, _)
+  }
+}
+
 // Returns the forms that a word has in the wanted number, best first, in its own style of capitals.
 // Two may be spelled alike. `is_among_small_letters` says that another word of its phrase has a
 // small letter.
@@ -50,9 +96,8 @@ pub fn forms(
 
   claim result.size > 0
   claim every form in result { form.rule is not :no_word }
-  claim (result[0].rule is :user_entry) == is_entered
-  claim if is_entered { result[0].word == vocabulary.forms(word, wanted)[0] }
-  claim (result[0].rule is :exception | :uncountable) == (is_listed and not is_entered)
+  claim every form in result { rule_gives(form.rule, form.word, word, wanted, vocabulary) }
+  claim ranks_first(result[0].rule, result[0].word, word, wanted, vocabulary)
   claim every form in result {
     if form.rule is :suffix(_, _) { not is_entered and not is_listed }
   }

@@ -1,6 +1,7 @@
 // The terms in which the public functions' claims describe an answer.
 import ./capitals { starts_with_capital }
-import ./exceptions
+import ./lexicon { Number }
+import ./nouns
 import ./phrases { Inflection }
 import ./vocabulary { Vocabulary }
 import ./words { Word, has_word, is_unbroken }
@@ -36,13 +37,38 @@ pub spec fn is_head_in(word: Word, head: Str, head_at: Int) -> Bool {
     and (head_at == word.start or head_at > word.start and starts_with_capital(head))
 }
 
-// A head that the user has entered gets an entry, and a listed one never gets a weaker rule.
-pub spec fn follows_precedence(answer: Inflection, vocabulary: Vocabulary) -> Bool {
-  key = words.key_of(answer.head)
-  match answer.rule {
-    :user_entry => true
-    :no_word => answer.head.is_empty()
-    :exception | :uncountable => not vocabulary.knows(key)
-    :acronym | :suffix(_, _) => not vocabulary.knows(key) and not exceptions.listed.knows(key)
+// What the answer has in place of the head.
+pub spec fn new_head(phrase: Str, answer: Inflection) -> [u8] {
+  end = answer.text.size - (phrase.size - answer.head_at - answer.head.size)
+  if answer.head_at <= end <= answer.text.size {
+    answer.text.bytes[answer.head_at..end]
+  } else {
+    []
   }
+}
+
+// The rule that the answer names is the one that gave its text.
+pub spec fn comes_from_its_rule(
+  phrase: Str,
+  wanted: Number,
+  vocabulary: Vocabulary,
+  answer: Inflection,
+) -> Bool {
+  opaque
+  if answer.rule is :no_word { return answer.text == phrase }
+  if answer.head_rule is :user_entry { return answer.rule is :user_entry }
+  nouns.rule_gives(answer.rule, new_head(phrase, answer), answer.head, wanted, vocabulary)
+}
+
+// An entry beats an exception, which beats the other rules.
+pub spec fn follows_precedence(
+  phrase: Str,
+  wanted: Number,
+  vocabulary: Vocabulary,
+  answer: Inflection,
+) -> Bool {
+  opaque
+  if answer.rule is :no_word { return answer.head.is_empty() }
+  if answer.head_rule is :user_entry { return answer.rule is :user_entry }
+  nouns.ranks_first(answer.rule, new_head(phrase, answer), answer.head, wanted, vocabulary)
 }

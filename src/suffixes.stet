@@ -75,10 +75,20 @@ spec fn is_longest_ending(word: Str, ending: Str) -> Bool {
     and every at in 0..start { not rules.knows_ending(word, at) }
 }
 
+// The rule is the first of those for the word's longest ending, and only that ending is swapped.
+pub spec fn swaps_longest_ending(word: Str, wanted: Number, applied: Applied) -> Bool {
+  opaque
+  rule = applied.rule
+  ending = if is_longest_ending(word, rule.singular) { rule.singular } else { rule.plural }
+  is_longest_ending(word, ending)
+    and rules.has_pair(rule.singular, rule.plural)
+    and rule.form(wanted) == rules.best(ending, wanted)
+    and applied.word == word.bytes[..word.size - ending.size] + rule.form(wanted)
+}
+
 // Puts a word that's in lower case in the wanted number.
 pub fn apply(word: Str, wanted: Number) -> Applied {
-  // The rule is for an ending of the word, and no rule is for a longer one.
-  claim is_longest_ending(word, result.rule.singular) or is_longest_ending(word, result.rule.plural)
+  claim swaps_longest_ending(word, wanted, result)
 
   prove has_fallback and rules.knows_ending(word, word.size)
   at = rules.find_longest_ending(word) else never

@@ -89,8 +89,28 @@ proof fn join_splits_back(keys: [[u8]]) {
 
 internal fn Vocabulary.knows(self, key: Str) -> Bool { @entries.knows(key) }
 
+// One of the entries for `word` gives it this form, in its own style of capitals.
+internal spec fn Vocabulary.gives(self, word: Str, wanted: Number, form: [u8]) -> Bool {
+  opaque
+  key = key_of(word)
+  any pair in @entries.find(key, wanted) {
+    form == restyle(word, pair.form(wanted), @adds_small_ending(key, wanted))
+  }
+}
+
+// The same, for the latest of them.
+internal spec fn Vocabulary.gives_first(self, word: Str, wanted: Number, form: [u8]) -> Bool {
+  opaque
+  key = key_of(word)
+  form == restyle(word, @entries.best(key, wanted), @adds_small_ending(key, wanted))
+}
+
 // Returns the forms that the entries give a word, latest first, in its own style of capitals.
 internal fn Vocabulary.forms(self, word: Str, wanted: Number) -> List<Text> {
+  claim result.is_empty() == not @knows(key_of(word))
+  claim every form in result { @gives(word, wanted, form) }
+  claim if not result.is_empty() { @gives_first(word, wanted, result[0]) }
+
   key = key_of(word)
   is_acronym = @adds_small_ending(key, wanted)
   @entries.find(key, wanted).map(pair => restyle(word, pair.form(wanted), is_acronym))
