@@ -19,6 +19,9 @@ pub type Lexicon {
 }
   claim every singular, _ in @plural_of { singular.size <= @longest }
   claim every plural, singulars in @singulars_of { plural.size <= @longest and singulars.size > 0 }
+  claim every singular, plural in @plural_of {
+    @singulars_of.get(plural) is some(singulars) and singulars.has(singular)
+  }
 
 pub fn Lexicon.new() -> Lexicon { Lexicon {} }
 
@@ -35,18 +38,26 @@ pub fn Lexicon.of_ranked(pairs: [Pair]) -> Lexicon {
   lexicon
 }
 
+// Each of the pair's forms now leads to the other, and any other form leads where it did before.
+pub spec fn Lexicon.outranks(self, before: Lexicon, singular: Str, plural: Str) -> Bool {
+  every form: Text {
+    @best(form, :plural) == (if form == singular { plural } else { before.best(form, :plural) })
+      and @best(form, :singular)
+        == (if form == plural { singular } else { before.best(form, :singular) })
+  }
+}
+
 // Adds a pair, which outranks the earlier ones in both directions.
 pub fn Lexicon.add(edit self, singular: Str, plural: Str) {
   claim @find(singular, :plural).first() is some(pair) and pair.plural == plural
   claim @find(plural, :singular).first() is some(pair) and pair.singular == singular
+  claim @outranks(old self, singular, plural)
   claim every form: Text {
     @knows(form) == ((old self).knows(form) or form == singular or form == plural)
   }
 
   claim every one: Text, many: Text {
-    if @has_pair(one, many) {
-      (old self).has_pair(one, many) or one == singular and many == plural
-    }
+    @has_pair(one, many) == ((old self).has_pair(one, many) or one == singular and many == plural)
   }
 
   @longest = max(@longest, max(singular.size, plural.size))

@@ -61,10 +61,10 @@ const ranked = [
   unchanging,
 ].flat_map(listing => parse_pairs(listing))
 
-pub const rules = Lexicon.of_ranked(ranked)
-
 // The empty ending matches every word, so some rule always applies.
-const has_fallback = rules.knows("")
+type Rules = Lexicon where it.knows("")
+
+const rules: Rules = Lexicon.of_ranked(ranked)
 
 pub data Applied { word: Text, rule: Pair }
 
@@ -90,7 +90,7 @@ pub spec fn swaps_longest_ending(word: Str, wanted: Number, applied: Applied) ->
 pub fn apply(word: Str, wanted: Number) -> Applied {
   claim swaps_longest_ending(word, wanted, result)
 
-  prove has_fallback and rules.knows_ending(word, word.size)
+  prove rules.knows_ending(word, word.size)
   at = rules.find_longest_ending(word) else never
   rule = rules.find(word[at..], wanted)[0]
   Applied { word: word[..at] + rule.form(wanted), rule }

@@ -1,7 +1,7 @@
 // The user's own entries, which beat everything that's built in.
 import ./capitals { is_all_capitals, restyle }
 import ./lexicon { Lexicon, Number, Pair }
-import ./words { Word, have_no_spaces, key_of }
+import ./words { Word, has_word, have_no_spaces, key_of }
 
 // Extra nouns, and overrides of the built-in ones. An entry matches whatever the capitals, and
 // whatever separates its words.
@@ -16,11 +16,25 @@ pub type Vocabulary {
   claim every singular: Text, plural: Text {
     if @entries.has_pair(singular, plural) { is_entry(singular, plural) }
   }
+  claim every key: Text {
+    if @entries.knows(key) and key.parts(' ').size > 1 {
+      any size in @phrase_sizes { size == key.parts(' ').size }
+    }
+  }
+  claim @phrase_sizes.is_sorted() and every size in @phrase_sizes { size > 1 }
 
-// The two forms have the same number of words.
 spec fn is_entry(singular: Str, plural: Str) -> Bool {
-  singular.parts(' ').size == plural.parts(' ').size
+  differ_in_one_word(singular.parts(' '), plural.parts(' '))
 }
+
+// The two forms have the same number of words, and no more than one of them differs.
+spec fn differ_in_one_word(one: [[u8]], many: [[u8]]) -> Bool {
+  one.size == many.size and every i in 0..one.size {
+    every j in 0..i { one[i] == many[i] or one[j] == many[j] }
+  }
+}
+
+spec fn keys_of(span: [Word]) -> [[u8]] { span.map(word => word.key.bytes) }
 
 // Why an entry was refused.
 pub type EntryError = no_word | not_one_head
@@ -40,16 +54,38 @@ pub fn Vocabulary.new() -> Vocabulary { Vocabulary {} }
 // shares one of its forms. The word in which a phrase's forms differ is its head. To add an
 // acronym, write its ending in lower case, as in `add("NASA", "NASAs")`.
 pub fn Vocabulary.add(edit self, singular: Str, plural: Str) fails EntryError {
+  spec has_words = has_word(singular) and has_word(plural)
+
+  claim (fails :no_word) == not has_words
+  claim succeeds
+    == (has_words
+      and differ_in_one_word(keys_of(words.split(singular)), keys_of(words.split(plural))))
   claim if fails { identical(self, old self) }
+  claim if succeeds {
+    @entries.outranks(
+      old @entries,
+      phrase_key(words.split(singular)),
+      phrase_key(words.split(plural)),
+    )
+  }
 
   (one, many) = (words.split(singular), words.split(plural))
   if one.is_empty() or many.is_empty() { fail :no_word }
   if one.size != many.size { fail :not_one_head }
 
   var changed = 0, is_acronym = false
+  spec var changed_at = 0
   for at, word in one {
+    invariant 0 <= changed <= at
+    invariant (changed <= 1) == differ_in_one_word(keys_of(one)[..at], keys_of(many)[..at])
+    invariant (changed == 0) == every i in 0..at { one[i].key == many[i].key }
+    invariant if changed > 0 {
+      0 <= changed_at < at and one[changed_at].key != many[changed_at].key
+    }
+
     if word.key == many[at].key { continue }
     changed += 1
+    spec changed_at = at
     is_acronym = has_small_ending(word.spelling(singular), many[at].spelling(plural))
   }
 
@@ -72,10 +108,8 @@ fn has_small_ending(singular: Str, plural: Str) -> Bool {
 }
 
 fn phrase_key(span: [Word]) -> Text {
-  claim if span.size > 0 and have_no_spaces(span) {
-    result.parts(' ') == span.map(word => word.key.bytes)
-  } by {
-    join_splits_back(span.map(word => word.key.bytes))
+  claim if span.size > 0 and have_no_spaces(span) { result.parts(' ') == keys_of(span) } by {
+    join_splits_back(keys_of(span))
   }
 
   span.map(word => word.key).join(" ")

@@ -118,6 +118,9 @@ test "a refused entry changes nothing" {
   expect vocabulary == Vocabulary.new()
 }
 
+expect "{EntryError.no_word}" == "an entry's singular and plural each need a word"
+expect "{EntryError.not_one_head}" == "an entry's singular and plural may only differ in one word"
+
 test "an entry for a phrase chooses its head" {
   vocabulary = vocabulary_of([
     ("attorney general", "attorney generals"),
