@@ -1,5 +1,7 @@
 // The terms in which the public functions' claims describe an answer.
 import ./capitals { starts_with_capital }
+import ./exceptions
+import ./heads
 import ./lexicon { Number }
 import ./nouns
 import ./phrases { Inflection }
@@ -56,11 +58,15 @@ pub spec fn comes_from_its_rule(
 ) -> Bool {
   opaque
   if answer.rule is :no_word { return answer.text == phrase }
-  if answer.head_rule is :user_entry { return answer.rule is :user_entry }
+  if answer.head_rule is :user_entry {
+    return comes_from_phrase_entry(phrase, wanted, vocabulary, answer, is_first: false)
+  }
+
   nouns.rule_gives(answer.rule, new_head(phrase, answer), answer.head, wanted, vocabulary)
 }
 
-// An entry beats an exception, which beats the other rules.
+// An entry for a phrase beats one for a word, which beats an exception, which beats the other
+// rules.
 pub spec fn follows_precedence(
   phrase: Str,
   wanted: Number,
@@ -68,7 +74,37 @@ pub spec fn follows_precedence(
   answer: Inflection,
 ) -> Bool {
   opaque
-  if answer.rule is :no_word { return answer.head.is_empty() }
-  if answer.head_rule is :user_entry { return answer.rule is :user_entry }
-  nouns.ranks_first(answer.rule, new_head(phrase, answer), answer.head, wanted, vocabulary)
+  all_words = words.split(phrase)
+  if all_words.is_empty() { return answer.rule is :no_word }
+
+  head = heads.find(all_words, vocabulary)
+  if vocabulary.has_phrase(all_words, head.index) {
+    return comes_from_phrase_entry(phrase, wanted, vocabulary, answer, is_first: true)
+  }
+
+  // A name in camel case that's entered or listed isn't taken apart.
+  word = all_words[head.index]
+  is_known = vocabulary.knows(word.key) or exceptions.listed.knows(word.key)
+  is_head_in(word, answer.head, answer.head_at)
+    and (answer.head_at == word.start or not is_known)
+    and answer.head_rule == head.rule
+    and nouns.ranks_first(answer.rule, new_head(phrase, answer), answer.head, wanted, vocabulary)
+}
+
+spec fn comes_from_phrase_entry(
+  phrase: Str,
+  wanted: Number,
+  vocabulary: Vocabulary,
+  answer: Inflection,
+  is_first: Bool,
+) -> Bool {
+  all_words = words.split(phrase)
+  if all_words.is_empty() { return false }
+
+  head = heads.find(all_words, vocabulary).index
+  form = new_head(phrase, answer)
+  answer.rule is :user_entry and answer.head_rule is :user_entry and any index, word in all_words {
+    (answer.head_at, answer.head.size) == (word.start, word.end - word.start)
+      and vocabulary.gives_change(phrase, all_words, head, wanted, index, form, is_first)
+  }
 }

@@ -121,6 +121,15 @@ proof fn join_splits_back(keys: [[u8]]) {
   }
 }
 
+proof fn parts_decide_key(key: [u8]) {
+  claim every other: Text {
+    if other.parts(' ') == key.parts(' ') { other == key }
+  } by {
+    parts_rejoin(key, key.parts(' '), " ")
+    parts_rejoin(other, other.parts(' '), " ")
+  }
+}
+
 internal fn Vocabulary.knows(self, key: Str) -> Bool { @entries.knows(key) }
 
 // One of the entries for `word` gives it this form, in its own style of capitals.
@@ -158,6 +167,59 @@ fn Vocabulary.adds_small_ending(self, key: Str, wanted: Number) -> Bool {
 // A new spelling for the word at `index`.
 internal data Change { index: Size, word: Text }
 
+// `key` is an entry of several words, which are the ones from `start` on and include the head.
+spec fn Vocabulary.matches(self, key: Str, all_words: [Word], start: Int, head: Int) -> Bool {
+  end = start + key.parts(' ').size
+  @entries.knows(key)
+    and end - start > 1
+    and 0 <= start <= head < end <= all_words.size
+    and keys_of(all_words[start..end]) == key.parts(' ')
+}
+
+// No entry of more than `size` words includes the head.
+spec fn Vocabulary.has_none_longer(self, size: Int, all_words: [Word], head: Int) -> Bool {
+  every key: Text, start: Size {
+    if @matches(key, all_words, start, head) { key.parts(' ').size <= size }
+  }
+}
+
+// An entry of several words includes the head.
+internal spec fn Vocabulary.has_phrase(self, all_words: [Word], head: Int) -> Bool {
+  not @has_none_longer(1, all_words, head)
+}
+
+// The change makes the words of the longest entry that includes the head into one of that entry's
+// forms, in the changed word's style of capitals. If `is_first`, that's its latest form.
+internal spec fn Vocabulary.gives_change(
+  self,
+  phrase: Str,
+  all_words: [Word],
+  head: Size,
+  wanted: Number,
+  index: Int,
+  form: [u8],
+  is_first: Bool,
+) -> Bool {
+  opaque
+  (start, end) = @find_phrase(all_words, head) else return false
+  key = phrase_key(all_words[start..end])
+  @matches(key, all_words, start, head)
+    and @has_none_longer(end - start, all_words, head)
+    and start <= index < end
+    and all_words[index].is_in(phrase)
+    and any pair in @entries.find(key, wanted) {
+      keys = pair.form(wanted).split(' ').list()
+      (not is_first or pair.form(wanted) == @entries.best(key, wanted))
+        and keys.size == end - start
+        and (every at in start..end { at == index or all_words[at].key == keys[at - start] })
+        and form == restyle(
+          all_words[index].spelling(phrase),
+          keys[index - start],
+          @adds_small_ending(key, wanted),
+        )
+    }
+}
+
 // Returns the changes that the longest entry of several words offers, latest first, if one includes
 // the word at `head`. An entry that doesn't include that word only describes the head, as "attorney
 // general" does in "attorney general election".
@@ -169,7 +231,15 @@ internal fn Vocabulary.phrase_changes(
   wanted: Number,
 ) -> List<Change> {
   proved require have_no_spaces(all_words) and every word in all_words { word.is_in(phrase) }
+  claim result.is_empty() == not @has_phrase(all_words, head)
   claim every change in result { change.index < all_words.size }
+  claim every change in result {
+    @gives_change(phrase, all_words, head, wanted, change.index, change.word, is_first: false)
+  }
+
+  claim if result.first() is some(change) {
+    @gives_change(phrase, all_words, head, wanted, change.index, change.word, is_first: true)
+  }
 
   (start, end) = @find_phrase(all_words, head) else return []
   span = all_words[start..end]
@@ -193,10 +263,33 @@ internal fn Vocabulary.has_entry_at(self, all_words: [Word], index: Size) -> Boo
 // `index`.
 fn Vocabulary.find_phrase(self, all_words: [Word], index: Size) -> (Size, Size)? {
   claim if result is some((start, end)) { start <= index < end <= all_words.size }
+  claim if have_no_spaces(all_words) {
+    match result {
+      some((start, end)) => @matches(phrase_key(all_words[start..end]), all_words, start, index)
+        and @has_none_longer(end - start, all_words, index)
+      none => @has_none_longer(1, all_words, index)
+    }
+  }
 
-  for size in reverse @phrase_sizes {
+  for rank, size in reverse @phrase_sizes {
+    invariant if have_no_spaces(all_words) {
+      every key: Text, start: Size {
+        if @matches(key, all_words, start, index) {
+          any untried in @phrase_sizes[..rank] { untried == key.parts(' ').size }
+        }
+      }
+    }
+
     for start in max(0, index - size + 1)..min(index, all_words.size - size) + 1 {
-      if @knows(phrase_key(all_words[start..start + size])) { return (start, start + size) }
+      invariant if have_no_spaces(all_words) {
+        every key: Text, at: Size {
+          if @matches(key, all_words, at, index) and key.parts(' ').size == size { at >= start }
+        }
+      }
+
+      tried = phrase_key(all_words[start..start + size])
+      proof parts_decide_key(tried)
+      if @knows(tried) { return (start, start + size) }
     }
   }
 
@@ -207,6 +300,9 @@ fn Vocabulary.find_phrase(self, all_words: [Word], index: Size) -> (Size, Size)?
 fn changed_word(pair: Pair) -> Int? {
   proved require is_entry(pair.singular, pair.plural)
   claim if result is some(at) { 0 <= at < pair.singular.parts(' ').size }
+  claim every at, key in pair.singular.parts(' ') {
+    (key != pair.plural.parts(' ')[at]) == (result == at)
+  }
 
   (one, many) = (pair.singular.split(' ').list(), pair.plural.split(' ').list())
   for at, key in one {
