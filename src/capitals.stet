@@ -6,12 +6,16 @@ import ./words { chars_cut, is_end_of, split_run }
 // with in common are kept as they were, so "iPhone" and "McCoy" need no style of their own. An
 // acronym's ending stays in lower case.
 pub fn restyle(original: Str, form: Str, is_acronym: Bool = false) -> Text {
+  claim if is_lower_case_of(form, original) { result == original }
+
   var changed = original, ending = form
   loop {
     invariant is_end_of(changed, original)
+    invariant if is_lower_case_of(form, original) { is_lower_case_of(ending, changed) }
 
     var next_changed = changed, next_ending = ending
     c = next_changed.next_char() else break
+    proof first_letters_match(ending, changed)
     if next_ending.next_char() != unicode.lower_char(c) { break }
     changed = next_changed
     ending = next_ending
@@ -26,6 +30,23 @@ pub fn restyle(original: Str, form: Str, is_acronym: Bool = false) -> Text {
   tail = changed.last_bytes(ending.size)
   if ending.strip_suffix(unicode.lower_simple(tail)) is some(added) { return kept + added + tail }
   kept + ending
+}
+
+pub spec fn is_lower_case_of(form: [u8], word: [u8]) -> Bool {
+  form == unicode.lower_simple_spec(utf8_chars(word))
+}
+
+proof fn first_letters_match(form: Str, word: Str) {
+  require word.size > 0
+  claim if is_lower_case_of(form, word) {
+    form.size > 0
+      and utf8_point(form, 0) == Int(unicode.lower_char(word.chars.remaining()[0]))
+      and is_lower_case_of(form.bytes[utf8_width(form[0])..], word.bytes[utf8_width(word[0])..])
+  }
+
+  utf8_rest(word)
+  small = Int(unicode.lower_char(word.chars.remaining()[0]))
+  utf8_one(small)
 }
 
 // Returns true if the word has a capital and no small letter.

@@ -129,7 +129,10 @@ const usual_pairs = other_pairs
   .filter(other => not preferred_pairs.any(pair => pair.singular == other.singular))
   .map(other => Pair { ..other, plural: suffixes.apply(other.singular, :plural).word })
 
-pub const listed = Lexicon.of_ranked(preferred_pairs + usual_pairs + other_pairs)
+// Each uncountable noun is its own first singular and its own plural.
+pub type Listed = Lexicon where uncountables.all(noun => it.leaves_unchanged(noun))
+
+pub const listed: Listed = Lexicon.of_ranked(preferred_pairs + usual_pairs + other_pairs)
 
 pub const uncountables = Set.of(uncountable_pairs.map(pair => pair.singular))
 

@@ -113,6 +113,15 @@ pub fn Lexicon.find(self, form: Str, wanted: Number) -> List<Pair> {
   }
 }
 
+// Returns true if `form` is its own best singular and its own plural.
+pub fn Lexicon.leaves_unchanged(self, form: Str) -> Bool {
+  @plural_of.get(form) is some(plural)
+    and plural == form
+    and @singulars_of.get(form) is some(singulars)
+    and singulars.first() is some(first)
+    and first == form
+}
+
 pub spec fn Lexicon.knows_ending(self, word: Str, at: Int) -> Bool {
   0 <= at <= word.size and word.is_boundary(at) and @knows(word[at..])
 }

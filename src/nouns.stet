@@ -98,6 +98,13 @@ pub fn forms(
   claim every form in result { form.rule is not :no_word }
   claim every form in result { rule_gives(form.rule, form.word, word, wanted, vocabulary) }
   claim ranks_first(result[0].rule, result[0].word, word, wanted, vocabulary)
+  claim (result[0].rule is :uncountable)
+    == (exceptions.uncountables.has(key_of(word)) and not is_entered)
+  claim every form in result {
+    if form.rule is :uncountable { form.word == word }
+  }
+
+  claim if vocabulary.leaves_unchanged(key_of(word)) { result[0].word == word }
   claim every form in result {
     if form.rule is :suffix(_, _) { not is_entered and not is_listed }
   }

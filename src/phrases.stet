@@ -6,7 +6,7 @@ import ./lexicon { Number }
 import ./nouns { Form, Rule }
 import ./promises {
   changes_only_head, comes_from_its_rule, follows_precedence, has_one_word_as_head, is_head_in,
-  new_head,
+  keeps_uncountable, new_head,
 }
 import ./vocabulary { Vocabulary }
 import ./words { Word }
@@ -32,6 +32,7 @@ pub fn inflect(phrase: Str, wanted: Number, vocabulary: Vocabulary) -> List<Infl
   claim every answer in result { has_one_word_as_head(phrase, answer) }
   claim every answer in result { comes_from_its_rule(phrase, wanted, vocabulary, answer) }
   claim follows_precedence(phrase, wanted, vocabulary, result[0])
+  claim keeps_uncountable(phrase, vocabulary, result[0])
 
   all_words = words.split(phrase)
   if all_words.is_empty() {
@@ -75,6 +76,7 @@ fn inflected_part(phrase: Str, word: Word, vocabulary: Vocabulary) -> Word {
 fn replace_head(phrase: Str, word: Word, form: Form, head_rule: HeadRule) -> Inflection {
   require word.is_in(phrase)
   claim changes_only_head(phrase, result) and new_head(phrase, result) == form.word
+  claim if form.word == result.head { result.text == phrase }
 
   Inflection {
     text: phrase[..word.start] + form.word + phrase[word.end..],

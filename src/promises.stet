@@ -91,6 +91,20 @@ pub spec fn follows_precedence(
     and nouns.ranks_first(answer.rule, new_head(phrase, answer), answer.head, wanted, vocabulary)
 }
 
+// A phrase is unchanged if its head is a noun that the vocabulary makes uncountable, or a built-in
+// uncountable that no entry overrides.
+pub spec fn keeps_uncountable(phrase: Str, vocabulary: Vocabulary, answer: Inflection) -> Bool {
+  opaque
+  if answer.rule is :no_word or answer.head_rule is :user_entry {
+    return answer.rule is not :uncountable
+  }
+
+  key = words.key_of(answer.head)
+  is_built_in = exceptions.uncountables.has(key) and not vocabulary.knows(key)
+  (answer.rule is :uncountable) == is_built_in
+    and if is_built_in or vocabulary.leaves_unchanged(key) { answer.text == phrase }
+}
+
 spec fn comes_from_phrase_entry(
   phrase: Str,
   wanted: Number,

@@ -101,7 +101,12 @@ pub fn Vocabulary.add(edit self, singular: Str, plural: Str) fails EntryError {
 }
 
 // Adds a noun that comes back unchanged in both directions.
-pub fn Vocabulary.add_uncountable(edit self, noun: Str) fails EntryError { @add(noun, noun) }
+pub fn Vocabulary.add_uncountable(edit self, noun: Str) fails EntryError {
+  claim succeeds == has_word(noun)
+  claim if succeeds { @leaves_unchanged(phrase_key(words.split(noun))) }
+
+  @add(noun, noun)
+}
 
 fn has_small_ending(singular: Str, plural: Str) -> Bool {
   is_all_capitals(singular) and plural.starts_with(singular) and not is_all_capitals(plural)
@@ -131,6 +136,11 @@ proof fn parts_decide_key(key: [u8]) {
 }
 
 internal fn Vocabulary.knows(self, key: Str) -> Bool { @entries.knows(key) }
+
+// The latest entries for `key`, in both directions, make it uncountable.
+internal spec fn Vocabulary.leaves_unchanged(self, key: Str) -> Bool {
+  @entries.leaves_unchanged(key)
+}
 
 // One of the entries for `word` gives it this form, in its own style of capitals.
 internal spec fn Vocabulary.gives(self, word: Str, wanted: Number, form: [u8]) -> Bool {
