@@ -12,7 +12,7 @@ import ./src/lexicon { Number }
 import ./src/nouns
 import ./src/phrases { inflect }
 import ./src/promises {
-  changes_only_head, comes_from_its_rule, follows_precedence, has_one_word_as_head,
+  changes_only_head, comes_from_its_rule, follows_precedence, has_one_word_as_head, keeps_capitals,
   keeps_uncountable,
 }
 import ./src/vocabulary as entries
@@ -28,6 +28,7 @@ pub fn plural(phrase: Str, vocabulary: Vocabulary = Vocabulary.new()) -> Inflect
   claim changes_only_head(phrase, result) and has_one_word_as_head(phrase, result)
   claim comes_from_its_rule(phrase, :plural, vocabulary, result)
   claim follows_precedence(phrase, :plural, vocabulary, result)
+  claim keeps_capitals(phrase, :plural, vocabulary, result)
   claim keeps_uncountable(phrase, vocabulary, result)
 
   inflect(phrase, :plural, vocabulary)[0]
@@ -38,6 +39,7 @@ pub fn singular(phrase: Str, vocabulary: Vocabulary = Vocabulary.new()) -> Infle
   claim changes_only_head(phrase, result) and has_one_word_as_head(phrase, result)
   claim comes_from_its_rule(phrase, :singular, vocabulary, result)
   claim follows_precedence(phrase, :singular, vocabulary, result)
+  claim keeps_capitals(phrase, :singular, vocabulary, result)
   claim keeps_uncountable(phrase, vocabulary, result)
 
   inflect(phrase, :singular, vocabulary)[0]
@@ -51,6 +53,7 @@ pub fn singulars(phrase: Str, vocabulary: Vocabulary = Vocabulary.new()) -> List
   }
 
   claim every answer in result { comes_from_its_rule(phrase, :singular, vocabulary, answer) }
+  claim every answer in result { keeps_capitals(phrase, :singular, vocabulary, answer) }
   claim result.all_distinct(answer => answer.text)
   claim result[0] == singular(phrase, vocabulary)
 

@@ -6,12 +6,23 @@ import ./words { chars_cut, is_end_of, split_run }
 // with in common are kept as they were, so "iPhone" and "McCoy" need no style of their own. An
 // acronym's ending stays in lower case.
 pub fn restyle(original: Str, form: Str, is_acronym: Bool = false) -> Text {
+  spec is_plain = is_ascii_text(original) and has_no_capital(form)
+
   claim if is_lower_case_of(form, original) { result == original }
+  claim if is_plain and is_ascii_text(form) { has_letters_of(result, form) }
+  claim if has_no_capital(form) { keeps_capitals(original, result, is_acronym) }
 
   var changed = original, ending = form
   loop {
     invariant is_end_of(changed, original)
     invariant if is_lower_case_of(form, original) { is_lower_case_of(ending, changed) }
+    invariant is_end_of(ending, form)
+    invariant if is_ascii_text(original) {
+      has_letters_of(
+        original.bytes[..original.size - changed.size],
+        form.bytes[..form.size - ending.size],
+      )
+    }
 
     var next_changed = changed, next_ending = ending
     c = next_changed.next_char() else break
@@ -22,6 +33,12 @@ pub fn restyle(original: Str, form: Str, is_acronym: Bool = false) -> Text {
   }
 
   kept = original[..original.size - changed.size]
+  prove if has_no_capital(form) { has_no_capital(ending) }
+  proof ascii_characters(original)
+  prove if is_plain and original.size > 0 {
+    starts_with_capital(original) == ('A' <= original[0] <= 'Z')
+  }
+
   if is_acronym { return kept + ending }
   if is_all_capitals(original) and original.char_count() > 1 { return kept + unicode.upper(ending) }
   if kept.is_empty() and starts_with_capital(original) { return capitalized(ending) }
@@ -30,6 +47,35 @@ pub fn restyle(original: Str, form: Str, is_acronym: Bool = false) -> Text {
   tail = changed.last_bytes(ending.size)
   if ending.strip_suffix(unicode.lower_simple(tail)) is some(added) { return kept + added + tail }
   kept + ending
+}
+
+// An ASCII word and its new form are both small, both capitalized or both in capitals. An acronym's
+// ending may be small.
+pub spec fn keeps_capitals(word: [u8], form: [u8], is_acronym: Bool) -> Bool {
+  opaque
+  if word.size == 0 or form.size == 0 or not is_ascii_text(word) { return true }
+  if has_no_capital(word) { return has_no_capital(form) }
+  if word.size > 1 and has_no_small(word) { return is_acronym or has_no_small(form) }
+
+  (if has_no_capital(word[1..]) { has_no_capital(form[1..]) })
+    and if 'A' <= word[0] <= 'Z' { is_acronym or has_no_small(form[..1]) }
+}
+
+pub spec fn has_no_capital(text: [u8]) -> Bool {
+  every byte in text { not ('A' <= byte <= 'Z') }
+}
+
+spec fn has_no_small(text: [u8]) -> Bool {
+  every byte in text { not ('a' <= byte <= 'z') }
+}
+
+spec fn is_ascii_text(text: [u8]) -> Bool {
+  every byte in text { byte < 128 }
+}
+
+// The text is `small`, apart from its capitals.
+spec fn has_letters_of(text: [u8], small: [u8]) -> Bool {
+  text.size == small.size and every at, byte in text { byte.lower_ascii() == small[at] }
 }
 
 pub spec fn is_lower_case_of(form: [u8], word: [u8]) -> Bool {
@@ -51,11 +97,19 @@ proof fn first_letters_match(form: Str, word: Str) {
 
 // Returns true if the word has a capital and no small letter.
 pub fn is_all_capitals(word: Str) -> Bool {
+  claim if is_ascii_text(word) { result == (has_no_small(word) and not has_no_capital(word)) }
+
+  proof ascii_characters(word)
   not has_small_letter(word) and word.char_list().any(unicode.is_upper)
 }
 
 pub fn has_small_letter(text: Str) -> Bool {
+  claim if is_ascii_text(text) { result == not has_no_small(text) }
+
   for c in text.chars {
+    invariant is_end_of(_rest, text)
+    invariant if is_ascii_text(text) { has_no_small(text.bytes[..text.size - _rest.size]) }
+
     if unicode.is_lower(c) { return true }
   }
 
@@ -106,7 +160,24 @@ pub fn starts_with_capital(word: Str) -> Bool {
 }
 
 fn capitalized(word: Str) -> Text {
+  claim if has_no_capital(word) and word.size > 0 {
+    result.size > 0 and has_no_small(result.bytes[..1]) and has_no_capital(result.bytes[1..])
+  }
+
+  claim if has_no_capital(word) and is_ascii_text(word) { has_letters_of(result, word) }
+  claim result.is_empty() == word.is_empty()
+
   var rest = word
   first = rest.next_char() else return ""
-  "{unicode.title_char(first)}{rest}"
+
+  // `upper_ascii` changes nothing here. It saves the proof from reading all of Unicode's table.
+  capital = unicode.title_char(first).upper_ascii()
+  "{capital}{rest}"
+}
+
+proof fn ascii_characters(text: Str) {
+  claim if is_ascii_text(text) {
+    text.chars.remaining().size == text.size
+      and every at, c in text.chars.remaining() { Int(c) == text[at] }
+  }
 }

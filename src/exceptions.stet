@@ -130,7 +130,8 @@ const usual_pairs = other_pairs
   .map(other => Pair { ..other, plural: suffixes.apply(other.singular, :plural).word })
 
 // Each uncountable noun is its own first singular and its own plural.
-pub type Listed = Lexicon where uncountables.all(noun => it.leaves_unchanged(noun))
+pub type Listed = Lexicon
+  where it.is_small() and uncountables.all(noun => it.leaves_unchanged(noun))
 
 pub const listed: Listed = Lexicon.of_ranked(preferred_pairs + usual_pairs + other_pairs)
 

@@ -1,5 +1,7 @@
 // A two-way table of singulars and plurals, which may be whole words or just their endings.
 
+import ./capitals { has_no_capital }
+
 pub type Number = singular | plural
 
 pub data Pair { singular: Text, plural: Text }
@@ -78,6 +80,21 @@ pub fn Lexicon.all(self, holds: fn(Str, Str) -> Bool) -> Bool {
   @plural_of.all((singular, plural) => holds(singular, plural))
     and @singulars_of.all((plural, singulars) => singulars.all(singular => holds(singular, plural)))
 }
+
+// Returns true if no form has a capital from A to Z.
+pub fn Lexicon.is_small(self) -> Bool {
+  claim if result { @has_no_capitals() }
+
+  @all((singular, plural) => is_small(singular) and is_small(plural))
+}
+
+pub spec fn Lexicon.has_no_capitals(self) -> Bool {
+  every singular: Text, plural: Text {
+    if @has_pair(singular, plural) { has_no_capital(singular) and has_no_capital(plural) }
+  }
+}
+
+fn is_small(form: Str) -> Bool { form.bytes.all(byte => byte is not 'A'..='Z') }
 
 pub fn Lexicon.knows(self, form: Str) -> Bool { @plural_of.has(form) or @singulars_of.has(form) }
 

@@ -1,6 +1,6 @@
 // Decides which rule gives a word its form.
 import ./acronyms
-import ./capitals { is_all_capitals, restyle }
+import ./capitals { is_all_capitals, keeps_capitals, restyle }
 import ./exceptions
 import ./lexicon { Number }
 import ./suffixes
@@ -82,6 +82,13 @@ pub spec fn ranks_first(
   }
 }
 
+// Only an acronym's plural may have small letters among capitals, whether a rule or an entry gave
+// it.
+pub spec fn may_end_small(rule: Rule, wanted: Number, vocabulary: Vocabulary) -> Bool {
+  rule is :acronym and wanted is :plural
+    or rule is :user_entry and vocabulary.may_add_small_ending(wanted)
+}
+
 // Returns the forms that a word has in the wanted number, best first, in its own style of capitals.
 // Two may be spelled alike. `is_among_small_letters` says that another word of its phrase has a
 // small letter.
@@ -97,6 +104,10 @@ pub fn forms(
   claim result.size > 0
   claim every form in result { form.rule is not :no_word }
   claim every form in result { rule_gives(form.rule, form.word, word, wanted, vocabulary) }
+  claim every form in result {
+    keeps_capitals(word, form.word, may_end_small(form.rule, wanted, vocabulary))
+  }
+
   claim ranks_first(result[0].rule, result[0].word, word, wanted, vocabulary)
   claim (result[0].rule is :uncountable)
     == (exceptions.uncountables.has(key_of(word)) and not is_entered)

@@ -105,6 +105,16 @@ pub spec fn keeps_uncountable(phrase: Str, vocabulary: Vocabulary, answer: Infle
     and if is_built_in or vocabulary.leaves_unchanged(key) { answer.text == phrase }
 }
 
+pub spec fn keeps_capitals(
+  phrase: Str,
+  wanted: Number,
+  vocabulary: Vocabulary,
+  answer: Inflection,
+) -> Bool {
+  may_end_small = nouns.may_end_small(answer.rule, wanted, vocabulary)
+  capitals.keeps_capitals(answer.head, new_head(phrase, answer), may_end_small)
+}
+
 spec fn comes_from_phrase_entry(
   phrase: Str,
   wanted: Number,

@@ -4,6 +4,7 @@
 // ending that matches wins, whichever side it's on, so "glass" is a singular by ss/sses and not a
 // plural by /s. A rule that looks regular, such as ay/ays, is there to outdo a shorter one. Where
 // rules share an ending, the earlier one ranks higher.
+import ./capitals { has_no_capital }
 import ./lexicon { Lexicon, Number, Pair, parse_pairs }
 
 const regular = "/s"
@@ -62,7 +63,7 @@ const ranked = [
 ].flat_map(listing => parse_pairs(listing))
 
 // The empty ending matches every word, so some rule always applies.
-type Rules = Lexicon where it.knows("")
+type Rules = Lexicon where it.knows("") and it.is_small()
 
 const rules: Rules = Lexicon.of_ranked(ranked)
 
@@ -89,6 +90,7 @@ pub spec fn swaps_longest_ending(word: Str, wanted: Number, applied: Applied) ->
 // Puts a word that's in lower case in the wanted number.
 pub fn apply(word: Str, wanted: Number) -> Applied {
   claim swaps_longest_ending(word, wanted, result)
+  claim if has_no_capital(word) { has_no_capital(result.word) }
 
   prove rules.knows_ending(word, word.size)
   at = rules.find_longest_ending(word) else never

@@ -1,5 +1,5 @@
 // The user's own entries, which beat everything that's built in.
-import ./capitals { is_all_capitals, restyle }
+import ./capitals { has_no_capital, is_all_capitals, keeps_capitals, restyle }
 import ./lexicon { Lexicon, Number, Pair }
 import ./words { Word, has_word, have_no_spaces, key_of }
 
@@ -21,6 +21,7 @@ pub type Vocabulary {
       any size in @phrase_sizes { size == key.parts(' ').size }
     }
   }
+  claim @entries.has_no_capitals()
   claim @phrase_sizes.is_sorted() and every size in @phrase_sizes { size > 1 }
 
 spec fn is_entry(singular: Str, plural: Str) -> Bool {
@@ -113,6 +114,7 @@ fn has_small_ending(singular: Str, plural: Str) -> Bool {
 }
 
 fn phrase_key(span: [Word]) -> Text {
+  claim if every word in span { has_no_capital(word.key) } { has_no_capital(result) }
   claim if span.size > 0 and have_no_spaces(span) { result.parts(' ') == keys_of(span) } by {
     join_splits_back(keys_of(span))
   }
@@ -162,6 +164,7 @@ internal spec fn Vocabulary.gives_first(self, word: Str, wanted: Number, form: [
 internal fn Vocabulary.forms(self, word: Str, wanted: Number) -> List<Text> {
   claim result.is_empty() == not @knows(key_of(word))
   claim every form in result { @gives(word, wanted, form) }
+  claim every form in result { keeps_capitals(word, form, @may_add_small_ending(wanted)) }
   claim if not result.is_empty() { @gives_first(word, wanted, result[0]) }
 
   key = key_of(word)
@@ -172,6 +175,10 @@ internal fn Vocabulary.forms(self, word: Str, wanted: Number) -> List<Text> {
 // Only an acronym's plural has a small ending. Its singular keeps the capitals that it's given.
 fn Vocabulary.adds_small_ending(self, key: Str, wanted: Number) -> Bool {
   wanted is :plural and @acronyms.has(key)
+}
+
+internal spec fn Vocabulary.may_add_small_ending(self, wanted: Number) -> Bool {
+  wanted is :plural and not @acronyms.is_empty()
 }
 
 // A new spelling for the word at `index`.
@@ -218,13 +225,13 @@ internal spec fn Vocabulary.gives_change(
     and start <= index < end
     and all_words[index].is_in(phrase)
     and any pair in @entries.find(key, wanted) {
-      keys = pair.form(wanted).split(' ').list()
+      keys = pair.form(wanted).parts(' ')
       (not is_first or pair.form(wanted) == @entries.best(key, wanted))
         and keys.size == end - start
         and (every at in start..end { at == index or all_words[at].key == keys[at - start] })
         and form == restyle(
           all_words[index].spelling(phrase),
-          keys[index - start],
+          word_at(pair.form(wanted), index - start),
           @adds_small_ending(key, wanted),
         )
     }
@@ -244,6 +251,14 @@ internal fn Vocabulary.phrase_changes(
   claim result.is_empty() == not @has_phrase(all_words, head)
   claim every change in result { change.index < all_words.size }
   claim every change in result {
+    keeps_capitals(
+      all_words[change.index].spelling(phrase),
+      change.word,
+      @may_add_small_ending(wanted),
+    )
+  }
+
+  claim every change in result {
     @gives_change(phrase, all_words, head, wanted, change.index, change.word, is_first: false)
   }
 
@@ -256,7 +271,7 @@ internal fn Vocabulary.phrase_changes(
   key = phrase_key(span)
   @entries.find(key, wanted).map(pair => {
     at = changed_word(pair) else (head - start)
-    form = pair.form(wanted).split(' ').list()[at]
+    form = word_at(pair.form(wanted), at)
     word = restyle(span[at].spelling(phrase), form, @adds_small_ending(key, wanted))
     Change { index: start + at, word }
   })
@@ -304,6 +319,20 @@ fn Vocabulary.find_phrase(self, all_words: [Word], index: Size) -> (Size, Size)?
   }
 
   none
+}
+
+fn word_at(key: Str, at: Int) -> Str {
+  proved require 0 <= at < key.parts(' ').size
+  claim result == key.parts(' ')[at]
+  claim if has_no_capital(key) { has_no_capital(result) } by { parts_have_no_capital(key) }
+
+  key.split(' ').list()[at]
+}
+
+proof fn parts_have_no_capital(key: [u8]) {
+  claim if has_no_capital(key) {
+    every part in key.parts(' ') { has_no_capital(part) }
+  }
 }
 
 // Returns none for an uncountable entry.

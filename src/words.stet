@@ -1,5 +1,6 @@
 // Splits a phrase into words, and remembers where each one was.
 import unicode
+import ./capitals { has_no_capital }
 
 pub data Word {
   // These count bytes of the phrase.
@@ -54,6 +55,7 @@ pub fn split(phrase: Str) -> List<Word> {
   claim every word in result { word.is_word_of(phrase) }
   claim every word in result { word.is_in(phrase) }
   claim have_no_spaces(result)
+  claim every word in result { has_no_capital(word.key) }
 
   var words = List<Word>(), rest = phrase, depth = 0
   while not rest.is_empty() {
@@ -63,6 +65,7 @@ pub fn split(phrase: Str) -> List<Word> {
     invariant if words.is_empty() { rest == phrase } else { has_word(phrase) }
     invariant every word in words { word.is_word_of(phrase) }
     invariant (every word in words { word.is_in(phrase) }) and have_no_spaces(words)
+    invariant every word in words { has_no_capital(word.key) }
 
     (gap, from_word) = split_run(rest, c => not starts_word(c))
     var after_first = from_word
