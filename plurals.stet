@@ -13,7 +13,7 @@ import ./src/nouns
 import ./src/phrases { inflect }
 import ./src/promises {
   changes_only_head, comes_from_its_rule, follows_precedence, has_one_word_as_head, keeps_capitals,
-  keeps_uncountable,
+  keeps_uncountable, offers_all,
 }
 import ./src/vocabulary as entries
 
@@ -54,7 +54,7 @@ pub fn singulars(phrase: Str, vocabulary: Vocabulary = Vocabulary.new()) -> List
 
   claim every answer in result { comes_from_its_rule(phrase, :singular, vocabulary, answer) }
   claim every answer in result { keeps_capitals(phrase, :singular, vocabulary, answer) }
-  claim result.all_distinct(answer => answer.text)
+  claim offers_all(phrase, vocabulary, result) and result.all_distinct(answer => answer.text)
   claim result[0] == singular(phrase, vocabulary)
 
   phrases.without_repeats(inflect(phrase, :singular, vocabulary))

@@ -113,6 +113,11 @@ pub fn Lexicon.find(self, form: Str, wanted: Number) -> List<Pair> {
   claim every pair in result { pair.singular == form or pair.plural == form }
   claim every pair in result { @has_pair(pair.singular, pair.plural) }
   claim if @knows(form) { result[0].form(wanted) == @best(form, wanted) }
+  claim every singular: Text {
+    if wanted is :singular and @has_pair(singular, form) {
+      result.any(pair => pair.singular == singular)
+    }
+  }
 
   as_singular: List<Pair> = match @plural_of.get(form) {
     some(plural) => [Pair { singular: form, plural }]

@@ -82,6 +82,16 @@ pub spec fn ranks_first(
   }
 }
 
+// Each entry's singular is on offer. So is each built-in one that changes the word, unless the
+// latest entry leaves it unchanged.
+pub spec fn is_on_offer(form: Str, word: Str, vocabulary: Vocabulary) -> Bool {
+  opaque
+  vocabulary.gives(word, :singular, form)
+    or rule_gives(:exception, form, word, :singular, vocabulary)
+      and (not vocabulary.knows(key_of(word))
+        or form != word and not vocabulary.gives_first(word, :singular, word))
+}
+
 // Only an acronym's plural may have small letters among capitals, whether a rule or an entry gave
 // it.
 pub spec fn may_end_small(rule: Rule, wanted: Number, vocabulary: Vocabulary) -> Bool {
@@ -106,6 +116,12 @@ pub fn forms(
   claim every form in result { rule_gives(form.rule, form.word, word, wanted, vocabulary) }
   claim every form in result {
     keeps_capitals(word, form.word, may_end_small(form.rule, wanted, vocabulary))
+  }
+
+  claim every offer: Text {
+    if wanted is :singular and is_on_offer(offer, word, vocabulary) {
+      result.any(form => form.word == offer)
+    }
   }
 
   claim ranks_first(result[0].rule, result[0].word, word, wanted, vocabulary)

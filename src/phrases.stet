@@ -6,7 +6,7 @@ import ./lexicon { Number }
 import ./nouns { Form, Rule }
 import ./promises {
   changes_only_head, comes_from_its_rule, follows_precedence, has_one_word_as_head, is_head_in,
-  keeps_capitals, keeps_uncountable, new_head,
+  keeps_capitals, keeps_uncountable, new_head, offers_all,
 }
 import ./vocabulary { Vocabulary }
 import ./words { Word }
@@ -32,6 +32,7 @@ pub fn inflect(phrase: Str, wanted: Number, vocabulary: Vocabulary) -> List<Infl
   claim every answer in result { has_one_word_as_head(phrase, answer) }
   claim every answer in result { comes_from_its_rule(phrase, wanted, vocabulary, answer) }
   claim every answer in result { keeps_capitals(phrase, wanted, vocabulary, answer) }
+  claim if wanted is :singular { offers_all(phrase, vocabulary, result) }
   claim follows_precedence(phrase, wanted, vocabulary, result[0])
   claim keeps_uncountable(phrase, vocabulary, result[0])
 

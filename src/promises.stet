@@ -115,6 +115,24 @@ pub spec fn keeps_capitals(
   capitals.keeps_capitals(answer.head, new_head(phrase, answer), may_end_small)
 }
 
+// No singular of the head word is left out. This says nothing of an entry of several words.
+pub spec fn offers_all(phrase: Str, vocabulary: Vocabulary, answers: [Inflection]) -> Bool {
+  first = answers.first() else return false
+  if first.rule is :no_word or first.head_rule is :user_entry { return true }
+
+  every form: Text {
+    if nouns.is_on_offer(form, first.head, vocabulary) {
+      any answer in answers { replaces_head(phrase, first, form, answer.text) }
+    }
+  }
+}
+
+// The text is the phrase, with `form` in place of the answer's head.
+spec fn replaces_head(phrase: Str, answer: Inflection, form: Str, text: Str) -> Bool {
+  end = answer.head_at + answer.head.size
+  end <= phrase.size and text == phrase.bytes[..answer.head_at] + form + phrase.bytes[end..]
+}
+
 spec fn comes_from_phrase_entry(
   phrase: Str,
   wanted: Number,

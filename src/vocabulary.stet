@@ -163,7 +163,7 @@ internal spec fn Vocabulary.gives_first(self, word: Str, wanted: Number, form: [
 // Returns the forms that the entries give a word, latest first, in its own style of capitals.
 internal fn Vocabulary.forms(self, word: Str, wanted: Number) -> List<Text> {
   claim result.is_empty() == not @knows(key_of(word))
-  claim every form in result { @gives(word, wanted, form) }
+  claim every form: Text { result.has(form) == @gives(word, wanted, form) }
   claim every form in result { keeps_capitals(word, form, @may_add_small_ending(wanted)) }
   claim if not result.is_empty() { @gives_first(word, wanted, result[0]) }
 
