@@ -1,0 +1,122 @@
+// Compares a vocabulary with a plain list of its entries. This covers what the proofs leave out:
+// the order of the later singulars, capitals beyond ASCII, and which entries are acronyms.
+import plurals { Vocabulary, plural, singular, singulars }
+
+// With so few words, entries often share a form. None is a built-in exception or a description.
+table Sample | small: Str | title: Str | upper: Str {
+  cow        | "cow"      | "Cow"      | "COW"
+  kine       | "kine"     | "Kine"     | "KINE"
+  accented   | "élan"     | "Élan"     | "ÉLAN"
+  cyrillic   | "дом"      | "Дом"      | "ДОМ"
+}
+
+type Style = small | title | upper
+
+table Gap    | spelling: Str {
+  space      | " "
+  hyphen     | "-"
+  underscore | "_"
+  slash      | " / "
+}
+
+data Writing { style: Style, gap: Gap }
+
+fn Writing.of(self, words: [Sample]) -> Text {
+  words
+    .map(word => match @style {
+      :small => word.small
+      :title => word.title
+      :upper => word.upper
+    })
+    .join(@gap.spelling)
+}
+
+data Entry { before: Sample?, one: Sample, many: Sample, after: Sample?, writing: Writing }
+
+fn Entry.around(self, head: Sample) -> List<Sample> {
+  var words = List<Sample>()
+  if @before is some(word) { words.push(word) }
+  words.push(head)
+  if @after is some(word) { words.push(word) }
+  words
+}
+
+data Forms { one: List<Sample>, many: List<Sample> }
+
+// Returns where the longest entry that ends the phrase starts. The last word is always the head.
+fn entry_start(model: [Forms], phrase: [Sample]) -> Int? {
+  for start in 0..phrase.size {
+    if model.any(forms => forms.one == phrase[start..] or forms.many == phrase[start..]) {
+      return start
+    }
+  }
+
+  none
+}
+
+fn expect_as_model(model: [Forms], vocabulary: Vocabulary, phrase: [Sample], writing: Writing) {
+  given = writing.of(phrase)
+  start = entry_start(model, phrase) else {
+    expect plural(given, vocabulary) == plural(given)
+    expect singulars(given, vocabulary) == singulars(given)
+    return
+  }
+
+  var many = given, ones = List<Text>()
+  for forms in model {
+    if forms.one == phrase[start..] { many = writing.of(phrase[..start] + forms.many) }
+  }
+
+  for forms in reverse model {
+    if forms.many == phrase[start..] { ones.push_unique(writing.of(phrase[..start] + forms.one)) }
+  }
+
+  if ones.is_empty() { ones.push(given) }
+  expect plural(given, vocabulary).text == many
+  expect singulars(given, vocabulary).map(answer => answer.text) == ones
+  expect plural(given, vocabulary).rule is :user_entry
+}
+
+type Entries = List<Entry> where it.size <= 12
+
+test "a vocabulary agrees with a plain list" (entries: Entries, writing: Writing, first: Sample) {
+  var vocabulary = Vocabulary.new(), model = List<Forms>()
+  for entry in entries {
+    forms = Forms { one: entry.around(entry.one), many: entry.around(entry.many) }
+    vocabulary.add(entry.writing.of(forms.one), entry.writing.of(forms.many))
+    model.push(forms)
+  }
+
+  for forms in model {
+    for phrase in [forms.one, forms.many, [first] + forms.one, forms.many + [first]] {
+      expect_as_model(model, vocabulary, phrase, writing)
+    }
+  }
+}
+
+test "many singulars of one plural are offered latest first" {
+  (before, after) = each(("", ""), ("big ", ""), ("", " box"))
+  var vocabulary = Vocabulary.new()
+  for one in ["aa", "bb", "cc", "dd", "bb"] {
+    vocabulary.add("{before}{one}{after}", "{before}zz{after}")
+  }
+
+  expect singulars("{before}zz{after}", vocabulary).map(answer => answer.text)
+    == ["bb", "dd", "cc", "aa"].map(one => "{before}{one}{after}")
+}
+
+test "only an entry in capitals that adds a small ending is an acronym" {
+  (one, many, answer) = each(
+    ("ÉTA", "ÉTAs", "ÉTAs"),
+    ("ÉTA", "ÉTAS", "ÉTAS"),
+    ("Éta", "Étas", "ÉTAS"),
+    ("ÉTA", "étas", "ÉTAS"),
+  )
+
+  var vocabulary = Vocabulary.new()
+  vocabulary.add(one, many)
+  vocabulary.add("NASA", "NASAs")
+  vocabulary.add("cow", "cows")
+  expect plural("ÉTA", vocabulary).text == answer and singular(answer, vocabulary).text == "ÉTA"
+  expect plural("COW", vocabulary).text == "COWS"
+}
