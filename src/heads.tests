@@ -1,4 +1,5 @@
 import ../plurals { for_count, plural, singular }
+import ./lexicon { parse_pairs }
 
 // Expects either form to lead to both, with the head found by the given rule.
 fn expect_head(one: Str, many: Str, rule: HeadRule) {
@@ -135,4 +136,113 @@ test "a preposition between a word and its repeat is read as if it had hyphens" 
 
 test "a word that starts a clause doesn't join a repeat" {
   expect_head("file that file owners share", "files that file owners share", :before_preposition)
+}
+
+// The words below are written out, so that one that's lost from a list fails a test.
+test "each preposition and each word that starts a clause ends the head's part" {
+  listing = """
+    about above across after against along among around as at before behind below beneath beside
+    between beyond by de du during for from in into near of on onto over per that through to toward
+    towards under until upon versus via vs which who whose with within without à
+    """
+
+  for word in listing.words() {
+    expect_head("note {word} page", "notes {word} page", :before_preposition)
+  }
+}
+
+test "each modifier and irregular participle is passed over" {
+  listing = """
+    ago apparent available bought chosen designate done due elect emeritus errant found given hidden
+    incarnate known lost made missing overdue paid payable pending presumptive receivable remaining
+    seen sent shown sold spent taken used written d'état d’état
+    """
+
+  for word in listing.words() { expect_head("item {word}", "items {word}", :before_modifier) }
+  expect_head("point won off", "points won off", :before_modifier)
+}
+
+test "each adverb is passed over, unless it ends the phrase" {
+  listing = """
+    already automatically being currently first just last manually never newly not previously
+    recently still successfully yet
+    """
+
+  for word in listing.words() {
+    expect_head("file {word} saved", "files {word} saved", :before_modifier)
+  }
+
+  expect_head("whisky still", "whisky stills", :last_word)
+}
+
+test "the word after an opening determiner is part of the name" {
+  for word in "a an each every her his its my our the their your".words() {
+    expect_head("{word} on switch", "{word} on switches", :last_word)
+  }
+
+  expect_head("small a in bold", "small a's in bold", :before_preposition)
+
+  // The way back is ambiguous, since "As" spells a preposition.
+  expect plural("plan A for Monday").text == "plan As for Monday"
+}
+
+test "each bound pair acts as one word" {
+  listing = """
+    add_on built_in check_in drive_through drop_in follow_on hands_on how_to log_in log_on logged_in
+    opt_in out_of pass_through plug_in sign_in sign_on signed_in trade_in up_to walk_in
+    """
+
+  for pair in listing.words() { expect_head("{pair} page", "{pair} pages", :last_word) }
+  expect_head("time out period", "time out periods", :last_word)
+}
+
+test "a noun that ends in -ed isn't taken for a participle" {
+  listing = """
+    airbed amoled bed biped bloodshed bobsled daybed deathbed embed flatbed flowerbed hatred hotbed
+    hundred moped newlywed oled purebred quadruped riverbed seabed shed shred sickbed speed sunbed
+    testbed thoroughbred toolshed waterbed watershed woodshed
+    """
+
+  for word in listing.words() { expect_head("big {word}", "big {word}s", :last_word) }
+}
+
+test "each compound has its known plural" {
+  listing = """
+    adjutant-general/adjutants-general auditor-general/auditors-general body-politic/bodies-politic
+    comptroller-general/comptrollers-general consul-general/consuls-general
+    court-martial/courts-martial director-general/directors-general face-to-face/face-to-faces
+    four-by-four/four-by-fours free-for-all/free-for-alls going-over/goings-over
+    good-for-nothing/good-for-nothings governor-general/governors-general hanger-on/hangers-on
+    head-to-head/head-to-heads hors-d'oeuvre/hors-d'oeuvres hors-d’oeuvre/hors-d’oeuvres
+    inspector-general/inspectors-general listener-in/listeners-in looker-on/lookers-on
+    minister-plenipotentiary/ministers-plenipotentiary notary-public/notaries-public
+    one-on-one/one-on-ones passer-by/passers-by poet-laureate/poets-laureate
+    postmaster-general/postmasters-general secretary-general/secretaries-general
+    sergeant-major/sergeants-major solicitor-general/solicitors-general
+    stick-in-the-mud/stick-in-the-muds summing-up/summings-up surgeon-general/surgeons-general
+    tête-à-tête/tête-à-têtes two-by-four/two-by-fours
+    """
+
+  for pair in parse_pairs(listing) { expect_head(pair.singular, pair.plural, :compound) }
+}
+
+test "an entry for a compound's other word doesn't move its head" {
+  var vocabulary = Vocabulary.new()
+  vocabulary.add("general", "generalz")
+  vocabulary.add("up", "upz")
+  expect plural("attorney general", vocabulary).text == "attorneys general"
+  expect plural("runner up", vocabulary).text == "runners up"
+}
+
+// A conjunction needs a description after it, and "d's" isn't French.
+expect plural("value masked or").head == "or"
+expect singular("small d's").text == "small d"
+
+test "any hyphen joins words, and any brackets are passed over" {
+  dash = each("-", "\u{2010}", "\u{2011}")
+  expect_head("end{dash}of{dash}line mark", "end{dash}of{dash}line marks", :last_word)
+
+  note = each("(draft)", "[draft]", "\{draft}")
+  expect_head("file {note}", "files {note}", :before_modifier)
+  expect_head("file {note} copy", "file {note} copies", :last_word)
 }

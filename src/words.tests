@@ -27,3 +27,5 @@ test "any space, dash, underscore or slash separates words" {
   gap = each(" ", "\t", "\n", "\u{a0}", "\u{3000}", "-", "\u{2010}", "\u{2011}", "—", "_", "/", ",")
   expect spellings("é{gap}猫") == ["é", "猫"]
 }
+
+expect spellings("C#, 10% of example.com.") == ["C#", "10%", "of", "example.com"]
