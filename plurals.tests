@@ -94,6 +94,8 @@ test "a count goes with a vocabulary" {
 expect "3 {for_count("category", 3)}" == "3 categories"
 expect "{plural("category").rule}" == "suffix -y/-ies"
 expect "{plural("cat").rule}" == "suffix (none)/-s"
+expect "{plural("advice").rule}" == "uncountable"
+expect "{plural("?").rule}" == "no word"
 
 test "nouns that a suffix rule would misread are listed" {
   expect_pair("standby", "standbys")

@@ -81,3 +81,31 @@ test "other ways to write an ending are understood" {
 
   expect singular("baker's").text == "baker's"
 }
+
+// These are written out, so that one that's lost from a list fails a test.
+test "everyday acronyms are known" {
+  in_any_capitals = """
+    abi acl adr ai api apk atm aws cd ceo cio cli cms cpu csv cv dbms dns ecu emr erp eta etl faq
+    gif gps gpu gui guid https iban ico ide ios iou ip ipo iq ira isbn iso isp jpeg json lan mcu oem
+    os otp pc pdf pos pr psu roi sdk sku sla slo sms suv tls tpu tv uav ufo ui uid upc uri url usb
+    uuid vcs vip vm vpn yaml
+    """
+
+  for word in in_any_capitals.words() { expect plural(word).rule is :acronym }
+  for word in "COO ID LED OLED PIN RAM ROM SIM WAN C++ C#".words() {
+    expect plural(word).text == "{word}s" and plural(word).rule is :acronym
+  }
+}
+
+test "a word in capitals isn't an acronym because of how it starts" {
+  listing = """
+    BLOCK BRICK CHAIR CHLORIDE CHROME CLOCK CRAB CZAR DHOW DJINN DRUM DWELLER FJORD FLAG FROG GHOST
+    GLOVE GNOME GRAPE KHAN KLAXON KNOT KRONE LLAMA MCINTYRE MNEMONIC PHONE PHLEGM PHRASE PLAN
+    PNEUMONIA PRIZE PSALM PTARMIGAN RHYME SCALE SCHOOL SCHLEP SCHMUCK SCHNAUZER SCLERA SCREEN SHIP
+    SHMUCK SHRUB SKILL SLOT SMILE SNAKE SPOON SPHERE SPLINT SPRING SQUARE STAR STREET SVELTE SWAN
+    THING THREAD THWART TREE TSAR TWIG WHEEL WREN ZHOU ÉTÉ
+    """
+
+  for word in listing.words() { expect plural(word).text == "{word}S" }
+  expect plural("ZLOTY").text == "ZLOTIES"
+}

@@ -22,3 +22,7 @@ expect last_part("SearchIndex") == "Index" and last_part("XMLIndex") == "Index"
 expect last_part("userID") == "ID" and last_part("userIDs") == "IDs"
 expect last_part("macOSes") == "OSes" and last_part("caféMP3") == "MP3"
 expect last_part_start(each("index", "Index", "INDEX", "URLs", "B2B", "CD's", "")) == 0
+
+// One capital letter is a capitalized word, and some letters have a form just for that.
+expect restyle("É", "éx") == "Éx"
+expect restyle("Cow", "ǆep") == "ǅep"

@@ -11,6 +11,18 @@ const examples = """
   goldfish/goldfish software/software café/cafés
   keepalive/keepalives midwife/midwives milieu/milieus vcpu/vcpus submatrix/submatrices
   mitosis/mitoses fibrosis/fibroses nose/noses patisserie/patisseries nursery/nurseries
+  niche/niches microfiche/microfiches stomach/stomachs
+  patriarch/patriarchs oligarch/oligarchs biotech/biotechs epoch/epochs triptych/triptychs
+  masseuse/masseuses fuse/fuses abuse/abuses misuse/misuses genesis/geneses
+  synopsis/synopses metastasis/metastases psychosis/psychoses metamorphosis/metamorphoses
+  neurosis/neuroses sclerosis/scleroses symbiosis/symbioses thrombosis/thromboses
+  apotheosis/apotheoses hypnosis/hypnoses stenosis/stenoses necrosis/necroses sepsis/sepses
+  bronchitis/bronchitises metropolis/metropolises polyhedron/polyhedra subindex/subindices
+  cookie/cookies zombie/zombies kilocalorie/kilocalories potato/potatoes tomato/tomatoes
+  behalf/behalves werewolf/werewolves flyleaf/flyleaves meatloaf/meatloaves thief/thieves
+  afterlife/afterlives headscarf/headscarves albumen/albumens forefoot/forefeet sawtooth/sawteeth
+  goose/geese reindeer/reindeer sheep/sheep metadata/metadata subspecies/subspecies
+  baker's/baker's baker’s/baker’s
   """
 
 test "each example reaches either number from either number" {
@@ -22,6 +34,19 @@ test "each example reaches either number from either number" {
     }
   }
 }
+
+// A rule with no example could be lost without failing a test.
+test "every rule has an example" {
+  var used = List<Pair>()
+  for pair in parse_pairs(examples) + parse_pairs(one_way_examples) {
+    for form in [pair.singular, pair.plural] { used.push(apply(form, :singular).rule) }
+  }
+
+  expect ranked.filter(rule => not used.has(rule)) == []
+}
+
+// Another rule outranks each of these in one direction.
+const one_way_examples = "fez/fezes gateau/gateaux halo/haloes aloe/aloes sis/ses"
 
 test "no ending is singular in one rule and plural in another" {
   for rule in ranked {

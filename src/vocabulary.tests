@@ -151,6 +151,12 @@ test "the longest entry wins, whenever it was added" {
   expect_entry("big cow", "big cowen", vocabulary)
 }
 
+test "an uncountable phrase has the head that it would have had anyway" {
+  var vocabulary = Vocabulary.new()
+  vocabulary.add_uncountable("gold leaf")
+  expect plural("thin gold leaf", vocabulary).head == "leaf"
+}
+
 test "a phrase can be uncountable, or end in an acronym" {
   var vocabulary = vocabulary_of([("gold EULA", "gold EULAs")])
   vocabulary.add_uncountable("terms of use")
