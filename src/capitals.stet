@@ -89,17 +89,12 @@ proof fn first_letters_match(form: Str, word: Str) {
       and utf8_point(form, 0) == Int(unicode.lower_char(word.chars.remaining()[0]))
       and is_lower_case_of(form.bytes[utf8_width(form[0])..], word.bytes[utf8_width(word[0])..])
   }
-
-  utf8_rest(word)
-  small = Int(unicode.lower_char(word.chars.remaining()[0]))
-  utf8_one(small)
 }
 
 // Returns true if the word has a capital and no small letter.
 pub fn is_all_capitals(word: Str) -> Bool {
   claim if is_ascii_text(word) { result == (has_no_small(word) and not has_no_capital(word)) }
 
-  proof ascii_characters(word)
   not has_small_letter(word) and word.char_list().any(unicode.is_upper)
 }
 
@@ -130,10 +125,7 @@ pub fn last_part_start(word: Str) -> Size {
   // The name ends in an acronym, which starts at the first capital after its other small letters.
   last_small = find_last(word[..last_capital], unicode.is_lower) else return 0
   proof chars_cut(word[last_small..], last_capital - last_small)
-  prove word[last_small..][last_capital - last_small..] == word[last_capital..]
-  prove any c in word[last_small..].chars { unicode.is_upper(c) }
   acronym = split_run(word[last_small..], c => not unicode.is_upper(c)).1
-  prove word[word.size - acronym.size..] == acronym
   word.size - acronym.size
 }
 

@@ -165,7 +165,6 @@ fn skip_descriptions(words: [Word], last: Size, outer_depth: Size, vocabulary: V
   var at = before_modifiers
   while at > 0 {
     decreases at
-    invariant at <= last
 
     is_conjunction = at < last and conjunctions.has(words[at].key)
     if not is_conjunction and not ends_state(words, at, vocabulary) { break }

@@ -71,7 +71,6 @@ fn inflected_part(phrase: Str, word: Word, vocabulary: Vocabulary) -> Word {
   if vocabulary.knows(word.key) or exceptions.listed.knows(word.key) { return word }
   start = word.start + capitals.last_part_start(word.spelling(phrase))
   proof words.chars_cut(word.spelling(phrase), start - word.start)
-  prove phrase[start..word.end] == word.spelling(phrase)[start - word.start..]
   Word { ..word, start, key: words.key_of(phrase[start..word.end]) }
 }
 

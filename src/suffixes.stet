@@ -92,7 +92,6 @@ pub fn apply(word: Str, wanted: Number) -> Applied {
   claim swaps_longest_ending(word, wanted, result)
   claim if has_no_capital(word) { has_no_capital(result.word) }
 
-  prove rules.knows_ending(word, word.size)
   at = rules.find_longest_ending(word) else never
   rule = rules.find(word[at..], wanted)[0]
   Applied { word: word[..at] + rule.form(wanted), rule }

@@ -115,24 +115,15 @@ fn has_small_ending(singular: Str, plural: Str) -> Bool {
 
 fn phrase_key(span: [Word]) -> Text {
   claim if every word in span { has_no_capital(word.key) } { has_no_capital(result) }
-  claim if span.size > 0 and have_no_spaces(span) { result.parts(' ') == keys_of(span) } by {
-    join_splits_back(keys_of(span))
-  }
+  claim if span.size > 0 and have_no_spaces(span) { result.parts(' ') == keys_of(span) }
 
   span.map(word => word.key).join(" ")
-}
-
-proof fn join_splits_back(keys: [[u8]]) {
-  claim if keys.size > 0 and every key in keys { not key.has(' ') } {
-    keys.join(" ").parts(' ') == keys
-  }
 }
 
 proof fn parts_decide_key(key: [u8]) {
   claim every other: Text {
     if other.parts(' ') == key.parts(' ') { other == key }
   } by {
-    parts_rejoin(key, key.parts(' '), " ")
     parts_rejoin(other, other.parts(' '), " ")
   }
 }
@@ -324,15 +315,9 @@ fn Vocabulary.find_phrase(self, all_words: [Word], index: Size) -> (Size, Size)?
 fn word_at(key: Str, at: Int) -> Str {
   proved require 0 <= at < key.parts(' ').size
   claim result == key.parts(' ')[at]
-  claim if has_no_capital(key) { has_no_capital(result) } by { parts_have_no_capital(key) }
+  claim if has_no_capital(key) { has_no_capital(result) }
 
   key.split(' ').list()[at]
-}
-
-proof fn parts_have_no_capital(key: [u8]) {
-  claim if has_no_capital(key) {
-    every part in key.parts(' ') { has_no_capital(part) }
-  }
 }
 
 // Returns none for an uncountable entry.

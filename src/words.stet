@@ -61,9 +61,10 @@ pub fn split(phrase: Str) -> List<Word> {
   while not rest.is_empty() {
     decreases rest.size
     invariant is_end_of(rest, phrase)
+
+    // Each open bracket is a byte that has been read, so the count can't overflow.
     invariant 0 <= depth <= phrase.size - rest.size
     invariant if words.is_empty() { rest == phrase } else { has_word(phrase) }
-    invariant every word in words { word.is_word_of(phrase) }
     invariant (every word in words { word.is_in(phrase) }) and have_no_spaces(words)
     invariant every word in words { has_no_capital(word.key) }
 
@@ -163,7 +164,6 @@ proof fn takes_characters(text: Str, before: Str, after: Str) {
 
   passed = text[..text.size - after.size]
   at = text.size - before.size
-  prove passed[..at] == text[..at] and passed[at..] == before[..before.size - after.size]
   chars_cut(passed, at)
 }
 
@@ -174,10 +174,7 @@ pub proof fn chars_cut(text: Str, at: Int) {
   decreases at
 
   if at > 0 {
-    utf8_rest(text)
     width = utf8_width(text[0])
-    prove text[..at][width..] == text[width..][..at - width]
-    prove text[at..] == text[width..][at - width..]
     chars_cut(text[width..], at - width)
   }
 }
