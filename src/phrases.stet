@@ -35,6 +35,7 @@ pub fn inflect(phrase: Str, wanted: Number, vocabulary: Vocabulary) -> List<Infl
   claim if wanted is :singular { offers_all(phrase, vocabulary, result) }
   claim follows_precedence(phrase, wanted, vocabulary, result[0])
   claim keeps_uncountable(phrase, vocabulary, result[0])
+  claim if vocabulary.has_whole(words.split(phrase)) { result[0].rule is :user_entry }
 
   all_words = words.split(phrase)
   if all_words.is_empty() {
@@ -45,6 +46,7 @@ pub fn inflect(phrase: Str, wanted: Number, vocabulary: Vocabulary) -> List<Infl
 
   head = heads.find(all_words, vocabulary)
   changes = vocabulary.phrase_changes(phrase, all_words, head.index, wanted)
+  prove if all_words.size > 1 and vocabulary.has_whole(all_words) { not changes.is_empty() }
   if not changes.is_empty() {
     return changes.map(change => {
       form = Form { word: change.word, rule: :user_entry }
@@ -67,6 +69,8 @@ fn inflected_part(phrase: Str, word: Word, vocabulary: Vocabulary) -> Word {
   proved require word.is_word_of(phrase)
   claim result.is_in(phrase) and result.is_word_of(phrase)
   claim is_head_in(word, result.spelling(phrase), result.start)
+  claim result.key == words.key_of(result.spelling(phrase))
+  claim if vocabulary.knows(word.key) or exceptions.listed.knows(word.key) { result == word }
 
   if vocabulary.knows(word.key) or exceptions.listed.knows(word.key) { return word }
   start = word.start + capitals.last_part_start(word.spelling(phrase))

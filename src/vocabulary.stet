@@ -63,6 +63,10 @@ pub fn Vocabulary.add(edit self, singular: Str, plural: Str) fails EntryError {
       and differ_in_one_word(keys_of(words.split(singular)), keys_of(words.split(plural))))
   claim if fails { identical(self, old self) }
   claim if succeeds {
+    @has_whole(words.split(singular)) and @has_whole(words.split(plural))
+  }
+
+  claim if succeeds {
     @entries.outranks(
       old @entries,
       phrase_key(words.split(singular)),
@@ -194,6 +198,17 @@ spec fn Vocabulary.has_none_longer(self, size: Int, all_words: [Word], head: Int
 // An entry of several words includes the head.
 internal spec fn Vocabulary.has_phrase(self, all_words: [Word], head: Int) -> Bool {
   not @has_none_longer(1, all_words, head)
+}
+
+// There's an entry for all of these words together.
+internal spec fn Vocabulary.has_whole(self, all_words: [Word]) -> Bool {
+  all_words.size > 0
+    and if all_words.size == 1 {
+      @knows(all_words[0].key)
+    } else {
+      @matches(phrase_key(all_words), all_words, 0, 0)
+        and phrase_key(all_words).parts(' ').size == all_words.size
+    }
 }
 
 // The change makes the words of the longest entry that includes the head into one of that entry's
