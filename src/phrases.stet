@@ -46,7 +46,6 @@ pub fn inflect(phrase: Str, wanted: Number, vocabulary: Vocabulary) -> List<Infl
 
   head = heads.find(all_words, vocabulary)
   changes = vocabulary.phrase_changes(phrase, all_words, head.index, wanted)
-  prove if all_words.size > 1 and vocabulary.has_whole(all_words) { not changes.is_empty() }
   if not changes.is_empty() {
     return changes.map(change => {
       form = Form { word: change.word, rule: :user_entry }

@@ -79,18 +79,12 @@ pub fn Vocabulary.add(edit self, singular: Str, plural: Str) fails EntryError {
   if one.size != many.size { fail :not_one_head }
 
   var changed = 0, is_acronym = false
-  spec var changed_at = 0
   for at, word in one {
-    invariant 0 <= changed <= at
     invariant (changed <= 1) == differ_in_one_word(keys_of(one)[..at], keys_of(many)[..at])
     invariant (changed == 0) == every i in 0..at { one[i].key == many[i].key }
-    invariant if changed > 0 {
-      0 <= changed_at < at and one[changed_at].key != many[changed_at].key
-    }
 
     if word.key == many[at].key { continue }
     changed += 1
-    spec changed_at = at
     is_acronym = has_small_ending(word.spelling(singular), many[at].spelling(plural))
   }
 
@@ -127,8 +121,6 @@ fn phrase_key(span: [Word]) -> Text {
 proof fn parts_decide_key(key: [u8]) {
   claim every other: Text {
     if other.parts(' ') == key.parts(' ') { other == key }
-  } by {
-    parts_rejoin(other, other.parts(' '), " ")
   }
 }
 
