@@ -109,3 +109,14 @@ test "a word in capitals isn't an acronym because of how it starts" {
   for word in listing.words() { expect plural(word).text == "{word}S" }
   expect plural("ZLOTY").text == "ZLOTIES"
 }
+
+test "an acronym's plural isn't read as the exception that it spells" {
+  for pair in parse_pairs("BU/BUs IRI/IRIs GA/GAs") {
+    for given in [pair.singular, pair.plural] {
+      expect plural("new {given}").text == "new {pair.plural}"
+      expect singular("new {given}").text == "new {pair.singular}"
+    }
+  }
+
+  expect singular("OASes").text == "OAS"
+}
