@@ -42,4 +42,16 @@ test "every listed irregular keeps its style of capitals" {
   }
 }
 
+test "no exception that can be counted hides an acronym's plural" {
+  for pair in preferred_pairs + other_pairs {
+    for form in [pair.singular, pair.plural] {
+      if not form.ends_with("s") or uncountables.has(form) { continue }
+      ending = if form.ends_with("ses") { "es" } else { "s" }
+      acronym = unicode.upper(form.trim_suffix(ending))
+      expect plural(acronym + ending).text == acronym + ending
+      expect singulars(acronym + ending).map(answer => answer.text) == [acronym]
+    }
+  }
+}
+
 fn title(word: Str) -> Text { word[..1].upper_ascii() + word[1..] }

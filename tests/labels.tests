@@ -166,9 +166,9 @@ fn expect_small_ending(word: Str, before: Str, after: Str) {
   if alone.rule is :suffix(_, _) and alone.text == "{word}S" {
     expect answer.text == "{before}{word}s{after}" and answer.rule is :acronym
 
-    // An exception still comes first, so "GAs" is read as "gas".
+    // An uncountable noun is unchanged in any capitals, so "NEWs" is read as "news".
     back = singular(answer.text)
-    expect back.text == before + word + after or back.rule is :exception | :uncountable
+    expect back.text == before + word + after or back.rule is :uncountable
   } else {
     expect answer.text == before + alone.text + after and answer.rule == alone.rule
   }
