@@ -31,6 +31,6 @@
 - Words in brackets at the end of a phrase are passed over, as in "files (optional)".
 - An acronym's ending is small even among capitals, as in "USER IDs". "IDS", "CD's" and "1990's" are understood as plurals.
 - A word in capitals that's alone or among capitals is an ordinary word, unless it's a listed acronym or couldn't be an English word.
-- An acronym's plural that spells an exception is read as the exception, so "new GA" gives "new GAs", but the way back needs an entry.
+- Capitals with a small ending are an acronym's plural, even if they spell an exception, as "IRIs" and "GAs" do. An entry or an uncountable noun still comes first.
 - A head that's a possessive, such as "baker's", is unchanged.
 - Accents have to match: an entry with "é" doesn't match "e", or "e" followed by a combining accent.

@@ -1,5 +1,5 @@
 // Acronyms, letters and numbers, which keep their spelling and add a small ending, as in "URLs".
-import ./capitals { is_all_capitals }
+import ./capitals { has_no_capital, has_no_small, is_all_capitals, is_ascii_text }
 import ./lexicon { Lexicon, Number, Pair }
 import ./words { key_of, word_set }
 
@@ -74,6 +74,15 @@ fn singular_of(word: Str) -> Str? {
   if is_letter(word) or is_all_capitals(word) and is_spelled_out(word) { word } else { none }
 }
 
+// Returns true if the word is in capitals apart from a small ending, as "URLs" and "OSes" are.
+pub fn is_spelled_as_plural(word: Str) -> Bool {
+  claim if result and is_ascii_text(word) {
+    word.ends_with("s") and not has_no_capital(word) and has_no_small(word.bytes[..word.size - 2])
+  }
+
+  stem_in_capitals(word) is not none
+}
+
 // Undoes "URLs", "OSes" and "x's", and also "CD's" and "1990's".
 fn without_small_ending(word: Str) -> Str? {
   claim if result is some(stem) { has_ending(word, stem) }
@@ -82,6 +91,10 @@ fn without_small_ending(word: Str) -> Str? {
     return if is_letter(owner) or is_code(owner) { owner } else { none }
   }
 
+  stem_in_capitals(word)
+}
+
+fn stem_in_capitals(word: Str) -> Str? {
   stem = if word.ends_with("Ses") { word.trim_suffix("es") } else { try word.strip_suffix("s") }
   if is_all_capitals(stem) { stem } else { none }
 }

@@ -65,11 +65,11 @@ pub spec fn has_no_capital(text: [u8]) -> Bool {
   every byte in text { not ('A' <= byte <= 'Z') }
 }
 
-spec fn has_no_small(text: [u8]) -> Bool {
+pub spec fn has_no_small(text: [u8]) -> Bool {
   every byte in text { not ('a' <= byte <= 'z') }
 }
 
-spec fn is_ascii_text(text: [u8]) -> Bool {
+pub spec fn is_ascii_text(text: [u8]) -> Bool {
   every byte in text { byte < 128 }
 }
 

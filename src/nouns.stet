@@ -75,7 +75,7 @@ pub spec fn ranks_first(
   key = key_of(word)
   if vocabulary.knows(key) {
     rule is :user_entry and vocabulary.gives_first(word, wanted, form)
-  } else if exceptions.listed.knows(key) {
+  } else if is_exception(word) {
     rule is :exception | :uncountable and form == restyle(word, exceptions.listed.best(key, wanted))
   } else {
     rule is :acronym | :suffix(_, _)
@@ -87,7 +87,8 @@ pub spec fn ranks_first(
 pub spec fn is_on_offer(form: Str, word: Str, vocabulary: Vocabulary) -> Bool {
   opaque
   vocabulary.gives(word, :singular, form)
-    or rule_gives(:exception, form, word, :singular, vocabulary)
+    or is_exception(word)
+      and rule_gives(:exception, form, word, :singular, vocabulary)
       and (not vocabulary.knows(key_of(word))
         or form != word and not vocabulary.gives_first(word, :singular, word))
 }
@@ -109,7 +110,7 @@ pub fn forms(
   is_among_small_letters: Bool = false,
 ) -> List<Form> {
   spec is_entered = vocabulary.knows(key_of(word))
-  spec is_listed = exceptions.listed.knows(key_of(word))
+  spec is_listed = is_exception(word)
 
   claim result.size > 0
   claim every form in result { form.rule is not :no_word }
@@ -159,7 +160,15 @@ fn may_be_acronym(word: Str) -> Bool {
   is_all_capitals(word) and suffix_form(word, :plural).word == word + "S"
 }
 
+// "IRIs" is the plural of "IRI", and isn't "iris". An uncountable noun is one in any capitals.
+fn is_exception(word: Str) -> Bool {
+  key = key_of(word)
+  exceptions.uncountables.has(key)
+    or exceptions.listed.knows(key) and not acronyms.is_spelled_as_plural(word)
+}
+
 fn listed_forms(word: Str, wanted: Number) -> List<Form> {
+  if not is_exception(word) { return [] }
   exceptions.listed.find(key_of(word), wanted).map(pair => {
     is_uncountable = pair.singular == pair.plural and exceptions.uncountables.has(pair.singular)
     rule: Rule = if is_uncountable { :uncountable } else { :exception }
