@@ -125,3 +125,10 @@ test "an uncountable noun gives way to a later head, or to an entry" {
   vocabulary.add("storage", "storages")
   expect is_answer(plural("storage", vocabulary), "storages", :user_entry)
 }
+
+test "a rare word doesn't take an everyday noun's plural" {
+  expect for_count("tries left", 1).text == "try left"
+  expect_pair("yoga pose", "yoga poses")
+  expect singular_texts("annexes") == ["annex", "annexe"]
+  expect singular_texts("means") == ["means", "mean"]
+}
