@@ -1,5 +1,6 @@
 import ../plurals { plural, singular }
 import ./lexicon { parse_pairs }
+import ./suffixes
 
 const examples = """
   URL/URLs ID/IDs PIN/PINs OS/OSes SMS/SMSes DNS/DNSes HTML/HTMLs KPI/KPIs NGO/NGOs MP3/MP3s
@@ -23,6 +24,16 @@ test "every listed acronym works in both directions" {
     expect plural(acronym).text == many
     expect singular(many).text == acronym and singular(many.upper_ascii()).text == acronym
     expect singular(acronym).text == acronym
+  }
+}
+
+test "no listed acronym hides a noun that has the same plural" {
+  // These are what a suffix rule would give, and none is a word.
+  hidden = "awse cmse dbmse dnse gpse httpse iosis ose smse tlse vcse"
+  for listed in always.words() {
+    many = plural(listed).text
+    guess = suffixes.apply(many, :singular).word
+    if guess != many and not hidden.words().has(guess) { expect singular(many).text == guess }
   }
 }
 

@@ -54,4 +54,30 @@ test "no exception that can be counted hides an acronym's plural" {
   }
 }
 
+// A listed plural hides the singular that a suffix rule would give it. These have been read, and
+// none is an everyday noun with that plural. One that is has to be listed too.
+const hidden_singulars = """
+  aegise aery aliase alo apice appendice atlase backho beany biase birdy boogy bowty brioch browny
+  budgy buss cano canvase catharse chily christmase chrysalise cirrhose clich clitorise cloch codice
+  colly cortice cosmose cotery crech crevass crise cuty daise do douch dwarve dy emphase epidermise
+  exegese eyry fezz finess flo fo foody fracase freeby gallow gase gass geny glottise goaly groupy
+  headquarter helice ho hoove hotty hypotenus ibise impass indy irise jo lassy lense ly magpy
+  mantise menagery mesdame messieur minisery mistleto mouss mus neckty nemese newby nighty oase obo
+  oldy onesy overus pancrease pastich pelvise penise portcullise poss potpy prairy preci proboscise
+  psych py quich quicky reclus revery rhinocerose ro roady rus salf sassafrase selfy sery sharpy
+  simplice slo smoothy sorty summonse sweety talky techy teste thermose thro timesery tipto to
+  topaze tranch trellise turve twelf ty us veggy vertice vortice wharve wheely whizz wo yese yuppy
+  """
+
+test "no exception hides a noun that has the same plural" {
+  var hidden = List<Text>()
+  for pair in preferred_pairs + other_pairs {
+    guess = suffixes.apply(pair.plural, :singular).word
+    if guess == pair.plural or uncountables.has(pair.plural) { continue }
+    if singulars(pair.plural).all(answer => answer.text != guess) { hidden.push_unique(guess) }
+  }
+
+  expect hidden.filter(word => not hidden_singulars.words().has(word)) == []
+}
+
 fn title(word: Str) -> Text { word[..1].upper_ascii() + word[1..] }
