@@ -17,6 +17,7 @@
 - A phrase that already has the wanted number comes back unchanged, so an unlisted singular that looks plural, such as "Jones", needs an entry.
 - Each noun has one plural. Other accepted ones, such as "formulae" and "indexes", are understood but never given.
 - Only exceptions and entries give several singulars. A suffix rule gives its one best guess.
+- "Poses" and "POSES" are the plural of "pose". Only "POSes" leads back to the acronym.
 - "Data" is uncountable, so its first singular is "data", and "datum" is its second.
 - Nouns with no singular, such as "scissors", count as uncountable.
 - An entry's singular comes before the built-in ones for that word, which are still offered. They aren't if the entry leaves the word unchanged, or is for several words.

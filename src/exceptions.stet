@@ -38,7 +38,7 @@ const unchanging_nouns = """
 const shared_plurals = """
   axis/axes axe/axes ax/axes base/bases basis/bases ellipsis/ellipses ellipse/ellipses
   leaf/leaves leave/leaves stave/staves caddy/caddies caddie/caddies
-  hoodie/hoodies hoody/hoodies datum/data
+  hoodie/hoodies hoody/hoodies datum/data try/tries annex/annexes
   """
 
 const old_english = """
@@ -99,6 +99,14 @@ const nouns_with_s = """
   abdomen amen hymen omen stamen cyclamen dolmen foramen mongoose lowlife pumice salve twelve bivalve
   """
 
+// The suffix rules get these right, but each shares its plural with a listed noun or an acronym.
+// They rank below the nouns above.
+const overshadowed = """
+  aunty/aunties baddy/baddies barrack/barracks battleax/battleaxes bicep/biceps corp/corps
+  crossroad/crossroads hippy/hippies junky/junkies marquise/marquises mean/means pickax/pickaxes
+  pixy/pixies pose/poses sheave/sheaves
+  """
+
 // Other plurals that are in use. They're understood, but never given.
 const other_plurals = """
   antenna/antennae formula/formulae nova/novae persona/personae supernova/supernovae
@@ -121,6 +129,7 @@ const preferred_pairs = uncountable_pairs
   + with_ending(unchanging_nouns, "")
   + with_ending(nouns_with_es, "es")
   + with_ending(nouns_with_s, "s")
+  + parse_pairs(overshadowed)
 
 const other_pairs = parse_pairs(other_plurals)
 

@@ -114,4 +114,7 @@ test offered {
   "ellipses" => "ellipsis ellipse"
   "hoodies"  => "hoodie hoody"
   "leaves"   => "leaf leave"
+  "hippies"  => "hippie hippy"
+  "sheaves"  => "sheaf sheave"
+  "tries"    => "try trie"
 }
