@@ -85,6 +85,19 @@ test "an adverb goes with what follows it" {
   expect_head("family invited", "families invited", :before_modifier)
 }
 
+test "an adverb that closes a description is passed over" {
+  expect_head("file uploaded successfully", "files uploaded successfully", :before_modifier)
+  expect_head("job not started yet", "jobs not started yet", :before_modifier)
+  expect_head("user signed in recently", "users signed in recently", :before_modifier)
+  expect_head("forget me not", "forget me nots", :last_word)
+}
+
+test "a noun that's spelled like an adverb isn't passed over" {
+  expect plural("human being (adult)").text == "human beings (adult)"
+  expect plural("human being with rights").text == "human beings with rights"
+  expect plural("film still (color)").text == "film stills (color)"
+}
+
 test "a state at the end describes the noun before it" {
   expect_head("item left", "items left", :before_modifier)
   expect_head("User Online", "Users Online", :before_modifier)
