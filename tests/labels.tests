@@ -11,6 +11,7 @@ table Noun | one: Str           | many: Str {
   age      | "five-year-old"    | "five-year-olds"
   passerby | "passerby"         | "passersby"
   day_off  | "day off"          | "days off"
+  being    | "human being"      | "human beings"
 }
 
 table Opening | spelling: Str {
@@ -99,6 +100,28 @@ test "the noun changes before any two descriptions" {
         expect_pair("user {first}{link}{second}", "users {first}{link}{second}")
       }
     }
+  }
+}
+
+const closing_adverbs = """
+  already automatically currently just manually never newly not previously recently successfully yet
+  """
+
+test "the noun changes, whatever adverb closes its description" (
+  frame: Frame,
+  noun: Noun,
+  description: Description,
+) {
+  for adverb in closing_adverbs.words() {
+    ending = " {descriptions[description]} {adverb}"
+    expect_pair(frame.around(noun.one + ending), frame.around(noun.many + ending))
+  }
+}
+
+test "a note in brackets doesn't make a description of the noun before it" {
+  note = each("", " (new)", " [a] (b c)")
+  for noun in ["alien being", "winged being", "world first", "shoe last", "old abandoned still"] {
+    expect_pair("{noun}{note}", "{noun}s{note}")
   }
 }
 
