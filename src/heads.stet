@@ -74,11 +74,14 @@ const particles = word_set("down in off on out up")
 
 const conjunctions = word_set("and or")
 
-// These belong to the modifier or preposition after them, as in "page not found".
+// These belong to the modifier or preposition after them, as in "page not found", or else to the
+// description before them, as in "file saved recently".
 const adverbs = word_set("""
-  already automatically being currently first just last manually never newly not previously
-  recently still successfully yet
+  already automatically currently just manually never newly not previously recently successfully yet
   """)
+
+// These are adverbs too, but they're nouns if only brackets follow, as in "film still (color)".
+const adverbs_or_nouns = word_set("being first last still")
 
 const nouns_in_ed = word_set("""
   airbed biped daybed deathbed embed flatbed flowerbed hatred hotbed hundred moped newlywed oled
@@ -94,7 +97,7 @@ const compound_listing = """
   *body-politic *minister-plenipotentiary *passer-by *runner-up *hanger-on *looker-on *listener-in
   *summing-up *going-over *day-off jack-in-the-*box stick-in-the-*mud free-for-*all
   good-for-*nothing two-by-*four four-by-*four one-on-*one head-to-*head face-to-*face tête-à-*tête
-  hors-*d'oeuvre hors-*d’oeuvre
+  hors-*d'oeuvre hors-*d’oeuvre human-*being
   """
 
 const compounds = compound_listing.words()
@@ -186,6 +189,11 @@ fn skip_modifiers(words: [Word], last: Size, outer_depth: Size, vocabulary: Voca
   require last < words.size
   claim result <= last
 
+  // An adverb that ends the phrase needs a description, which "forget me not" doesn't have.
+  is_final = last > 0 and last == words.size - 1 and words[last].depth == outer_depth
+  is_final_adverb = is_final and adverbs.has(words[last].key)
+  if is_final_adverb and not ends_description(words, last - 1, vocabulary) { return last }
+
   var at = last
   while at > 0 and (words[at].depth > outer_depth or is_modifier(words, at, vocabulary)) { at -= 1 }
   at
@@ -225,8 +233,16 @@ fn is_modifier(words: [Word], at: Size, vocabulary: Vocabulary) -> Bool {
   if is_surely_noun(words, at, vocabulary) { return false }
 
   word = words[at].key
-  if adverbs.has(word) { return at < words.size - 1 and not is_joined(words, at) }
+  if adverbs.has(word) { return not is_joined(words, at) }
+  if adverbs_or_nouns.has(word) { return not is_joined(words, at) and is_followed(words, at) }
   modifiers.has(word) or is_participle(word) or is_french_complement(word)
+}
+
+// Returns true if another word comes later, apart from those in brackets.
+fn is_followed(words: [Word], at: Size) -> Bool {
+  require at < words.size
+
+  words[at + 1..].any(later => later.depth <= words[at].depth)
 }
 
 // A word is a noun if it's in the vocabulary, or if there's nothing before it to describe.
