@@ -122,6 +122,13 @@ test "two descriptions may be joined" {
   expect_head("user signed in and not away", "users signed in and not away", :before_modifier)
 }
 
+test "a conjunction between two words isn't the head" {
+  expect_head("before and after photo", "before and after photos", :last_word)
+  expect_head("lost and found", "lost and founds", :last_word)
+  expect_head("user online or on call", "users online or on call", :before_modifier)
+  expect_head("logical or in a loop", "logical ors in a loop", :before_preposition)
+}
+
 test "a state that follows no noun is the head, and one in front of a noun isn't" {
   expect_head("five-year-old", "five-year-olds", :last_word)
   expect_head("left turn", "left turns", :last_word)
