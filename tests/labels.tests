@@ -103,6 +103,35 @@ test "the noun changes before any two descriptions" {
   }
 }
 
+test "a conjunction isn't the head, whatever it joins" (
+  noun: Noun,
+  description: Description,
+  others: List<(Link, Description)>,
+  first: Preposition,
+  second: Preposition,
+  closing: Closing,
+) {
+  conjunction = each("and", "or")
+
+  // A description and a preposition both describe the noun before them.
+  ending = " {descriptions[description]} {conjunction} {first.name} a list{closing.spelling}"
+  expect_pair(noun.one + ending, noun.many + ending)
+
+  // Two prepositions that open a phrase describe the noun after them.
+  for article in ["", "the "] {
+    opening = "{article}{first.name} {conjunction} {second.name} "
+    expect_pair(opening + noun.one + closing.spelling, opening + noun.many + closing.spelling)
+  }
+
+  // With no noun to describe, the head is one of the words after the conjunction.
+  for next in ["found", "not found", descriptions[description][..]] {
+    var phrase = "lost {conjunction} {next}"
+    for (link, other) in others { phrase += link.spelling + descriptions[other] }
+    answer = plural(phrase + closing.spelling)
+    expect answer.head_at > 5 and answer.head is not ("and" | "or")
+  }
+}
+
 const closing_adverbs = """
   already automatically currently just manually never newly not previously recently successfully yet
   """
