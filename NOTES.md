@@ -26,7 +26,7 @@
 - A word in the vocabulary is taken for a noun, and never for a description. A state, a particle, "and" or "or" is also kept as the head where an entry for a phrase includes it.
 - An irregular participle takes a particle too, as in "tickets sold out" and "lights left on".
 - A listed adverb goes with the description or preposition after it, or with the description that it closes, as in "files saved recently". "Being", "first", "last" and "still" are nouns if only brackets follow them.
-- A phrase's first word is never a description, so "signed in" becomes "signed ins". "And" and "or" only join two descriptions, so the head of "right or left" is "left".
+- A phrase's first word is never a description, so "signed in" becomes "signed ins". "And" and "or" only join a description to another or to a preposition, so the head of "right or left" is "left". They also join two prepositions that open a phrase, as in "before and after photos".
 - "That", "which", "who" and "whose" end the head's part as a preposition does, but they don't join a repeated word.
 - Articles and verbs aren't made to agree, so "a box" becomes "a boxes".
 - Spaces, hyphens, underscores and slashes all separate words. A name in camel case is inflected by its last part, unless it's listed whole.

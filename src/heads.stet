@@ -169,13 +169,14 @@ fn skip_descriptions(words: [Word], last: Size, outer_depth: Size, vocabulary: V
   while at > 0 {
     decreases at
 
-    is_conjunction = at < last and conjunctions.has(words[at].key)
+    is_conjunction = at < words.size - 1 and conjunctions.has(words[at].key)
     if not is_conjunction and not ends_state(words, at, vocabulary) { break }
     if vocabulary.has_entry_at(words, at) { break }
 
-    // In "right or left", there's no noun for the state to describe.
+    // In "right or left" and "lost and found", there's no noun for the last word to describe.
     if is_conjunction and not ends_description(words, at - 1, vocabulary) {
-      return before_modifiers
+      if not conjunctions.has(words[before_modifiers].key) { return before_modifiers }
+      return words[..last + 1].find_last_where(word => word.depth == outer_depth) else last
     }
 
     at = skip_modifiers(words, at - 1, outer_depth, vocabulary)
@@ -204,7 +205,15 @@ fn starts_complement(words: [Word], at: Int) -> Bool {
   require 0 < at < words.size - 1
 
   (before, word, after) = (words[at - 1].key, words[at].key, words[at + 1].key)
-  if determiners.has(before) and at == 1 { return false }
+  if is_opening(words, at) { return false }
+
+  // As in "before and after photo".
+  if conjunctions.has(before)
+      and is_opening(words, at - 2)
+      and prepositions.has(words[at - 2].key) {
+    return false
+  }
+
   if bound_pairs.has((before, word)) { return determiners.has(after) }
   prepositions.has(word) or relatives.has(word) or word == "out" and after == "of"
 }
@@ -249,7 +258,14 @@ fn is_followed(words: [Word], at: Size) -> Bool {
 fn is_surely_noun(words: [Word], at: Size, vocabulary: Vocabulary) -> Bool {
   require at < words.size
 
-  at == 0 or at == 1 and determiners.has(words[0].key) or vocabulary.knows(words[at].key)
+  is_opening(words, at) or vocabulary.knows(words[at].key)
+}
+
+// Returns true at the phrase's first word, and at the one after an opening determiner.
+fn is_opening(words: [Word], at: Int) -> Bool {
+  require at < words.size
+
+  at == 0 or at == 1 and determiners.has(words[0].key)
 }
 
 fn is_participle(word: Str) -> Bool {
