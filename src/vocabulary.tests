@@ -151,6 +151,14 @@ test "the longest entry wins, whenever it was added" {
   expect_entry("big cow", "big cowen", vocabulary)
 }
 
+test "of two entries that are equally long and overlap, the later wins" {
+  left = ("general court", "general courts")
+  right = ("court martial", "court martials")
+  phrase = "general court martial"
+  expect plural(phrase, vocabulary_of([left, right])).text == "general court martials"
+  expect plural(phrase, vocabulary_of([right, left])).text == "general courts martial"
+}
+
 test "an uncountable phrase has the head that it would have had anyway" {
   var vocabulary = Vocabulary.new()
   vocabulary.add_uncountable("gold leaf")
