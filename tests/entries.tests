@@ -94,6 +94,34 @@ test "a vocabulary agrees with a plain list" (entries: Entries, writing: Writing
   }
 }
 
+// An entry for part of `around_head`, which has this many words on each side of the head.
+data Overlap { before: Reach, after: Reach, is_uncountable: Bool }
+
+type Reach = Int where 0 <= it <= 2
+
+const around_head: List<Text> = ["big", "red", "cow", "of", "wood"]
+
+fn Overlap.with_head(self, head: Str) -> Text {
+  var words = copy around_head
+  words[2] = head
+  words[2 - @before..3 + @after].join(" ")
+}
+
+test "of the entries around a head, the longest wins and then the latest" (entries: List<Overlap>) {
+  var vocabulary = Vocabulary.new(), longest = 0, head = "cows"
+  for at, entry in entries {
+    many = if entry.is_uncountable { "cow" } else { "kine{at}" }
+    vocabulary.add(entry.with_head("cow"), entry.with_head(many))
+    if entry.before + entry.after >= longest {
+      longest = entry.before + entry.after
+      head = many
+    }
+
+    expect plural("big red cow of wood", vocabulary).text == "big red {head} of wood"
+    expect singular("big red {head} of wood", vocabulary).text == "big red cow of wood"
+  }
+}
+
 test "many singulars of one plural are offered latest first" {
   (before, after) = each(("", ""), ("big ", ""), ("", " box"))
   var vocabulary = Vocabulary.new()
