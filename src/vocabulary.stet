@@ -12,6 +12,8 @@ pub type Vocabulary {
   acronyms: Set<Text> = Set(),
   // The numbers of words that the entries for phrases have, in rising order.
   phrase_sizes: List<Size> = [],
+  // Both forms of each entry for a phrase, in the order that they were added.
+  phrase_history: List<Text> = [],
 }
   claim every singular: Text, plural: Text {
     if @entries.has_pair(singular, plural) { is_entry(singular, plural) }
@@ -93,6 +95,7 @@ pub fn Vocabulary.add(edit self, singular: Str, plural: Str) fails EntryError {
   key = phrase_key(one)
   @entries.add(key, phrase_key(many))
   if is_acronym { @acronyms.add(key) } else { _ = @acronyms.swap_remove(key) }
+  if one.size > 1 { @phrase_history.append([key, phrase_key(many)]) }
   if one.size > 1 and not @phrase_sizes.has(one.size) {
     @phrase_sizes.push(one.size)
     @phrase_sizes.sort()
@@ -283,7 +286,7 @@ internal fn Vocabulary.has_entry_at(self, all_words: [Word], index: Size) -> Boo
 }
 
 // Finds the start and the end of the longest entry of several words that includes the one at
-// `index`.
+// `index`. If several are that long, it's the latest.
 fn Vocabulary.find_phrase(self, all_words: [Word], index: Size) -> (Size, Size)? {
   claim if result is some((start, end)) { start <= index < end <= all_words.size }
   claim if have_no_spaces(all_words) {
@@ -303,8 +306,13 @@ fn Vocabulary.find_phrase(self, all_words: [Word], index: Size) -> (Size, Size)?
       }
     }
 
+    var latest: Size? = none
     for start in max(0, index - size + 1)..min(index, all_words.size - size) + 1 {
-      invariant if have_no_spaces(all_words) {
+      invariant if latest is some(at) {
+        at <= index < at + size <= all_words.size and @knows(phrase_key(all_words[at..at + size]))
+      }
+
+      invariant if have_no_spaces(all_words) and latest is none {
         every key: Text, at: Size {
           if @matches(key, all_words, at, index) and key.parts(' ').size == size { at >= start }
         }
@@ -312,11 +320,20 @@ fn Vocabulary.find_phrase(self, all_words: [Word], index: Size) -> (Size, Size)?
 
       tried = phrase_key(all_words[start..start + size])
       proof parts_decide_key(tried)
-      if @knows(tried) { return (start, start + size) }
+      if not @knows(tried) { continue }
+      if latest is some(at) and @is_later(phrase_key(all_words[at..at + size]), tried) { continue }
+      latest = start
     }
+
+    if latest is some(start) { return (start, start + size) }
   }
 
   none
+}
+
+// Returns true if the phrase `key` was entered more recently than `other`.
+fn Vocabulary.is_later(self, key: Str, other: Str) -> Bool {
+  @phrase_history.last_where(form => form == key or form == other) is some(last) and last == key
 }
 
 fn word_at(key: Str, at: Int) -> Str {
