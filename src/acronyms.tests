@@ -94,6 +94,11 @@ test "other ways to write an ending are understood" {
   expect singular("baker's").text == "baker's"
 }
 
+test "an ending with an apostrophe isn't added twice" {
+  expect plural("Ph.D.'s").text == "Ph.D.'s" and singular("Ph.D.'s").text == "Ph.D."
+  for possessive in ["Acme Inc.'s", "MP3'S"] { expect plural(possessive).text == possessive }
+}
+
 // These are written out, so that one that's lost from a list fails a test.
 test "everyday acronyms are known" {
   in_any_capitals = """
