@@ -63,6 +63,17 @@ test "every pair of awkward words gets sound answers" {
   }
 }
 
+test "no word that ends in an apostrophe and S gains another ending" {
+  ending = each("'s", "’s", "'S", "’S")
+  for owner in "baker BAKER child x CD MP3 1990 R&D C++ Jr. INC. Ph.D. U.S.A. userID é".words() {
+    for phrase in ["{owner}{ending}", "the {owner}{ending} (old)"] {
+      expect plural(phrase).text == phrase
+      expect plural(phrase).head.size > ending.size
+      expect singular(phrase).text == phrase or singular(phrase).text == phrase.replace(ending, "")
+    }
+  }
+}
+
 type Letter = u8 where 'a' <= it <= 'z'
 
 test "an ordinary word's capitals carry over" (letters: List<Letter>, ending: Ending) {
