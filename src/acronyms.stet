@@ -1,5 +1,7 @@
 // Acronyms, letters and numbers, which keep their spelling and add a small ending, as in "URLs".
-import ./capitals { has_no_capital, has_no_small, is_all_capitals, is_ascii_text }
+import ./capitals {
+  has_no_capital, has_no_small, is_all_capitals, is_ascii_text, is_possessive_in_capitals,
+}
 import ./lexicon { Lexicon, Number, Pair }
 import ./words { key_of, word_set }
 
@@ -111,6 +113,7 @@ fn is_code(word: Str) -> Bool { is_all_capitals(word) or word.to_u64() is not no
 
 // Returns true if a word in capitals couldn't be an English word, like "MP3", "R&D" or "KPI".
 fn is_spelled_out(word: Str) -> Bool {
+  if is_possessive_in_capitals(word) { return false }
   if word.bytes.any(byte => byte.is_digit() or byte is '&' | '+' | '#') or word.ends_with(".") {
     return true
   }

@@ -117,6 +117,7 @@ pub fn last_part_start(word: Str) -> Size {
   claim word.is_boundary(result) and (result < word.size or word.is_empty())
   claim result == 0 or starts_with_capital(word[result..])
 
+  if is_possessive_in_capitals(word) { return 0 }
   last_capital = find_last(word, unicode.is_upper) else return 0
   var tail = word[last_capital..]
   _ = tail.next_char()
@@ -128,6 +129,9 @@ pub fn last_part_start(word: Str) -> Size {
   acronym = split_run(word[last_small..], c => not unicode.is_upper(c)).1
   word.size - acronym.size
 }
+
+// The "S" of "MP3'S" or "Baker'S" is an ending, and isn't a letter of an acronym.
+pub fn is_possessive_in_capitals(word: Str) -> Bool { word.ends_with("'S") or word.ends_with("’S") }
 
 // Returns the byte at which the last character that `accepts` is true of starts.
 inline fn find_last(text: Str, accepts: fn(Char) -> Bool) -> Size? {

@@ -99,7 +99,7 @@ fn depth_after(gap: Str, depth_before: Size) -> Size {
 }
 
 // Returns what follows a word, given the text after its first character. A word carries on over the
-// punctuation inside "o'clock", "R&D" and "Ph.D.".
+// punctuation inside "o'clock", "R&D", "Ph.D." and "Jr.'s".
 fn after_word(text: Str) -> Str {
   claim result.size <= text.size
   claim is_end_of(result, text) and is_unbroken(text[..text.size - result.size])
@@ -115,6 +115,11 @@ fn after_word(text: Str) -> Str {
     (part, after) = split_run(ahead, continues_word)
     proof takes_characters(text, rest, ahead)
     proof takes_characters(text, ahead, after)
+    if mark == '.' and starts_with_possessive(ahead) {
+      rest = ahead
+      continue
+    }
+
     if part.is_empty() or mark is not ('\'' | '’' | '&' | '.') {
       return if mark == '.' and ends_in_initial { ahead } else { rest }
     }
@@ -122,6 +127,11 @@ fn after_word(text: Str) -> Str {
     ends_in_initial = mark == '.' and part.size == 1 and part[0].is_letter()
     rest = after
   }
+}
+
+fn starts_with_possessive(text: Str) -> Bool {
+  ending = text.strip_prefix("'") else text.strip_prefix("’") else return false
+  split_run(ending, continues_word).0 is "s" | "S"
 }
 
 // Splits a text after the characters at its start that `accepts` is true of. It does what
