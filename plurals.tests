@@ -132,3 +132,9 @@ test "a rare word doesn't take an everyday noun's plural" {
   expect singular_texts("annexes") == ["annex", "annexe"]
   expect singular_texts("means") == ["means", "mean"]
 }
+
+test "a suffix rule doesn't misspell a particle or a second plural" {
+  expect_pair("stand-by", "stand-bys")
+  expect_pair("drive-by", "drive-bys")
+  expect singular("syllabuses").text == "syllabus"
+}
