@@ -22,6 +22,15 @@ test "every second plural is understood, and none is given" {
   }
 }
 
+test "the regular plural of a Latin noun, or of one with two plurals, leads back to it" {
+  nouns = (parse_pairs(latin) + other_pairs).map(pair => pair.singular)
+  lost = nouns.filter(noun => {
+    singulars(suffixes.apply(noun, :plural).word).all(answer => answer.text != noun)
+  })
+
+  expect lost == []
+}
+
 test "every uncountable noun comes back unchanged" {
   for noun in uncountables {
     for answer in [plural(noun), singular(noun)] {

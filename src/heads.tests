@@ -206,6 +206,13 @@ test "the word after an opening determiner is part of the name" {
   expect plural("plan A for Monday").text == "plan As for Monday"
 }
 
+test "a particle or a preposition that ends a compound only adds an s" {
+  for word in prepositions.union(particles) {
+    if word.ends_with("s") { continue }
+    expect_head("walk-{word}", "walk-{word}s", :last_word)
+  }
+}
+
 test "each bound pair acts as one word" {
   listing = """
     add_on built_in check_in drive_through drop_in follow_on hands_on how_to log_in log_on logged_in
