@@ -89,7 +89,7 @@ const nouns_with_s = """
   genie goalie groupie hippie indie junkie lie magpie menagerie necktie newbie pie pixie prairie
   quickie reverie roadie selfie smoothie sortie sweetie techie tie trie veggie wheelie yuppie
   aerie baddie bowtie eyrie hottie lassie nightie oldie onesie potpie sharpie talkie
-  flyby layby pty standby tty
+  by flyby layby pty standby tty
   aloe backhoe canoe doe floe foe hoe oboe roe sloe throe tiptoe toe woe joe mistletoe
   brioche cliche creche douche pastiche psyche quiche tranche czech eunuch loch cloche mech
   crevasse finesse impasse mousse posse annexe battleaxe pickaxe muse overuse recluse ruse hypotenuse use
@@ -114,7 +114,7 @@ const other_plurals = """
   forum/fora referendum/referenda stadium/stadia apex/apices lemma/lemmata schema/schemata
   stigma/stigmata cherub/cherubim libretto/libretti tempo/tempi virtuoso/virtuosi
   brother/brethren penny/pence dwarf/dwarves staff/staves turf/turves bus/busses gas/gasses
-  die/dies
+  die/dies nucleus/nucleuses syllabus/syllabuses
   """
 
 const uncountable_pairs = with_ending(mass_nouns, "") + with_ending(plural_only_nouns, "")

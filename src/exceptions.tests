@@ -71,11 +71,12 @@ const hidden_singulars = """
   colly cortice cosmose cotery crech crevass crise cuty daise do douch dwarve dy emphase epidermise
   exegese eyry fezz finess flo fo foody fracase freeby gallow gase gass geny glottise goaly groupy
   headquarter helice ho hoove hotty hypotenus ibise impass indy irise jo lassy lense ly magpy
-  mantise menagery mesdame messieur minisery mistleto mouss mus neckty nemese newby nighty oase obo
-  oldy onesy overus pancrease pastich pelvise penise portcullise poss potpy prairy preci proboscise
-  psych py quich quicky reclus revery rhinocerose ro roady rus salf sassafrase selfy sery sharpy
-  simplice slo smoothy sorty summonse sweety talky techy teste thermose thro timesery tipto to
-  topaze tranch trellise turve twelf ty us veggy vertice vortice wharve wheely whizz wo yese yuppy
+  mantise menagery mesdame messieur minisery mistleto mouss mus neckty nemese newby nighty nucleuse
+  oase obo oldy onesy overus pancrease pastich pelvise penise portcullise poss potpy prairy preci
+  proboscise psych py quich quicky reclus revery rhinocerose ro roady rus salf sassafrase selfy sery
+  sharpy simplice slo smoothy sorty summonse sweety syllabuse talky techy teste thermose thro
+  timesery tipto to topaze tranch trellise turve twelf ty us veggy vertice vortice wharve wheely
+  whizz wo yese yuppy
   """
 
 test "no exception hides a noun that has the same plural" {

@@ -208,7 +208,8 @@ test "the word after an opening determiner is part of the name" {
 
 test "a particle or a preposition that ends a compound only adds an s" {
   for word in prepositions.union(particles) {
-    if word.ends_with("s") { continue }
+    // No compound ends in "as", "versus" or the French "du".
+    if word.ends_with("s") or word == "du" { continue }
     expect_head("walk-{word}", "walk-{word}s", :last_word)
   }
 }

@@ -31,6 +31,7 @@ const second_plurals = """
   lemma/lemmata libretto/libretti nova/novae octopus/octopi penny/pence persona/personae
   referendum/referenda schema/schemata stadium/stadia staff/staves stigma/stigmata
   supernova/supernovae tempo/tempi thesaurus/thesauri turf/turves virtuoso/virtuosi
+  nucleus/nucleuses syllabus/syllabuses
   """
 
 const adding_es = """
@@ -51,6 +52,7 @@ const adding_s = """
   pumice quiche quickie recluse reverie roadie roe roman ruse salve selfie shaman sharpie sloe
   smoothie snafu sortie stamen standby sudoku sweetie tabu talisman talkie techie throe tie tiptoe
   tiramisu toe tofu tranche trie tty tutu twelve use veggie walkman wheelie woe you yuppie yuzu
+  by
   """
 
 const unchanging = """
