@@ -33,6 +33,13 @@ test "a preposition that's part of a name is passed over" {
   expect_head("large (up to 5 kg) box", "large (up to 5 kg) boxes", :last_word)
 }
 
+test "everyday prepositions and irregular participles aren't taken for nouns" {
+  expect_head("error since Monday", "errors since Monday", :before_preposition)
+  expect_head("offer withdrawn", "offers withdrawn", :before_modifier)
+  expect_head("image built", "images built", :before_modifier)
+  expect_head("new built-in", "new built-ins", :last_word)
+}
+
 test "a modifier at the end is passed over" {
   expect_head("president-elect", "presidents-elect", :before_modifier)
   expect_head("Account Payable", "Accounts Payable", :before_modifier)
