@@ -171,6 +171,7 @@ test "each preposition and each word that starts a clause ends the head's part" 
     about above across after against along among around as at before behind below beneath beside
     between beyond by de du during for from in into near of on onto over per that through to toward
     towards under until upon versus via vs which who whose with within without à
+    amid amongst atop despite excluding including regarding since throughout underneath
     """
 
   for word in listing.words() {
@@ -187,6 +188,20 @@ test "each modifier and irregular participle is passed over" {
 
   for word in listing.words() { expect_head("item {word}", "items {word}", :before_modifier) }
   expect_head("point won off", "points won off", :before_modifier)
+}
+
+// These come from English's irregular verbs, and not from the package's list. Those that are also
+// nouns, such as "cut" and "read", are left out.
+test "the participle of each everyday irregular verb is passed over" {
+  listing = """
+    beaten begun blown bought broken brought built caught chosen done drawn driven eaten flown
+    forbidden forgiven forgotten found frozen given gone heard held hidden kept known lost made met
+    overridden overwritten paid rebuilt redone resent rewritten seen sent shown sold spent spoken
+    stolen stuck sung taken taught thrown told torn undone unpaid unseen unsent unsold withdrawn
+    withheld worn written
+    """
+
+  for word in listing.words() { expect_head("item {word}", "items {word}", :before_modifier) }
 }
 
 test "each adverb is passed over, unless it's a noun that ends the phrase" {
