@@ -14,9 +14,10 @@ pub type HeadRule =
 pub data Head { index: Size, rule: HeadRule }
 
 const prepositions = word_set("""
-  about above across after against along among around as at before behind below beneath beside
-  between beyond by during for from in into near of on onto over per through to toward towards
-  under until upon versus via vs with within without à de du
+  about above across after against along amid among amongst around as at atop before behind below
+  beneath beside between beyond by despite during excluding for from in including into near of on
+  onto over per regarding since through throughout to toward towards under underneath until upon
+  versus via vs with within without à de du
   """)
 
 // These start a clause, which ends the head's part as a preposition does.
@@ -50,15 +51,18 @@ const bound_pairs = Set.of([
   ("up", "to"),
 ])
 
-// Adjectives that follow their noun.
+// Adjectives that follow their noun. As a participle, "built" would take the "in" of "built-in".
 const modifiers = word_set("""
-  ago apparent available designate due elect emeritus errant incarnate missing overdue payable
+  ago apparent available built designate due elect emeritus errant incarnate missing overdue payable
   pending presumptive receivable remaining
   """)
 
 // Participles follow their noun too. These are the ones whose spelling doesn't show it.
 const participles = word_set("""
-  bought chosen done found given hidden known lost made paid seen sent shown sold spent taken used
+  beaten begun blown bought broken brought caught chosen done drawn driven eaten flown forbidden
+  forgiven forgotten found frozen given gone heard held hidden kept known lost made met overridden
+  overwritten paid rebuilt redone resent rewritten seen sent shown sold spent spoken stolen stuck
+  sung taken taught thrown told torn undone unpaid unseen unsent unsold used withdrawn withheld worn
   written
   """)
 
@@ -97,7 +101,7 @@ const compound_listing = """
   *body-politic *minister-plenipotentiary *passer-by *runner-up *hanger-on *looker-on *listener-in
   *summing-up *going-over *day-off jack-in-the-*box stick-in-the-*mud free-for-*all
   good-for-*nothing two-by-*four four-by-*four one-on-*one head-to-*head face-to-*face tête-à-*tête
-  hors-*d'oeuvre hors-*d’oeuvre human-*being
+  hors-*d'oeuvre hors-*d’oeuvre human-*being hand-*held
   """
 
 const compounds = compound_listing.words()

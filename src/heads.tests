@@ -264,7 +264,7 @@ test "each compound has its known plural" {
     four-by-four/four-by-fours free-for-all/free-for-alls going-over/goings-over
     good-for-nothing/good-for-nothings governor-general/governors-general hanger-on/hangers-on
     head-to-head/head-to-heads hors-d'oeuvre/hors-d'oeuvres hors-d’oeuvre/hors-d’oeuvres
-    human-being/human-beings
+    hand-held/hand-helds human-being/human-beings
     inspector-general/inspectors-general listener-in/listeners-in looker-on/lookers-on
     minister-plenipotentiary/ministers-plenipotentiary notary-public/notaries-public
     one-on-one/one-on-ones passer-by/passers-by poet-laureate/poets-laureate
