@@ -168,10 +168,10 @@ test "a word that starts a clause doesn't join a repeat" {
 // The words below are written out, so that one that's lost from a list fails a test.
 test "each preposition and each word that starts a clause ends the head's part" {
   listing = """
-    about above across after against along among around as at before behind below beneath beside
-    between beyond by de du during for from in into near of on onto over per that through to toward
-    towards under until upon versus via vs which who whose with within without à
-    amid amongst atop despite excluding including regarding since throughout underneath
+    about above across after against along amid among amongst around as at atop before behind below
+    beneath beside between beyond by de despite du during excluding for from in including into near
+    of on onto over per regarding since that through throughout to toward towards under underneath
+    until upon versus via vs which who whose with within without à
     """
 
   for word in listing.words() {
@@ -262,16 +262,15 @@ test "each compound has its known plural" {
     comptroller-general/comptrollers-general consul-general/consuls-general
     court-martial/courts-martial director-general/directors-general face-to-face/face-to-faces
     four-by-four/four-by-fours free-for-all/free-for-alls going-over/goings-over
-    good-for-nothing/good-for-nothings governor-general/governors-general hanger-on/hangers-on
-    head-to-head/head-to-heads hors-d'oeuvre/hors-d'oeuvres hors-d’oeuvre/hors-d’oeuvres
-    hand-held/hand-helds human-being/human-beings
-    inspector-general/inspectors-general listener-in/listeners-in looker-on/lookers-on
-    minister-plenipotentiary/ministers-plenipotentiary notary-public/notaries-public
-    one-on-one/one-on-ones passer-by/passers-by poet-laureate/poets-laureate
-    postmaster-general/postmasters-general secretary-general/secretaries-general
-    sergeant-major/sergeants-major solicitor-general/solicitors-general
-    stick-in-the-mud/stick-in-the-muds summing-up/summings-up surgeon-general/surgeons-general
-    tête-à-tête/tête-à-têtes two-by-four/two-by-fours
+    good-for-nothing/good-for-nothings governor-general/governors-general hand-held/hand-helds
+    hanger-on/hangers-on head-to-head/head-to-heads hors-d'oeuvre/hors-d'oeuvres
+    hors-d’oeuvre/hors-d’oeuvres human-being/human-beings inspector-general/inspectors-general
+    listener-in/listeners-in looker-on/lookers-on minister-plenipotentiary/ministers-plenipotentiary
+    notary-public/notaries-public one-on-one/one-on-ones passer-by/passers-by
+    poet-laureate/poets-laureate postmaster-general/postmasters-general
+    secretary-general/secretaries-general sergeant-major/sergeants-major
+    solicitor-general/solicitors-general stick-in-the-mud/stick-in-the-muds summing-up/summings-up
+    surgeon-general/surgeons-general two-by-four/two-by-fours tête-à-tête/tête-à-têtes
     """
 
   for pair in parse_pairs(listing) { expect_head(pair.singular, pair.plural, :compound) }

@@ -28,10 +28,10 @@ const irregulars = """
 const second_plurals = """
   antenna/antennae apex/apices aquarium/aquaria brother/brethren bus/busses cherub/cherubim die/dies
   dwarf/dwarves focus/foci formula/formulae forum/fora gas/gasses hippopotamus/hippopotami
-  lemma/lemmata libretto/libretti nova/novae octopus/octopi penny/pence persona/personae
-  referendum/referenda schema/schemata stadium/stadia staff/staves stigma/stigmata
-  supernova/supernovae tempo/tempi thesaurus/thesauri turf/turves virtuoso/virtuosi
-  nucleus/nucleuses syllabus/syllabuses
+  lemma/lemmata libretto/libretti nova/novae nucleus/nucleuses octopus/octopi penny/pence
+  persona/personae referendum/referenda schema/schemata stadium/stadia staff/staves stigma/stigmata
+  supernova/supernovae syllabus/syllabuses tempo/tempi thesaurus/thesauri turf/turves
+  virtuoso/virtuosi
   """
 
 const adding_es = """
@@ -43,7 +43,7 @@ const adding_es = """
 
 const adding_s = """
   abdomen aerie aloe amen annexe auntie backhoe baddie battleaxe bayou beanie bijou birdie bivalve
-  boogie bookie bowtie brioche brownie budgie caiman canoe caribou cayman cliche cloche collie
+  boogie bookie bowtie brioche brownie budgie by caiman canoe caribou cayman cliche cloche collie
   coterie creche crevasse cutie cyclamen czech doberman doe dolmen douche emu eunuch eyrie finesse
   floe flyby foe foodie foramen freebie genie german gnu goalie groupie guru haiku hindu hippie hoe
   hottie hymen hypotenuse impasse impromptu indie joe junkie lassie layby lie loch lowlife luau
@@ -52,7 +52,6 @@ const adding_s = """
   pumice quiche quickie recluse reverie roadie roe roman ruse salve selfie shaman sharpie sloe
   smoothie snafu sortie stamen standby sudoku sweetie tabu talisman talkie techie throe tie tiptoe
   tiramisu toe tofu tranche trie tty tutu twelve use veggie walkman wheelie woe you yuppie yuzu
-  by
   """
 
 const unchanging = """
