@@ -3,6 +3,10 @@
 ## Open questions
 - **Do the parts of a name in camel case count as other words** for the acronym rule? They don't, so "newETF" is a head that's alone and becomes "newETFS", while "my newETF" becomes "my newETFs".
 - **Does an entry for "off" beat "day off"?** It does, and gives "day offs", since the ticket that added the compound puts entries above it. An entry for "up" or "general" doesn't move the head of "runner up" or "attorney general".
+- **Should a plural possessive be unchanged?** It isn't, so the singular of "bakers'" is "baker'". Its apostrophe is taken for a closing quote, as in "'users'".
+- **Is "KPIS" a plural?** It's taken for a singular, as "CSS" and "RSS" are, and becomes "KPISes". So are "DVDS" and "1990S". Only a listed acronym is understood with a capital ending.
+- **Is "logged in" one word after a noun?** It is, and so are "signed in" and "built in". That suits "new logged in users", but gives "error logged in productions".
+- **Should an accent match however it's encoded?** It doesn't, so "château" with a combining accent becomes "châteaus", and an entry with "é" misses it too.
 
 ## Rules that must always hold
 1. My own entry beats a built-in exception, which beats the longest matching suffix rule.
@@ -28,11 +32,12 @@
 - A listed adverb goes with the description or preposition after it, or with the description that it closes, as in "files saved recently". "Being", "first", "last" and "still" are nouns if only brackets follow them.
 - A phrase's first word is never a description, so "signed in" becomes "signed ins". "And" and "or" only join a description to another or to a preposition, so the head of "right or left" is "left". They also join two prepositions that open a phrase, as in "before and after photos".
 - "That", "which", "who" and "whose" end the head's part as a preposition does, but they don't join a repeated word.
+- A preposition is part of the name after an opening article, as in "the on switch". So is one in a listed pair, as in "sign in page", unless an article follows it, as in "sign in the window".
 - Articles and verbs aren't made to agree, so "a box" becomes "a boxes".
 - Spaces, hyphens, underscores and slashes all separate words. A name in camel case is inflected by its last part, unless it's listed whole.
 - Words in brackets at the end of a phrase are passed over, as in "files (optional)".
 - An acronym's ending is small even among capitals, as in "USER IDs". "IDS", "CD's" and "1990's" are understood as plurals.
 - A word in capitals that's alone or among capitals is an ordinary word, unless it's a listed acronym or couldn't be an English word.
 - Capitals with a small ending are an acronym's plural, even if they spell an exception, as "IRIs" and "GAs" do. An entry or an uncountable noun still comes first.
-- A head that's a possessive, such as "baker's", is unchanged.
+- A head that's a possessive in "'s", such as "baker's" or "Jr.'s", is unchanged.
 - Accents have to match: an entry with "é" doesn't match "e", or "e" followed by a combining accent.
