@@ -1,7 +1,5 @@
 // Acronyms, letters and numbers, which keep their spelling and add a small ending, as in "URLs".
-import ./capitals {
-  has_no_capital, has_no_small, is_all_capitals, is_ascii_text, is_possessive_in_capitals,
-}
+import ./capitals { is_all_capitals, is_possessive_in_capitals }
 import ./lexicon { Lexicon, Number, Pair }
 import ./words { key_of, word_set }
 
@@ -77,13 +75,7 @@ fn singular_of(word: Str) -> Str? {
 }
 
 // Returns true if the word is in capitals apart from a small ending, as "URLs" and "OSes" are.
-pub fn is_spelled_as_plural(word: Str) -> Bool {
-  claim if result and is_ascii_text(word) {
-    word.ends_with("s") and not has_no_capital(word) and has_no_small(word.bytes[..word.size - 2])
-  }
-
-  stem_in_capitals(word) is not none
-}
+pub fn is_spelled_as_plural(word: Str) -> Bool { stem_in_capitals(word) is not none }
 
 // Undoes "URLs", "OSes" and "x's", and also "CD's" and "1990's".
 fn without_small_ending(word: Str) -> Str? {

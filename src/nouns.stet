@@ -1,6 +1,8 @@
 // Decides which rule gives a word its form.
 import ./acronyms
-import ./capitals { is_all_capitals, keeps_capitals, restyle }
+import ./capitals {
+  has_no_capital, has_no_small, is_all_capitals, is_ascii_text, keeps_capitals, restyle,
+}
 import ./exceptions
 import ./lexicon { Number }
 import ./suffixes
@@ -138,12 +140,28 @@ pub fn forms(
   }
 
   own = vocabulary.forms(word, wanted).map(form => Form { word: form, rule: :user_entry })
-  listed = listed_forms(word, wanted)
+  listed: List<Form> = if is_exception(word) { listed_forms(word, wanted) } else { [] }
+  prove every offer: Text {
+    if vocabulary.gives(word, wanted, offer) { own.any(form => form.word == offer) }
+  }
+
+  prove every offer: Text {
+    if is_exception(word) and rule_gives(:exception, offer, word, wanted, vocabulary) {
+      listed.any(form => form.word == offer)
+    }
+  }
 
   if not own.is_empty() {
     // An entry for "axes" comes first, but it doesn't stop that from being the plural of "axis".
     if wanted is :plural or own[0].word == word { return own }
-    return own + listed.filter(other => other.word != word)
+    others = listed.filter(other => other.word != word)
+    prove every offer: Text {
+      if offer != word and listed.any(form => form.word == offer) {
+        others.any(form => form.word == offer)
+      }
+    }
+
+    return own + others
   }
 
   if not listed.is_empty() { return listed }
@@ -162,13 +180,21 @@ fn may_be_acronym(word: Str) -> Bool {
 
 // "IRIs" is the plural of "IRI", and isn't "iris". An uncountable noun is one in any capitals.
 fn is_exception(word: Str) -> Bool {
+  // The claims on precedence call this too, so these say which listed words it may leave out.
+  spec is_left_out = exceptions.listed.knows(key_of(word)) and not result
+
+  claim if result { exceptions.listed.knows(key_of(word)) }
+  claim if is_left_out { word.ends_with("s") }
+  claim if is_left_out and is_ascii_text(word) {
+    not has_no_capital(word) and has_no_small(word.bytes[..word.size - 2])
+  }
+
   key = key_of(word)
   exceptions.uncountables.has(key)
     or exceptions.listed.knows(key) and not acronyms.is_spelled_as_plural(word)
 }
 
 fn listed_forms(word: Str, wanted: Number) -> List<Form> {
-  if not is_exception(word) { return [] }
   exceptions.listed.find(key_of(word), wanted).map(pair => {
     is_uncountable = pair.singular == pair.plural and exceptions.uncountables.has(pair.singular)
     rule: Rule = if is_uncountable { :uncountable } else { :exception }
