@@ -99,6 +99,29 @@ test "an adverb that closes a description is passed over" {
   expect_head("forget me not", "forget me nots", :last_word)
 }
 
+test "a word in -ly beside a description is an adverb" {
+  expect_head("file deleted permanently", "files deleted permanently", :before_modifier)
+  expect_head("order partially refunded", "orders partially refunded", :before_modifier)
+  expect_head("Order Partially Refunded", "Orders Partially Refunded", :before_modifier)
+  expect_head("invoice billed monthly", "invoices billed monthly", :before_modifier)
+  expect_head("child temporarily away", "children temporarily away", :before_modifier)
+  expect_head("file stored locally on disk", "files stored locally on disk", :before_modifier)
+  expect_head("user blocked briefly", "users blocked briefly", :before_modifier)
+}
+
+test "a word in -ly is a noun if it's known as one, or has no description beside it" {
+  expect_head("customer submitted reply", "customer submitted replies", :last_word)
+  expect_head("host family added", "host families added", :before_modifier)
+  expect_head("new weekly", "new weeklies", :last_word)
+  expect_head("local weekly for sale", "local weeklies for sale", :before_preposition)
+  expect_head("new permanently deleted file", "new permanently deleted files", :last_word)
+
+  var vocabulary = Vocabulary.new()
+  vocabulary.add("filly", "fillies")
+  expect plural("young filly sold", vocabulary).text == "young fillies sold"
+  expect singular("young fillies sold", vocabulary).text == "young filly sold"
+}
+
 test "a noun that's spelled like an adverb isn't passed over" {
   expect plural("human being (adult)").text == "human beings (adult)"
   expect plural("human being with rights").text == "human beings with rights"
