@@ -147,6 +147,105 @@ test "the noun changes, whatever adverb closes its description" (
   }
 }
 
+// None of these is in the package's list, and several end like a noun, as "briefly" and "totally"
+// do.
+const adverbs_in_ly = "permanently partially monthly temporarily briefly totally only early"
+
+test "the noun changes, whatever adverb in -ly is beside its description" (
+  frame: Frame,
+  noun: Noun,
+  first: Description,
+  second: Description,
+  link: Link,
+) {
+  (one, other) = (descriptions[first], descriptions[second])
+  for adverb in adverbs_in_ly.words() {
+    for ending in [
+      " {adverb} {one}",
+      " {one} {adverb}",
+      " {one} {adverb} already",
+      " {one} {adverb}{link.spelling}{other}",
+      " {one}{link.spelling}{adverb} {other} {adverb}",
+    ] {
+      expect_pair(frame.around(noun.one + ending), frame.around(noun.many + ending))
+    }
+  }
+}
+
+test "any unknown word in -ly is passed over beside a description" (letters: List<Capital>) {
+  adverb = "X{letters.map(letter => "{Char(letter)}").join("")}LY"
+  expect_pair("FILE SAVED {adverb}", "FILES SAVED {adverb}")
+  expect_pair("FILE {adverb} SAVED", "FILES {adverb} SAVED")
+}
+
+// Expects a word in "ly" to be the head, and to take the usual ending.
+fn expect_noun_in_ly(
+  before: Str,
+  noun: Str,
+  after: Str,
+  vocabulary: Vocabulary = Vocabulary.new(),
+) {
+  expect_pair(before + noun + after, "{before}{noun.trim_suffix("y")}ies{after}", vocabulary)
+}
+
+const nouns_in_ly = """
+  ally anomaly assembly autoreply belly bully butterfly disassembly doily dolly dragonfly duopoly
+  family firefly fly folly gadfly grizzly gully hillbilly holly homily horsefly housefly jelly lily
+  lolly mayfly monopoly oligopoly orderly oversupply panoply ply rally reassembly reply resupply
+  stepfamily subassembly subfamily superfamily supply tally telly underbelly
+  userReply hostFamily
+  """
+
+test "a known noun in -ly is the head beside any description" (description: Description) {
+  for noun in nouns_in_ly.words() {
+    expect_noun_in_ly("customer submitted ", noun, "")
+    expect_noun_in_ly("new ", noun, " {descriptions[description]}")
+    expect_noun_in_ly("new ", noun, " {descriptions[description]} briefly")
+  }
+}
+
+test "a word in -ly is the head if it's joined by a hyphen or entered" (description: Description) {
+  after = " {descriptions[description]}"
+  expect_noun_in_ly("local-", "weekly", after)
+  expect_noun_in_ly("user added-", "weekly", "")
+
+  for entry in ["fill", "young fill"] {
+    var vocabulary = Vocabulary.new()
+    vocabulary.add("{entry}y", "{entry}ies")
+    expect_noun_in_ly("a young ", "filly", after, vocabulary)
+  }
+
+  var vocabulary = Vocabulary.new()
+  vocabulary.add("filly", "fillies")
+  expect_noun_in_ly("young ", "prizeFilly", after, vocabulary)
+}
+
+test "a word in -ly is the head if no noun comes before it" (description: Description) {
+  for before in ["", "the ", "newly published ", "the recently closed ", "new or used "] {
+    expect_noun_in_ly(before, "weekly", "")
+    expect_noun_in_ly(before, "weekly", " {descriptions[description]}")
+  }
+
+  expect_noun_in_ly("printed ", "weekly", "")
+  expect_pair("forget-me-not watered daily", "forget-me-nots watered daily")
+}
+
+test "a word in -ly is the head if no description is straight beside it" {
+  for after in [" (closed)", " [a] closed", " not for sale", " recently closed", " for sale"] {
+    expect_noun_in_ly("local ", "weekly", after)
+  }
+
+  for before in ["local (used) ", "student's first ", "user added local "] {
+    expect_noun_in_ly(before, "weekly", "")
+  }
+
+  // A word that an entry includes is a noun, and so it isn't a description.
+  entry = each("pending", "club pending")
+  var vocabulary = Vocabulary.new()
+  vocabulary.add(entry, "{entry}s")
+  expect_noun_in_ly("club pending ", "weekly", "", vocabulary)
+}
+
 test "a note in brackets doesn't make a description of the noun before it" {
   note = each("", " (new)", " [a] (b c)")
   for noun in ["alien being", "winged being", "world first", "shoe last", "old abandoned still"] {
