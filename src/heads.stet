@@ -87,6 +87,14 @@ const adverbs = word_set("""
 // These are adverbs too, but they're nouns if only brackets follow, as in "film still (color)".
 const adverbs_or_nouns = word_set("being first last still")
 
+// These are never taken for adverbs. Only whole words count, since "briefly" ends in "fly".
+const nouns_in_ly = word_set("""
+  ally anomaly assembly autoreply belly bully butterfly disassembly doily dolly dragonfly duopoly
+  family firefly fly folly gadfly grizzly gully hillbilly holly homily horsefly housefly jelly lily
+  lolly mayfly monopoly oligopoly orderly oversupply panoply ply rally reassembly reply resupply
+  stepfamily subassembly subfamily superfamily supply tally telly underbelly
+  """)
+
 const nouns_in_ed = word_set("""
   airbed biped daybed deathbed embed flatbed flowerbed hatred hotbed hundred moped newlywed oled
   amoled purebred quadruped riverbed seabed shred sickbed sunbed testbed thoroughbred toolshed
@@ -163,27 +171,38 @@ fn links_repeat(words: [Word], at: Int) -> Bool {
     and prepositions.has(words[at].key)
 }
 
-// Goes back from the word at `last`, over any modifiers and states, to the noun that they describe.
+// Goes back from the word at `last`, over any descriptions, to the noun that they describe.
 fn skip_descriptions(words: [Word], last: Size, outer_depth: Size, vocabulary: Vocabulary) -> Size {
   require last < words.size
   claim result <= last
 
   before_modifiers = skip_modifiers(words, last, outer_depth, vocabulary)
   var at = before_modifiers
+
+  // The last word in "ly" that was passed over. It's the head after all if no noun comes before it.
+  var last_in_ly: Size? = none
   while at > 0 {
     decreases at
 
     is_conjunction = at < words.size - 1 and conjunctions.has(words[at].key)
-    if not is_conjunction and not ends_state(words, at, vocabulary) { break }
+    is_adverb = is_adverb_in_ly(words, at, vocabulary)
+    if not is_conjunction and not is_adverb and not ends_state(words, at, vocabulary) { break }
     if vocabulary.has_entry_at(words, at) { break }
+    if is_adverb and last_in_ly is none { last_in_ly = at }
 
     // In "right or left" and "lost and found", there's no noun for the last word to describe.
     if is_conjunction and not ends_description(words, at - 1, vocabulary) {
+      if last_in_ly is some(noun) { return noun }
       if not conjunctions.has(words[before_modifiers].key) { return before_modifiers }
       return words[..last + 1].find_last_where(word => word.depth == outer_depth) else last
     }
 
     at = skip_modifiers(words, at - 1, outer_depth, vocabulary)
+  }
+
+  // Nor is there one in "newly published weekly".
+  if last_in_ly is some(noun) and is_opening(words, at) and adverbs.has(words[at].key) {
+    if not vocabulary.has_entry_at(words, at) { return noun }
   }
 
   at
@@ -225,7 +244,33 @@ fn starts_complement(words: [Word], at: Int) -> Bool {
 fn ends_description(words: [Word], at: Size, vocabulary: Vocabulary) -> Bool {
   require at < words.size
 
-  is_modifier(words, at, vocabulary) or ends_state(words, at, vocabulary)
+  is_modifier(words, at, vocabulary)
+    or ends_state(words, at, vocabulary)
+    or is_adverb_in_ly(words, at, vocabulary)
+}
+
+// Returns true at the "permanently" of "file deleted permanently" and "file permanently deleted".
+fn is_adverb_in_ly(words: [Word], at: Size, vocabulary: Vocabulary) -> Bool {
+  require at < words.size
+
+  word = words[at]
+  if not word.key.ends_with("ly") or is_opening(words, at) or is_joined(words, at) { return false }
+  if nouns_in_ly.has(word.key) or vocabulary.has_entry_at(words, at) { return false }
+  if word.last_part is some(part) and (nouns_in_ly.has(part) or vocabulary.knows(part)) {
+    return false
+  }
+
+  is_description(words, at - 1, word.depth, vocabulary)
+    or at + 1 < words.size and is_description(words, at + 1, word.depth, vocabulary)
+}
+
+// Returns true if the word at `at` is in a description at that depth, and isn't just its adverb.
+fn is_description(words: [Word], at: Size, depth: Size, vocabulary: Vocabulary) -> Bool {
+  require at < words.size
+
+  if words[at].depth != depth or is_opening(words, at) { return false }
+  (follows_its_noun(words[at].key) or ends_state(words, at, vocabulary))
+    and not vocabulary.has_entry_at(words, at)
 }
 
 // Returns true at "online", and at the "in" of "signed in".
@@ -248,6 +293,10 @@ fn is_modifier(words: [Word], at: Size, vocabulary: Vocabulary) -> Bool {
   word = words[at].key
   if adverbs.has(word) { return not is_joined(words, at) }
   if adverbs_or_nouns.has(word) { return not is_joined(words, at) and is_followed(words, at) }
+  follows_its_noun(word)
+}
+
+fn follows_its_noun(word: Str) -> Bool {
   modifiers.has(word) or is_participle(word) or is_french_complement(word)
 }
 

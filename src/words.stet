@@ -1,12 +1,14 @@
 // Splits a phrase into words, and remembers where each one was.
 import unicode
-import ./capitals { has_no_capital }
+import ./capitals { has_no_capital, last_part_start }
 
 pub data Word {
   // These count bytes of the phrase.
   start: Size,
   end: Size,
   key: Text,
+  // The key of its last part, if it's a name in camel case.
+  last_part: Text?,
   // How many brackets are open around it.
   depth: Size,
   // Whether a hyphen, and nothing else, joins it to the word before.
@@ -79,10 +81,16 @@ pub fn split(phrase: Str) -> List<Word> {
     proof has_no_space(phrase[start..end])
     depth = depth_after(gap, depth)
     is_hyphenated = gap is "-" | "\u{2010}" | "\u{2011}"
-    words.push(Word { start, end, key: key_of(phrase[start..end]), depth, is_hyphenated })
+    (key, last_part) = (key_of(phrase[start..end]), key_of_last_part(phrase[start..end]))
+    words.push(Word { start, end, key, last_part, depth, is_hyphenated })
   }
 
   words
+}
+
+fn key_of_last_part(word: Str) -> Text? {
+  start = last_part_start(word)
+  if start == 0 { none } else { key_of(word[start..]) }
 }
 
 fn depth_after(gap: Str, depth_before: Size) -> Size {
