@@ -139,6 +139,43 @@ test "a state at the end describes the noun before it" {
   expect for_count("items left", 3).text == "items left"
 }
 
+test "a time describes the noun before it" {
+  expect_head("ticket created last week", "tickets created last week", :before_modifier)
+  expect_head("visit this month", "visits this month", :before_modifier)
+  expect_head("task due tomorrow", "tasks due tomorrow", :before_modifier)
+  expect_head("SALE_LAST_QUARTER", "SALES_LAST_QUARTER", :before_modifier)
+  expect_head(
+    "person signed up this year (estimate)",
+    "people signed up this year (estimate)",
+    :before_modifier,
+  )
+  expect_head(
+    "account permanently closed last month",
+    "accounts permanently closed last month",
+    :before_modifier,
+  )
+  expect for_count("tickets created last week", 1).text == "ticket created last week"
+}
+
+test "a time that follows no noun is the head" {
+  expect_head("last week", "last weeks", :last_word)
+  expect_head("the next quarter", "the next quarters", :last_word)
+  expect_head("student's last year", "student's last years", :last_word)
+  expect_head("my very last weekend", "my very last weekends", :last_word)
+}
+
+test "a period that isn't a known time, or that's in an entry, is the head" {
+  expect_head("employee last day", "employee last days", :last_word)
+  expect_head("leap year", "leap years", :last_word)
+
+  var vocabulary = Vocabulary.new()
+  vocabulary.add("fiscal last quarter", "fiscal last quarters")
+  for given in ["fiscal last quarter", "fiscal last quarters"] {
+    expect plural(given, vocabulary).text == "fiscal last quarters"
+    expect singular(given, vocabulary).text == "fiscal last quarter"
+  }
+}
+
 test "a participle takes its particle with it" {
   expect_head("user signed in", "users signed in", :before_modifier)
   expect_head("user signed-in", "users signed-in", :before_modifier)
