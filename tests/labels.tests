@@ -304,6 +304,73 @@ test "the noun changes after a repeated word" (frame: Frame, noun: Noun, preposi
   expect_pair(frame.around("{repeat} {noun.one}"), frame.around("{repeat} {noun.many}"))
 }
 
+const times: List<Text> = ["tomorrow"] + ["this", "last", "next"].flat_map(which => {
+  ["week", "weekend", "month", "quarter", "year"].map(period => "{which} {period}")
+})
+
+test "the noun changes before any time, alone or among other descriptions" (
+  frame: Frame,
+  noun: Noun,
+  description: Description,
+  link: Link,
+) {
+  other = descriptions[description]
+  for time in times {
+    for ending in [
+      " {time}",
+      " {other}{link.spelling}{time}",
+      " {time}{link.spelling}{other}",
+      " {time} or {time} already",
+      " briefly {time}",
+      " {time} only",
+    ] {
+      expect_pair(frame.around(noun.one + ending), frame.around(noun.many + ending))
+    }
+  }
+}
+
+test "a time leaves the head where the word today would" (
+  before: List<Sample>,
+  after: List<Sample>,
+  closing: Closing,
+) {
+  (start, end) = ("item {spelled(before)} ", " {spelled(after)}{closing.spelling}")
+  with_today = plural("{start}today{end}")
+  for time in times {
+    answer = plural(start + time + end)
+    expect answer.text.replace(time, "today") == with_today.text
+    expect answer.head_rule == with_today.head_rule
+  }
+}
+
+test "a time is the head if it opens the phrase, or follows a determiner, a possessive or very" {
+  before = each("", "the ", "Every ", "student's ", "the new CEO’S ", "my very ", "user Very ")
+  for time in times {
+    for after in ["", " booked", " of term", " last year"] {
+      expect_pair(before + time + after, "{before}{time}s{after}")
+    }
+  }
+}
+
+test "a time is the head if it has a hyphen, is split by brackets or is entered" {
+  for time in times {
+    hyphenated = time.replace(" ", "-")
+    for phrase in ["visit-{time}", "visit-{hyphenated}"] { expect_pair(phrase, "{phrase}s") }
+    if time == "tomorrow" { continue }
+    for phrase in ["visit {hyphenated}", "visit ({time.replace(" ", ") ")}"] {
+      expect_pair(phrase, "{phrase}s")
+    }
+  }
+
+  for time in times {
+    for entry in time.words().map(word => "{word}") + ["visit {time}"] {
+      var vocabulary = Vocabulary.new()
+      vocabulary.add(entry, "{entry}s")
+      expect_pair("paid visit {time}", "paid visit {time}s", vocabulary)
+    }
+  }
+}
+
 type Capital = u8 where 'A' <= it <= 'Z'
 
 // Expects a word in capitals to differ from how it is alone only if that just adds "S".
