@@ -73,6 +73,9 @@ const states = word_set("""
   today unread waiting won yesterday
   """)
 
+// One of these makes a time after "this", "last" or "next".
+const periods = word_set("month quarter week weekend year")
+
 // One of these makes a state of the participle before it, as in "user signed in".
 const particles = word_set("down in off on out up")
 
@@ -186,7 +189,7 @@ fn skip_descriptions(words: [Word], last: Size, outer_depth: Size, vocabulary: V
 
     is_conjunction = at < words.size - 1 and conjunctions.has(words[at].key)
     is_adverb = is_adverb_in_ly(words, at, vocabulary)
-    if not is_conjunction and not is_adverb and not ends_state(words, at, vocabulary) { break }
+    if not is_conjunction and not is_adverb and not is_state(words, at, vocabulary) { break }
     if vocabulary.has_entry_at(words, at) { break }
     if is_adverb and last_in_ly is none { last_in_ly = at }
 
@@ -245,7 +248,7 @@ fn ends_description(words: [Word], at: Size, vocabulary: Vocabulary) -> Bool {
   require at < words.size
 
   is_modifier(words, at, vocabulary)
-    or ends_state(words, at, vocabulary)
+    or is_state(words, at, vocabulary)
     or is_adverb_in_ly(words, at, vocabulary)
 }
 
@@ -269,20 +272,52 @@ fn is_description(words: [Word], at: Size, depth: Size, vocabulary: Vocabulary) 
   require at < words.size
 
   if words[at].depth != depth or is_opening(words, at) { return false }
-  (follows_its_noun(words[at].key) or ends_state(words, at, vocabulary))
+  (follows_its_noun(words[at].key) or is_state(words, at, vocabulary))
     and not vocabulary.has_entry_at(words, at)
 }
 
-// Returns true at "online", and at the "in" of "signed in".
-fn ends_state(words: [Word], at: Size, vocabulary: Vocabulary) -> Bool {
+// Returns true at "online", at the "in" of "signed in", and at each word of a time.
+fn is_state(words: [Word], at: Size, vocabulary: Vocabulary) -> Bool {
   require at < words.size
 
   if is_surely_noun(words, at, vocabulary) { return false }
+  if is_in_time(words, at, vocabulary) { return true }
   if states.has(words[at].key) { return not is_joined(words, at) }
   if not particles.has(words[at].key) or is_surely_noun(words, at - 1, vocabulary) { return false }
 
   before = words[at - 1].key
   is_participle(before) or before is "left" | "won"
+}
+
+// Returns true at "tomorrow" and at both words of "last week", if they describe what's before them.
+fn is_in_time(words: [Word], at: Size, vocabulary: Vocabulary) -> Bool {
+  require 0 < at < words.size
+
+  first = if periods.has(words[at].key) { at - 1 } else { at }
+  last = end_of_time(words, first) else return false
+  if last < at or is_opening(words, first) { return false }
+
+  // As in "student's last year" and "my very last weekend".
+  before = words[first - 1].key
+  if before == "very" or before.ends_with("'s") or before.ends_with("’s") { return false }
+
+  words[first].depth == words[last].depth
+    and [first, last].all(
+      part => not is_joined(words, part) and not vocabulary.has_entry_at(words, part)
+    )
+}
+
+// Returns the index of the last word of the time that starts at `first`, if one does.
+fn end_of_time(words: [Word], first: Size) -> Size? {
+  require first < words.size
+
+  if words[first].key == "tomorrow" { return first }
+  next = try words.get(first + 1)
+  if words[first].key is "this" | "last" | "next" and periods.has(next.key) {
+    first + 1
+  } else {
+    none
+  }
 }
 
 fn is_modifier(words: [Word], at: Size, vocabulary: Vocabulary) -> Bool {
