@@ -128,6 +128,13 @@ test "a noun that's spelled like an adverb isn't passed over" {
   expect plural("film still (color)").text == "film stills (color)"
 }
 
+test "a placeholder counts as a word that follows an adverb" {
+  expect_head("item still \{status}", "items still \{status}", :before_modifier)
+  expect_head("user last \{action}", "users last \{action}", :before_modifier)
+  expect_head("film still (color)", "film stills (color)", :before_modifier)
+  expect_head("item \{name}", "items \{name}", :before_modifier)
+}
+
 test "a state at the end describes the noun before it" {
   expect_head("item left", "items left", :before_modifier)
   expect_head("User Online", "Users Online", :before_modifier)
