@@ -253,6 +253,42 @@ test "a note in brackets doesn't make a description of the noun before it" {
   }
 }
 
+const adverbs_or_nouns = "being first last still"
+
+test "a label has the same noun before and after its placeholder is filled in" (
+  frame: Frame,
+  noun: Noun,
+  description: Description,
+) {
+  placeholder = each("\{status}", "\{\{0}}", "$\{user.state}", "(new) \{a b}", "\{items[0]}")
+  for adverb in adverbs_or_nouns.words() {
+    for filling in [placeholder, descriptions[description][..]] {
+      ending = " {adverb} {filling}"
+      expect_pair(frame.around(noun.one + ending), frame.around(noun.many + ending))
+      expect_pair("({noun.one}{ending})", "({noun.many}{ending})")
+    }
+  }
+}
+
+test "a placeholder inside a note, or after an entry, doesn't make an adverb of a noun" {
+  for noun in adverbs_or_nouns.words() {
+    for note in ["(\{color})", "[in \{color}]", "\{} (color)"] {
+      expect_pair("old film {noun} {note}", "old film {noun}s {note}")
+    }
+
+    expect_pair("\{old film {noun} (color)}", "\{old film {noun}s (color)}")
+    for (one, many) in [
+      ("{noun}", "{noun}s"),
+      ("film {noun}", "film {noun}s"),
+      ("{noun} \{color}", "{noun}s \{color}"),
+    ] {
+      var vocabulary = Vocabulary.new()
+      vocabulary.add(one, many)
+      expect_pair("old film {noun} \{color}", "old film {noun}s \{color}", vocabulary)
+    }
+  }
+}
+
 test "a state is the head if it's alone, joined by a hyphen or entered" {
   for state in states.words() {
     expect_pair(state, "{state}s")
