@@ -29,7 +29,7 @@
 - An entry for a phrase matches whatever separates its words, and only where it includes the word that would otherwise be the head.
 - A word in the vocabulary is taken for a noun, and never for a description. A state, a time, a particle, an unlisted adverb in "ly", "and" or "or" is also kept as the head where an entry for a phrase includes it. No word that such an entry includes makes an adverb of the word in "ly" beside it.
 - An irregular participle takes a particle too, as in "tickets sold out" and "lights left on".
-- A listed adverb goes with the description or preposition after it, or with the description that it closes, as in "files saved recently". "Being", "first", "last" and "still" are nouns if only brackets follow them.
+- A listed adverb goes with the description or preposition after it, or with the description that it closes, as in "files saved recently". "Being", "first", "last" and "still" are nouns if only brackets follow them, unless those are curly braces with a word in them. A placeholder inside other brackets doesn't count, as in "film stills ({color})", and nor does one after a word that an entry includes.
 - A word in "ly" is beside a description only if no listed adverb or bracket comes between them, so "local weekly not delivered" and "local weekly (closed)" change "weekly". It's a noun in "newly published weekly" and "new or used weekly", where no noun comes before it. So is a name such as "userReply", whose last part is a known noun.
 - "Last week" and its like aren't times if an entry includes either word, or if just one of them is in brackets.
 - A phrase's first word is never a description, so "signed in" becomes "signed ins". "And" and "or" only join a description to another or to a preposition, so the head of "right or left" is "left". They also join two prepositions that open a phrase, as in "before and after photos".

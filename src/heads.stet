@@ -87,7 +87,8 @@ const adverbs = word_set("""
   already automatically currently just manually never newly not previously recently successfully yet
   """)
 
-// These are adverbs too, but they're nouns if only brackets follow, as in "film still (color)".
+// These are adverbs too, but they're nouns if only a note in brackets follows, as in "film still
+// (color)".
 const adverbs_or_nouns = word_set("being first last still")
 
 // These are never taken for adverbs. Only whole words count, since "briefly" ends in "fly".
@@ -327,7 +328,12 @@ fn is_modifier(words: [Word], at: Size, vocabulary: Vocabulary) -> Bool {
 
   word = words[at].key
   if adverbs.has(word) { return not is_joined(words, at) }
-  if adverbs_or_nouns.has(word) { return not is_joined(words, at) and is_followed(words, at) }
+  if adverbs_or_nouns.has(word) {
+    if is_joined(words, at) { return false }
+    return is_followed(words, at)
+      or has_placeholder_after(words, at) and not vocabulary.has_entry_at(words, at)
+  }
+
   follows_its_noun(word)
 }
 
@@ -340,6 +346,14 @@ fn is_followed(words: [Word], at: Size) -> Bool {
   require at < words.size
 
   words[at + 1..].any(later => later.depth <= words[at].depth)
+}
+
+// Returns true if a later word has only curly braces around it, as in "item still {status}". The
+// brackets that are around the word at `at` too don't count.
+fn has_placeholder_after(words: [Word], at: Size) -> Bool {
+  require at < words.size
+
+  words[at + 1..].any(later => later.depth - later.braces <= words[at].depth - words[at].braces)
 }
 
 // A word is a noun if it's in the vocabulary, or if there's nothing before it to describe.

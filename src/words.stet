@@ -9,8 +9,9 @@ pub data Word {
   key: Text,
   // The key of its last part, if it's a name in camel case.
   last_part: Text?,
-  // How many brackets are open around it.
+  // How many brackets are open around it, and how many of those are curly braces.
   depth: Size,
+  braces: Size,
   // Whether a hyphen, and nothing else, joins it to the word before.
   is_hyphenated: Bool,
 }
@@ -59,13 +60,13 @@ pub fn split(phrase: Str) -> List<Word> {
   claim have_no_spaces(result)
   claim every word in result { has_no_capital(word.key) }
 
-  var words = List<Word>(), rest = phrase, depth = 0
+  var words = List<Word>(), rest = phrase, depth = 0, braces = 0
   while not rest.is_empty() {
     decreases rest.size
     invariant is_end_of(rest, phrase)
 
     // Each open bracket is a byte that has been read, so the count can't overflow.
-    invariant 0 <= depth <= phrase.size - rest.size
+    invariant 0 <= depth <= phrase.size - rest.size and 0 <= braces <= phrase.size - rest.size
     invariant if words.is_empty() { rest == phrase } else { has_word(phrase) }
     invariant (every word in words { word.is_in(phrase) }) and have_no_spaces(words)
     invariant every word in words { has_no_capital(word.key) }
@@ -79,10 +80,11 @@ pub fn split(phrase: Str) -> List<Word> {
     end = phrase.size - rest.size
     prove phrase[start..end] == from_word[..from_word.size - rest.size]
     proof has_no_space(phrase[start..end])
-    depth = depth_after(gap, depth)
+    depth = depth_after(gap, depth, opening: "([\{", closing: ")]}")
+    braces = depth_after(gap, braces, opening: "\{", closing: "}")
     is_hyphenated = gap is "-" | "\u{2010}" | "\u{2011}"
     (key, last_part) = (key_of(phrase[start..end]), key_of_last_part(phrase[start..end]))
-    words.push(Word { start, end, key, last_part, depth, is_hyphenated })
+    words.push(Word { start, end, key, last_part, depth, braces, is_hyphenated })
   }
 
   words
@@ -93,14 +95,14 @@ fn key_of_last_part(word: Str) -> Text? {
   if start == 0 { none } else { key_of(word[start..]) }
 }
 
-fn depth_after(gap: Str, depth_before: Size) -> Size {
+fn depth_after(gap: Str, depth_before: Size, opening: Str, closing: Str) -> Size {
   require depth_before <= Size.largest() - gap.size
   claim result <= depth_before + gap.size
 
   var depth = depth_before
   for byte in gap.bytes {
-    if byte is '(' | '[' | '{' { depth += 1 }
-    if byte is ')' | ']' | '}' and depth > 0 { depth -= 1 }
+    if opening.has(byte) { depth += 1 }
+    if closing.has(byte) and depth > 0 { depth -= 1 }
   }
 
   depth
