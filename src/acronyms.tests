@@ -56,6 +56,9 @@ test "a head in capitals beside small letters is an acronym, if it would only ad
     ("big MYTH", "big MYTHs"),
     ("big STRING", "big STRINGs"),
     ("my newETF", "my newETFs"),
+    ("new_ETF", "new_ETFs"),
+    ("newETF", "newETFs"),
+    ("getUserETF", "getUserETFs"),
   ] {
     for given in [one, many] {
       expect plural(given).text == many and plural(given).rule is :acronym
@@ -74,7 +77,9 @@ test "any other head in capitals keeps its rule" {
     ("NEW ETF", "NEW ETFS"),
     ("2 ETF", "2 ETFS"),
     ("ETF", "ETFS"),
-    ("newETF", "newETFS"),
+    ("NEW_ETF", "NEW_ETFS"),
+    ("myBOX", "myBOXES"),
+    ("newCHILD", "newCHILDREN"),
   ] {
     for given in [one, many] {
       expect plural(given).text == many and plural(given).rule is not :acronym

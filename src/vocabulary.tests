@@ -206,4 +206,5 @@ test "an entry matches a name in camel case, or else its last part" {
   vocabulary = vocabulary_of([("salesperson", "salespersons"), ("index", "indexes")])
   expect_entry("SalesPerson", "SalesPersons", vocabulary)
   expect_entry("SearchIndex", "SearchIndexes", vocabulary)
+  expect_entry("bigCAT", "bigCATS", vocabulary_of([("cat", "cats")]))
 }
