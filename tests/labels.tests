@@ -441,6 +441,21 @@ test "capitals beside small letters never just gain an S from a suffix rule" (
   expect plural("{word} (2 BIG)").text == "{plural(word)} (2 BIG)"
 }
 
+test "the last part of a name in camel case changes as it would after a space" (
+  letters: List<Capital>,
+) {
+  drawn = "E" + letters.map(letter => "{Char(letter)}").join("") + "F"
+  for word in [drawn[..], "CAT", "CATs", "CATS", "CITY", "BOX", "CHILD", "URL", "A", "Index"] {
+    for start in ["my", "getUser", "XMLfile", "café", "ONE big"] {
+      (name, spaced) = (start + word, "{start} {word}")
+      for (joined, apart) in [(plural(name), plural(spaced)), (singular(name), singular(spaced))] {
+        expect joined.text[start.size..] == apart.text[start.size + 1..]
+        expect joined.rule == apart.rule
+      }
+    }
+  }
+}
+
 const uncountables = """
   documentation paperwork coursework storage spam overtime freight lumber trash footwear fun pork
   acoustics sunglasses proceeds advice equipment scissors
