@@ -1,7 +1,6 @@
 # Notes
 
 ## Open questions
-- **Do the parts of a name in camel case count as other words** for the acronym rule? They don't, so "newETF" is a head that's alone and becomes "newETFS", while "my newETF" becomes "my newETFs".
 - **Does an entry for "off" beat "day off"?** It does, and gives "day offs", since the ticket that added the compound puts entries above it. An entry for "up" or "general" doesn't move the head of "runner up" or "attorney general".
 - **Should a plural possessive be unchanged?** It isn't, so the singular of "bakers'" is "baker'". Its apostrophe is taken for a closing quote, as in "'users'".
 - **Is "KPIS" a plural?** It's taken for a singular, as "CSS" and "RSS" are, and becomes "KPISes". So are "DVDS" and "1990S". Only a listed acronym is understood with a capital ending.

@@ -103,8 +103,7 @@ pub spec fn may_end_small(rule: Rule, wanted: Number, vocabulary: Vocabulary) ->
 }
 
 // Returns the forms that a word has in the wanted number, best first, in its own style of capitals.
-// Two may be spelled alike. `is_among_small_letters` says that another word of its phrase has a
-// small letter.
+// Two may be spelled alike. `is_among_small_letters` says that its phrase has a small letter.
 pub fn forms(
   word: Str,
   wanted: Number,

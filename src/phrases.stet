@@ -54,10 +54,9 @@ pub fn inflect(phrase: Str, wanted: Number, vocabulary: Vocabulary) -> List<Infl
   }
 
   word = inflected_part(phrase, all_words[head.index], vocabulary)
-  is_among_small_letters = all_words.any(other => {
-    other.end != word.end and capitals.has_small_letter(other.spelling(phrase))
-  })
 
+  // The head's own word counts too, for the "new" of "newETF".
+  is_among_small_letters = all_words.any(other => capitals.has_small_letter(other.spelling(phrase)))
   forms = nouns.forms(word.spelling(phrase), wanted, vocabulary, is_among_small_letters)
   forms.map(form => replace_head(phrase, word, form, head.rule))
 }
