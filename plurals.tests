@@ -113,7 +113,7 @@ test "passerby changes in the middle" {
 }
 
 test "everyday nouns that can't be counted come back unchanged" {
-  phrase = each("API documentation", "Paperwork", "SUNGLASSES", "proceeds")
+  phrase = each("API documentation", "Paperwork", "SUNGLASSES", "proceeds", "Forceps")
   expect is_answer(plural(phrase), phrase, :uncountable)
   expect is_answer(for_count(phrase, 1), phrase, :uncountable)
 }

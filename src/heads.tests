@@ -52,6 +52,7 @@ test "a modifier at the end is passed over" {
 test "a noun that looks like a modifier is still the head" {
   expect_head("news feed", "news feeds", :last_word)
   expect_head("network testbed", "network testbeds", :last_word)
+  expect_head("new cowshed", "new cowsheds", :last_word)
   expect_head("the receivable", "the receivables", :last_word)
   expect_head("receivable", "receivables", :last_word)
 }
