@@ -316,9 +316,9 @@ test "each bound pair acts as one word" {
 
 test "a noun that ends in -ed isn't taken for a participle" {
   listing = """
-    airbed amoled bed biped bloodshed bobsled daybed deathbed embed flatbed flowerbed hatred hotbed
-    hundred moped newlywed oled purebred quadruped riverbed seabed shed shred sickbed speed sunbed
-    testbed thoroughbred toolshed waterbed watershed woodshed
+    airbed amoled bed biped bloodshed bobsled cowshed daybed deathbed embed flatbed flowerbed hatred
+    hotbed hundred moped newlywed oled purebred quadruped riverbed seabed shed shred sickbed speed
+    sunbed testbed thoroughbred toolshed waterbed watershed woodshed
     """
 
   for word in listing.words() { expect_head("big {word}", "big {word}s", :last_word) }

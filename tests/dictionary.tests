@@ -65,8 +65,8 @@ const uncountables = """
   accommodation acoustics advice aerobics analytics asbestos athletics baggage bedding belongings
   billiards binoculars cannabis cash cattle chaos chess clothes clothing congratulations courage
   coursework cutlery data debris diabetes documentation dynamics earnings economics education
-  electricity electronics equipment ethics ethos evidence feedback footage footwear freight fun
-  furniture garbage genetics goggles golf gravel gymnastics happiness hardware health herpes
+  electricity electronics equipment ethics ethos evidence feedback footage footwear forceps freight
+  fun furniture garbage genetics goggles golf gravel gymnastics happiness hardware health herpes
   homework honesty housework hubris hydrogen information jeans jewellery jewelry knowledge kudos
   laughter legislation leisure lightning lingerie linguistics livestock logistics luck luggage
   lumber machinery mathematics measles merchandise metadata milk money multimedia mumps music news

@@ -458,7 +458,7 @@ test "the last part of a name in camel case changes as it would after a space" (
 
 const uncountables = """
   documentation paperwork coursework storage spam overtime freight lumber trash footwear fun pork
-  acoustics sunglasses proceeds advice equipment scissors
+  acoustics sunglasses proceeds advice equipment scissors forceps
   """
 
 test "a label whose noun can't be counted never changes" (frame: Frame, description: Description) {
