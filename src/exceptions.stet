@@ -22,9 +22,9 @@ const mass_nouns = """
 
 // Nouns that have a plural and no singular.
 const plural_only_nouns = """
-  belongings binoculars cattle clothes congratulations earnings goggles jeans outskirts pajamas
-  pants personnel pliers police proceeds pyjamas scissors sunglasses surroundings thanks tongs
-  trousers tweezers
+  belongings binoculars cattle clothes congratulations earnings forceps goggles jeans outskirts
+  pajamas pants personnel pliers police proceeds pyjamas scissors sunglasses surroundings thanks
+  tongs trousers tweezers
   """
 
 // Nouns that can be counted, and are spelled the same in both numbers.

@@ -100,9 +100,9 @@ const nouns_in_ly = word_set("""
   """)
 
 const nouns_in_ed = word_set("""
-  airbed biped daybed deathbed embed flatbed flowerbed hatred hotbed hundred moped newlywed oled
-  amoled purebred quadruped riverbed seabed shred sickbed sunbed testbed thoroughbred toolshed
-  waterbed watershed woodshed bloodshed bobsled
+  airbed biped cowshed daybed deathbed embed flatbed flowerbed hatred hotbed hundred moped newlywed
+  oled amoled purebred quadruped riverbed seabed shred sickbed sunbed testbed thoroughbred
+  toolshed waterbed watershed woodshed bloodshed bobsled
   """)
 
 // Phrases that the other rules would misread. A star marks the head.
