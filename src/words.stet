@@ -83,14 +83,19 @@ pub fn split(phrase: Str) -> List<Word> {
     depth = depth_after(gap, depth, opening: "([\{", closing: ")]}")
     braces = depth_after(gap, braces, opening: "\{", closing: "}")
     is_hyphenated = gap is "-" | "\u{2010}" | "\u{2011}"
-    (key, last_part) = (key_of(phrase[start..end]), key_of_last_part(phrase[start..end]))
+    key = key_of(phrase[start..end])
+    last_part = key_of_last_part(phrase[start..end], key)
     words.push(Word { start, end, key, last_part, depth, braces, is_hyphenated })
   }
 
   words
 }
 
-fn key_of_last_part(word: Str) -> Text? {
+fn key_of_last_part(word: Str, key: Str) -> Text? {
+  require not word.is_empty()
+
+  // Most words have no capital after their first letter, and this is a quick way to see that.
+  if key.bytes.ends_with(word.bytes[1..]) { return none }
   start = last_part_start(word)
   if start == 0 { none } else { key_of(word[start..]) }
 }
