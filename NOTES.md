@@ -1,11 +1,10 @@
 # Notes
 
 ## Open questions
-- **Does an entry for "off" beat "day off"?** It does, and gives "day offs", since the ticket that added the compound puts entries above it. An entry for "up" or "general" doesn't move the head of "runner up" or "attorney general".
-- **Should a plural possessive be unchanged?** It isn't, so the singular of "bakers'" is "baker'". Its apostrophe is taken for a closing quote, as in "'users'".
-- **Is "KPIS" a plural?** It's taken for a singular, as "CSS" and "RSS" are, and becomes "KPISes". So are "DVDS" and "1990S". Only a listed acronym is understood with a capital ending.
-- **Is "logged in" one word after a noun?** It is, and so are "signed in" and "built in". That suits "new logged in users", but gives "error logged in productions".
-- **Should an accent match however it's encoded?** It doesn't, so "château" with a combining accent becomes "châteaus", and an entry with "é" misses it too.
+- **May a listed adverb come between a word in "ly" and its description?** It may not, since the rule says "straight". That keeps "local weeklies not delivered", but gives "item temporarilies not available".
+- **Is an unlisted word in "ly" a noun if it opens the phrase?** It is, so "weekly delivered locally" changes "weekly", but "locally owned weekly" changes "locally".
+- **Is a description that an entry for a phrase includes a noun to the word in "ly" beside it?** It is, as the ticket's words say. So with an entry for "account payable", "account payable monthly" changes "monthly".
+- **Should a time stay the head after "students'", or after a determiner that doesn't open the phrase?** It doesn't, so "students' last year" changes "students", and "order placed the next week" changes "the".
 
 ## Rules that must always hold
 1. My own entry beats a built-in exception, which beats the longest matching suffix rule.
@@ -26,10 +25,11 @@
 - An entry's singular comes before the built-in ones for that word, which are still offered. They aren't if the entry leaves the word unchanged, or is for several words.
 - When a later entry replaces a plural, the earlier plural is still understood.
 - An entry for a phrase matches whatever separates its words, and only where it includes the word that would otherwise be the head.
-- A word in the vocabulary is taken for a noun, and never for a description. A state, a time, a particle, an unlisted adverb in "ly", "and" or "or" is also kept as the head where an entry for a phrase includes it. No word that such an entry includes makes an adverb of the word in "ly" beside it.
+- A word in the vocabulary is taken for a noun, and never for a description. A state, a time, a particle, an unlisted adverb in "ly", "and" or "or" is also kept as the head where an entry for a phrase includes it.
+- An entry for "off" beats "day off", and gives "day offs". One for "up" or "general" doesn't move the head of "runner up" or "attorney general".
 - An irregular participle takes a particle too, as in "tickets sold out" and "lights left on".
 - A listed adverb goes with the description or preposition after it, or with the description that it closes, as in "files saved recently". "Being", "first", "last" and "still" are nouns if only brackets follow them, unless those are curly braces with a word in them. A placeholder inside other brackets doesn't count, as in "film stills ({color})", and nor does one after a word that an entry includes.
-- A word in "ly" is beside a description only if no listed adverb or bracket comes between them, so "local weekly not delivered" and "local weekly (closed)" change "weekly". It's a noun in "newly published weekly" and "new or used weekly", where no noun comes before it. So is a name such as "userReply", whose last part is a known noun.
+- A word in "ly" is beside a description only if no bracket comes between them, so "local weekly (closed)" changes "weekly". It's a noun in "newly published weekly" and "new or used weekly", where no noun comes before it. So is a name such as "userReply", whose last part is a known noun.
 - "Last week" and its like aren't times if an entry includes either word, or if just one of them is in brackets.
 - A phrase's first word is never a description, so "signed in" becomes "signed ins". "And" and "or" only join a description to another or to a preposition, so the head of "right or left" is "left". They also join two prepositions that open a phrase, as in "before and after photos".
 - "That", "which", "who" and "whose" end the head's part as a preposition does, but they don't join a repeated word.
@@ -41,4 +41,3 @@
 - A word in capitals that's alone or among capitals is an ordinary word, unless it's a listed acronym or couldn't be an English word.
 - Capitals with a small ending are an acronym's plural, even if they spell an exception, as "IRIs" and "GAs" do. An entry or an uncountable noun still comes first.
 - A head that's a possessive in "'s", such as "baker's" or "Jr.'s", is unchanged.
-- Accents have to match: an entry with "é" doesn't match "e", or "e" followed by a combining accent.

@@ -133,6 +133,13 @@ test "a rare word doesn't take an everyday noun's plural" {
   expect singular_texts("means") == ["means", "mean"]
 }
 
+test "a closing apostrophe, a capital S and a combining accent are read as the limits say" {
+  expect_pair("baker'", "bakers'")
+  expect_pair("KPIS", "KPISes")
+  expect_pair("cha\u{302}teau", "cha\u{302}teaus")
+  expect_pair("error logged in production", "error logged in productions")
+}
+
 test "a suffix rule doesn't misspell a particle or a second plural" {
   expect_pair("stand-by", "stand-bys")
   expect_pair("drive-by", "drive-bys")

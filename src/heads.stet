@@ -204,7 +204,7 @@ fn skip_descriptions(words: [Word], last: Size, outer_depth: Size, vocabulary: V
     at = skip_modifiers(words, at - 1, outer_depth, vocabulary)
   }
 
-  // Nor is there one in "newly published weekly".
+  // "Newly published weekly" has no noun before its description either.
   if last_in_ly is some(noun) and is_opening(words, at) and adverbs.has(words[at].key) {
     if not vocabulary.has_entry_at(words, at) { return noun }
   }
