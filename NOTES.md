@@ -1,19 +1,24 @@
 # Notes
 
 ## Open questions
-- **May a listed adverb come between a word in "ly" and its description?** It may not, since the rule says "straight". That keeps "local weeklies not delivered", but gives "item temporarilies not available".
-- **Is an unlisted word in "ly" a noun if it opens the phrase?** It is, so "weekly delivered locally" changes "weekly", but "locally owned weekly" changes "locally".
-- **Is a description that an entry for a phrase includes a noun to the word in "ly" beside it?** It is, as the ticket's words say. So with an entry for "account payable", "account payable monthly" changes "monthly".
-- **Should a time stay the head after "students'", or after a determiner that doesn't open the phrase?** It doesn't, so "students' last year" changes "students", and "order placed the next week" changes "the".
+- **Should a word in "ly", "now" or "long" be left out of a counted phrase when it follows a preposition?** It is, as the ticket's words say, so "{count} order in July" gives "3 order ins July" unless "July" has an entry. "{count} item for now" goes wrong too.
+- **Should "and" or "but" be left out when it ends a counted phrase?** It isn't, so "{count} job failed and was retried" gives "3 job failed ands were retried" unless "failed" is added as a verb.
+- **Should another placeholder be safe from change?** The phrase is inflected as it would be alone, so "{count} {item} was sold" gives "3 {items} were sold".
+- **Should an entry beat an opening preposition?** It doesn't, since the ticket only names verbs, adverbs and descriptions. So "{count} in tray" is unchanged, even with an entry for "in tray".
+- **Is "which" straight after the head if a comma comes between them?** It isn't, so "{count} task, which is late" keeps its "is".
 
 ## Rules that must always hold
 1. My own entry beats a built-in exception, which beats the longest matching suffix rule.
-2. Only the head word changes. Every other character of my phrase comes back as I wrote it.
+2. When I inflect a phrase, only the head word changes. Every other character of my phrase comes back as I wrote it.
 3. The head word keeps its style of capitals, apart from an acronym's small ending.
 4. Every listed irregular works in both directions, and so does each entry that I add.
 5. An uncountable noun comes back unchanged.
 6. When a plural has several singulars, I'm offered all of them, once each, with the best first.
 7. Any text gets an answer, and the rule that's named is the one that gave it.
+8. Making the listed changes to my message gives exactly the answer's text. Each is within one word or one "{count}".
+9. A noun that changes in a message gets the form and the rule that its phrase gets alone.
+10. Any message and any count get an answer.
+11. The verbs that I add make no difference to how a phrase is inflected.
 
 ## Other rules that a user would notice
 - A phrase that already has the wanted number comes back unchanged, so an unlisted singular that looks plural, such as "Jones", needs an entry.
@@ -34,10 +39,19 @@
 - A phrase's first word is never a description, so "signed in" becomes "signed ins". "And" and "or" only join a description to another or to a preposition, so the head of "right or left" is "left". They also join two prepositions that open a phrase, as in "before and after photos".
 - "That", "which", "who" and "whose" end the head's part as a preposition does, but they don't join a repeated word.
 - A preposition is part of the name after an opening article, as in "the on switch". So is one in a listed pair, as in "sign in page", unless an article follows it, as in "sign in the window".
-- Articles and verbs aren't made to agree, so "a box" becomes "a boxes".
+- A time after "s'" or any determiner is a noun, as it is after "'s". The determiners are a, an, the, my, your, his, her, its, our, their, each and every.
+- Only a message's articles and verbs are made to agree. A phrase's aren't, so "a box" becomes "a boxes".
 - Spaces, hyphens, underscores and slashes all separate words. A name in camel case is inflected by its last part, unless it's listed whole.
 - Words in brackets at the end of a phrase are passed over, as in "files (optional)".
 - An acronym's ending is small even among capitals, as in "USER IDs". "IDS", "CD's" and "1990's" are understood as plurals.
 - A word in capitals that's alone or among capitals is an ordinary word, unless it's a listed acronym or couldn't be an English word.
 - Capitals with a small ending are an acronym's plural, even if they spell an exception, as "IRIs" and "GAs" do. An entry or an uncountable noun still comes first.
 - A head that's a possessive in "'s", such as "baker's" or "Jr.'s", is unchanged.
+- In a message, a word is straight after another if no word, stop or bracket comes between them.
+- A hyphenated word is part of a name, so it's never the "a", "this", "that", "to", "not" or adverb that a message's rules look for. "{count} how-to is ready" has a verb. Nor is the "A" of "A/B test" an article.
+- A "that" that opens a message starts no clause, so "That is ready" becomes "Those are ready".
+- With no "{count}", brackets around all of a message's words hide nothing, and a word in any others doesn't open it. A time that opens it is its noun, so "This week is full" becomes "These weeks are full".
+- A counted phrase that opens with a preposition has no head, so "1 of the files that are shared" keeps its "are". One whose head is "more" or a description has one, as in "3 more that are ready".
+- The verb between "there" and a "{count}" agrees at each "{count}", and not just the first.
+- A verb takes its forms from my latest pair that has it, on either side, which beats a built-in one. Either apostrophe matches, and the message's is kept.
+- A noun is uncountable in a message if my latest entry that has it came from `add_uncountable`.
