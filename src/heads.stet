@@ -298,9 +298,11 @@ fn is_in_time(words: [Word], at: Size, vocabulary: Vocabulary) -> Bool {
   last = end_of_time(words, first) else return false
   if last < at or is_opening(words, first) { return false }
 
-  // As in "student's last year" and "my very last weekend".
+  // As in "student's last year", "students' last year" and "my very last weekend".
   before = words[first - 1].key
-  if before == "very" or before.ends_with("'s") or before.ends_with("’s") { return false }
+  if before.ends_with("'s") or before.ends_with("’s") { return false }
+  if before.ends_with("s") and words[first].follows_apostrophe { return false }
+  if before == "very" or determiners.has(before) { return false }
 
   words[first].depth == words[last].depth
     and [first, last].all(

@@ -169,6 +169,8 @@ test "a time that follows no noun is the head" {
   expect_head("last week", "last weeks", :last_word)
   expect_head("the next quarter", "the next quarters", :last_word)
   expect_head("student's last year", "student's last years", :last_word)
+  expect_head("students' last year", "students' last years", :last_word)
+  expect_head("order placed the next week", "order placed the next weeks", :last_word)
   expect_head("my very last weekend", "my very last weekends", :last_word)
 }
 

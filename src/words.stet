@@ -14,6 +14,8 @@ pub data Word {
   braces: Size,
   // Whether a hyphen, and nothing else, joins it to the word before.
   is_hyphenated: Bool,
+  // Whether an apostrophe ends the word before, as it does at the "union" of "students' union".
+  follows_apostrophe: Bool,
 }
 
 // Returns true if the word is one or more whole characters of the phrase.
@@ -83,9 +85,19 @@ pub fn split(phrase: Str) -> List<Word> {
     depth = depth_after(gap, depth, opening: "([\{", closing: ")]}")
     braces = depth_after(gap, braces, opening: "\{", closing: "}")
     is_hyphenated = gap is "-" | "\u{2010}" | "\u{2011}"
+    follows_apostrophe = gap.starts_with("'") or gap.starts_with("’")
     key = key_of(phrase[start..end])
     last_part = key_of_last_part(phrase[start..end], key)
-    words.push(Word { start, end, key, last_part, depth, braces, is_hyphenated })
+    words.push(Word {
+      start,
+      end,
+      key,
+      last_part,
+      depth,
+      braces,
+      is_hyphenated,
+      follows_apostrophe,
+    })
   }
 
   words

@@ -374,6 +374,14 @@ test "a time leaves the head where the word today would" (
   with_today = plural("{start}today{end}")
   for time in times {
     answer = plural(start + time + end)
+
+    // After a determiner it's a noun, so a plain noun of the same size stands in for its last word.
+    if before.last() is some(:article) {
+      with_noun = plural("{start}{time[..time.size - 1]}x{end}")
+      expect answer.head_at == with_noun.head_at and answer.head_rule == with_noun.head_rule
+      continue
+    }
+
     expect answer.text.replace(time, "today") == with_today.text
     expect answer.head_rule == with_today.head_rule
   }
@@ -385,6 +393,24 @@ test "a time is the head if it opens the phrase, or follows a determiner, a poss
     for after in ["", " booked", " of term", " last year"] {
       expect_pair(before + time + after, "{before}{time}s{after}")
     }
+  }
+}
+
+test "a time after s' or any determiner is read as one after 's" {
+  determiners = "a an the my your his her its our their each every".words()
+  for before in determiners.list() + ["students'", "STUDENTS’", "James'"] {
+    for time in times {
+      for after in ["", " booked", " of term"] {
+        expect_pair("visit paid {before} {time}{after}", "visit paid {before} {time}s{after}")
+      }
+    }
+  }
+}
+
+test "a time still describes a noun after any other quote" {
+  for time in times {
+    expect_pair("'child' {time}", "'children' {time}")
+    expect_pair("visit '{time}'", "visits '{time}'")
   }
 }
 
