@@ -1,5 +1,5 @@
 // Puts English nouns and noun phrases in the plural or the singular, and names the rule behind each
-// answer.
+// answer. It also makes a whole message agree with its count.
 
 pub module
 
@@ -7,8 +7,10 @@ pub module
 must not panic
 must terminate
 
+import ./src/changes
 import ./src/heads
 import ./src/lexicon { Number }
+import ./src/messages
 import ./src/nouns
 import ./src/phrases { inflect }
 import ./src/promises {
@@ -22,6 +24,9 @@ pub type Rule = nouns.Rule
 pub type HeadRule = heads.HeadRule
 pub type Vocabulary = entries.Vocabulary
 pub type EntryError = entries.EntryError
+pub type Message = messages.Message
+pub type Change = changes.Change
+pub type Reason = changes.Reason
 
 // Returns the plural of a phrase. One that's already plural comes back unchanged.
 pub fn plural(phrase: Str, vocabulary: Vocabulary = Vocabulary.new()) -> Inflection {
@@ -73,3 +78,6 @@ pub fn for_count(phrase: Str, count: Int, vocabulary: Vocabulary = Vocabulary.ne
 
   if count is 1 | -1 { singular(phrase, vocabulary) } else { plural(phrase, vocabulary) }
 }
+
+// Finishes a message, which may be given in either number. Each "{count}" becomes the count.
+pub fn agree(message: Str, count: Int) -> Message { messages.agree(message, count) }
