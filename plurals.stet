@@ -24,6 +24,7 @@ pub type Rule = nouns.Rule
 pub type HeadRule = heads.HeadRule
 pub type Vocabulary = entries.Vocabulary
 pub type EntryError = entries.EntryError
+pub type NotOneWord = entries.NotOneWord
 pub type Message = messages.Message
 pub type Change = changes.Change
 pub type Reason = changes.Reason

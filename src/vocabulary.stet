@@ -1,10 +1,11 @@
 // The user's own entries, which beat everything that's built in.
 import ./capitals { has_no_capital, is_all_capitals, keeps_capitals, restyle }
 import ./lexicon { Lexicon, Number, Pair }
+import ./verbs { Verbs }
 import ./words { Word, has_word, have_no_spaces, key_of }
 
-// Extra nouns, and overrides of the built-in ones. An entry matches whatever the capitals, and
-// whatever separates its words.
+// Extra nouns and verbs, and overrides of the built-in ones. An entry matches whatever the
+// capitals, and whatever separates its words.
 pub type Vocabulary {
   // A phrase is listed by its words' keys, with a space between each two.
   entries: Lexicon = Lexicon.new(),
@@ -14,6 +15,8 @@ pub type Vocabulary {
   phrase_sizes: List<Size> = [],
   // Both forms of each entry for a phrase, in the order that they were added.
   phrase_history: List<Text> = [],
+  // Only messages use these.
+  verbs: Verbs = Verbs.new(),
 }
   claim every singular: Text, plural: Text {
     if @entries.has_pair(singular, plural) { is_entry(singular, plural) }
@@ -49,6 +52,13 @@ EntryError is Shown {
       :not_one_head => "an entry's singular and plural may only differ in one word"
     }
   }
+}
+
+// A verb was refused, because this form of it isn't one word.
+pub data NotOneWord { form: Text }
+
+NotOneWord is Shown {
+  fn text(self) -> Text { "each form of a verb has to be one word" }
 }
 
 pub fn Vocabulary.new() -> Vocabulary { Vocabulary {} }
@@ -109,6 +119,20 @@ pub fn Vocabulary.add_uncountable(edit self, noun: Str) fails EntryError {
 
   @add(noun, noun)
 }
+
+// Adds a verb for messages, as in `add_verb("needs", "need")`. It beats any earlier or built-in
+// pair that shares one of its forms. A verb that never changes has the same form twice.
+pub fn Vocabulary.add_verb(edit self, singular: Str, plural: Str) fails NotOneWord {
+  pair = Pair { singular: key_of_one_word(singular), plural: key_of_one_word(plural) }
+  @verbs.add(pair)
+}
+
+fn key_of_one_word(form: Str) -> Text fails NotOneWord {
+  [word] = words.split(form) else fail NotOneWord { form }
+  word.key
+}
+
+internal fn Vocabulary.find_verb(self, key: Str) -> Pair? { @verbs.find(key) }
 
 fn has_small_ending(singular: Str, plural: Str) -> Bool {
   is_all_capitals(singular) and plural.starts_with(singular) and not is_all_capitals(plural)

@@ -208,3 +208,37 @@ test "an entry matches a name in camel case, or else its last part" {
   expect_entry("SearchIndex", "SearchIndexes", vocabulary)
   expect_entry("bigCAT", "bigCATS", vocabulary_of([("cat", "cats")]))
 }
+
+test "a verb is found by either form, whatever capitals it was added in" {
+  var vocabulary = Vocabulary.new()
+  vocabulary.add_verb("Needs", " NEED ")
+  expect vocabulary.find_verb(each("needs", "need")) == Pair { singular: "needs", plural: "need" }
+}
+
+test "a verb that isn't one word is refused, and leaves the vocabulary as it was" {
+  var vocabulary = vocabulary_of([("cow", "kine")])
+  before = vocabulary
+  expect vocabulary.add_verb("logs in", "log in") fails NotOneWord { form: "logs in" }
+  for form in ["", "?", "re-run", "log_in"] {
+    expect vocabulary.add_verb("needs", form) fails NotOneWord { .. }
+    expect vocabulary.add_verb(form, "need") fails NotOneWord { .. }
+  }
+
+  expect vocabulary == before
+}
+
+test "a verb makes no difference to a phrase" {
+  var vocabulary = Vocabulary.new()
+  for (one, many) in [("needs", "need"), ("left", "left"), ("briefly", "child")] {
+    vocabulary.add_verb(one, many)
+  }
+
+  expect plural("customer need", vocabulary).text == "customer needs"
+  expect plural("customer need", vocabulary).rule == :suffix("", "s")
+  for phrase in ["customer needs", "item left", "user blocked briefly", "child", "a box"] {
+    expect plural(phrase, vocabulary) == plural(phrase)
+    expect singulars(phrase, vocabulary) == singulars(phrase)
+  }
+
+  expect plural("a box", vocabulary).text == "a boxes"
+}

@@ -1,0 +1,49 @@
+// The verbs that a message's rules know.
+import ./capitals { restyle }
+import ./lexicon { Number, Pair, parse_pairs }
+import ./words { key_of }
+
+// Unlike a noun, a verb belongs to just one pair, which is the latest that has it on either side.
+pub type Verbs { pair_of: Map<Text, Pair> = Map() }
+
+const changing = """
+  is/are was/were has/have does/do isn't/aren't wasn't/weren't hasn't/haven't doesn't/don't
+  """
+
+const unchanging = "can cannot can't could couldn't did didn't had may must should will won't would"
+
+const built_in = Verbs.of(
+  parse_pairs(changing) + unchanging.words().map(verb => Pair { singular: verb, plural: verb })
+)
+
+pub fn Verbs.new() -> Verbs { Verbs {} }
+
+fn Verbs.of(pairs: [Pair]) -> Verbs {
+  var verbs = Verbs.new()
+  for pair in pairs { verbs.add(pair) }
+  verbs
+}
+
+pub fn Verbs.add(edit self, pair: Pair) {
+  @pair_of[with_plain_apostrophes(pair.singular)] = pair
+  @pair_of[with_plain_apostrophes(pair.plural)] = pair
+}
+
+// Looks for a word's key among these verbs, and then among the built-in ones.
+pub fn Verbs.find(self, key: Str) -> Pair? {
+  plain = with_plain_apostrophes(key)
+  if @pair_of.get(plain) is some(pair) { return pair }
+  if built_in.pair_of.get(plain) is some(pair) { return pair }
+  none
+}
+
+// Writes a pair's form in place of `word`, with that word's capitals and its kind of apostrophe.
+pub fn respell(word: Str, pair: Pair, wanted: Number) -> Text {
+  form = pair.form(wanted)
+  if with_plain_apostrophes(form) == with_plain_apostrophes(key_of(word)) { return word }
+  if word.contains("’") { return restyle(word, form.replace("'", "’")) }
+  if word.contains("'") { return restyle(word, with_plain_apostrophes(form)) }
+  restyle(word, form)
+}
+
+fn with_plain_apostrophes(word: Str) -> Text { word.replace("’", "'") }
