@@ -80,5 +80,8 @@ pub fn for_count(phrase: Str, count: Int, vocabulary: Vocabulary = Vocabulary.ne
   if count is 1 | -1 { singular(phrase, vocabulary) } else { plural(phrase, vocabulary) }
 }
 
-// Finishes a message, which may be given in either number. Each "{count}" becomes the count.
-pub fn agree(message: Str, count: Int) -> Message { messages.agree(message, count) }
+// Finishes a message, which may be given in either number. Each "{count}" becomes the count, and
+// the noun that it counts takes its number.
+pub fn agree(message: Str, count: Int, vocabulary: Vocabulary = Vocabulary.new()) -> Message {
+  messages.agree(message, count, vocabulary)
+}

@@ -132,6 +132,40 @@ pub fn find(words: [Word], vocabulary: Vocabulary) -> Head {
   find_in_compound(words, head.index, vocabulary) else head
 }
 
+// Returns true if a message would leave this word out, were it to end the counted phrase.
+pub fn is_closing_adverb(words: [Word], at: Size, vocabulary: Vocabulary) -> Bool {
+  require at < words.size
+
+  word = words[at].key
+  if at > 0 and words[at].is_hyphenated or vocabulary.has_entry_at(words, at) { return false }
+  adverbs.has(word)
+    or word is "still" | "now" | "long"
+    or word.ends_with("ly") and not is_known_noun_in_ly(words, at, vocabulary)
+}
+
+// Returns true for "of your files" and "out of 5 stars", and not for "to-do".
+pub fn opens_with_preposition(words: [Word]) -> Bool {
+  require not words.is_empty()
+
+  is_out_of = words.size > 1 and words[0].key == "out" and words[1].key == "of"
+  (prepositions.has(words[0].key) or is_out_of)
+    and not words.first_items(2).any(word => word.is_hyphenated)
+}
+
+// Returns true for "selected" and "left in stock", whose head would describe a noun if one came
+// first. A time only does so after a count, since "this week" may be what a message is about.
+pub fn has_description_as_head(words: [Word], vocabulary: Vocabulary, follows_count: Bool) -> Bool {
+  require not words.is_empty()
+
+  head = find(words, vocabulary)
+  if head.rule is :compound { return false }
+  if not follows_count and end_of_time(words, 0) == head.index { return false }
+
+  var after_noun: List<Word> = [Word { ..words[0], key: "" }]
+  after_noun.extend(words)
+  ends_description(after_noun, head.index + 1, vocabulary)
+}
+
 // Drops words from the end of the phrase until the head is the last that's left.
 fn find_by_grammar(words: [Word], vocabulary: Vocabulary) -> Head {
   require not words.is_empty()
@@ -259,13 +293,18 @@ fn is_adverb_in_ly(words: [Word], at: Size, vocabulary: Vocabulary) -> Bool {
 
   word = words[at]
   if not word.key.ends_with("ly") or is_opening(words, at) or is_joined(words, at) { return false }
-  if nouns_in_ly.has(word.key) or vocabulary.has_entry_at(words, at) { return false }
-  if word.last_part is some(part) and (nouns_in_ly.has(part) or vocabulary.knows(part)) {
-    return false
-  }
+  if is_known_noun_in_ly(words, at, vocabulary) { return false }
 
   is_description(words, at - 1, word.depth, vocabulary)
     or at + 1 < words.size and is_description(words, at + 1, word.depth, vocabulary)
+}
+
+fn is_known_noun_in_ly(words: [Word], at: Size, vocabulary: Vocabulary) -> Bool {
+  require at < words.size
+
+  nouns_in_ly.has(words[at].key)
+    or vocabulary.has_entry_at(words, at)
+    or words[at].last_part is some(part) and (nouns_in_ly.has(part) or vocabulary.knows(part))
 }
 
 // Returns true if the word at `at` is in a description at that depth, and isn't just its adverb.

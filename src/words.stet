@@ -84,7 +84,7 @@ pub fn split(phrase: Str) -> List<Word> {
     proof has_no_space(phrase[start..end])
     depth = depth_after(gap, depth, opening: "([\{", closing: ")]}")
     braces = depth_after(gap, braces, opening: "\{", closing: "}")
-    is_hyphenated = gap is "-" | "\u{2010}" | "\u{2011}"
+    is_hyphenated = is_hyphen(gap)
     follows_apostrophe = gap.starts_with("'") or gap.starts_with("’")
     key = key_of(phrase[start..end])
     last_part = key_of_last_part(phrase[start..end], key)
@@ -102,6 +102,8 @@ pub fn split(phrase: Str) -> List<Word> {
 
   words
 }
+
+pub fn is_hyphen(gap: Str) -> Bool { gap is "-" | "\u{2010}" | "\u{2011}" }
 
 fn key_of_last_part(word: Str, key: Str) -> Text? {
   require not word.is_empty()

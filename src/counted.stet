@@ -1,0 +1,38 @@
+// Decides what becomes of the phrase that a message counts.
+import ./heads
+import ./lexicon { Number }
+import ./phrases { Inflection, inflect }
+import ./vocabulary { Vocabulary }
+import ./words { key_of }
+
+// What the phrase gets alone, and whether the message takes that.
+pub data Counted { alone: Inflection, kind: Kind }
+
+pub type Kind =
+  | noun
+  | no_noun  // As in "{count} more" and "{count} selected".
+
+pub fn without_closing_adverbs(phrase: Str, vocabulary: Vocabulary) -> Str {
+  all_words = words.split(phrase)
+  for at, word in reverse all_words {
+    if not heads.is_closing_adverb(all_words, at, vocabulary) { return phrase[..word.end] }
+  }
+
+  ""
+}
+
+// Returns none if the phrase has no head, as in "{count} of your files".
+pub fn read(phrase: Str, wanted: Number, vocabulary: Vocabulary, follows_count: Bool) -> Counted? {
+  all_words = words.split(phrase)
+  if all_words.is_empty() or heads.opens_with_preposition(all_words) { return none }
+
+  alone = inflect(phrase, wanted, vocabulary)[0]
+  head = key_of(alone.head)
+  if head is "more" | "this" | "these" | "that" | "those" {
+    return Counted { alone, kind: :no_noun }
+  }
+
+  is_description = alone.rule is not :user_entry
+    and heads.has_description_as_head(all_words, vocabulary, follows_count)
+  Counted { alone, kind: if is_description { :no_noun } else { :noun } }
+}
