@@ -1,6 +1,7 @@
 # Notes
 
 ## Open questions
+- **Should "that" or "which" end a counted phrase when it follows a preposition?** It does, as the ticket's words say, so "{count} file in that folder" gives "3 file ins that folder". That's right for "{count} check in that failed".
 - **Should a word in "ly", "now" or "long" be left out of a counted phrase when it follows a preposition?** It is, as the ticket's words say, so "{count} order in July" gives "3 order ins July" unless "July" has an entry. "{count} item for now" goes wrong too.
 - **Should "and" or "but" be left out when it ends a counted phrase?** It isn't, so "{count} job failed and was retried" gives "3 job failed ands were retried" unless "failed" is added as a verb.
 - **Should another placeholder be safe from change?** The phrase is inflected as it would be alone, so "{count} {item} was sold" gives "3 {items} were sold".

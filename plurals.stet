@@ -81,7 +81,7 @@ pub fn for_count(phrase: Str, count: Int, vocabulary: Vocabulary = Vocabulary.ne
 }
 
 // Finishes a message, which may be given in either number. Each "{count}" becomes the count, and
-// the noun that it counts takes its number.
+// the noun that it counts takes its number, as do the verbs and the "this" or "that" of that noun.
 pub fn agree(message: Str, count: Int, vocabulary: Vocabulary = Vocabulary.new()) -> Message {
   messages.agree(message, count, vocabulary)
 }

@@ -1,5 +1,7 @@
-// Finds the part of a message that its count belongs to.
-import ./tokens { Token, has_stop_at_level }
+// Finds the part of a message that its count belongs to, and the words that agree with that count.
+import ./heads
+import ./lexicon { Pair }
+import ./tokens { Token, has_stop, has_stop_at_level, straight_before }
 
 // These are indexes of tokens. The clause runs from the first "{count}", or else from the start, to
 // the next stop.
@@ -11,6 +13,8 @@ pub data Clause {
   end: Size,
   // A token in more brackets than this is hidden.
   level: Size,
+  // There's none if the count isn't in the subject, as in "the folder with {count} files is full".
+  main_verb: Size?,
 }
 
 pub fn find(all_tokens: [Token]) -> Clause {
@@ -31,19 +35,116 @@ pub fn find(all_tokens: [Token]) -> Clause {
     end += 1
   }
 
+  var phrase_end: Size? = none, main_verb: Size? = none
   for at in first..end {
-    is_hidden = all_tokens[at].depth > level
-    if not is_hidden and (all_tokens[at].verb is not none or is_relative(all_tokens, at)) {
-      return Clause { count, first, phrase_end: at, end, level }
+    if all_tokens[at].depth > level { continue }
+    is_verb = all_tokens[at].verb is not none
+    if phrase_end is none and (is_verb or is_relative(all_tokens, at)) { phrase_end = at }
+    if is_verb and not follows_relative(all_tokens, at) {
+      if is_in_subject(all_tokens[..first]) { main_verb = at }
+      break
     }
   }
 
-  Clause { count, first, phrase_end: end, end, level }
+  Clause { count, first, phrase_end: phrase_end else end, end, level, main_verb }
 }
 
+// Returns true if just words like "all these" lead up to the count since the last stop.
+fn is_in_subject(up_to_count: [Token]) -> Bool {
+  for token in reverse up_to_count {
+    may_lead = token.is_count()
+      or token.key is "only" | "all"
+      or heads.is_determiner(token.key)
+      or demonstrative(token.key) is not none
+    if not may_lead { return false }
+    if has_stop(token.gap) { break }
+  }
+
+  true
+}
+
+// A "that" that opens a message points at its noun, and starts no clause.
 fn is_relative(all_tokens: [Token], at: Size) -> Bool {
   require at < all_tokens.size
 
   word = all_tokens[at].whole_word()
   word is "which" | "who" or word == "that" and at > 0
+}
+
+fn follows_relative(all_tokens: [Token], at: Size) -> Bool {
+  require at < all_tokens.size
+
+  straight_before(all_tokens, at) is not none and is_relative(all_tokens, at - 1)
+}
+
+fn word_before(all_tokens: [Token], at: Size) -> Str {
+  require at < all_tokens.size
+
+  if straight_before(all_tokens, at) is some(before) { before.whole_word() } else { "" }
+}
+
+pub fn demonstrative(word: Str) -> Pair? {
+  match word {
+    "this" | "these" => Pair { singular: "this", plural: "these" }
+    "that" | "those" => Pair { singular: "that", plural: "those" }
+    else => none
+  }
+}
+
+// Returns true where "this" or "that" would point at the counted noun.
+pub fn Clause.is_determiner_place(self, all_tokens: [Token], at: Size) -> Bool {
+  require at < all_tokens.size
+
+  count = @count else return at == 0 and all_tokens[at].depth == @level
+  at + 1 == count and straight_before(all_tokens, count) is not none
+}
+
+// Returns true at an opening "a" or "an" that stands for the count, which that of "A/B" doesn't.
+pub fn Clause.is_counting_article(self, all_tokens: [Token], at: Size) -> Bool {
+  require at < all_tokens.size
+
+  @count is none
+    and @is_determiner_place(all_tokens, at)
+    and all_tokens[at].whole_word() is "a" | "an"
+    and not (all_tokens.get(at + 1) is some(next) and next.gap == "/")
+}
+
+// Returns true if the verb at `at` takes the count's number.
+pub fn Clause.agrees(self, all_tokens: [Token], at: Size, head: Size?) -> Bool {
+  require at < all_tokens.size
+
+  describes_head(all_tokens, at, head) or @is_main(all_tokens, at) or follows_there(all_tokens, at)
+}
+
+// As in "{count} tasks that are late".
+fn describes_head(all_tokens: [Token], at: Size, head: Size?) -> Bool {
+  require at < all_tokens.size
+
+  head == at - 2
+    and follows_relative(all_tokens, at)
+    and straight_before(all_tokens, at - 1) is not none
+}
+
+// As for both verbs in "{count} users are online and have voted".
+fn Clause.is_main(self, all_tokens: [Token], at: Size) -> Bool {
+  require at < all_tokens.size
+
+  main = @main_verb else return false
+  at == main
+    or main < at < @end
+      and all_tokens[at].depth == @level
+      and word_before(all_tokens, at) is "and" | "but"
+}
+
+// As in "there are only {count} left".
+fn follows_there(all_tokens: [Token], at: Size) -> Bool {
+  require at < all_tokens.size
+
+  if word_before(all_tokens, at) != "there" { return false }
+  for next in at + 1..min(at + 3, all_tokens.size) {
+    if straight_before(all_tokens, next) is none { return false }
+    if all_tokens[next].whole_word() != "only" { return all_tokens[next].is_count() }
+  }
+
+  false
 }

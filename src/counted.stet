@@ -1,4 +1,5 @@
 // Decides what becomes of the phrase that a message counts.
+import ./clauses { demonstrative }
 import ./heads
 import ./lexicon { Number }
 import ./phrases { Inflection, inflect }
@@ -28,9 +29,7 @@ pub fn read(phrase: Str, wanted: Number, vocabulary: Vocabulary, follows_count: 
 
   alone = inflect(phrase, wanted, vocabulary)[0]
   head = key_of(alone.head)
-  if head is "more" | "this" | "these" | "that" | "those" {
-    return Counted { alone, kind: :no_noun }
-  }
+  if head == "more" or demonstrative(head) is not none { return Counted { alone, kind: :no_noun } }
 
   is_description = alone.rule is not :user_entry
     and heads.has_description_as_head(all_words, vocabulary, follows_count)

@@ -143,6 +143,8 @@ pub fn is_closing_adverb(words: [Word], at: Size, vocabulary: Vocabulary) -> Boo
     or word.ends_with("ly") and not is_known_noun_in_ly(words, at, vocabulary)
 }
 
+pub fn is_determiner(word: Str) -> Bool { determiners.has(word) }
+
 // Returns true for "of your files" and "out of 5 stars", and not for "to-do".
 pub fn opens_with_preposition(words: [Word]) -> Bool {
   require not words.is_empty()

@@ -1,9 +1,10 @@
 // Makes a whole message agree with its count.
 import ./changes { Change, Reason }
-import ./clauses { Clause }
+import ./clauses { Clause, demonstrative }
 import ./counted { Counted }
 import ./lexicon { Number }
 import ./tokens { Token }
+import ./verbs { respell }
 import ./vocabulary { Vocabulary }
 
 // A finished message, and the changes that made it, in order.
@@ -70,7 +71,20 @@ fn find_head(
 fn Reading.change_at(self, at: Size) -> Change? {
   require at < @tokens.size
 
-  if @tokens[at].is_count() { return @replace(at, @count.with_commas(), :count) }
+  token = @tokens[at]
+  if token.is_count() or @count != 1 and @clause.is_counting_article(@tokens, at) {
+    return @replace(at, @count.with_commas(), :count)
+  }
+
+  (spelling, wanted) = (token.spelling(@message), number_for(@count))
+  if @clause.is_determiner_place(@tokens, at) and demonstrative(token.whole_word()) is some(pair) {
+    return @replace(at, respell(spelling, pair, wanted), :determiner)
+  }
+
+  if token.verb is some(pair) and @clause.agrees(@tokens, at, @head?.index) {
+    return @replace(at, respell(spelling, pair, wanted), :verb)
+  }
+
   if @head is some(head) and head.index == at and head.kind is :noun { return head.change }
   none
 }

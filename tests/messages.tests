@@ -137,3 +137,131 @@ test "a word that an entry covers is never a verb, an adverb or a description" {
   vocabulary.add("trash can", "trash cans")
   expect_pair("# user can vote", "# users can vote", vocabulary)
 }
+
+test "the main verb agrees, and so does a later one after and or but" {
+  expect_pair("# file was deleted.", "# files were deleted.")
+  expect agree(`{count} file was deleted.`, 1234567).text == "1,234,567 files were deleted."
+  expect_pair("All # check has passed", "All # checks have passed")
+  expect_pair("# CHILD HASN’T REPLIED", "# CHILDREN HAVEN’T REPLIED")
+  expect_pair("# user currently does not have access", "# users currently do not have access")
+  expect_pair("# of your files was deleted", "# of your files were deleted")
+  expect_pair("# is ready, and # more", "# are ready, and # more")
+  expect_pair("# thing to do is left", "# things to do are left")
+  expect_pair("# job will run but has (and is) stale", "# jobs will run but have (and is) stale")
+  expect_pair("# file (it is old) was moved", "# files (it is old) were moved")
+  expect_pair(
+    "Warning: only # Attorney General is online and has voted, but the poll is open",
+    "Warning: only # Attorneys General are online and have voted, but the poll is open",
+  )
+}
+
+test "no verb is looked for past a stop" {
+  expect_pair("# file, it seems, is old", "# files, it seems, is old")
+  expect_pair("(# file) is old", "(# files) is old")
+  expect_pair("# file is old. And is big", "# files are old. And is big")
+  expect_pair("# file is old\nand is big", "# files are old\nand is big")
+}
+
+test "the main verb stays as written if another word leads up to the count" {
+  for start in ["The ", "only your ", "Hello there! All the ", "Done\n", "(A note, "] {
+    expect_pair("{start}# file is old and has gone", "{start}# files are old and have gone")
+  }
+
+  for start in ["One of the ", "Hi. Just ", "[Info] ", "Done:"] {
+    expect_pair("{start}# file is old and has gone", "{start}# files is old and has gone")
+  }
+}
+
+test "a verb agrees in a clause that's straight after the head" {
+  expect_pair("You have # task that is overdue", "You have # tasks that are overdue")
+  expect_pair("You have # user who is late", "You have # users who are late")
+  expect_pair("# more which is late", "# more which are late")
+  expect_pair(
+    "# file that doesn't have a name was skipped",
+    "# files that don't have a name were skipped",
+  )
+  expect_pair(
+    "# file in a folder that is shared was deleted",
+    "# files in a folder that is shared were deleted",
+  )
+  expect_pair("# of the files that are shared is old", "# of the files that are shared are old")
+  expect_pair("See # file. That is all", "See # files. That is all")
+  expect_pair("See # task, which is late", "See # tasks, which is late")
+}
+
+test "a verb agrees if it's alone between there and a count" {
+  expect_pair("There is only # thing to do", "There are only # things to do")
+  expect_pair("There was # box, so there ISN'T #", "There were # boxes, so there AREN'T #")
+  for start in ["There has been", "There is just", "There is only only", "There, is", "There is:"] {
+    expect_pair("{start} # box", "{start} # boxes")
+  }
+}
+
+test "this or that agrees straight before the first count" {
+  expect_pair("Delete this # file permanently?", "Delete these # files permanently?")
+  expect_pair("THAT # BOX IS FULL", "THOSE # BOXES ARE FULL")
+  expect_pair("This box has # file of this # kind", "This box has # files of this # kind")
+  expect_pair("See this: # file", "See this: # files")
+  expect_pair("See this (# file)", "See this (# files)")
+}
+
+test "a message with no count agrees from its start" {
+  expect_pair("That box is empty", "Those boxes are empty")
+  expect_pair("This is ready", "These are ready")
+  expect_pair("That is ready", "Those are ready")
+  expect_pair("This mouse has escaped", "These mice have escaped")
+  expect_pair("This week is full", "These weeks are full")
+  expect_pair("That box that is full was moved", "Those boxes that are full were moved")
+  expect_pair("(This file is ready)", "(These files are ready)")
+  expect_pair("[Draft] file is ready", "[Draft] files are ready")
+}
+
+test "an opening a or an becomes any count but 1" {
+  expect agree("An error has occurred", 1).changes.is_empty()
+  expect agree("An error has occurred", 1000).text == "1,000 errors have occurred"
+  expect agree("An error has occurred", -1).text == "-1 error has occurred"
+  expect agree("\"A FILE IS IN A BOX\"", 0).text == "\"0 FILES ARE IN A BOX\""
+  expect_pair("A box has # file", "A box has # files")
+  expect_pair("A-list star is here", "A-list stars are here")
+  expect_pair("A/B test has ended", "A/B tests have ended")
+  expect_pair("(a) file is missing", "(a) files are missing")
+}
+
+test "a vocabulary's verbs agree, and its nouns beat them" {
+  var vocabulary = Vocabulary.new()
+  vocabulary.add_verb("needs", "need")
+  vocabulary.add("trash can", "trash cans")
+  expect_pair("# to-do still needs review", "# to-dos still need review", vocabulary)
+  expect_pair("# trash can is full", "# trash cans are full", vocabulary)
+
+  vocabulary.add("special need", "special needs")
+  expect_pair("# special need needs review", "# special needs need review", vocabulary)
+}
+
+test "the changes are listed in order, each with its reason" {
+  message = `This {count} city was added`
+  count = Change { at: 5, old_text: `{count}`, new_text: "2", reason: :count }
+  expect agree(message, 2).changes == [
+    Change { at: 0, old_text: "This", new_text: "These", reason: :determiner },
+    count,
+    Change { at: 13, old_text: "city", new_text: "cities", reason: :noun(:suffix("y", "ies")) },
+    Change { at: 18, old_text: "was", new_text: "were", reason: :verb },
+  ]
+
+  expect agree(message, 1).changes == [Change { ..count, new_text: "1" }]
+  expect agree(message, 2).changes.map(change => "{change.reason}")
+    == ["determiner", "count", "noun by suffix -y/-ies", "verb"]
+}
+
+// These are bad English. They follow the ticket's words, and NOTES.md asks the owner about them.
+test "a phrase that's cut short after a joining word is inflected as it would be alone" {
+  expect_pair("This box has # file of that # kind", "This box has # file ofs that # kind")
+  expect_pair("# order in July", "# order ins July")
+  expect_pair("# job failed and was retried", "# job failed ands were retried")
+
+  var vocabulary = Vocabulary.new()
+  vocabulary.add("July", "Julys")
+  vocabulary.add_verb("failed", "failed")
+  expect_pair("# order in July", "# orders in July", vocabulary)
+  expect_pair("# job failed and was retried", "# jobs failed and were retried", vocabulary)
+}
