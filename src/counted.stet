@@ -4,14 +4,15 @@ import ./heads
 import ./lexicon { Number }
 import ./phrases { Inflection, inflect }
 import ./vocabulary { Vocabulary }
-import ./words { key_of }
+import ./words { Word, key_of }
 
 // What the phrase gets alone, and whether the message takes that.
 pub data Counted { alone: Inflection, kind: Kind }
 
 pub type Kind =
   | noun
-  | no_noun  // As in "{count} more" and "{count} selected".
+  | uncountable  // Nothing agrees with it.
+  | no_noun      // As in "{count} more" and "{count} selected".
 
 pub fn without_closing_adverbs(phrase: Str, vocabulary: Vocabulary) -> Str {
   all_words = words.split(phrase)
@@ -28,10 +29,24 @@ pub fn read(phrase: Str, wanted: Number, vocabulary: Vocabulary, follows_count: 
   if all_words.is_empty() or heads.opens_with_preposition(all_words) { return none }
 
   alone = inflect(phrase, wanted, vocabulary)[0]
-  head = key_of(alone.head)
-  if head == "more" or demonstrative(head) is not none { return Counted { alone, kind: :no_noun } }
+  Counted { alone, kind: kind_of(all_words, alone, vocabulary, follows_count) }
+}
 
-  is_description = alone.rule is not :user_entry
-    and heads.has_description_as_head(all_words, vocabulary, follows_count)
-  Counted { alone, kind: if is_description { :no_noun } else { :noun } }
+fn kind_of(
+  all_words: [Word],
+  alone: Inflection,
+  vocabulary: Vocabulary,
+  follows_count: Bool,
+) -> Kind {
+  require not all_words.is_empty()
+
+  index = heads.find(all_words, vocabulary).index
+  if alone.rule is :uncountable or vocabulary.is_uncountable(all_words, index, alone.head) {
+    return :uncountable
+  }
+
+  head = key_of(alone.head)
+  if head == "more" or demonstrative(head) is not none { return :no_noun }
+  if alone.rule is :user_entry { return :noun }
+  if heads.has_description_as_head(all_words, vocabulary, follows_count) { :no_noun } else { :noun }
 }

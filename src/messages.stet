@@ -72,7 +72,9 @@ fn Reading.change_at(self, at: Size) -> Change? {
   require at < @tokens.size
 
   token = @tokens[at]
-  if token.is_count() or @count != 1 and @clause.is_counting_article(@tokens, at) {
+  if token.is_count() { return @replace(at, @count.with_commas(), :count) }
+  if @head is some(head) and head.kind is :uncountable { return none }
+  if @count != 1 and @clause.is_counting_article(@tokens, at) {
     return @replace(at, @count.with_commas(), :count)
   }
 

@@ -15,7 +15,8 @@ pub type Vocabulary {
   phrase_sizes: List<Size> = [],
   // Both forms of each entry for a phrase, in the order that they were added.
   phrase_history: List<Text> = [],
-  // Only messages use these.
+  // Only messages use these two. They tell "mail" from "elk", whose forms are also the same.
+  uncountables: Set<Text> = Set(),
   verbs: Verbs = Verbs.new(),
 }
   claim every singular: Text, plural: Text {
@@ -104,6 +105,7 @@ pub fn Vocabulary.add(edit self, singular: Str, plural: Str) fails EntryError {
 
   key = phrase_key(one)
   @entries.add(key, phrase_key(many))
+  for form in [key[..], phrase_key(many)[..]] { _ = @uncountables.swap_remove(form) }
   if is_acronym { @acronyms.add(key) } else { _ = @acronyms.swap_remove(key) }
   if one.size > 1 { @phrase_history.append([key, phrase_key(many)]) }
   if one.size > 1 and not @phrase_sizes.has(one.size) {
@@ -112,12 +114,14 @@ pub fn Vocabulary.add(edit self, singular: Str, plural: Str) fails EntryError {
   }
 }
 
-// Adds a noun that comes back unchanged in both directions.
+// Adds a noun that comes back unchanged in both directions, and that nothing in a message agrees
+// with. For one that can be counted, write `add("elk", "elk")`.
 pub fn Vocabulary.add_uncountable(edit self, noun: Str) fails EntryError {
   claim succeeds == has_word(noun)
   claim if succeeds { @leaves_unchanged(phrase_key(words.split(noun))) }
 
   @add(noun, noun)
+  @uncountables.add(phrase_key(words.split(noun)))
 }
 
 // Adds a verb for messages, as in `add_verb("needs", "need")`. It beats any earlier or built-in
@@ -307,6 +311,13 @@ internal fn Vocabulary.has_entry_at(self, all_words: [Word], index: Size) -> Boo
   require index < all_words.size
 
   @knows(all_words[index].key) or @find_phrase(all_words, index) is not none
+}
+
+// Returns true if the entry that inflects a phrase is uncountable. That's one of several words that
+// includes the word at `index`, or else the one for `head`, which may be just part of that word.
+internal fn Vocabulary.is_uncountable(self, all_words: [Word], index: Size, head: Str) -> Bool {
+  (start, end) = @find_phrase(all_words, index) else return @uncountables.has(key_of(head))
+  @uncountables.has(phrase_key(all_words[start..end]))
 }
 
 // Finds the start and the end of the longest entry of several words that includes the one at

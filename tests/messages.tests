@@ -265,3 +265,47 @@ test "a phrase that's cut short after a joining word is inflected as it would be
   expect_pair("# order in July", "# orders in July", vocabulary)
   expect_pair("# job failed and was retried", "# jobs failed and were retried", vocabulary)
 }
+
+test "with an uncountable head, only the count changes" {
+  var vocabulary = Vocabulary.new()
+  for noun in ["mail", "terms of use", "child"] { vocabulary.add_uncountable(noun) }
+  for noun in ["information", "scissors", "data", "mail", "junkMail", "Terms of Use", "child"] {
+    for message in [
+      "This {noun} is private",
+      "These {noun} are sharp",
+      "A {noun} that is old was sent",
+      "There is # {noun}",
+      "Those # {noun} have gone and there is # left",
+    ] {
+      expect_only_count(message, vocabulary)
+    }
+  }
+
+  expect_pair("This mail box is full", "These mail boxes are full", vocabulary)
+  expect_pair("# of the scissors is missing", "# of the scissors are missing")
+}
+
+test "a noun that's the same in both numbers is countable" {
+  expect_pair("# sheep is missing", "# sheep are missing")
+  expect agree(`{count} sheep`, 3).changes.size == 1
+
+  var vocabulary = Vocabulary.new()
+  for noun in ["elk", "advice"] {
+    vocabulary.add(noun, noun)
+    expect_pair("This {noun} was seen", "These {noun} were seen", vocabulary)
+  }
+}
+
+test "the latest and longest entry says whether a noun can be counted" {
+  var vocabulary = Vocabulary.new()
+  vocabulary.add("mail", "mail")
+  vocabulary.add_uncountable("mail")
+  expect_only_count("This mail was sent", vocabulary)
+
+  vocabulary.add("voice mail", "voice mails")
+  expect_pair("This voice mail was sent", "These voice mails were sent", vocabulary)
+
+  (one, many) = each(("mail", "mail"), ("mail", "mails"), ("letter", "mail"))
+  vocabulary.add(one, many)
+  expect_pair("This {one} was sent", "These {many} were sent", vocabulary)
+}
