@@ -1,0 +1,209 @@
+// Rules that have to hold of any message, and a slow model of the rest. The model reads a list of
+// pieces and not a text, and shares nothing with the package but `for_count`.
+import plurals { Vocabulary, agree, for_count }
+
+fn expect_sound(message: Str, count: Int, vocabulary: Vocabulary) {
+  answer = agree(message, count, vocabulary)
+
+  // The changes are made from the last to the first, so that no byte moves before its turn.
+  var text = "{message}", next = message.size
+  for change in reverse answer.changes {
+    end = change.at + change.old_text.size
+    expect end <= next and message[change.at..end] == change.old_text
+    expect change.old_text != change.new_text
+    if change.old_text != `{count}` {
+      expect not change.old_text.char_list().any(c => c.is_space() or c is '-' | '(' | '{' | ',')
+    }
+
+    text = text[..change.at] + change.new_text + text[end..]
+    next = change.at
+  }
+
+  expect text == answer.text
+
+  filled = answer.changes.filter(change => change.old_text == `{count}`)
+  expect filled.size == message.count(`{count}`)
+  expect filled.all(change => change.new_text == count.with_commas() and change.reason is :count)
+  expect answer.changes.count(change => change.reason is :noun(_)) <= 1
+}
+
+test "any text and any count get a sound answer" (start: Text, end: Text, count: Int) {
+  for middle in ["", `{count}`, `This {count} box is `] {
+    expect_sound(start + middle + end, count, Vocabulary.new())
+  }
+}
+
+const scraps: List<Text> = (
+  `{count}|{count}|{|}|count|(|)| | | |-|.|,|/|'|’|s|A|an|This|that|is|`
+    + "HASN’T|there |U.S.|userID|child|of|now|İ|ß|\u{301}|猫|\n"
+).split('|').map(scrap => "{scrap}")
+
+type Scrap = Int where 0 <= it < 34
+
+expect scraps.size == 34
+
+fn joined(parts: [Scrap]) -> Text { parts.map(part => scraps[part]).join("") }
+
+test "any mix of awkward words and entries gets a sound answer" (
+  parts: List<Scrap>,
+  noun: (Scrap, Scrap),
+  verb: (Scrap, Scrap),
+) {
+  var vocabulary = Vocabulary.new()
+  vocabulary.add(scraps[noun.0], scraps[noun.1]) catch _ {}
+  vocabulary.add_verb(scraps[verb.0], scraps[verb.1]) catch _ {}
+  for count in [1, -1, 1000] { expect_sound(joined(parts), count, vocabulary) }
+}
+
+table Piece | one: Str   | many: Str {
+  count     | `{count}`  | `{count}`
+  file      | "file"     | "file"
+  boxes     | "boxes"    | "boxes"
+  advice    | "advice"   | "advice"
+  was       | "was"      | "were"
+  has       | "has"      | "have"
+  can       | "can"      | "can"
+  that      | "that"     | "those"
+  this      | "this"     | "these"
+  who       | "who"      | "who"
+  article   | "a"        | "a"
+  only      | "only"     | "only"
+  there     | "there"    | "there"
+  but       | "but"      | "but"
+  to        | "to"       | "to"
+  more      | "more"     | "more"
+  selected  | "selected" | "selected"
+  now       | "now"      | "now"
+  comma     | ","        | ","
+  open      | "("        | "("
+  close     | ")"        | ")"
+}
+
+fn Piece.is_word(self) -> Bool { self is not (:comma | :open | :close) }
+
+fn spelled(pieces: [Piece]) -> Text { pieces.map(piece => "{piece.one} ").join("") }
+
+// How many brackets are open after these pieces.
+fn depth_after(pieces: [Piece]) -> Int {
+  var depth = 0
+  for piece in pieces {
+    if piece is :open { depth += 1 }
+    if piece is :close and depth > 0 { depth -= 1 }
+  }
+
+  depth
+}
+
+fn is_verb(pieces: [Piece], at: Int) -> Bool {
+  pieces.get(at) is some(:was | :has | :can)
+    and pieces.get(at - 1) is not some(:to)
+    and not is_verb(pieces, at - 1)
+}
+
+fn is_relative(pieces: [Piece], at: Int) -> Bool {
+  pieces.get(at) is some(:who) or pieces.get(at) is some(:that) and at > 0
+}
+
+// The message has to start with a word.
+fn model(pieces: [Piece], count: Int) -> Text {
+  first_count = pieces.find(:count)
+  start = (first_count else -1) + 1
+  level = depth_after(pieces[..start])
+
+  // The places from the phrase's start to the stop, less those that brackets hide.
+  var seen = List<Int>(), stop = pieces.size
+  for at in start..pieces.size {
+    if depth_after(pieces[..at]) > level { continue }
+    if pieces[at] is :comma or pieces[at] is :close and level > 0 {
+      stop = at
+      break
+    }
+
+    seen.push(at)
+  }
+
+  var end = stop
+  if seen.first_where(at => is_verb(pieces, at) or is_relative(pieces, at)) is some(at) { end = at }
+  while end > start and (pieces[end - 1] is :only | :now or not pieces[end - 1].is_word()) {
+    end -= 1
+  }
+
+  var out = pieces.map(piece => if piece is :count { count.with_commas() } else { "{piece.one}" })
+  var agreeing = List<Int>()
+  phrase = pieces[start..end]
+  if phrase.first_where(piece => piece.is_word()) is some(opening) and opening is not :to {
+    alone = for_count(spelled(phrase), count)
+    if alone.rule is :uncountable { return out.map(word => word + " ").join("") }
+
+    index = spelled(phrase)[..alone.head_at].count(" ")
+    head = start + index
+    is_adverb = pieces[head] is :only and phrase.get(index + 1) is some(:selected)
+      or pieces[head] is :only and phrase.get(index - 1) is some(:selected)
+    if pieces[head] is not (:count | :more | :this | :that | :selected) and not is_adverb {
+      out[head] = alone.text.split(' ').list()[index]
+    }
+
+    if is_relative(pieces, head + 1) and is_verb(pieces, head + 2) { agreeing.push(head + 2) }
+  }
+
+  pointer = if first_count is some(at) { at - 1 } else { 0 }
+  if pieces.get(pointer) is some(:this | :that) { agreeing.push(pointer) }
+  if first_count is none and pieces[0] is :article and count != 1 { out[0] = count.with_commas() }
+
+  leading = pieces[(pieces[..start].find_last_where(piece => piece is :comma) else 0)..start]
+  is_subject =
+    leading.all(piece => piece is :count | :only | :article | :this | :that or not piece.is_word())
+  main = seen.first_where(at => is_verb(pieces, at) and not is_relative(pieces, at - 1))
+  if is_subject and main is some(first) {
+    agreeing.push(first)
+    agreeing += seen.filter(at => at > first and is_verb(pieces, at) and pieces[at - 1] is :but)
+  }
+
+  for at in 0..pieces.size {
+    if pieces[at..] is [:there, _, :count, ..] | [:there, _, :only, :count, ..] {
+      if is_verb(pieces, at + 1) { agreeing.push(at + 1) }
+    }
+  }
+
+  for at in agreeing {
+    out[at] = if count.abs() == 1 { pieces[at].one } else { pieces[at].many }
+  }
+
+  out.map(word => word + " ").join("")
+}
+
+fn expect_as_model(pieces: [Piece]) {
+  for count in [1, 2000] {
+    message = spelled(pieces)
+    expect (message, agree(message, count).text) == (message, model(pieces, count))
+  }
+}
+
+test "any message agrees with the model" (before: List<Piece>, after: List<Piece>) {
+  for opening in Piece.all.filter(piece => piece.is_word()) {
+    expect_as_model([opening] + after)
+    expect_as_model([opening] + before + [Piece.count] + after)
+  }
+}
+
+test "any two pieces, put anywhere in a message that uses each rule, agree with the model" {
+  frames: List<List<Piece>> = [
+    [:this, :count, :file, :that, :was, :selected, :has, :but, :was],
+    [:there, :was, :only, :count, :boxes, :who, :has],
+    [:article, :file, :now, :was],
+  ]
+
+  frame = frames[each(0..3)]
+  for at in 1..=frame.size {
+    for first in Piece.all {
+      for second in Piece.all { expect_as_model(frame[..at] + [first, second] + frame[at..]) }
+    }
+  }
+}
+
+test "long messages have no limit" {
+  filler = "big (is) ".repeat(10_000)
+  ending = " and is".repeat(10_000) + ` {count}`.repeat(10_000)
+  expect agree(`{count} ` + "{filler}box is{ending}", 2).text
+    == "2 {filler}boxes are{ending.replace("is", "are").replace(`{count}`, "2")}"
+}
