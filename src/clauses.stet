@@ -1,7 +1,7 @@
 // Finds the part of a message that its count belongs to, and the words that agree with that count.
 import ./heads
 import ./lexicon { Pair }
-import ./tokens { Token, has_stop, has_stop_at_level, straight_before }
+import ./tokens { Token, has_stop, has_stop_at_level, is_straight, straight_before }
 
 // These are indexes of tokens. The clause runs from the first "{count}", or else from the start, to
 // the next stop.
@@ -18,7 +18,10 @@ pub data Clause {
 }
 
 pub fn find(all_tokens: [Token]) -> Clause {
-  count = all_tokens.find_where(token => token.is_count())
+  claim result.first <= result.phrase_end <= all_tokens.size
+  claim result.first == if result.count is some(at) { at + 1 } else { 0 }
+
+  count = all_tokens.find_where(token => token.is_count)
   (first, level) = match count {
     some(at) => (at + 1, all_tokens[at].depth)
     none => (0, all_tokens.map(token => token.depth).min() else 0)
@@ -52,7 +55,7 @@ pub fn find(all_tokens: [Token]) -> Clause {
 // Returns true if just words like "all these" lead up to the count since the last stop.
 fn is_in_subject(up_to_count: [Token]) -> Bool {
   for token in reverse up_to_count {
-    may_lead = token.is_count()
+    may_lead = token.is_count
       or token.key is "only" | "all"
       or heads.is_determiner(token.key)
       or demonstrative(token.key) is not none
@@ -96,7 +99,7 @@ pub fn Clause.is_determiner_place(self, all_tokens: [Token], at: Size) -> Bool {
   require at < all_tokens.size
 
   count = @count else return at == 0 and all_tokens[at].depth == @level
-  at + 1 == count and straight_before(all_tokens, count) is not none
+  at + 1 == count and all_tokens.get(count) is some(token) and is_straight(token.gap)
 }
 
 // Returns true at an opening "a" or "an" that stands for the count, which that of "A/B" doesn't.
@@ -143,7 +146,7 @@ fn follows_there(all_tokens: [Token], at: Size) -> Bool {
   if word_before(all_tokens, at) != "there" { return false }
   for next in at + 1..min(at + 3, all_tokens.size) {
     if straight_before(all_tokens, next) is none { return false }
-    if all_tokens[next].whole_word() != "only" { return all_tokens[next].is_count() }
+    if all_tokens[next].whole_word() != "only" { return all_tokens[next].is_count }
   }
 
   false

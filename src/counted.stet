@@ -15,6 +15,8 @@ pub type Kind =
   | no_noun      // As in "{count} more" and "{count} selected".
 
 pub fn without_closing_adverbs(phrase: Str, vocabulary: Vocabulary) -> Str {
+  claim phrase.is_boundary(result.size) and result == phrase[..result.size]
+
   all_words = words.split(phrase)
   for at, word in reverse all_words {
     if not heads.is_closing_adverb(all_words, at, vocabulary) { return phrase[..word.end] }
@@ -25,6 +27,8 @@ pub fn without_closing_adverbs(phrase: Str, vocabulary: Vocabulary) -> Str {
 
 // Returns none if the phrase has no head, as in "{count} of your files".
 pub fn read(phrase: Str, wanted: Number, vocabulary: Vocabulary, follows_count: Bool) -> Counted? {
+  claim if result is some(found) { found.alone == inflect(phrase, wanted, vocabulary)[0] }
+
   all_words = words.split(phrase)
   if all_words.is_empty() or heads.opens_with_preposition(all_words) { return none }
 

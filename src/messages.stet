@@ -1,11 +1,13 @@
 // Makes a whole message agree with its count.
 import ./changes { Change, Reason }
 import ./clauses { Clause, demonstrative }
-import ./counted { Counted }
+import ./counted
 import ./lexicon { Number }
+import ./promises { gives_text, inflects, is_as_alone, is_one_word_or_count, is_part }
 import ./tokens { Token }
 import ./verbs { respell }
 import ./vocabulary { Vocabulary }
+import ./words
 
 // A finished message, and the changes that made it, in order.
 pub data Message { text: Text, changes: List<Change> }
@@ -14,22 +16,36 @@ pub Message is Shown {
   fn text(self) -> Text { @text }
 }
 
+// What a message's words say, whatever its count.
+pub data Outline {
+  tokens: List<Token>,
+  clause: Clause,
+  // The counted phrase, less its closing adverbs, and the byte at which it starts.
+  phrase: Text,
+  phrase_at: Size,
+}
+
 // The head of the counted phrase. It's in the token at `index`, and `change` gives it the form that
 // it gets alone.
 data Head { index: Size, change: Change, kind: counted.Kind }
 
-// A message that has been read, and the count that it's to agree with.
-data Reading { message: Str, tokens: List<Token>, clause: Clause, head: Head?, count: Int }
-
 pub fn agree(message: Str, count: Int, vocabulary: Vocabulary) -> Message {
-  all_tokens = tokens.split(message, vocabulary)
-  clause = clauses.find(all_tokens)
-  head = find_head(message, all_tokens, clause, number_for(count), vocabulary)
-  reading = Reading { message, tokens: all_tokens, clause, head, count }
+  spec wanted = number_for(count)
 
+  claim gives_text(message, result)
+  claim every change in result.changes { is_one_word_or_count(message, count, change) }
+  claim every change in result.changes { is_as_alone(message, wanted, vocabulary, change) }
+
+  outline = read(message, vocabulary)
+  head = outline.find_head(message, number_for(count), vocabulary)
   var made = List<Change>()
-  for at in 0..reading.tokens.size {
-    change = reading.change_at(at) else continue
+  for at in 0..outline.tokens.size {
+    invariant changes.fit(message, made)
+    invariant if made.last() is some(last) { at > 0 and last.end() <= outline.tokens[at - 1].end }
+    invariant every change in made { is_one_word_or_count(message, count, change) }
+    invariant every change in made { is_as_alone(message, wanted, vocabulary, change) }
+
+    change = outline.change_at(message, at, head, count) else continue
     if change.new_text != change.old_text { made.push(change) }
   }
 
@@ -40,60 +56,89 @@ fn number_for(count: Int) -> Number {
   if count is 1 | -1 { :singular } else { :plural }
 }
 
-fn find_head(
-  message: Str,
-  all_tokens: [Token],
-  clause: Clause,
-  wanted: Number,
-  vocabulary: Vocabulary,
-) -> Head? {
-  if clause.first == clause.phrase_end { return none }
+pub fn read(message: Str, vocabulary: Vocabulary) -> Outline {
+  claim tokens.are_in(message, result.tokens)
+  claim tokens.stand_for(result.tokens, words.split(message), message)
+  claim is_part(message, result.phrase_at, result.phrase)
 
+  all_tokens = tokens.split(message, vocabulary)
+  clause = clauses.find(all_tokens)
   start = if clause.count is some(at) { all_tokens[at].end } else { 0 }
-  whole = message[start..all_tokens[clause.phrase_end - 1].end]
-  phrase = counted.without_closing_adverbs(whole, vocabulary)
-  found = try counted.read(phrase, wanted, vocabulary, follows_count: clause.count is not none)
+  end = if clause.phrase_end > clause.first { all_tokens[clause.phrase_end - 1].end } else { start }
+  phrase = counted.without_closing_adverbs(message[start..end], vocabulary)
+  Outline { tokens: all_tokens, clause, phrase, phrase_at: start }
+}
 
+fn Outline.find_head(self, message: Str, wanted: Number, vocabulary: Vocabulary) -> Head? {
+  proved require is_part(message, @phrase_at, @phrase)
+  claim if result is some(head) {
+    head.is_in(message, @tokens) and inflects(@phrase, @phrase_at, wanted, vocabulary, head.change)
+  }
+
+  found = try counted.read(@phrase, wanted, vocabulary, follows_count: @clause.count is not none)
   alone = found.alone
-  after = phrase.size - alone.head_at - alone.head.size
+  after = @phrase.size - alone.head_at - alone.head.size
   change = Change {
-    at: start + alone.head_at,
+    at: @phrase_at + alone.head_at,
     old_text: alone.head,
     new_text: alone.text[alone.head_at..alone.text.size - after],
     reason: :noun(alone.rule),
   }
 
-  index = try all_tokens.find_where(token => token.end > change.at)
+  end = change.at + change.old_text.size
+  index = try @tokens.find_where(token => token.start <= change.at and end <= token.end)
   Head { index, change, kind: found.kind }
 }
 
-// Each token has at most one change, so that no two overlap.
-fn Reading.change_at(self, at: Size) -> Change? {
-  require at < @tokens.size
-
-  token = @tokens[at]
-  if token.is_count() { return @replace(at, @count.with_commas(), :count) }
-  if @head is some(head) and head.kind is :uncountable { return none }
-  if @count != 1 and @clause.is_counting_article(@tokens, at) {
-    return @replace(at, @count.with_commas(), :count)
-  }
-
-  (spelling, wanted) = (token.spelling(@message), number_for(@count))
-  if @clause.is_determiner_place(@tokens, at) and demonstrative(token.whole_word()) is some(pair) {
-    return @replace(at, respell(spelling, pair, wanted), :determiner)
-  }
-
-  if token.verb is some(pair) and @clause.agrees(@tokens, at, @head?.index) {
-    return @replace(at, respell(spelling, pair, wanted), :verb)
-  }
-
-  if @head is some(head) and head.index == at and head.kind is :noun { return head.change }
-  none
+spec fn Head.is_in(self, message: Str, all_tokens: [Token]) -> Bool {
+  @index < all_tokens.size
+    and @change.is_in(message)
+    and @change.reason is :noun(_)
+    and is_within(@change, all_tokens[@index])
 }
 
-fn Reading.replace(self, at: Size, take new_text: Text, take reason: Reason) -> Change {
-  require at < @tokens.size
+spec fn is_within(change: Change, token: Token) -> Bool {
+  token.start <= change.at and change.end() <= token.end
+}
+
+// Each token has at most one change, so that no two overlap. It may leave the token as it was.
+fn Outline.change_at(self, message: Str, at: Size, head: Head?, count: Int) -> Change? {
+  proved require at < @tokens.size and @tokens[at].is_in(message)
+  proved require if head is some(noun) { noun.is_in(message, @tokens) }
+  claim if result is some(change) {
+    change.is_in(message)
+      and is_within(change, @tokens[at])
+      and (if change.reason is :noun(_) { head is some(noun) and change == noun.change })
+      and (if change.reason is :count { change.new_text == count.with_commas() })
+      and if @tokens[at].is_count {
+        change.reason is :count and change.old_text == @tokens[at].spelling(message)
+      }
+  }
 
   token = @tokens[at]
-  Change { at: token.start, old_text: token.spelling(@message), new_text, reason }
+  if token.is_count {
+    return change_to(message, token, count.with_commas(), :count)
+  }
+
+  if head?.kind is some(:uncountable) { return none }
+  if count != 1 and @clause.is_counting_article(@tokens, at) {
+    return change_to(message, token, count.with_commas(), :count)
+  }
+
+  (spelling, wanted) = (token.spelling(message), number_for(count))
+  if @clause.is_determiner_place(@tokens, at) and demonstrative(token.whole_word()) is some(pair) {
+    return change_to(message, token, respell(spelling, pair, wanted), :determiner)
+  }
+
+  if token.verb is some(pair) and @clause.agrees(@tokens, at, head?.index) {
+    return change_to(message, token, respell(spelling, pair, wanted), :verb)
+  }
+
+  if head is some(noun) and noun.index == at and noun.kind is :noun { noun.change } else { none }
+}
+
+fn change_to(message: Str, token: Token, take new_text: Text, take reason: Reason) -> Change {
+  proved require token.is_in(message)
+
+  Change { at: token.start, old_text: token.spelling(message), new_text, reason }
 }

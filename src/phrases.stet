@@ -5,8 +5,8 @@ import ./heads { HeadRule }
 import ./lexicon { Number }
 import ./nouns { Form, Rule }
 import ./promises {
-  changes_only_head, comes_from_its_rule, follows_precedence, has_one_word_as_head, is_head_in,
-  keeps_capitals, keeps_uncountable, new_head, offers_all,
+  changes_only_head, comes_from_its_rule, cuts_no_character, follows_precedence,
+  has_one_word_as_head, is_head_in, keeps_capitals, keeps_uncountable, new_head, offers_all,
 }
 import ./vocabulary { Vocabulary }
 import ./words { Word }
@@ -29,6 +29,7 @@ pub Inflection is Shown {
 pub fn inflect(phrase: Str, wanted: Number, vocabulary: Vocabulary) -> List<Inflection> {
   claim result.size > 0
   claim every answer in result { changes_only_head(phrase, answer) }
+  claim every answer in result { cuts_no_character(phrase, answer) }
   claim every answer in result { has_one_word_as_head(phrase, answer) }
   claim every answer in result { comes_from_its_rule(phrase, wanted, vocabulary, answer) }
   claim every answer in result { keeps_capitals(phrase, wanted, vocabulary, answer) }
@@ -79,6 +80,7 @@ fn inflected_part(phrase: Str, word: Word, vocabulary: Vocabulary) -> Word {
 fn replace_head(phrase: Str, word: Word, form: Form, head_rule: HeadRule) -> Inflection {
   require word.is_in(phrase)
   claim changes_only_head(phrase, result) and new_head(phrase, result) == form.word
+  claim cuts_no_character(phrase, result)
   claim if form.word == result.head { result.text == phrase }
 
   Inflection {

@@ -1,10 +1,12 @@
 // The terms in which the public functions' claims describe an answer.
 import ./capitals { starts_with_capital }
+import ./changes { Change }
 import ./exceptions
 import ./heads
 import ./lexicon { Number }
+import ./messages { Message }
 import ./nouns
-import ./phrases { Inflection }
+import ./phrases { Inflection, inflect }
 import ./vocabulary { Vocabulary }
 import ./words { Word, has_word, is_unbroken }
 
@@ -18,6 +20,15 @@ pub spec fn changes_only_head(phrase: Str, answer: Inflection) -> Bool {
     and given[start..end] == answer.head.bytes
     and text[..start] == given[..start]
     and text[text.size - after..] == given[end..]
+}
+
+// The head and its new form are both whole characters.
+pub spec fn cuts_no_character(phrase: Str, answer: Inflection) -> Bool {
+  end = answer.head_at + answer.head.size
+  phrase.is_boundary(answer.head_at)
+    and phrase.is_boundary(end)
+    and answer.text.is_boundary(answer.head_at)
+    and answer.text.is_boundary(answer.text.size - (phrase.size - end))
 }
 
 // The head is one of the phrase's words, or the end of one from a capital on, as in "SearchIndex".
@@ -149,4 +160,57 @@ spec fn comes_from_phrase_entry(
     (answer.head_at, answer.head.size) == (word.start, word.end - word.start)
       and vocabulary.gives_change(phrase, all_words, head, wanted, index, form, is_first)
   }
+}
+
+// The answer's changes are to this message, in order, and making them gives exactly its text.
+pub spec fn gives_text(message: Str, answer: Message) -> Bool {
+  changes.fit(message, answer.changes)
+    and answer.text == changes.with_changes(message, answer.changes)
+}
+
+// The change makes a difference, within one word or to one "{count}". A count is the one that was
+// given.
+pub spec fn is_one_word_or_count(message: Str, count: Int, change: Change) -> Bool {
+  opaque
+  is_in_word = any word in words.split(message) {
+    word.start <= change.at and change.end() <= word.end
+  }
+
+  change.new_text != change.old_text
+    and (is_in_word or change.old_text == "\{count}" and change.reason is :count)
+    and if change.reason is :count { change.new_text == count.with_commas() }
+}
+
+// A change to a noun is the one that the counted phrase gets alone, by the same rule.
+pub spec fn is_as_alone(
+  message: Str,
+  wanted: Number,
+  vocabulary: Vocabulary,
+  change: Change,
+) -> Bool {
+  outline = messages.read(message, vocabulary)
+  if change.reason is :noun(_) {
+    is_part(message, outline.phrase_at, outline.phrase)
+      and inflects(outline.phrase, outline.phrase_at, wanted, vocabulary, change)
+  }
+}
+
+// The change has the head, the form and the rule of the first answer for the phrase at `start`.
+pub spec fn inflects(
+  phrase: Str,
+  start: Int,
+  wanted: Number,
+  vocabulary: Vocabulary,
+  change: Change,
+) -> Bool {
+  alone = inflect(phrase, wanted, vocabulary)[0]
+  change.reason is :noun(rule)
+    and (change.at, change.old_text, rule) == (start + alone.head_at, alone.head, alone.rule)
+    and change.new_text == new_head(phrase, alone)
+}
+
+// The message has this text at `start`.
+pub spec fn is_part(message: Str, start: Int, text: Str) -> Bool {
+  end = start + text.size
+  message.is_boundary(start) and message.is_boundary(end) and message[start..end] == text
 }

@@ -12,31 +12,78 @@ pub data Token {
   start: Size,
   end: Size,
   key: Text,
+  is_count: Bool,
   // What's between it and the token before.
   gap: Text,
   // How many brackets are open around it.
   depth: Size,
   // Whether a hyphen joins it to a token on either side.
-  is_hyphenated: Bool,
+  is_hyphenated: Bool = false,
   verb: Pair? = none,
 }
 
+pub spec fn Token.is_in(self, message: Str) -> Bool {
+  @start < @end and message.is_boundary(@start) and message.is_boundary(@end)
+}
+
+// The token is that word, or else it's a "{count}".
+pub spec fn Token.stands_for(self, word: Word, message: Str) -> Bool {
+  @is_in(message)
+    and if @is_count {
+      message[@start..@end] == placeholder
+    } else {
+      @start == word.start and @end == word.end
+    }
+}
+
+// The tokens are whole characters of the message, are in order, and don't overlap.
+pub spec fn are_in(message: Str, tokens: [Token]) -> Bool {
+  (every token in tokens { token.is_in(message) }) and every at, token in tokens {
+    every before in 0..at { tokens[before].end <= token.start }
+  }
+}
+
+pub spec fn stand_for(tokens: [Token], all_words: [Word], message: Str) -> Bool {
+  tokens.size <= all_words.size
+    and every at, token in tokens { token.stands_for(all_words[at], message) }
+}
+
 pub fn split(message: Str, vocabulary: Vocabulary) -> List<Token> {
+  claim are_in(message, result) and stand_for(result, words.split(message), message)
+
   all_words = words.split(message)
-  var tokens = List<Token>(), done = 0
-  for word in all_words {
-    token = token_of(message, done, word)
-    done = token.end
-    tokens.push(token)
+  var tokens = List<Token>(), done = 0, depth = 0
+  for at, word in all_words {
+    invariant tokens.size == at
+      and are_in(message, tokens)
+      and stand_for(tokens, all_words, message)
+    invariant done == (if at == 0 { 0 } else { tokens[at - 1].end }) and 0 <= depth <= done
+    invariant if at < all_words.size { done <= all_words[at].start }
+
+    next = if all_words.get(at + 1) is some(after) { after.start } else { message.size }
+    is_count = word.spelling(message) == "count"
+      and message[done..word.start].ends_with("\{")
+      and message[word.end..next].starts_with("}")
+
+    // A "{count}" is one token, with its braces.
+    (start, end) = if is_count { (word.start - 1, word.end + 1) } else { (word.start, word.end) }
+    gap = message[done..start]
+    depth = words.depth_after(gap, depth)
+    tokens.push(Token { start, end, key: word.key, is_count, gap, depth })
+    done = end
   }
 
   for at in 1..tokens.size {
+    invariant are_in(message, tokens) and stand_for(tokens, all_words, message)
+
     if not words.is_hyphen(tokens[at].gap) { continue }
     tokens[at - 1].is_hyphenated = true
     tokens[at].is_hyphenated = true
   }
 
   for at in 0..tokens.size {
+    invariant are_in(message, tokens) and stand_for(tokens, all_words, message)
+
     pair = vocabulary.find_verb(tokens[at].key) else continue
     if may_be_verb(tokens, at) and not vocabulary.has_entry_at(all_words, at) {
       tokens[at].verb = pair
@@ -46,25 +93,11 @@ pub fn split(message: Str, vocabulary: Vocabulary) -> List<Token> {
   tokens
 }
 
-// A "{count}" is one token, with its braces. The token before ends at `done`.
-fn token_of(message: Str, done: Size, word: Word) -> Token {
-  is_count = word.start > 0 and message.bytes[word.start - 1..].starts_with(placeholder)
-  (start, end) = if is_count { (word.start - 1, word.end + 1) } else { (word.start, word.end) }
-  Token {
-    start,
-    end,
-    key: if is_count { placeholder } else { word.key },
-    gap: message[done..start],
-    depth: if is_count { word.depth - 1 } else { word.depth },
-    is_hyphenated: false,
-  }
-}
-
 // The verbs before `at` have to be marked already.
 fn may_be_verb(tokens: [Token], at: Size) -> Bool {
   require at < tokens.size
 
-  if tokens[at].is_hyphenated { return false }
+  if tokens[at].is_hyphenated or tokens[at].is_count { return false }
   before = straight_before(tokens, at) else return true
   before.verb is none and before.whole_word() is not ("to" | "not")
 }
@@ -73,19 +106,22 @@ fn may_be_verb(tokens: [Token], at: Size) -> Bool {
 pub fn straight_before(tokens: [Token], at: Size) -> read Token? {
   require at < tokens.size
 
-  gap = tokens[at].gap
-  if at == 0 or has_stop(gap) or gap.bytes.find_in(brackets) is not none { return none }
+  if at == 0 or not is_straight(tokens[at].gap) { return none }
   tokens[at - 1]
 }
 
-pub fn Token.is_count(self) -> Bool { @key == placeholder }
+pub fn is_straight(gap: Str) -> Bool { not has_stop(gap) and gap.bytes.find_in(brackets) is none }
 
 // Returns its key, or nothing if it's only part of a name, as the "to" of "how-to" is.
 pub fn Token.whole_word(self) -> Str {
   if @is_hyphenated { "" } else { @key }
 }
 
-pub fn Token.spelling(self, message: Str) -> Str { message[@start..@end] }
+pub fn Token.spelling(self, message: Str) -> Str {
+  proved require @is_in(message)
+
+  message[@start..@end]
+}
 
 // Returns true if a gap has a line break, or one of . , ! ? : ; before a space. The dot of "U.S."
 // is in its word, and so it isn't in a gap.
@@ -102,7 +138,7 @@ pub fn has_stop(gap: Str) -> Bool {
 // The same, where brackets hide a stop. `depth` brackets are open before the gap, and the outer
 // `level` of them hide nothing. It's a stop when one of those closes.
 pub fn has_stop_at_level(gap: Str, depth: Size, level: Size) -> Bool {
-  var open = depth, follows_mark = false
+  var open: Int = depth, follows_mark = false
   for c in gap.chars {
     if c is '(' | '[' | '{' { open += 1 }
     if c is ')' | ']' | '}' and open > 0 { open -= 1 }

@@ -127,6 +127,10 @@ pub fn Vocabulary.add_uncountable(edit self, noun: Str) fails EntryError {
 // Adds a verb for messages, as in `add_verb("needs", "need")`. It beats any earlier or built-in
 // pair that shares one of its forms. A verb that never changes has the same form twice.
 pub fn Vocabulary.add_verb(edit self, singular: Str, plural: Str) fails NotOneWord {
+  claim succeeds == (words.split(singular).size == 1 and words.split(plural).size == 1)
+  claim if fails { identical(self, old self) }
+  claim identical(self, Vocabulary { ..old self, verbs: @verbs })
+
   pair = Pair { singular: key_of_one_word(singular), plural: key_of_one_word(plural) }
   @verbs.add(pair)
 }

@@ -60,6 +60,7 @@ pub fn split(phrase: Str) -> List<Word> {
   claim every word in result { word.is_word_of(phrase) }
   claim every word in result { word.is_in(phrase) }
   claim have_no_spaces(result)
+  claim every at in 1..result.size { result[at - 1].end <= result[at].start }
   claim every word in result { has_no_capital(word.key) }
 
   var words = List<Word>(), rest = phrase, depth = 0, braces = 0
@@ -72,6 +73,8 @@ pub fn split(phrase: Str) -> List<Word> {
     invariant if words.is_empty() { rest == phrase } else { has_word(phrase) }
     invariant (every word in words { word.is_in(phrase) }) and have_no_spaces(words)
     invariant every word in words { has_no_capital(word.key) }
+    invariant every at in 1..words.size { words[at - 1].end <= words[at].start }
+    invariant if words.last() is some(last) { last.end <= phrase.size - rest.size }
 
     (gap, from_word) = split_run(rest, c => not starts_word(c))
     var after_first = from_word
@@ -82,7 +85,7 @@ pub fn split(phrase: Str) -> List<Word> {
     end = phrase.size - rest.size
     prove phrase[start..end] == from_word[..from_word.size - rest.size]
     proof has_no_space(phrase[start..end])
-    depth = depth_after(gap, depth, opening: "([\{", closing: ")]}")
+    depth = depth_after(gap, depth)
     braces = depth_after(gap, braces, opening: "\{", closing: "}")
     is_hyphenated = is_hyphen(gap)
     follows_apostrophe = gap.starts_with("'") or gap.starts_with("’")
@@ -114,7 +117,12 @@ fn key_of_last_part(word: Str, key: Str) -> Text? {
   if start == 0 { none } else { key_of(word[start..]) }
 }
 
-fn depth_after(gap: Str, depth_before: Size, opening: Str, closing: Str) -> Size {
+pub fn depth_after(
+  gap: Str,
+  depth_before: Size,
+  opening: Str = "([\{",
+  closing: Str = ")]}",
+) -> Size {
   require depth_before <= Size.largest() - gap.size
   claim result <= depth_before + gap.size
 
