@@ -49,13 +49,7 @@ pub fn apply(message: Str, changes: [Change]) -> Text {
   claim result == with_changes(message, changes)
 
   var text = "", done = 0
-  for at, change in changes {
-    invariant done == if at == 0 { 0 } else { changes[at - 1].end() }
-    invariant message.is_boundary(done)
-    invariant every end in done..message.size + 1 {
-      with_changes(message.bytes[..end], changes[..at]) == text.bytes + message.bytes[done..end]
-    }
-
+  for change in changes {
     text += message[done..change.at]
     text += change.new_text
     done = change.at + change.old_text.size

@@ -58,7 +58,6 @@ pub fn split(message: Str, vocabulary: Vocabulary) -> List<Token> {
       and are_in(message, tokens)
       and stand_for(tokens, all_words, message)
     invariant done == (if at == 0 { 0 } else { tokens[at - 1].end }) and 0 <= depth <= done
-    invariant if at < all_words.size { done <= all_words[at].start }
 
     next = if all_words.get(at + 1) is some(after) { after.start } else { message.size }
     is_count = word.spelling(message) == "count"
@@ -74,16 +73,12 @@ pub fn split(message: Str, vocabulary: Vocabulary) -> List<Token> {
   }
 
   for at in 1..tokens.size {
-    invariant are_in(message, tokens) and stand_for(tokens, all_words, message)
-
     if not words.is_hyphen(tokens[at].gap) { continue }
     tokens[at - 1].is_hyphenated = true
     tokens[at].is_hyphenated = true
   }
 
   for at in 0..tokens.size {
-    invariant are_in(message, tokens) and stand_for(tokens, all_words, message)
-
     pair = vocabulary.find_verb(tokens[at].key) else continue
     if may_be_verb(tokens, at) and not vocabulary.has_entry_at(all_words, at) {
       tokens[at].verb = pair

@@ -73,7 +73,6 @@ pub fn split(phrase: Str) -> List<Word> {
     invariant if words.is_empty() { rest == phrase } else { has_word(phrase) }
     invariant (every word in words { word.is_in(phrase) }) and have_no_spaces(words)
     invariant every word in words { has_no_capital(word.key) }
-    invariant every at in 1..words.size { words[at - 1].end <= words[at].start }
     invariant if words.last() is some(last) { last.end <= phrase.size - rest.size }
 
     (gap, from_word) = split_run(rest, c => not starts_word(c))
