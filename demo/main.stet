@@ -1,4 +1,4 @@
-// Prints some labels, with the rule behind each one.
+// Prints some labels and a message, with the rule behind each change.
 import plurals { Vocabulary }
 
 fn main() {
@@ -21,4 +21,11 @@ fn main() {
 
   choices = plurals.singulars("axes").map(choice => choice.text)
   Console.print("axes: {choices.join(", ")}")
+
+  vocabulary.add_verb("needs", "need")
+  message = plurals.agree(`This {count} city needs a mayor`, 1200, vocabulary)
+  Console.print(message.text)
+  for change in message.changes {
+    Console.print("  {change.at}: {change.old_text} to {change.new_text} ({change.reason})")
+  }
 }

@@ -13,5 +13,10 @@ test "the demo prints its labels" {
     "2 search indexes (index: user entry)",
     "151 Pokémon (Pokémon: user entry)",
     "axes: axis, axe, ax",
+    "These 1,200 cities need a mayor",
+    "  0: This to These (determiner)",
+    "  5: \{count} to 1,200 (count)",
+    "  13: city to cities (noun by suffix -y/-ies)",
+    "  18: needs to need (verb)",
   ]
 }

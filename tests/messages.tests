@@ -309,3 +309,21 @@ test "the latest and longest entry says whether a noun can be counted" {
   vocabulary.add(one, many)
   expect_pair("This {one} was sent", "These {many} were sent", vocabulary)
 }
+
+test "a placeholder isn't a verb, even if count is one" {
+  var vocabulary = Vocabulary.new()
+  vocabulary.add_verb("counts", "count")
+  expect_pair("# counts", "# count", vocabulary)
+  expect_pair("# vote of # counts", "# votes of # count", vocabulary)
+}
+
+test "an unlisted verb, and a noun that spells a verb, are read as the limits say" {
+  expect_pair("# file needs review", "# file needs reviews")
+  expect_only_count("# can is full")
+
+  var vocabulary = Vocabulary.new()
+  vocabulary.add("can", "cans")
+  vocabulary.add_verb("shouldn't", "shouldn't")
+  expect_pair("# can is full", "# cans are full", vocabulary)
+  expect_pair("# in-tray shouldn’t be full", "# in-trays shouldn’t be full", vocabulary)
+}
