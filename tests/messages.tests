@@ -255,8 +255,6 @@ test "the changes are listed in order, each with its reason" {
 
 // These are bad English. They follow the ticket's words, and NOTES.md asks the owner about them.
 test "a phrase that's cut short after a joining word is inflected as it would be alone" {
-  expect_pair("This box has # file of that # kind", "This box has # file ofs that # kind")
-  expect_pair("# order in July", "# order ins July")
   expect_pair("# job failed and was retried", "# job failed ands were retried")
 
   var vocabulary = Vocabulary.new()
@@ -326,4 +324,38 @@ test "an unlisted verb, and a noun that spells a verb, are read as the limits sa
   vocabulary.add_verb("shouldn't", "shouldn't")
   expect_pair("# can is full", "# cans are full", vocabulary)
   expect_pair("# in-tray shouldn’t be full", "# in-trays shouldn’t be full", vocabulary)
+}
+
+test "a word straight after a preposition stays in the phrase" {
+  expect_pair("# order in July", "# orders in July")
+  expect_pair("# order in early July", "# orders in early July")
+  expect_pair("You have # message from Emily", "You have # messages from Emily")
+  expect_pair("# item for now", "# items for now")
+  expect_pair(`# item for {now}`, `# items for {now}`)
+  expect_pair("That order in July is late", "Those orders in July are late")
+}
+
+test "that, which and who are ordinary words straight after a preposition" {
+  expect_pair("# file in that folder", "# files in that folder")
+  expect_pair("# file in that folder was deleted", "# files in that folder were deleted")
+  expect_pair("Ten files, # of which is new", "Ten files, # of which are new")
+  expect_pair("This box has # file of that # kind", "This box has # files of that # kind")
+}
+
+test "a verb straight after a preposition stays in the phrase, and still agrees" {
+  expect_pair("# item paid for was sent", "# items paid for were sent")
+  expect_pair("# user logged on is idle", "# users logged on are idle")
+  expect_pair("# user logged on may have mail", "# users logged on may have mail")
+  expect_pair("# order in May was sent", "# orders in May were sent")
+}
+
+test "a preposition that's part of the noun keeps no word in the phrase" {
+  expect_pair("# check in that was late", "# check ins that were late")
+  expect_pair("# sign in was blocked", "# sign ins were blocked")
+  expect_pair("# add-on currently is off", "# add-ons currently are off")
+
+  var vocabulary = Vocabulary.new()
+  vocabulary.add("stand in", "stand ins")
+  expect_pair("# stand in who has replied", "# stand ins who have replied", vocabulary)
+  expect_pair("# stand in now has replied", "# stand ins now have replied", vocabulary)
 }
