@@ -55,6 +55,21 @@ test "any mix of awkward words and entries gets a sound answer" (
   for count in [1, -1, 1000] { expect_sound(joined(parts), count, vocabulary) }
 }
 
+test "whatever words follow a preposition, it's the noun before it that changes" {
+  followers =
+    "that which who now long still not July early and then is can May the box".words().list()
+  preposition = each("in", "of", "for", "from", "to", "WITH", "until", "out of")
+  for first in followers {
+    for second in followers {
+      for rest in [first, "{first} {second}", "{first}, {second}"] {
+        message = `{count} file ` + "{preposition} {rest}"
+        nouns = agree(message, 3).changes.filter(change => change.reason is :noun(_))
+        expect (message, nouns.map(change => change.new_text)) == (message, ["files"])
+      }
+    }
+  }
+}
+
 table Piece | one: Str   | many: Str {
   count     | `{count}`  | `{count}`
   file      | "file"     | "file"
@@ -71,6 +86,8 @@ table Piece | one: Str   | many: Str {
   there     | "there"    | "there"
   but       | "but"      | "but"
   to        | "to"       | "to"
+  check     | "check"    | "check"
+  inside    | "in"       | "in"
   more      | "more"     | "more"
   selected  | "selected" | "selected"
   now       | "now"      | "now"
@@ -100,7 +117,15 @@ fn is_verb(pieces: [Piece], at: Int) -> Bool {
     and not is_verb(pieces, at - 1)
 }
 
+fn follows_preposition(pieces: [Piece], at: Int) -> Bool {
+  pieces.get(at) is some(piece)
+    and piece.is_word()
+    and pieces[..at] is [.., :to | :inside]
+    and pieces[..at] is not [.., :check, :inside]
+}
+
 fn is_relative(pieces: [Piece], at: Int) -> Bool {
+  if follows_preposition(pieces, at) { return false }
   pieces.get(at) is some(:who) or pieces.get(at) is some(:that) and at > 0
 }
 
@@ -124,14 +149,17 @@ fn model(pieces: [Piece], count: Int) -> Text {
 
   var end = stop
   if seen.first_where(at => is_verb(pieces, at) or is_relative(pieces, at)) is some(at) { end = at }
+  if follows_preposition(pieces, end) { end += 1 }
   while end > start and (pieces[end - 1] is :only | :now or not pieces[end - 1].is_word()) {
+    if follows_preposition(pieces, end - 1) { break }
     end -= 1
   }
 
   var out = pieces.map(piece => if piece is :count { count.with_commas() } else { "{piece.one}" })
   var agreeing = List<Int>()
   phrase = pieces[start..end]
-  if phrase.first_where(piece => piece.is_word()) is some(opening) and opening is not :to {
+  if phrase.first_where(piece => piece.is_word()) is some(opening)
+      and opening is not (:to | :inside) {
     alone = for_count(spelled(phrase), count)
     if alone.rule is :uncountable { return out.map(word => word + " ").join("") }
 
@@ -139,7 +167,10 @@ fn model(pieces: [Piece], count: Int) -> Text {
     head = start + index
     is_adverb = pieces[head] is :only and phrase.get(index + 1) is some(:selected)
       or pieces[head] is :only and phrase.get(index - 1) is some(:selected)
-    if pieces[head] is not (:count | :more | :this | :that | :selected) and not is_adverb {
+    is_particle = pieces[head] is :inside
+      and phrase[..index].last_where(piece => piece.is_word()) is some(:selected)
+    is_description = pieces[head] is :selected or is_adverb or is_particle
+    if pieces[head] is not (:count | :more | :this | :that) and not is_description {
       out[head] = alone.text.split(' ').list()[index]
     }
 
