@@ -1,12 +1,11 @@
 # Notes
 
 ## Open questions
-- **Should "that" or "which" end a counted phrase when it follows a preposition?** It does, as the ticket's words say, so "{count} file in that folder" gives "3 file ins that folder". That's right for "{count} check in that failed".
-- **Should a word in "ly", "now" or "long" be left out of a counted phrase when it follows a preposition?** It is, as the ticket's words say, so "{count} order in July" gives "3 order ins July" unless "July" has an entry. "{count} item for now" goes wrong too.
+- **Should a verb straight after a preposition stay in the counted phrase?** It does, since no such word is ever left out, and it's still a verb. That's right for "{count} item paid for was sent". But "{count} carry on was checked" gives "3 carries on were checked", unless it has a hyphen or an entry.
+- **Should a listed pair always be part of the noun?** It is, as the ticket's words say, so "{count} check in July" gives "3 check ins July", and "{count} order up to now" gives "3 order up tos now".
 - **Should "and" or "but" be left out when it ends a counted phrase?** It isn't, so "{count} job failed and was retried" gives "3 job failed ands were retried" unless "failed" is added as a verb.
 - **Should another placeholder be safe from change?** The phrase is inflected as it would be alone, so "{count} {item} was sold" gives "3 {items} were sold".
 - **Should an entry beat an opening preposition?** It doesn't, since the ticket only names verbs, adverbs and descriptions. So "{count} in tray" is unchanged, even with an entry for "in tray".
-- **Is "which" straight after the head if a comma comes between them?** It isn't, so "{count} task, which is late" keeps its "is".
 
 ## Rules that must always hold
 1. My own entry beats a built-in exception, which beats the longest matching suffix rule.
@@ -48,7 +47,8 @@
 - A word in capitals that's alone or among capitals is an ordinary word, unless it's a listed acronym or couldn't be an English word.
 - Capitals with a small ending are an acronym's plural, even if they spell an exception, as "IRIs" and "GAs" do. An entry or an uncountable noun still comes first.
 - A head that's a possessive in "'s", such as "baker's" or "Jr.'s", is unchanged.
-- In a message, a word is straight after another if no word, stop or bracket comes between them.
+- In a message, a word is straight after another if no word, stop or bracket comes between them. After a preposition, opening curly braces don't count, as in "{count} items for {now}".
+- "May", in just those capitals, is no verb straight after a preposition, so "{count} order in May was sent" gives "3 orders in May were sent".
 - A hyphenated word is part of a name, so it's never the "a", "this", "that", "to", "not" or adverb that a message's rules look for. "{count} how-to is ready" has a verb. Nor is the "A" of "A/B test" an article.
 - A "that" that opens a message starts no clause, so "That is ready" becomes "Those are ready".
 - With no "{count}", brackets around all of a message's words hide nothing, and a word in any others doesn't open it. A time that opens it is its noun, so "This week is full" becomes "These weeks are full".

@@ -42,7 +42,10 @@ pub fn find(all_tokens: [Token]) -> Clause {
   for at in first..end {
     if all_tokens[at].depth > level { continue }
     is_verb = all_tokens[at].verb is not none
-    if phrase_end is none and (is_verb or is_relative(all_tokens, at)) { phrase_end = at }
+    if phrase_end is none and (is_verb or is_relative(all_tokens, at)) {
+      phrase_end = if all_tokens[at].follows_preposition { at + 1 } else { at }
+    }
+
     if is_verb and not follows_relative(all_tokens, at) {
       if is_in_subject(all_tokens[..first]) { main_verb = at }
       break
@@ -66,10 +69,12 @@ fn is_in_subject(up_to_count: [Token]) -> Bool {
   true
 }
 
-// A "that" that opens a message points at its noun, and starts no clause.
+// A "that" that opens a message points at its noun, and starts no clause. Nor do the words of "in
+// that folder" and "of which".
 fn is_relative(all_tokens: [Token], at: Size) -> Bool {
   require at < all_tokens.size
 
+  if all_tokens[at].follows_preposition { return false }
   word = all_tokens[at].whole_word()
   word is "which" | "who" or word == "that" and at > 0
 }

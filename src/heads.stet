@@ -145,6 +145,10 @@ pub fn is_closing_adverb(words: [Word], at: Size, vocabulary: Vocabulary) -> Boo
 
 pub fn is_determiner(word: Str) -> Bool { determiners.has(word) }
 
+pub fn is_preposition(word: Str) -> Bool { prepositions.has(word) }
+
+pub fn is_bound_pair(first: Str, second: Str) -> Bool { bound_pairs.has((first, second)) }
+
 // Returns true for "of your files" and "out of 5 stars", and not for "to-do".
 pub fn opens_with_preposition(words: [Word]) -> Bool {
   require not words.is_empty()

@@ -64,9 +64,21 @@ pub fn read(message: Str, vocabulary: Vocabulary) -> Outline {
   all_tokens = tokens.split(message, vocabulary)
   clause = clauses.find(all_tokens)
   start = if clause.count is some(at) { all_tokens[at].end } else { 0 }
-  end = if clause.phrase_end > clause.first { all_tokens[clause.phrase_end - 1].end } else { start }
-  phrase = counted.without_closing_adverbs(message[start..end], vocabulary)
-  Outline { tokens: all_tokens, clause, phrase, phrase_at: start }
+  var end = if clause.phrase_end > clause.first {
+    all_tokens[clause.phrase_end - 1].end
+  } else {
+    start
+  }
+
+  end = start + counted.without_closing_adverbs(message[start..end], vocabulary).size
+
+  // A preposition keeps the word after it, or it would be taken for the head.
+  in_phrase = all_tokens[clause.first..clause.phrase_end]
+  if in_phrase.last_where(token => token.follows_preposition) is some(kept) {
+    end = max(end, kept.end)
+  }
+
+  Outline { tokens: all_tokens, clause, phrase: message[start..end], phrase_at: start }
 }
 
 fn Outline.find_head(self, message: Str, wanted: Number, vocabulary: Vocabulary) -> Head? {

@@ -1,4 +1,5 @@
 // Splits a message into its words and its "{count}"s, and marks the verbs.
+import ./heads
 import ./lexicon { Pair }
 import ./vocabulary { Vocabulary }
 import ./words { Word }
@@ -19,6 +20,8 @@ pub data Token {
   depth: Size,
   // Whether a hyphen joins it to a token on either side.
   is_hyphenated: Bool = false,
+  // Whether it's straight after a preposition that isn't part of a noun.
+  follows_preposition: Bool = false,
   verb: Pair? = none,
 }
 
@@ -78,14 +81,30 @@ pub fn split(message: Str, vocabulary: Vocabulary) -> List<Token> {
     tokens[at].is_hyphenated = true
   }
 
+  for at in 1..tokens.size {
+    tokens[at].follows_preposition = is_lone_preposition(tokens, at - 1)
+      and is_straight(tokens[at].gap_before_braces())
+      and not vocabulary.has_entry_at(all_words, at - 1)
+  }
+
   for at in 0..tokens.size {
     pair = vocabulary.find_verb(tokens[at].key) else continue
+    if tokens[at].follows_preposition and tokens[at].spelling(message) == "May" { continue }
     if may_be_verb(tokens, at) and not vocabulary.has_entry_at(all_words, at) {
       tokens[at].verb = pair
     }
   }
 
   tokens
+}
+
+// Returns true at a preposition, apart from those of "add-on" and "check in".
+fn is_lone_preposition(tokens: [Token], at: Size) -> Bool {
+  require at < tokens.size
+
+  if not heads.is_preposition(tokens[at].whole_word()) { return false }
+  before = straight_before(tokens, at) else return true
+  not heads.is_bound_pair(before.key, tokens[at].key)
 }
 
 // The verbs before `at` have to be marked already.
@@ -111,6 +130,9 @@ pub fn is_straight(gap: Str) -> Bool { not has_stop(gap) and gap.bytes.find_in(b
 pub fn Token.whole_word(self) -> Str {
   if @is_hyphenated { "" } else { @key }
 }
+
+// The braces of "in {folder}" don't part its words, since they go when it's filled in.
+pub fn Token.gap_before_braces(self) -> Str { @gap.trim_end_chars("\{") }
 
 pub fn Token.spelling(self, message: Str) -> Str {
   proved require @is_in(message)
