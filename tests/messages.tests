@@ -253,10 +253,26 @@ test "the changes are listed in order, each with its reason" {
     == ["determiner", "count", "noun by suffix -y/-ies", "verb"]
 }
 
-// These are bad English. They follow the ticket's words, and NOTES.md asks the owner about them.
-test "a phrase that's cut short after a joining word is inflected as it would be alone" {
-  expect_pair("# job failed and was retried", "# job failed ands were retried")
+test "a joining word that ends the phrase is left out" {
+  expect_pair("# job failed and was retried", "# jobs failed and were retried")
+  expect_pair("# job failed or was cancelled", "# jobs failed or were cancelled")
+  expect_pair(
+    "# job failed completely but still has logs",
+    "# jobs failed completely but still have logs",
+  )
+  expect_pair("# job failed and then was dropped", "# jobs failed and then were dropped")
+  expect_pair("# file also has changes", "# files also have changes")
+}
 
+test "a joining word stays if it's hyphenated or has an entry" {
+  expect_pair("# if-then was run", "# if-thens were run")
+
+  var vocabulary = Vocabulary.new()
+  vocabulary.add("logical and", "logical ands")
+  expect_pair("# logical and also was run", "# logical ands also were run", vocabulary)
+}
+
+test "an entry after a preposition, or a verb before a joining word, gives the same answer" {
   var vocabulary = Vocabulary.new()
   vocabulary.add("July", "Julys")
   vocabulary.add_verb("failed", "failed")
