@@ -70,6 +70,21 @@ test "whatever words follow a preposition, it's the noun before it that changes"
   }
 }
 
+const closers: List<Text> = ["and", "but", "or", "then", "ALSO", "not", "still", "now", "briefly"]
+
+type Closer = Int where 0 <= it < 9
+
+expect closers.size == 9
+
+test "no mix of joining words and adverbs changes the phrase before it" (mix: List<Closer>) {
+  ending = mix.map(closer => " {closers[closer]}").join("")
+  for phrase in ["job", "job failed", "Attorney General", "user signed in", "file in that folder"] {
+    expect agree(`{count} ` + "{phrase}{ending}", 3).text == "3 {for_count(phrase, 3)}{ending}"
+    expect agree(`{count} ` + "{phrase}{ending} or was lost", 3).text
+      == "3 {for_count(phrase, 3)}{ending} or were lost"
+  }
+}
+
 table Piece | one: Str   | many: Str {
   count     | `{count}`  | `{count}`
   file      | "file"     | "file"
@@ -150,7 +165,7 @@ fn model(pieces: [Piece], count: Int) -> Text {
   var end = stop
   if seen.first_where(at => is_verb(pieces, at) or is_relative(pieces, at)) is some(at) { end = at }
   if follows_preposition(pieces, end) { end += 1 }
-  while end > start and (pieces[end - 1] is :only | :now or not pieces[end - 1].is_word()) {
+  while end > start and (pieces[end - 1] is :only | :now | :but or not pieces[end - 1].is_word()) {
     if follows_preposition(pieces, end - 1) { break }
     end -= 1
   }
