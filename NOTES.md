@@ -3,7 +3,6 @@
 ## Open questions
 - **Should a verb straight after a preposition stay in the counted phrase?** It does, since no such word is ever left out, and it's still a verb. That's right for "{count} item paid for was sent". But "{count} carry on was checked" gives "3 carries on were checked", unless it has a hyphen or an entry.
 - **Should a listed pair always be part of the noun?** It is, as the ticket's words say, so "{count} check in July" gives "3 check ins July", and "{count} order up to now" gives "3 order up tos now".
-- **Should "and" or "but" be left out when it ends a counted phrase?** It isn't, so "{count} job failed and was retried" gives "3 job failed ands were retried" unless "failed" is added as a verb.
 - **Should another placeholder be safe from change?** The phrase is inflected as it would be alone, so "{count} {item} was sold" gives "3 {items} were sold".
 - **Should an entry beat an opening preposition?** It doesn't, since the ticket only names verbs, adverbs and descriptions. So "{count} in tray" is unchanged, even with an entry for "in tray".
 

@@ -14,12 +14,13 @@ pub type Kind =
   | uncountable  // Nothing agrees with it.
   | no_noun      // As in "{count} more" and "{count} selected".
 
-pub fn without_closing_adverbs(phrase: Str, vocabulary: Vocabulary) -> Str {
+// Drops the adverbs and the joining words that end a phrase.
+pub fn without_closing_words(phrase: Str, vocabulary: Vocabulary) -> Str {
   claim phrase.is_boundary(result.size) and result == phrase[..result.size]
 
   all_words = words.split(phrase)
   for at, word in reverse all_words {
-    if not heads.is_closing_adverb(all_words, at, vocabulary) { return phrase[..word.end] }
+    if not heads.is_left_out(all_words, at, vocabulary) { return phrase[..word.end] }
   }
 
   ""

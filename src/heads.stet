@@ -132,14 +132,16 @@ pub fn find(words: [Word], vocabulary: Vocabulary) -> Head {
   find_in_compound(words, head.index, vocabulary) else head
 }
 
-// Returns true if a message would leave this word out, were it to end the counted phrase.
-pub fn is_closing_adverb(words: [Word], at: Size, vocabulary: Vocabulary) -> Bool {
+// Returns true for an adverb or a joining word that a message would leave out, were it to end the
+// counted phrase.
+pub fn is_left_out(words: [Word], at: Size, vocabulary: Vocabulary) -> Bool {
   require at < words.size
 
   word = words[at].key
   if at > 0 and words[at].is_hyphenated or vocabulary.has_entry_at(words, at) { return false }
   adverbs.has(word)
     or word is "still" | "now" | "long"
+    or word is "and" | "but" | "or" | "then" | "also"
     or word.ends_with("ly") and not is_known_noun_in_ly(words, at, vocabulary)
 }
 

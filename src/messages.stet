@@ -20,7 +20,7 @@ pub Message is Shown {
 pub data Outline {
   tokens: List<Token>,
   clause: Clause,
-  // The counted phrase, less its closing adverbs, and the byte at which it starts.
+  // The counted phrase, less what's left out at its end, and the byte at which it starts.
   phrase: Text,
   phrase_at: Size,
 }
@@ -70,7 +70,7 @@ pub fn read(message: Str, vocabulary: Vocabulary) -> Outline {
     start
   }
 
-  end = start + counted.without_closing_adverbs(message[start..end], vocabulary).size
+  end = start + counted.without_closing_words(message[start..end], vocabulary).size
 
   // A preposition keeps the word after it, or it would be taken for the head.
   in_phrase = all_tokens[clause.first..clause.phrase_end]
