@@ -375,3 +375,43 @@ test "a preposition that's part of the noun keeps no word in the phrase" {
   expect_pair("# stand in who has replied", "# stand ins who have replied", vocabulary)
   expect_pair("# stand in now has replied", "# stand ins now have replied", vocabulary)
 }
+
+test "with a measure, only the count changes" {
+  expect_only_count("#% complete")
+  expect_only_count("# % of the files were sent")
+  expect_only_count("#-day trial")
+  expect_only_count("This #-day trial has ended")
+  expect_only_count(`This #-{unit} trial has ended`)
+  expect agree(`${count} was charged`, 1200).text == "$1,200 was charged"
+  expect_only_count("Took # ms")
+  expect_only_count("#h ago")
+  expect_only_count("# GB left")
+  expect_only_count("There is only # GB left")
+  expect_only_count("Your # MB file was uploaded")
+  expect_only_count("# km/h is the limit")
+}
+
+test "a count that only looks like a measure is a number of things" {
+  expect_pair("# 30-day trial has ended", "# 30-day trials have ended")
+  expect_pair("# d-pad was sold", "# d-pads were sold")
+  expect_pair("# kilogram was added", "# kilograms were added")
+  expect_pair("# file of # GB was sent", "# files of # GB were sent")
+  expect_pair("See top-# hit", "See top-# hits")
+  for start in ["$ #", "¥#", "#  %", "#  GB", "# Gb", "# M", "# (GB)", "# - big", "# $5"] {
+    expect_pair("{start} plan was sold", "{start} plans were sold")
+  }
+
+  expect_pair("There is #\nms", "There are #\nms")
+}
+
+test "a word that an entry covers isn't a unit" {
+  var vocabulary = Vocabulary.new()
+  vocabulary.add("kg", "kgs")
+  vocabulary.add("g force", "g forces")
+  expect_pair("# kg was added", "# kgs were added", vocabulary)
+  expect_pair("# g force was felt", "# g forces were felt", vocabulary)
+  expect_only_count("# g was added", vocabulary)
+  expect_only_count("This #-kg bag was added", vocabulary)
+}
+
+test "a unit is still a noun in a phrase" { expect plurals.plural("GB").text == "GBs" }
