@@ -90,6 +90,7 @@ table Piece | one: Str   | many: Str {
   file      | "file"     | "file"
   boxes     | "boxes"    | "boxes"
   advice    | "advice"   | "advice"
+  unit      | "kg"       | "kg"
   was       | "was"      | "were"
   has       | "has"      | "have"
   can       | "can"      | "can"
@@ -171,6 +172,10 @@ fn model(pieces: [Piece], count: Int) -> Text {
   }
 
   var out = pieces.map(piece => if piece is :count { count.with_commas() } else { "{piece.one}" })
+  if first_count is not none and pieces.get(start) is some(:unit) {
+    return out.map(word => word + " ").join("")
+  }
+
   var agreeing = List<Int>()
   phrase = pieces[start..end]
   if phrase.first_where(piece => piece.is_word()) is some(opening)
@@ -243,6 +248,31 @@ test "any two pieces, put anywhere in a message that uses each rule, agree with 
   for at in 1..=frame.size {
     for first in Piece.all {
       for second in Piece.all { expect_as_model(frame[..at] + [first, second] + frame[at..]) }
+    }
+  }
+}
+
+// Each way of writing a measure, where a "#" stands for the count.
+fn all_measures() -> List<Text> {
+  var found: List<Text> = ["$#", "£#", "US€#", "#-day", "#\u{2010}files", "#\u{2011}5"]
+  for unit in "% ms s h d mm cm m km mi ft mg g kg oz ml px kB KB MB GB TB".words() {
+    for space in ["", " ", "\u{a0}", "\u{202f}"] { found.push("#{space}{unit}") }
+  }
+
+  found
+}
+
+const measures = all_measures()
+
+test "whatever is around a measure, only the counts change" (
+  before: List<Piece>,
+  after: List<Piece>,
+) {
+  start = spelled(before.filter(piece => piece is not :count))
+  for measure in measures {
+    message = "{start}{measure} {spelled(after)}".replace("#", `{count}`)
+    for count in [1, 2000] {
+      expect agree(message, count).text == message.replace(`{count}`, count.with_commas())
     }
   }
 }
