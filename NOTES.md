@@ -53,5 +53,6 @@
 - With no "{count}", brackets around all of a message's words hide nothing, and a word in any others doesn't open it. A time that opens it is its noun, so "This week is full" becomes "These weeks are full".
 - A counted phrase that opens with a preposition has no head, so "1 of the files that are shared" keeps its "are". One whose head is "more" or a description has one, as in "3 more that are ready".
 - The verb between "there" and a "{count}" agrees at each "{count}", and not just the first.
+- The space before a measure's "%" or unit may be of any kind, such as a no-break space, but not a line break. The word that a hyphen joins to its count may be in curly braces, as in "{count}-{unit} trial".
 - A verb takes its forms from my latest pair that has it, on either side, which beats a built-in one. Either apostrophe matches, and the message's is kept.
 - A noun is uncountable in a message if my latest entry that has it came from `add_uncountable`.

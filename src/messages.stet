@@ -3,6 +3,7 @@ import ./changes { Change, Reason }
 import ./clauses { Clause, demonstrative }
 import ./counted
 import ./lexicon { Number }
+import ./measures
 import ./promises { gives_text, inflects, is_as_alone, is_one_word_or_count, is_part }
 import ./tokens { Token }
 import ./verbs { respell }
@@ -23,6 +24,8 @@ pub data Outline {
   // The counted phrase, less what's left out at its end, and the byte at which it starts.
   phrase: Text,
   phrase_at: Size,
+  // Whether the first "{count}" is in a measure, which nothing agrees with.
+  is_measure: Bool,
 }
 
 // The head of the counted phrase. It's in the token at `index`, and `change` gives it the form that
@@ -78,7 +81,8 @@ pub fn read(message: Str, vocabulary: Vocabulary) -> Outline {
     end = max(end, kept.end)
   }
 
-  Outline { tokens: all_tokens, clause, phrase: message[start..end], phrase_at: start }
+  is_measure = clause.count is some(at) and measures.is_measure(message, all_tokens, at, vocabulary)
+  Outline { tokens: all_tokens, clause, phrase: message[start..end], phrase_at: start, is_measure }
 }
 
 fn Outline.find_head(self, message: Str, wanted: Number, vocabulary: Vocabulary) -> Head? {
@@ -132,7 +136,7 @@ fn Outline.change_at(self, message: Str, at: Size, head: Head?, count: Int) -> C
     return change_to(message, token, count.with_commas(), :count)
   }
 
-  if head?.kind is some(:uncountable) { return none }
+  if @is_measure or head?.kind is some(:uncountable) { return none }
   if count != 1 and @clause.is_counting_article(@tokens, at) {
     return change_to(message, token, count.with_commas(), :count)
   }

@@ -167,7 +167,9 @@ pub fn has_stop_at_level(gap: Str, depth: Size, level: Size) -> Bool {
 }
 
 fn is_stop(follows_mark: Bool, c: Char) -> Bool {
-  follows_mark and c.is_space() or c is '\n'..='\r' | '\u{85}' | '\u{2028}' | '\u{2029}'
+  follows_mark and c.is_space() or is_line_break(c)
 }
+
+pub fn is_line_break(c: Char) -> Bool { c is '\n'..='\r' | '\u{85}' | '\u{2028}' | '\u{2029}' }
 
 fn is_mark(c: Char) -> Bool { c is '.' | ',' | '!' | '?' | ':' | ';' }
