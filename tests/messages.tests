@@ -414,4 +414,33 @@ test "a word that an entry covers isn't a unit" {
   expect_only_count("This #-kg bag was added", vocabulary)
 }
 
-test "a unit is still a noun in a phrase" { expect plurals.plural("GB").text == "GBs" }
+test "a head in a placeholder is unchanged, and the other words agree" {
+  expect_pair(`This # {item} was sold`, `These # {item} were sold`)
+  expect_pair(`# {item_names} was sold`, `# {item_names} were sold`)
+  expect_pair(`This {item} is sold`, `These {item} are sold`)
+  expect_only_count(`# {{item}} left`)
+  expect_only_count(`{item}`)
+  expect_only_count(`# {data} was sold`)
+  expect agree(`{count} {item} was sold`, 3).changes == [
+    Change { at: 0, old_text: `{count}`, new_text: "3", reason: :count },
+    Change { at: 15, old_text: "was", new_text: "were", reason: :verb },
+  ]
+}
+
+test "a verb, a determiner or an article in a placeholder is unchanged" {
+  for message in [`{is}`, `{this}`, `{a}`, `{this_file_has_name}`] { expect_only_count(message) }
+}
+
+test "a word that's in no placeholder still changes" {
+  expect_pair(`# file in {folder} was moved`, `# files in {folder} were moved`)
+  expect_pair(`# {b}file{/b}`, `# {b}files{/b}`)
+  expect_pair(`# {big item}`, `# {big items}`)
+  expect_pair("# \{item\u{a0}}", "# \{items\u{a0}}")
+  expect_pair(`# {item{s}}`, `# {items{s}}`)
+  expect_pair(`# {item`, `# {items`)
+}
+
+test "a unit or a placeholder is still a noun in a phrase" {
+  expect plurals.plural("GB").text == "GBs"
+  expect plurals.plural(`{item}`).text == `{items}`
+}
