@@ -16,6 +16,7 @@ import ./src/phrases { inflect }
 import ./src/promises {
   changes_only_head, comes_from_its_rule, follows_precedence, gives_text, has_one_word_as_head,
   is_as_alone, is_one_word_or_count, keeps_capitals, keeps_uncountable, offers_all,
+  spares_placeholders,
 }
 import ./src/vocabulary as entries
 
@@ -88,6 +89,7 @@ pub fn agree(message: Str, count: Int, vocabulary: Vocabulary = Vocabulary.new()
   claim gives_text(message, result)
   claim every change in result.changes { is_one_word_or_count(message, count, change) }
   claim every change in result.changes { is_as_alone(message, number, vocabulary, change) }
+  claim every change in result.changes { spares_placeholders(message, change) }
 
   messages.agree(message, count, vocabulary)
 }

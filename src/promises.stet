@@ -181,6 +181,26 @@ pub spec fn is_one_word_or_count(message: Str, count: Int, change: Change) -> Bo
     and if change.reason is :count { change.new_text == count.with_commas() }
 }
 
+// The change touches no byte of any placeholder but "{count}".
+pub spec fn spares_placeholders(message: Str, change: Change) -> Bool {
+  every open: Int, close: Int {
+    if is_placeholder(message, open, close) and message.bytes[open..close + 1] != "\{count}" {
+      change.end() <= open or close < change.at
+    }
+  }
+}
+
+// These two bytes are a pair of curly braces, with no space or brace between them.
+pub spec fn is_placeholder(message: [u8], open: Int, close: Int) -> Bool {
+  0 <= open < close < message.size
+    and message[open] == '{'
+    and message[close] == '}'
+    and every at in open + 1..close {
+      message[at] is not ('{' | '}')
+        and not (message.decode_char(at) is some((c, _)) and c.is_space())
+    }
+}
+
 // A change to a noun is the one that the counted phrase gets alone, by the same rule.
 pub spec fn is_as_alone(
   message: Str,
