@@ -3,7 +3,7 @@
 ## Open questions
 - **Should a verb straight after a preposition stay in the counted phrase?** It does, since no such word is ever left out, and it's still a verb. That's right for "{count} item paid for was sent". But "{count} carry on was checked" gives "3 carries on were checked", unless it has a hyphen or an entry.
 - **Should a listed pair always be part of the noun?** It is, as the ticket's words say, so "{count} check in July" gives "3 check ins July", and "{count} order up to now" gives "3 order up tos now".
-- **Should another placeholder be safe from change?** The phrase is inflected as it would be alone, so "{count} {item} was sold" gives "3 {items} were sold".
+- **Should a placeholder that ends a counted phrase be its head?** It isn't if a word comes before it, since the phrase is inflected as it would be alone. So "{count} new {item}" gives "3 news {item}". That's right for "{count} file {status}".
 - **Should an entry beat an opening preposition?** It doesn't, since the ticket only names verbs, adverbs and descriptions. So "{count} in tray" is unchanged, even with an entry for "in tray".
 
 ## Rules that must always hold
@@ -18,6 +18,7 @@
 9. A noun that changes in a message gets the form and the rule that its phrase gets alone.
 10. Any message and any count get an answer.
 11. The verbs that I add make no difference to how a phrase is inflected.
+12. Every placeholder in my message but "{count}" comes back exactly as I wrote it.
 
 ## Other rules that a user would notice
 - A phrase that already has the wanted number comes back unchanged, so an unlisted singular that looks plural, such as "Jones", needs an entry.
@@ -54,5 +55,6 @@
 - A counted phrase that opens with a preposition has no head, so "1 of the files that are shared" keeps its "are". One whose head is "more" or a description has one, as in "3 more that are ready".
 - The verb between "there" and a "{count}" agrees at each "{count}", and not just the first.
 - The space before a measure's "%" or unit may be of any kind, such as a no-break space, but not a line break. The word that a hyphen joins to its count may be in curly braces, as in "{count}-{unit} trial".
+- Any kind of space or line break between curly braces keeps them from being a placeholder.
 - A verb takes its forms from my latest pair that has it, on either side, which beats a built-in one. Either apostrophe matches, and the message's is kept.
 - A noun is uncountable in a message if my latest entry that has it came from `add_uncountable`.

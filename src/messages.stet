@@ -4,7 +4,10 @@ import ./clauses { Clause, demonstrative }
 import ./counted
 import ./lexicon { Number }
 import ./measures
-import ./promises { gives_text, inflects, is_as_alone, is_one_word_or_count, is_part }
+import ./placeholders
+import ./promises {
+  gives_text, inflects, is_as_alone, is_one_word_or_count, is_part, spares_placeholders,
+}
 import ./tokens { Token }
 import ./verbs { respell }
 import ./vocabulary { Vocabulary }
@@ -38,17 +41,23 @@ pub fn agree(message: Str, count: Int, vocabulary: Vocabulary) -> Message {
   claim gives_text(message, result)
   claim every change in result.changes { is_one_word_or_count(message, count, change) }
   claim every change in result.changes { is_as_alone(message, wanted, vocabulary, change) }
+  claim every change in result.changes { spares_placeholders(message, change) }
 
   outline = read(message, vocabulary)
   head = outline.find_head(message, number_for(count), vocabulary)
+  in_placeholder = placeholders.mark(message)
   var made = List<Change>()
   for at in 0..outline.tokens.size {
     invariant changes.fit(message, made)
     invariant if made.last() is some(last) { at > 0 and last.end() <= outline.tokens[at - 1].end }
     invariant every change in made { is_one_word_or_count(message, count, change) }
     invariant every change in made { is_as_alone(message, wanted, vocabulary, change) }
+    invariant every change in made { spares_placeholders(message, change) }
 
+    token = outline.tokens[at]
+    if not token.is_count and in_placeholder[token.start..token.end].has(true) { continue }
     change = outline.change_at(message, at, head, count) else continue
+    proof placeholders.are_spared(message, in_placeholder, token, change)
     if change.new_text != change.old_text { made.push(change) }
   }
 

@@ -183,6 +183,7 @@ pub spec fn is_one_word_or_count(message: Str, count: Int, change: Change) -> Bo
 
 // The change touches no byte of any placeholder but "{count}".
 pub spec fn spares_placeholders(message: Str, change: Change) -> Bool {
+  opaque
   every open: Int, close: Int {
     if is_placeholder(message, open, close) and message.bytes[open..close + 1] != "\{count}" {
       change.end() <= open or close < change.at
