@@ -113,6 +113,17 @@ test "a phrase that opens with a preposition is unchanged" {
   expect_pair("# out-of-office reply", "# out-of-office replies")
 }
 
+test "an entry beats an opening preposition that it covers" {
+  var vocabulary = Vocabulary.new()
+  vocabulary.add("in tray", "in trays")
+  vocabulary.add("out", "outs")
+  expect_pair("# in tray is full", "# in trays are full", vocabulary)
+  expect_pair("See # in tray that is full", "See # in trays that are full", vocabulary)
+  for phrase in ["in stock", "in the in tray", "out of 5 stars"] {
+    expect_only_count("# {phrase}", vocabulary)
+  }
+}
+
 test "a phrase is unchanged if its head would be more, a demonstrative or a description" {
   listing = "more|More in stock|these|selected|left in stock!|signed in|not found|still open|"
     + "this week|tomorrow|permanently deleted|new or updated|due last month|#"
