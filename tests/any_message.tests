@@ -85,6 +85,22 @@ test "no mix of joining words and adverbs changes the phrase before it" (mix: Li
   }
 }
 
+test "an entry is counted, whichever preposition, joining word, adverb, verb or unit it has" {
+  parts: List<Text> = ["in", "to", "out of", "and", "then", "now", "July", "can", "kg", "box"]
+  for first in parts {
+    for last in parts {
+      noun = "{first} {last}"
+      var vocabulary = Vocabulary.new()
+      vocabulary.add(noun, "{noun}z")
+
+      // A word straight after "to" is never a verb.
+      gap = if last == "to" { " also " } else { " " }
+      expect agree(`{count} ` + "{noun}{gap}is", 3, vocabulary).text == "3 {noun}z{gap}are"
+      expect agree(`{count} ` + "{noun}z are", 1, vocabulary).text == "1 {noun} is"
+    }
+  }
+}
+
 table Piece | one: Str   | many: Str {
   count     | `{count}`  | `{count}`
   file      | "file"     | "file"
