@@ -4,7 +4,6 @@
 - **Should a verb straight after a preposition stay in the counted phrase?** It does, since no such word is ever left out, and it's still a verb. That's right for "{count} item paid for was sent". But "{count} carry on was checked" gives "3 carries on were checked", unless it has a hyphen or an entry.
 - **Should a listed pair always be part of the noun?** It is, as the ticket's words say, so "{count} check in July" gives "3 check ins July", and "{count} order up to now" gives "3 order up tos now".
 - **Should a placeholder that ends a counted phrase be its head?** It isn't if a word comes before it, since the phrase is inflected as it would be alone. So "{count} new {item}" gives "3 news {item}". That's right for "{count} file {status}".
-- **Should an entry beat an opening preposition?** It doesn't, since the ticket only names verbs, adverbs and descriptions. So "{count} in tray" is unchanged, even with an entry for "in tray".
 
 ## Rules that must always hold
 1. My own entry beats a built-in exception, which beats the longest matching suffix rule.
@@ -52,7 +51,7 @@
 - A hyphenated word is part of a name, so it's never the "a", "this", "that", "to", "not" or adverb that a message's rules look for. "{count} how-to is ready" has a verb. Nor is the "A" of "A/B test" an article.
 - A "that" that opens a message starts no clause, so "That is ready" becomes "Those are ready".
 - With no "{count}", brackets around all of a message's words hide nothing, and a word in any others doesn't open it. A time that opens it is its noun, so "This week is full" becomes "These weeks are full".
-- A counted phrase that opens with a preposition has no head, so "1 of the files that are shared" keeps its "are". One whose head is "more" or a description has one, as in "3 more that are ready".
+- A counted phrase that opens with a preposition has no head, unless an entry covers that word, or both words of "out of". So "1 of the files that are shared" keeps its "are". One whose head is "more" or a description has one, as in "3 more that are ready".
 - The verb between "there" and a "{count}" agrees at each "{count}", and not just the first.
 - The space before a measure's "%" or unit may be of any kind, such as a no-break space, but not a line break. The word that a hyphen joins to its count may be in curly braces, as in "{count}-{unit} trial".
 - Any kind of space or line break between curly braces keeps them from being a placeholder.

@@ -31,7 +31,7 @@ pub fn read(phrase: Str, wanted: Number, vocabulary: Vocabulary, follows_count: 
   claim if result is some(found) { found.alone == inflect(phrase, wanted, vocabulary)[0] }
 
   all_words = words.split(phrase)
-  if all_words.is_empty() or heads.opens_with_preposition(all_words) { return none }
+  if all_words.is_empty() or heads.opens_with_preposition(all_words, vocabulary) { return none }
 
   alone = inflect(phrase, wanted, vocabulary)[0]
   Counted { alone, kind: kind_of(all_words, alone, vocabulary, follows_count) }

@@ -151,13 +151,15 @@ pub fn is_preposition(word: Str) -> Bool { prepositions.has(word) }
 
 pub fn is_bound_pair(first: Str, second: Str) -> Bool { bound_pairs.has((first, second)) }
 
-// Returns true for "of your files" and "out of 5 stars", and not for "to-do".
-pub fn opens_with_preposition(words: [Word]) -> Bool {
+// Returns true for "of your files" and "out of 5 stars", and not for "to-do" or an entry's "in
+// tray".
+pub fn opens_with_preposition(words: [Word], vocabulary: Vocabulary) -> Bool {
   require not words.is_empty()
 
   is_out_of = words.size > 1 and words[0].key == "out" and words[1].key == "of"
-  (prepositions.has(words[0].key) or is_out_of)
-    and not words.first_items(2).any(word => word.is_hyphenated)
+  if not prepositions.has(words[0].key) and not is_out_of { return false }
+  if words.first_items(2).any(word => word.is_hyphenated) { return false }
+  not vocabulary.has_entry_at(words, 0) or is_out_of and not vocabulary.has_entry_at(words, 1)
 }
 
 // Returns true for "selected" and "left in stock", whose head would describe a noun if one came
