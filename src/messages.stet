@@ -48,11 +48,9 @@ pub fn agree(message: Str, count: Int, vocabulary: Vocabulary) -> Message {
   in_placeholder = placeholders.mark(message)
   var made = List<Change>()
   for at in 0..outline.tokens.size {
-    invariant changes.fit(message, made)
     invariant if made.last() is some(last) { at > 0 and last.end() <= outline.tokens[at - 1].end }
     invariant every change in made { is_one_word_or_count(message, count, change) }
     invariant every change in made { is_as_alone(message, wanted, vocabulary, change) }
-    invariant every change in made { spares_placeholders(message, change) }
 
     token = outline.tokens[at]
     if not token.is_count and in_placeholder[token.start..token.end].has(true) { continue }

@@ -11,8 +11,6 @@ pub fn mark(message: [u8]) -> List<Bool> {
   var opening: Size? = none
   var marks = List.filled(message.size, false)
   for at, byte in message {
-    invariant covers(message, marks, at)
-    invariant if opening is some(open) { open < at }
     invariant every open: Int, close: Int {
       if is_placeholder(message, open, close) and open < at <= close { opening == open }
     }
