@@ -2,7 +2,7 @@
 
 ## Open questions
 - **Should a verb straight after a preposition stay in the counted phrase?** It does, since no such word is ever left out, and it's still a verb. That's right for "{count} item paid for was sent". But "{count} carry on was checked" gives "3 carries on were checked", unless it has a hyphen or an entry.
-- **Should a listed pair always be part of the noun?** It is, as the ticket's words say, so "{count} check in July" gives "3 check ins July", and "{count} order up to now" gives "3 order up tos now".
+- **Should a listed pair always be part of the noun?** It is, as the ticket's words say, so "{count} log in that folder" gives "3 log ins that folder", and "{count} order up to now" gives "3 order up tos now".
 - **Should a placeholder that ends a counted phrase be its head?** It isn't if a word comes before it, since the phrase is inflected as it would be alone. So "{count} new {item}" gives "3 news {item}". That's right for "{count} file {status}".
 
 ## Rules that must always hold

@@ -455,3 +455,12 @@ test "a unit or a placeholder is still a noun in a phrase" {
   expect plurals.plural("GB").text == "GBs"
   expect plurals.plural(`{item}`).text == `{items}`
 }
+
+// These are bad English. README.md gives them as limits, and NOTES.md asks the owner about some.
+test "a pair, and a word in brackets, are read as the limits say" {
+  expect_pair("# log in that folder", "# log ins that folder")
+  expect_pair("# carry on was checked", "# carries on were checked")
+  expect_pair("# order in (July)", "# order ins (July)")
+  expect agree(`{count} new {item}`, 3).text == `3 news {item}`
+  expect_only_count(`See # {item} that is late`)
+}
