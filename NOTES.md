@@ -1,9 +1,8 @@
 # Notes
 
 ## Open questions
-- **Should a verb straight after a preposition stay in the counted phrase?** It does, since no such word is ever left out, and it's still a verb. That's right for "{count} item paid for was sent". But "{count} carry on was checked" gives "3 carries on were checked", unless it has a hyphen or an entry.
-- **Should a listed pair always be part of the noun?** It is, as the ticket's words say, so "{count} log in that folder" gives "3 log ins that folder", and "{count} order up to now" gives "3 order up tos now".
-- **Should a placeholder that ends a counted phrase be its head?** It isn't if a word comes before it, since the phrase is inflected as it would be alone. So "{count} new {item}" gives "3 news {item}". That's right for "{count} file {status}".
+- **Should a "{count}" with a tag inside it be filled in?** It isn't, though it would be without its tags, since "{<b>count</b>}" is another placeholder, which rule 12 keeps. The other words still agree with it.
+- **Should an entry for "new" or "more" make it change in a message?** It doesn't. "More" never has, and "new" is to be just like it.
 
 ## Rules that must always hold
 1. My own entry beats a built-in exception, which beats the longest matching suffix rule.
@@ -18,6 +17,9 @@
 10. Any message and any count get an answer.
 11. The verbs that I add make no difference to how a phrase is inflected.
 12. Every placeholder in my message but "{count}" comes back exactly as I wrote it.
+13. Every tag in my message comes back exactly as I wrote it, apart from a "{count}" in it.
+14. The same words change, to the same forms, as in my message without its tags, where a tag such as "<br>" is a line break. Rules 8 and 12 come first.
+15. The rules for tags make no difference to a phrase, or to a message with no tag.
 
 ## Other rules that a user would notice
 - A phrase that already has the wanted number comes back unchanged, so an unlisted singular that looks plural, such as "Jones", needs an entry.
@@ -51,9 +53,14 @@
 - A hyphenated word is part of a name, so it's never the "a", "this", "that", "to", "not" or adverb that a message's rules look for. "{count} how-to is ready" has a verb. Nor is the "A" of "A/B test" an article.
 - A "that" that opens a message starts no clause, so "That is ready" becomes "Those are ready".
 - With no "{count}", brackets around all of a message's words hide nothing, and a word in any others doesn't open it. A time that opens it is its noun, so "This week is full" becomes "These weeks are full".
-- A counted phrase that opens with a preposition has no head, unless an entry covers that word, or both words of "out of". So "1 of the files that are shared" keeps its "are". One whose head is "more" or a description has one, as in "3 more that are ready".
+- A counted phrase that opens with a preposition has no head, unless an entry covers that word, or both words of "out of". So "1 of the files that are shared" keeps its "are". One whose head is "more", "new" or a description has one, as in "3 more that are ready".
 - The verb between "there" and a "{count}" agrees at each "{count}", and not just the first.
 - The space before a measure's "%" or unit may be of any kind, such as a no-break space, but not a line break. The word that a hyphen joins to its count may be in curly braces, as in "{count}-{unit} trial".
 - Any kind of space or line break between curly braces keeps them from being a placeholder.
 - A verb takes its forms from my latest pair that has it, on either side, which beats a built-in one. Either apostrophe matches, and the message's is kept.
 - A noun is uncountable in a message if my latest entry that has it came from `add_uncountable`.
+- A tag's name may have letters and digits of any script, so "<pé>" is no line break, and "<p-note>" is one.
+- Tags are found once, in the message as I wrote it. So "<<b>i>" has one tag, and its "<i>" is ordinary text.
+- A placeholder is kept whether it's one with its tags, as "{a<br>b}" is, or without them.
+- A tag inside a word that changes stays in front of an ending that's kept, as in "<b>passers</b>by". Any other keeps its distance from the word's start, as far as the new form allows, as in "<b>a</b>re".
+- A count that replaces an "an" with a tag inside it goes where the "a" was, and a second change drops the "n".
