@@ -12,7 +12,7 @@ pub data Counted { alone: Inflection, kind: Kind }
 pub type Kind =
   | noun
   | uncountable  // Nothing agrees with it.
-  | no_noun      // As in "{count} more" and "{count} selected".
+  | no_noun      // As in "{count} more", "{count} new" and "{count} selected".
 
 // Drops the adverbs and the joining words that end a phrase.
 pub fn without_closing_words(phrase: Str, vocabulary: Vocabulary) -> Str {
@@ -51,7 +51,7 @@ fn kind_of(
   }
 
   head = key_of(alone.head)
-  if head == "more" or demonstrative(head) is not none { return :no_noun }
+  if head is "more" | "new" or demonstrative(head) is not none { return :no_noun }
   if alone.rule is :user_entry { return :noun }
   if heads.has_description_as_head(all_words, vocabulary, follows_count) { :no_noun } else { :noun }
 }

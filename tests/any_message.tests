@@ -121,6 +121,7 @@ table Piece | one: Str   | many: Str {
   check     | "check"    | "check"
   inside    | "in"       | "in"
   more      | "more"     | "more"
+  new       | "new"      | "new"
   selected  | "selected" | "selected"
   now       | "now"      | "now"
   comma     | ","        | ","
@@ -206,7 +207,7 @@ fn model(pieces: [Piece], count: Int) -> Text {
     is_particle = pieces[head] is :inside
       and phrase[..index].last_where(piece => piece.is_word()) is some(:selected)
     is_description = pieces[head] is :selected or is_adverb or is_particle
-    if pieces[head] is not (:count | :more | :this | :that) and not is_description {
+    if pieces[head] is not (:count | :more | :new | :this | :that) and not is_description {
       out[head] = alone.text.split(' ').list()[index]
     }
 

@@ -456,11 +456,28 @@ test "a unit or a placeholder is still a noun in a phrase" {
   expect plurals.plural(`{item}`).text == `{items}`
 }
 
-// These are bad English. README.md gives them as limits, and NOTES.md asks the owner about some.
+test "a head that's new is unchanged, and the other words agree" {
+  expect_pair(`# new {item} was added`, `# new {item} were added`)
+  expect_pair("See # NEW that is unread", "See # NEW that are unread")
+  expect_only_count("Inbox: # new")
+  expect_only_count("# brand-new")
+  expect_pair(`# new file {status}`, `# new files {status}`)
+  expect agree(`A new {item} was added`, 3).text == `3 new {item} were added`
+  expect plurals.plural(`new {item}`).text == `news {item}`
+}
+
+test "an entry doesn't make new or more change in a message" {
+  word = each("new", "more")
+  var vocabulary = Vocabulary.new()
+  vocabulary.add(word, "{word}z")
+  expect_pair("# {word} is here", "# {word} are here", vocabulary)
+}
+
+// These are bad English. README.md gives them as limits.
 test "a pair, and a word in brackets, are read as the limits say" {
   expect_pair("# log in that folder", "# log ins that folder")
   expect_pair("# carry on was checked", "# carries on were checked")
   expect_pair("# order in (July)", "# order ins (July)")
-  expect agree(`{count} new {item}`, 3).text == `3 news {item}`
+  expect agree(`{count} big {item}`, 3).text == `3 bigs {item}`
   expect_only_count(`See # {item} that is late`)
 }
