@@ -10,13 +10,14 @@ must terminate
 import ./src/changes
 import ./src/heads
 import ./src/lexicon { Number }
+import ./src/markup
 import ./src/messages
 import ./src/nouns
 import ./src/phrases { inflect }
 import ./src/promises {
-  changes_only_head, comes_from_its_rule, follows_precedence, gives_text, has_one_word_as_head,
-  is_as_alone, is_one_word_or_count, keeps_capitals, keeps_uncountable, offers_all,
-  spares_placeholders,
+  changes_only_head, comes_from_its_rule, follows_precedence, gives_text, has_no_tag,
+  has_one_word_as_head, is_as_alone, is_one_word_or_count, keeps_capitals, keeps_uncountable,
+  offers_all, spares_placeholders,
 }
 import ./src/vocabulary as entries
 
@@ -83,13 +84,18 @@ pub fn for_count(phrase: Str, count: Int, vocabulary: Vocabulary = Vocabulary.ne
 
 // Finishes a message, which may be given in either number. Each "{count}" becomes the count, and
 // the noun that it counts takes its number, as do the verbs and the "this" or "that" of that noun.
+// It's read as it would be without its HTML tags, which stay where they are.
 pub fn agree(message: Str, count: Int, vocabulary: Vocabulary = Vocabulary.new()) -> Message {
   spec number = if count == 1 or count == -1 { Number.singular } else { Number.plural }
 
   claim gives_text(message, result)
-  claim every change in result.changes { is_one_word_or_count(message, count, change) }
-  claim every change in result.changes { is_as_alone(message, number, vocabulary, change) }
   claim every change in result.changes { spares_placeholders(message, change) }
+  claim if has_no_tag(message) {
+    every change in result.changes {
+      is_one_word_or_count(message, count, change)
+        and is_as_alone(message, number, vocabulary, change)
+    }
+  }
 
-  messages.agree(message, count, vocabulary)
+  markup.agree(message, count, vocabulary)
 }

@@ -202,6 +202,23 @@ pub spec fn is_placeholder(message: [u8], open: Int, close: Int) -> Bool {
     }
 }
 
+// These two bytes are the ends of a tag. That's "<", an optional "/", a letter from A to Z, and
+// everything up to the next ">", with no other "<" between.
+pub spec fn is_tag(message: [u8], open: Int, close: Int) -> Bool {
+  if not (0 <= open < close < message.size) { return false }
+
+  name = if message[open + 1] == '/' { open + 2 } else { open + 1 }
+  message[open] == '<'
+    and message[close] == '>'
+    and name < close
+    and message[name] is 'a'..='z' | 'A'..='Z'
+    and every at in open + 1..close { message[at] is not ('<' | '>') }
+}
+
+pub spec fn has_no_tag(message: Str) -> Bool {
+  every open: Int, close: Int { not is_tag(message, open, close) }
+}
+
 // A change to a noun is the one that the counted phrase gets alone, by the same rule.
 pub spec fn is_as_alone(
   message: Str,

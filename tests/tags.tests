@@ -1,0 +1,73 @@
+// Messages that have HTML tags, with their answers written out.
+import plurals { Change, agree }
+
+test "tags stay around the count or the noun" {
+  expect agree(`<strong>{count} file</strong>`, 3).text == "<strong>3 files</strong>"
+  expect agree(`<b>{count}</b> file was deleted`, 1200).text == "<b>1,200</b> files were deleted"
+  expect agree(`{count} <em>children</em> have replied`, 1).text == "1 <em>child</em> has replied"
+  expect agree(`<a href='/this/file?is=new'>{count} file</a> was deleted`, 3).text
+    == "<a href='/this/file?is=new'>3 files</a> were deleted"
+}
+
+test "the other words agree across tags" {
+  expect agree(`There is <b>only {count}</b> seat left`, 4).text
+    == "There are <b>only 4</b> seats left"
+  expect agree(`Delete this <link>{count} task</link> that <i>is</i> late?`, 2).text
+    == "Delete these <link>2 tasks</link> that <i>are</i> late?"
+}
+
+test "a measure and an uncountable noun are seen through tags" {
+  expect agree(`Took <b>{count}</b> ms`, 1).text == "Took <b>1</b> ms"
+  expect agree(`<b>{count}</b>% complete`, 50).text == "<b>50</b>% complete"
+  expect agree(`$<b>{count}</b> was charged`, 50).text == "$<b>50</b> was charged"
+  expect agree(`{count} <i>advice</i> was given`, 2).text == "2 <i>advice</i> was given"
+}
+
+test "a stop is seen through a tag, and a line break's tag is one" {
+  expect agree(`{count} file<BR/>Your trash is full`, 3).text == "3 files<BR/>Your trash is full"
+  expect agree(`<h2>Trash</h2><p>{count} file was deleted</p>`, 3).text
+    == "<h2>Trash</h2><p>3 files were deleted</p>"
+  expect agree(`<b>Note:</b> {count} file was moved`, 3).text == "<b>Note:</b> 3 files were moved"
+}
+
+test "a message with no count starts after its opening tags" {
+  expect agree("<p>An error has occurred</p>", 3).text == "<p>3 errors have occurred</p>"
+  expect agree("<div>\n <b><p>That is ready", 3).text == "<div>\n <b><p>Those are ready"
+  expect agree("<hr>", 3).text == "<hr>"
+}
+
+test "a count inside a tag is filled in, and has no other effect" {
+  expect agree(`<span title='{count} item'>{count} reply</span> is new`, 2).text
+    == "<span title='2 item'>2 replies</span> are new"
+  expect agree(`<p style='width:{count}%'>An error</p x={count}{count}>`, 1000).text
+    == "<p style='width:1,000%'>1,000 errors</p x=1,0001,000>"
+}
+
+test "an angle bracket that's in no tag is ordinary text" {
+  expect agree(`{count} file is < 5 MB and is > 1 MB`, 2).text
+    == "2 files are < 5 MB and are > 1 MB"
+  expect agree(`<{count} minute left>`, 5).text == "<5 minutes left>"
+  expect agree(`{count} <<b>file>`, 5).text == "5 <<b>files>"
+}
+
+test "a change starts at a byte of the message with its tags" {
+  expect agree(`<b>This</b> {count} <a id={count}>city</a> is`, 2).changes == [
+    Change { at: 3, old_text: "This", new_text: "These", reason: :determiner },
+    Change { at: 12, old_text: `{count}`, new_text: "2", reason: :count },
+    Change { at: 26, old_text: `{count}`, new_text: "2", reason: :count },
+    Change { at: 34, old_text: "city", new_text: "cities", reason: :noun(:suffix("y", "ies")) },
+    Change { at: 43, old_text: "is", new_text: "are", reason: :verb },
+  ]
+}
+
+test "a placeholder is kept, whether it's one with its tags or without them" {
+  for kept in [`<b>{item}</b>`, `{<a id=x>item</a>}`, `{big<br>item}`, `<a id={>item}`] {
+    expect agree(`{count} ` + "{kept} was sold", 3).text == "3 {kept} were sold"
+  }
+
+  expect agree(`{<b>count</b>} file was sold`, 3).text == `{<b>count</b>} files were sold`
+}
+
+test "a phrase has no tags" {
+  expect plurals.plural("<em>file</em>").text == "<em>file</ems>"
+}
