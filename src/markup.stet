@@ -1,8 +1,9 @@
 // Finishes a message that may have tags, by making the changes that its view gets.
 import ./changes { Change }
 import ./messages { Message }
+import ./pieces
 import ./placeholders
-import ./tags { Run }
+import ./tags
 import ./tokens { placeholder }
 import ./vocabulary { Vocabulary }
 
@@ -15,22 +16,21 @@ pub fn agree(message: Str, count: Int, vocabulary: Vocabulary) -> Message {
   for whole in messages.agree(view.text, count, vocabulary).changes {
     // The counts are looked for in the message itself, since a tag may hide one or split one.
     if whole.old_text == placeholder { continue }
-    change = place(whole, view.runs) else continue
+    placed = pieces.place(whole, view.runs)
 
     // A placeholder such as "{a<br>b}" isn't one in the view.
-    if in_placeholder[change.at..change.at + change.old_text.size].has(true) { continue }
-    to_words.push(change)
+    if placed.any(piece => is_marked(piece, in_placeholder)) { continue }
+    to_words += placed
   }
 
   made = with_counts(message, to_words, count)
   Message { text: changes.apply(message, made), changes: made }
 }
 
-// Moves a change from the view to the message, unless a tag splits its word.
-fn place(whole: Change, runs: [Run]) -> Change? {
-  run = try runs.get(runs.partition_point(before => before.seen_end() <= whole.at))
-  if whole.at + whole.old_text.size > run.seen_end() { return none }
-  Change { ..whole, at: run.start + whole.at - run.seen_at }
+fn is_marked(change: Change, marks: [Bool]) -> Bool {
+  require change.at + change.old_text.size <= marks.size
+
+  marks[change.at..change.at + change.old_text.size].has(true)
 }
 
 // Adds a change for each "{count}", and keeps them all in order.

@@ -1,5 +1,5 @@
 // Messages that have HTML tags, with their answers written out.
-import plurals { Change, agree }
+import plurals { Change, Vocabulary, agree }
 
 test "tags stay around the count or the noun" {
   expect agree(`<strong>{count} file</strong>`, 3).text == "<strong>3 files</strong>"
@@ -66,6 +66,48 @@ test "a placeholder is kept, whether it's one with its tags or without them" {
   }
 
   expect agree(`{<b>count</b>} file was sold`, 3).text == `{<b>count</b>} files were sold`
+}
+
+test "a word changes around the tags inside it" {
+  for (one, many) in [
+    ("<b>f</b>ile", "<b>f</b>iles"),
+    ("<b>bu</b>s", "<b>bu</b>ses"),
+    ("cit<b>y</b>", "cit<b>ies</b>"),
+    ("m<b>a</b><i>n</i>", "m<b>e</b><i>n</i>"),
+    ("<b>passer</b>by", "<b>passers</b>by"),
+    ("Search<wbr>In<wbr>dex", "Search<wbr>In<wbr>dices"),
+    ("box <b>i</b>s", "boxes <b>a</b>re"),
+    ("box is<b>n’t</b>", "boxes are<b>n’t</b>"),
+  ] {
+    expect agree(`{count} ` + one, 3).text == "3 {many}"
+    expect agree(`{count} ` + many, 1).text == "1 {one}"
+  }
+}
+
+test "tags stay when the letters between them go" {
+  expect agree(`{count} file<b>s</b>`, 1).text == "1 file<b></b>"
+  expect agree(`{count} <b>childr</b>e<i>n</i>`, 1).text == "1 <b>child</b><i></i>"
+}
+
+test "each part of a split word that differs has its own change" {
+  expect agree("<b>A</b>n <b>m</b>an <b>i</b>s", 1200).changes == [
+    Change { at: 3, old_text: "A", new_text: "1,200", reason: :count },
+    Change { at: 8, old_text: "n", new_text: "", reason: :count },
+    Change { at: 18, old_text: "an", new_text: "en", reason: :noun(plurals.plural("man").rule) },
+    Change { at: 24, old_text: "i", new_text: "a", reason: :verb },
+    Change { at: 29, old_text: "s", new_text: "re", reason: :verb },
+  ]
+}
+
+test "a tag never lands inside a character" {
+  var vocabulary = Vocabulary.new()
+  vocabulary.add("neko", "猫たち")
+  expect agree(`{count} n<b>ek</b>o`, 3, vocabulary).text == "3 <b>猫</b>たち"
+}
+
+test "a placeholder keeps all of a split word or none of it" {
+  expect agree(`{count} box i<a id={url}>s`, 3).text == `3 boxes a<a id={url}>re`
+  expect agree(`{count} box i<a id={>s}`, 3).text == `3 boxes i<a id={>s}`
 }
 
 test "a phrase has no tags" {
