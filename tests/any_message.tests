@@ -1,6 +1,7 @@
 // Rules that have to hold of any message, and a slow model of the rest. The model reads a list of
 // pieces and not a text, and shares nothing with the package but `for_count`.
 import plurals { Vocabulary, agree, for_count }
+import unicode
 
 fn expect_sound(message: Str, count: Int, vocabulary: Vocabulary) {
   answer = agree(message, count, vocabulary)
@@ -11,9 +12,7 @@ fn expect_sound(message: Str, count: Int, vocabulary: Vocabulary) {
     end = change.at + change.old_text.size
     expect end <= next and message[change.at..end] == change.old_text
     expect change.old_text != change.new_text
-    if change.old_text != `{count}` {
-      expect not change.old_text.char_list().any(c => c.is_space() or c is '-' | '(' | '{' | ',')
-    }
+    expect change.old_text == `{count}` or is_in_one_word(change.old_text)
 
     text = text[..change.at] + change.new_text + text[end..]
     next = change.at
@@ -24,7 +23,17 @@ fn expect_sound(message: Str, count: Int, vocabulary: Vocabulary) {
   filled = answer.changes.filter(change => change.old_text == `{count}`)
   expect filled.size == message.count(`{count}`)
   expect filled.all(change => change.new_text == count.with_commas() and change.reason is :count)
-  expect answer.changes.count(change => change.reason is :noun(_)) <= 1
+
+  // Only one noun changes, and it takes several changes only if a tag splits it.
+  nouns = answer.changes.filter(change => change.reason is :noun(_))
+  for at in 1..nouns.size {
+    (seen, tags) = without_tags(message[nouns[at - 1].at..nouns[at].at])
+    expect not tags.is_empty() and is_in_one_word(seen)
+  }
+}
+
+fn is_in_one_word(text: Str) -> Bool {
+  not text.char_list().any(c => c.is_space() or c is '-' | '(' | '{' | ',' | '<' | '>')
 }
 
 test "any text and any count get a sound answer" (start: Text, end: Text, count: Int) {
@@ -299,4 +308,95 @@ test "long messages have no limit" {
   ending = " and is".repeat(10_000) + ` {count}`.repeat(10_000)
   expect agree(`{count} ` + "{filler}box is{ending}", 2).text
     == "2 {filler}boxes are{ending.replace("is", "are").replace(`{count}`, "2")}"
+}
+
+// A slow model of tags. It returns the text that a reader sees, and the tags that were taken out.
+fn without_tags(message: Str) -> (Text, List<Text>) {
+  var seen = "", tags = List<Text>()
+  for at, part in message.split('<').list() {
+    (inside, after) = part.cut('>')
+    name = inside.trim_prefix("/").lower_ascii()
+    if at > 0 and name.get(0) is some('a'..='z') and after is some(rest) {
+      tags.push("<{inside}>")
+      is_break = "br p div li td h1 h2 h3 h4 h5 h6".words().any(listed => has_name(name, listed))
+      if is_break and not seen.is_blank() { seen += "\n" }
+      seen += rest
+    } else {
+      seen += if at > 0 { "<{part}" } else { "{part}" }
+    }
+  }
+
+  (seen, tags)
+}
+
+fn has_name(inside: Str, name: Str) -> Bool {
+  rest = inside.strip_prefix(name) else return false
+  not (rest.char_list().first() is some(c) and (unicode.is_letter(c) or unicode.is_digit(c)))
+}
+
+fn expect_tags_kept(message: Str, count: Int) {
+  filled = without_tags(message).1.map(tag => tag.replace(`{count}`, count.with_commas()))
+  expect (message, without_tags(agree(message, count).text).1) == (message, filled)
+  expect_sound(message, count, Vocabulary.new())
+}
+
+// Another sign stands for each "<" that's left, or "<<b>i>" would gain a tag by losing one.
+fn as_plain_text(message: Str) -> Text { without_tags(message).0.replace("<", "≤") }
+
+fn expect_as_without_tags(message: Str) {
+  for count in [1, 2000] {
+    expect_tags_kept(message, count)
+    expect (message, as_plain_text(agree(message, count).text))
+      == (message, agree(as_plain_text(message), count).text)
+  }
+}
+
+table Markup | text: Str {
+  bold       | "<b>"
+  end_bold   | "</b>"
+  link       | `<a title='This {count} box, (is' href={url}>`
+  line_break | "<BR/>"
+  paragraph  | "</p>"
+  less       | "<"
+  greater    | ">"
+}
+
+// Puts each piece of markup before one of the parts, or after the last.
+fn with_markup(take parts: List<Text>, markup: [(u8, Markup)]) -> Text {
+  for (at, item) in markup { parts.insert(Int(at) % (parts.size + 1), item.text) }
+  parts.join("")
+}
+
+test "any message with tags changes as it does without them" (
+  pieces: List<Piece>,
+  markup: List<(u8, Markup)>,
+) {
+  // A tag may go anywhere but inside a "{count}".
+  letters = spelled(pieces).replace(`{count}`, "#").char_list()
+  parts = letters.map(c => "{c}".replace("#", `{count}`))
+  for opening in ["", `{count} `] { expect_as_without_tags(opening + with_markup(parts, markup)) }
+}
+
+test "any two tags, put anywhere in a message, leave it to change as it does without them" {
+  frame = each("This # mouse is", "An axis hasn’t", "There are # PassersBy", " $# was", "# kg is")
+  parts = frame.char_list().map(c => "{c}".replace("#", `{count}`))
+  for first in 0..=parts.size {
+    for second in 0..=parts.size + 1 {
+      for item in Markup.all {
+        expect_as_without_tags(with_markup(parts, [(u8(first), :bold), (u8(second), item)]))
+      }
+    }
+  }
+}
+
+test "any mix of awkward words keeps its tags" (parts: List<Scrap>, markup: List<(u8, Markup)>) {
+  message = with_markup(parts.map(part => scraps[part]), markup)
+  for count in [1, -1, 1000] { expect_tags_kept(message, count) }
+}
+
+test "there's no limit on tags" {
+  (word, ending) = ("<b>a</b>".repeat(10_000), ` and <a id={count}>is`.repeat(10_000))
+  unclosed = " <a".repeat(10_000)
+  expect agree(`{count} ` + "{word}x is{ending}{unclosed}", 2).text
+    == "2 {word}xes are{ending.replace("is", "are").replace(`{count}`, "2")}{unclosed}"
 }
