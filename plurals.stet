@@ -15,10 +15,11 @@ import ./src/messages
 import ./src/nouns
 import ./src/phrases { inflect }
 import ./src/promises {
-  changes_only_head, comes_from_its_rule, follows_precedence, gives_text, has_no_tag,
-  has_one_word_as_head, is_as_alone, is_one_word_or_count, keeps_capitals, keeps_uncountable,
-  offers_all, spares_placeholders,
+  changes_only_head, comes_from_its_rule, comes_from_view, fills_count, follows_precedence,
+  gives_text, has_no_tag, has_one_word_as_head, is_as_alone, is_one_word_or_count, keeps_capitals,
+  keeps_uncountable, offers_all, spares_placeholders, spares_tags,
 }
+import ./src/tags
 import ./src/vocabulary as entries
 
 pub type Inflection = phrases.Inflection
@@ -87,13 +88,21 @@ pub fn for_count(phrase: Str, count: Int, vocabulary: Vocabulary = Vocabulary.ne
 // It's read as it would be without its HTML tags, which stay where they are.
 pub fn agree(message: Str, count: Int, vocabulary: Vocabulary = Vocabulary.new()) -> Message {
   spec number = if count == 1 or count == -1 { Number.singular } else { Number.plural }
+  spec view = tags.view(message)
+  spec to_view = messages.agree(view.text, count, vocabulary).changes
 
   claim gives_text(message, result)
   claim every change in result.changes { spares_placeholders(message, change) }
+  claim every change in result.changes { spares_tags(message, count, change) }
+
+  // The changes are those that the message gets without its tags.
+  claim every change in to_view { is_one_word_or_count(view.text, count, change) }
+  claim every change in to_view { is_as_alone(view.text, number, vocabulary, change) }
   claim if has_no_tag(message) {
+    view.text == message and result.changes == to_view
+  } else {
     every change in result.changes {
-      is_one_word_or_count(message, count, change)
-        and is_as_alone(message, number, vocabulary, change)
+      fills_count(count, change) or comes_from_view(view.runs, to_view, change)
     }
   }
 

@@ -3,20 +3,42 @@ import ./changes { Change }
 import ./messages { Message }
 import ./pieces
 import ./placeholders
+import ./promises {
+  comes_from_view, fills_count, gives_text, has_no_tag, spares_placeholders, spares_tags,
+}
 import ./tags
 import ./tokens { placeholder }
 import ./vocabulary { Vocabulary }
 
 pub fn agree(message: Str, count: Int, vocabulary: Vocabulary) -> Message {
+  spec seen = tags.view(message)
+
+  claim gives_text(message, result)
+  claim every change in result.changes { spares_placeholders(message, change) }
+  claim every change in result.changes { spares_tags(message, count, change) }
+  claim if has_no_tag(message) {
+    result == messages.agree(message, count, vocabulary)
+  } else {
+    every change in result.changes {
+      fills_count(count, change)
+        or comes_from_view(seen.runs, messages.agree(seen.text, count, vocabulary).changes, change)
+    }
+  }
+
   if not tags.has_any(message) { return messages.agree(message, count, vocabulary) }
 
   view = tags.view(message)
   in_placeholder = placeholders.mark(message)
+  to_view = messages.agree(view.text, count, vocabulary).changes
   var to_words = List<Change>()
-  for whole in messages.agree(view.text, count, vocabulary).changes {
+  for at, whole in to_view {
+    invariant changes.fit(message, to_words)
+    invariant every change in to_words { spares_placeholders(message, change) }
+    invariant every change in to_words { comes_from_view(view.runs, to_view[..at], change) }
+
     // The counts are looked for in the message itself, since a tag may hide one or split one.
     if whole.old_text == placeholder { continue }
-    placed = pieces.place(whole, view.runs)
+    placed = pieces.place(whole, message, view)
 
     // A placeholder such as "{a<br>b}" isn't one in the view.
     if placed.any(piece => is_marked(piece, in_placeholder)) { continue }
@@ -35,6 +57,10 @@ fn is_marked(change: Change, marks: [Bool]) -> Bool {
 
 // Adds a change for each "{count}", and keeps them all in order.
 fn with_counts(message: Str, to_words: [Change], count: Int) -> List<Change> {
+  proved require changes.fit(message, to_words)
+  claim changes.fit(message, result)
+  claim every change in result { fills_count(count, change) or to_words.has(change) }
+
   var made = List<Change>(), done = 0
   for change in to_words {
     made += counts_between(message, done, change.at, count)
@@ -46,6 +72,12 @@ fn with_counts(message: Str, to_words: [Change], count: Int) -> List<Change> {
 }
 
 fn counts_between(message: Str, start: Size, end: Size, count: Int) -> List<Change> {
+  require start <= end <= message.size
+  claim changes.fit(message, result)
+  claim every change in result {
+    fills_count(count, change) and start <= change.at and change.end() <= end
+  }
+
   var made = List<Change>(), done: Int = start
   while message.bytes[done..end].find_bytes(placeholder) is some(offset) {
     decreases end - done

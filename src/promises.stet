@@ -7,6 +7,7 @@ import ./lexicon { Number }
 import ./messages { Message }
 import ./nouns
 import ./phrases { Inflection, inflect }
+import ./tags { Run }
 import ./vocabulary { Vocabulary }
 import ./words { Word, has_word, is_unbroken }
 
@@ -217,6 +218,37 @@ pub spec fn is_tag(message: [u8], open: Int, close: Int) -> Bool {
 
 pub spec fn has_no_tag(message: Str) -> Bool {
   every open: Int, close: Int { not is_tag(message, open, close) }
+}
+
+// The change touches no byte of any tag, unless it fills in a "{count}".
+pub spec fn spares_tags(message: Str, count: Int, change: Change) -> Bool {
+  fills_count(count, change) or tags.is_outside(message, change.at, change.end())
+}
+
+pub spec fn fills_count(count: Int, change: Change) -> Bool {
+  change.old_text == "\{count}"
+    and change.new_text == count.with_commas()
+    and change.reason is :count
+}
+
+// The change makes a difference, and is all or part of one of those that the message's view gets.
+pub spec fn comes_from_view(runs: [Run], to_view: [Change], change: Change) -> Bool {
+  change.new_text != change.old_text and any whole in to_view {
+    any run in runs { is_piece_of(whole, run, change) }
+  }
+}
+
+// The piece changes just those bytes of `whole` that are in the run, and for the same reason. If
+// that's all of them, it has the same new text.
+pub spec fn is_piece_of(whole: Change, run: Run, piece: Change) -> Bool {
+  (from, to) = (max(whole.at, run.seen_at), min(whole.end(), run.seen_end()))
+  from < to
+    and piece.at - run.start == from - run.seen_at
+    and piece.old_text.size == to - from
+    and piece.reason == whole.reason
+    and if piece.old_text.size == whole.old_text.size {
+      piece.old_text == whole.old_text and piece.new_text == whole.new_text
+    }
 }
 
 // A change to a noun is the one that the counted phrase gets alone, by the same rule.

@@ -1,5 +1,6 @@
 // Finds a message's tags, and the text that its reader sees between them.
 import unicode
+import ./promises { has_no_tag, is_tag }
 import ./words { split_run, word_set }
 
 const angle_brackets = ascii_set("<>")
@@ -15,12 +16,50 @@ pub data Run { start: Size, end: Size, seen_at: Size }
 
 pub fn Run.seen_end(self) -> Int { @seen_at + @end - @start }
 
-pub fn has_any(message: Str) -> Bool { next_tag(message, 0) is not none }
+// The run is the same whole characters in the message and in its view's text.
+pub spec fn Run.is_in(self, message: Str, seen: Str) -> Bool {
+  @start <= @end
+    and message.is_boundary(@start)
+    and message.is_boundary(@end)
+    and seen.is_boundary(@seen_at)
+    and seen.is_boundary(@seen_end())
+    and message[@start..@end] == seen[@seen_at..@seen_end()]
+}
+
+// No byte in `start..end` is in a tag.
+pub spec fn is_outside(message: Str, start: Int, end: Int) -> Bool {
+  every open: Int, close: Int {
+    if is_tag(message, open, close) { end <= open or close < start }
+  }
+}
+
+// The runs are outside the message's tags, and are in order in both texts.
+pub spec fn are_runs(message: Str, seen: Str, runs: [Run]) -> Bool {
+  (every run in runs {
+    run.is_in(message, seen) and is_outside(message, run.start, run.end)
+  })
+    and every at, run in runs {
+      every before in 0..at {
+        runs[before].end <= run.start and runs[before].seen_end() <= run.seen_at
+      }
+    }
+}
+
+pub fn has_any(message: Str) -> Bool {
+  claim result == not has_no_tag(message)
+
+  next_tag(message, 0) is not none
+}
 
 pub fn view(message: Str) -> View {
+  claim are_runs(message, result.text, result.runs)
+  claim if has_no_tag(message) { result.text == message }
+
   var text = "", runs = List<Run>(), done = 0
   while next_tag(message, done) is some((open, close)) {
     decreases message.size - done
+    invariant message.is_boundary(done) and is_outside(message, done, done) and text.size <= done
+    invariant are_runs(message, text, runs) and every run in runs { run.end <= done }
 
     runs.push(Run { start: done, end: open, seen_at: text.size })
     text += message[done..open]
@@ -36,6 +75,13 @@ pub fn view(message: Str) -> View {
 
 // Returns the places of the "<" and the ">" of the first tag that starts at `from` or later.
 fn next_tag(message: [u8], from: Size) -> (Size, Size)? {
+  claim if result is some((open, close)) { from <= open and is_tag(message, open, close) }
+  claim every open: Int, close: Int {
+    if from <= open and is_tag(message, open, close) {
+      result is some((first, _)) and first <= open
+    }
+  }
+
   for open in from..message.size {
     if message[open] != '<' { continue }
     name = if message.get(open + 1) == '/' { open + 2 } else { open + 1 }
