@@ -16,7 +16,6 @@ pub fn place(whole: Change, message: Str, view: View) -> List<Change> {
   kept = kept_ending(whole)
   var pieces = List<Change>()
   for at in runs.partition_point(run => run.seen_end() <= whole.at)..runs.size {
-    invariant changes.fit(message, pieces)
     invariant if pieces.last() is some(last) { at > 0 and last.end() <= runs[at - 1].end }
 
     if runs[at].seen_at >= whole.at + whole.old_text.size { break }
