@@ -40,3 +40,57 @@ test "an address is found in the message without its tags" {
     == "3 <b>minh</b>@example.com are new"
   expect agree(`{count} file<br>/var/log`, 3).text == "3 files<br>/var/log"
 }
+
+// There's a word for each kind of change that a message makes.
+const parts: List<Text> = ["is", "DO", "hasn't", "can", "this", "An", "box", "mice", "é", "7"]
+
+type Part = Int where 0 <= it < 10
+
+expect parts.size == 10
+
+table Joint  | text: Str {
+  slash      | "/"
+  at_sign    | "@"
+  underscore | "_"
+  query      | "?"
+  equals     | "="
+  scheme     | "://"
+  dash       | "—"
+}
+
+data Address { first: Part, second: Part, rest: List<(Joint, Part)>, is_mail: Bool }
+
+fn Address.text(self) -> Text {
+  (first, second) = (parts[@first], parts[@second])
+  rest = @rest.map(((joint, part)) => joint.text + parts[part]).join("")
+  if @is_mail { "{first}@{second}{rest}" } else { "{first}/{second}{rest}/" }
+}
+
+test "any address comes back as it was written, wherever it is" (address: Address) {
+  text = address.text()
+  for frame in ["This # box that is full was moved", "There is # box", "An error has occurred"] {
+    for at in 0..=frame.words().count() {
+      var pieces = frame.words().map(word => word.replace("#", `{count}`))
+      pieces.insert(at, text)
+      for count in [1, 3] {
+        expect agree(pieces.join(" "), count).text.split(' ').get(at) == text
+      }
+    }
+  }
+}
+
+test "no address takes the place of the message's verb" (address: Address) {
+  text = address.text()
+  expect agree(`{count} file at ` + "{text} was lost", 3).text == "3 files at {text} were lost"
+  expect agree(`{count} files at ` + "{text} were lost", 1).text == "1 file at {text} was lost"
+}
+
+test "no part of a name takes the place of the message's verb" (first: Part, rest: List<Part>) {
+  for last in parts {
+    name = (([first] + rest).map(part => parts[part]) + [last]).join("_")
+    expect agree(`{count} file with ` + "{name} was lost", 3).text
+      == "3 files with {name} were lost"
+    expect agree(`{count} files with ` + "{name} were lost", 1).text
+      == "1 file with {name} was lost"
+  }
+}

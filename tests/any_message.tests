@@ -133,6 +133,8 @@ table Piece | one: Str   | many: Str {
   new       | "new"      | "new"
   selected  | "selected" | "selected"
   now       | "now"      | "now"
+  address   | "/was/"    | "/was/"
+  snake     | "is_box"   | "is_box"
   comma     | ","        | ","
   open      | "("        | "("
   close     | ")"        | ")"
@@ -216,7 +218,8 @@ fn model(pieces: [Piece], count: Int) -> Text {
     is_particle = pieces[head] is :inside
       and phrase[..index].last_where(piece => piece.is_word()) is some(:selected)
     is_description = pieces[head] is :selected or is_adverb or is_particle
-    if pieces[head] is not (:count | :more | :new | :this | :that) and not is_description {
+    if pieces[head] is not (:count | :address | :more | :new | :this | :that)
+        and not is_description {
       out[head] = alone.text.split(' ').list()[index]
     }
 
