@@ -1,8 +1,7 @@
 # Notes
 
 ## Open questions
-- **Should a "{count}" with a tag inside it be filled in?** It isn't, though it would be without its tags, since "{<b>count</b>}" is another placeholder, which rule 12 keeps. The other words still agree with it.
-- **Should an entry for "new" or "more" make it change in a message?** It doesn't. "More" never has, and "new" is to be just like it.
+None.
 
 ## Rules that must always hold
 1. My own entry beats a built-in exception, which beats the longest matching suffix rule.
@@ -20,6 +19,7 @@
 13. Every tag in my message comes back exactly as I wrote it, apart from a "{count}" in it.
 14. The same words change, to the same forms, as in my message without its tags, where a tag such as "<br>" is a line break. Rules 8 and 12 come first.
 15. The rules for tags make no difference to a phrase, or to a message with no tag.
+16. Every address in my message comes back exactly as I wrote it, apart from a "{count}" in it.
 
 ## Other rules that a user would notice
 - A phrase that already has the wanted number comes back unchanged, so an unlisted singular that looks plural, such as "Jones", needs an entry.
@@ -63,4 +63,7 @@
 - Tags are found once, in the message as I wrote it. So "<<b>i>" has one tag, and its "<i>" is ordinary text.
 - A placeholder is kept whether it's one with its tags, as "{a<br>b}" is, or without them.
 - A tag inside a word that changes stays in front of an ending that's kept, as in "<b>passers</b>by". Any other keeps its distance from the word's start, as far as the new form allows, as in "<b>a</b>re".
+- The other words still agree with a "{count}" that has a tag inside it, though it isn't filled in.
+- An entry for "new" or "more" doesn't make it change in a message.
+- Several underscores join two words as one does, and so do those beside curly braces. So "user__is" and "is_{role}" have no verb.
 - A count that replaces an "an" with a tag inside it goes where the "a" was, and a second change drops the "n".

@@ -53,7 +53,8 @@ pub fn agree(message: Str, count: Int, vocabulary: Vocabulary) -> Message {
     invariant every change in made { is_as_alone(message, wanted, vocabulary, change) }
 
     token = outline.tokens[at]
-    if not token.is_count and in_placeholder[token.start..token.end].has(true) { continue }
+    is_kept = token.is_in_address or in_placeholder[token.start..token.end].has(true)
+    if is_kept and not token.is_count { continue }
     change = outline.change_at(message, at, head, count) else continue
     proof placeholders.are_spared(message, in_placeholder, token, change)
     if change.new_text != change.old_text { made.push(change) }

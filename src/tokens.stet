@@ -1,4 +1,5 @@
 // Splits a message into its words and its "{count}"s, and marks the verbs.
+import ./addresses
 import ./heads
 import ./lexicon { Pair }
 import ./vocabulary { Vocabulary }
@@ -18,6 +19,7 @@ pub data Token {
   gap: Text,
   // How many brackets are open around it.
   depth: Size,
+  is_in_address: Bool,
   // Whether a hyphen joins it to a token on either side.
   is_hyphenated: Bool = false,
   // Whether it's straight after a preposition that isn't part of a noun.
@@ -55,6 +57,7 @@ pub fn split(message: Str, vocabulary: Vocabulary) -> List<Token> {
   claim are_in(message, result) and stand_for(result, words.split(message), message)
 
   all_words = words.split(message)
+  in_address = addresses.mark(message)
   var tokens = List<Token>(), done = 0, depth = 0
   for at, word in all_words {
     invariant tokens.size == at
@@ -71,7 +74,8 @@ pub fn split(message: Str, vocabulary: Vocabulary) -> List<Token> {
     (start, end) = if is_count { (word.start - 1, word.end + 1) } else { (word.start, word.end) }
     gap = message[done..start]
     depth = words.depth_after(gap, depth)
-    tokens.push(Token { start, end, key: word.key, is_count, gap, depth })
+    is_in_address = in_address[start..end].has(true)
+    tokens.push(Token { start, end, key: word.key, is_count, gap, depth, is_in_address })
     done = end
   }
 
@@ -111,9 +115,17 @@ fn is_lone_preposition(tokens: [Token], at: Size) -> Bool {
 fn may_be_verb(tokens: [Token], at: Size) -> Bool {
   require at < tokens.size
 
-  if tokens[at].is_hyphenated or tokens[at].is_count { return false }
+  if tokens[at].is_hyphenated or tokens[at].is_count or tokens[at].is_in_address { return false }
+  if at > 0 and is_underscore(tokens[at].gap) { return false }
+  if tokens.get(at + 1) is some(next) and is_underscore(next.gap) { return false }
   before = straight_before(tokens, at) else return true
   before.verb is none and before.whole_word() is not ("to" | "not")
+}
+
+// Returns true for the gaps of "is_admin", "user__is" and "is_{role}".
+fn is_underscore(gap: Str) -> Bool {
+  joint = gap.trim_start_chars("}").trim_end_chars("\{")
+  not joint.is_empty() and joint.bytes.all(byte => byte == '_')
 }
 
 // Returns the token before the one at `at`, unless a stop or a bracket comes between them.

@@ -19,7 +19,7 @@ test "a head in an address is unchanged, and a count in one is filled in" {
 }
 
 test "a word that an underscore joins to another isn't a verb" {
-  for name in ["is_admin", "admin_is", "_is_admin_", "user__is__admin", `is_{role}`, `{role}_is`] {
+  for name in ["is_admin", "admin_is", "_is_admin_", "role__is__admin", `is_{role}`, `{role}_is`] {
     expect agree(`{count} user with ` + "{name} was found", 3).text
       == "3 users with {name} were found"
   }

@@ -1,0 +1,53 @@
+// Finds a message's addresses, such as "minh@example.com" and "/var/log".
+import unicode
+
+// Says for each byte of the message whether it's in an address.
+pub fn mark(message: [u8]) -> List<Bool> {
+  claim result.size == message.size
+
+  var marks = List.filled(message.size, false), start = 0
+  while start < message.size {
+    decreases message.size - start
+
+    end = end_of_run(message, start)
+    if is_address(message, start, end) { marks[start..end].fill(true) }
+    start = end + 1
+  }
+
+  marks
+}
+
+// Returns where the next white space starts, or else the message's size.
+fn end_of_run(message: [u8], start: Size) -> Size {
+  require start <= message.size
+  claim start <= result <= message.size
+
+  for at in start..message.size {
+    if message.decode_char(at) is some((c, _)) and c.is_space() { return at }
+  }
+
+  message.size
+}
+
+// Returns true if a run has two slashes, or an "@" between letters or digits.
+fn is_address(message: [u8], start: Size, end: Size) -> Bool {
+  require start <= end <= message.size
+
+  var has_slash = false
+  for at in start..end {
+    if message[at] == '/' {
+      if has_slash { return true }
+      has_slash = true
+    }
+
+    (c, size) = message.decode_char(at) else continue
+    if message.get(at + size) != '@' or not is_letter_or_digit(c) { continue }
+    if message.decode_char(at + size + 1) is some((next, _)) and is_letter_or_digit(next) {
+      return true
+    }
+  }
+
+  false
+}
+
+fn is_letter_or_digit(c: Char) -> Bool { unicode.is_letter(c) or unicode.is_digit(c) }
