@@ -21,13 +21,13 @@ test "each changing verb reaches both numbers, with its own capitals and apostro
 test "each other verb never changes" {
   listing = """
     can cannot can't can’t could couldn't couldn’t did didn't didn’t had may must should will won't
-    WON’T Would
+    WON’T Would wouldn't shouldn’t hadn't Might SHALL
     """
 
   for word in listing.words() { expect both_forms(word) == "{word}/{word}" }
 }
 
-expect both_forms(each("needs", "be", "isnt", "shouldn't")) == ""
+expect both_forms(each("needs", "be", "isnt", "mustn't")) == ""
 
 test "the latest pair that has a word wins, whichever side it's on" {
   verbs = Verbs.of(parse_pairs("needs/need need/needen is/be"))

@@ -133,6 +133,12 @@ table Piece | one: Str   | many: Str {
   new       | "new"      | "new"
   selected  | "selected" | "selected"
   now       | "now"      | "now"
+  of        | "of"       | "of"
+  you       | "you"      | "you"
+  thank     | "thank"    | "thank"
+  because   | "because"  | "because"
+  later     | "later"    | "later"
+  ahead     | "ahead"    | "ahead"
   address   | "/was/"    | "/was/"
   snake     | "is_box"   | "is_box"
   comma     | ","        | ","
@@ -164,13 +170,28 @@ fn is_verb(pieces: [Piece], at: Int) -> Bool {
 fn follows_preposition(pieces: [Piece], at: Int) -> Bool {
   pieces.get(at) is some(piece)
     and piece.is_word()
-    and pieces[..at] is [.., :to | :inside]
+    and pieces[..at] is [.., :to | :inside | :of]
     and pieces[..at] is not [.., :check, :inside]
 }
 
 fn is_relative(pieces: [Piece], at: Int) -> Bool {
   if follows_preposition(pieces, at) { return false }
   pieces.get(at) is some(:who) or pieces.get(at) is some(:that) and at > 0
+}
+
+// Returns true if the phrase that starts at `start` has a word before `at`, and no brackets of its
+// own hide that place.
+fn may_end_phrase(pieces: [Piece], start: Int, at: Int) -> Bool {
+  start <= at
+    and pieces[start..at].any(piece => piece.is_word())
+    and depth_after(pieces[..at]) == depth_after(pieces[..start])
+}
+
+fn is_pronoun(pieces: [Piece], start: Int, at: Int) -> Bool {
+  pieces.get(at) is some(:you)
+    and may_end_phrase(pieces, start, at)
+    and not follows_preposition(pieces, at)
+    and pieces[at - 1] is not :thank
 }
 
 // The message has to start with a word.
@@ -183,7 +204,8 @@ fn model(pieces: [Piece], count: Int) -> Text {
   var seen = List<Int>(), stop = pieces.size
   for at in start..pieces.size {
     if depth_after(pieces[..at]) > level { continue }
-    if pieces[at] is :comma or pieces[at] is :close and level > 0 {
+    is_because = pieces[at] is :because and may_end_phrase(pieces, start, at)
+    if pieces[at] is :comma or pieces[at] is :close and level > 0 or is_because {
       stop = at
       break
     }
@@ -191,11 +213,19 @@ fn model(pieces: [Piece], count: Int) -> Text {
     seen.push(at)
   }
 
-  var end = stop
-  if seen.first_where(at => is_verb(pieces, at) or is_relative(pieces, at)) is some(at) { end = at }
+  ender = seen.first_where(at => {
+    is_verb(pieces, at)
+      or is_relative(pieces, at)
+      or is_pronoun(pieces, start, at)
+      or pieces[at..] is [:ahead, :of, ..] and may_end_phrase(pieces, start, at)
+  })
+
+  var end = ender else stop
   if follows_preposition(pieces, end) { end += 1 }
-  while end > start and (pieces[end - 1] is :only | :now | :but or not pieces[end - 1].is_word()) {
-    if follows_preposition(pieces, end - 1) { break }
+  while end > start and not follows_preposition(pieces, end - 1) {
+    last = pieces[end - 1]
+    is_later = last is :later | :ahead and may_end_phrase(pieces, start, end - 1)
+    if last.is_word() and last is not (:only | :now | :but) and not is_later { break }
     end -= 1
   }
 
@@ -207,7 +237,7 @@ fn model(pieces: [Piece], count: Int) -> Text {
   var agreeing = List<Int>()
   phrase = pieces[start..end]
   if phrase.first_where(piece => piece.is_word()) is some(opening)
-      and opening is not (:to | :inside) {
+      and opening is not (:to | :inside | :of) {
     alone = for_count(spelled(phrase), count)
     if alone.rule is :uncountable { return out.map(word => word + " ").join("") }
 
@@ -233,7 +263,12 @@ fn model(pieces: [Piece], count: Int) -> Text {
   leading = pieces[(pieces[..start].find_last_where(piece => piece is :comma) else 0)..start]
   is_subject =
     leading.all(piece => piece is :count | :only | :article | :this | :that or not piece.is_word())
-  main = seen.first_where(at => is_verb(pieces, at) and not is_relative(pieces, at - 1))
+  main = seen.first_where(at => {
+    is_pronouns =
+      is_pronoun(pieces, start, at - 1) and (ender == at - 1 or pieces[at - 2] is :that | :who)
+    is_verb(pieces, at) and not is_relative(pieces, at - 1) and not is_pronouns
+  })
+
   if is_subject and main is some(first) {
     agreeing.push(first)
     agreeing += seen.filter(at => at > first and is_verb(pieces, at) and pieces[at - 1] is :but)

@@ -66,3 +66,61 @@ test "wouldn't and might are verbs that never change" {
   expect_pair("# file wouldn't open", "# files wouldn't open")
   expect_pair("# file might have moved", "# files might have moved")
 }
+
+// The words are written out, so that one that's lost from a list fails a test.
+const stops: List<Text> = ["because", "if", "unless", "when", "while"]
+const closers: List<Text> = ["later", "earlier", "ahead", "behind", "ahead of main"]
+const verbs: List<Text> = ["wouldn't", "shouldn’t", "hadn't", "might", "shall"]
+
+const pronouns = ["you", "he", "she", "we", "they"].flat_map(
+  word => ["", "'ve", "’re", "'ll", "'d", "'s"].map(ending => "{word}{ending}")
+)
+
+const enders = stops + closers + verbs + pronouns
+
+test "no word past the noun alters the phrase before it" {
+  phrase = each("job", "job failed", "Attorney General", "user signed in", "file in that folder")
+  many = plurals.plural(phrase).text
+  for word in enders {
+    for between in [" ", " and ", " now ", " (old) "] {
+      for ending in ["{between}{word}", "{between}{word.upper_ascii()}."] {
+        expect_pair("# {phrase}{ending}", "# {many}{ending}")
+        expect_pair("This {phrase}{ending}", "These {many}{ending}")
+      }
+    }
+  }
+}
+
+test "no verb past a stop agrees, and nor does a pronoun's" {
+  for stop in stops {
+    expect_pair("# box {stop} it was and is", "# boxes {stop} it was and is")
+  }
+
+  for pronoun in pronouns {
+    for before in ["", "that ", "which ", "who "] {
+      for verb in ["has", "have", "can"] {
+        clause = "{before}{pronoun} {verb}"
+        expect_pair("# box {clause} seen was lost", "# boxes {clause} seen were lost")
+      }
+    }
+  }
+}
+
+test "a word that's first, hyphenated, in brackets, in an address or in an entry ends nothing" {
+  for word in stops + pronouns {
+    for name in [word, "big {word}-x", "big x-{word}", "big ({word})", "big /{word}/"] {
+      expect_pair("# {name} box is full", "# {name} boxes are full")
+    }
+  }
+
+  for word in stops + pronouns + ["later", "earlier", "ahead", "behind"] {
+    var vocabulary = Vocabulary.new()
+    vocabulary.add("big {word}", "big {word}z")
+    expect_pair("# big {word}, it seems", "# big {word}z, it seems", vocabulary)
+  }
+
+  expect_pair("# big ahead-of-time build", "# big ahead-of-time builds")
+  expect_pair("# box (ahead of it) is full", "# boxes (ahead of it) are full")
+  expect_pair("# later", "# laters")
+  expect_pair("# see-you-later", "# see-you-laters")
+}
