@@ -1,7 +1,9 @@
 # Notes
 
 ## Open questions
-None.
+- **Should "if" or "you" end the counted phrase when it's in an address?** It doesn't, though the ticket doesn't list addresses among the words that are passed over. Otherwise "{count} file at https://example.com/if/x was deleted" would keep its "was".
+- **Should it do so in a name with underscores?** It does, as the ticket is written, so "{count} user with notify_if_late was found" keeps its "was".
+- **With no "{count}", should the word after an opening article be passed over too?** It isn't, since the article is the phrase's first word. So "An if statement was found" gives "3 if statement was found", unless "if statement" has an entry.
 
 ## Rules that must always hold
 1. My own entry beats a built-in exception, which beats the longest matching suffix rule.
@@ -66,4 +68,6 @@ None.
 - The other words still agree with a "{count}" that has a tag inside it, though it isn't filled in.
 - An entry for "new" or "more" doesn't make it change in a message.
 - Several underscores join two words as one does, and so do those beside curly braces. So "user__is" and "is_{role}" have no verb.
+- A preposition keeps a stop such as "when", or the "ahead" of "ahead of", as its phrase's last word, so "{count} reminder for when you are back" changes "reminder". No verb past that stop agrees.
+- A pronoun's ending is whatever follows either kind of apostrophe.
 - A count that replaces an "an" with a tag inside it goes where the "a" was, and a second change drops the "n".

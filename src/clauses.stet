@@ -1,7 +1,7 @@
 // Finds the part of a message that its count belongs to, and the words that agree with that count.
 import ./heads
 import ./lexicon { Pair }
-import ./tokens { Token, has_stop, has_stop_at_level, is_straight, straight_before }
+import ./tokens { Token, has_stop, has_stop_at_level, is_straight, straight_before, word_before }
 
 // These are indexes of tokens. The clause runs from the first "{count}", or else from the start, to
 // the next stop.
@@ -35,24 +35,27 @@ pub fn find(all_tokens: [Token]) -> Clause {
       break
     }
 
+    token = all_tokens[end]
+    if token.ender is some(:stop) and end > first and token.depth <= level { break }
     end += 1
   }
 
-  var phrase_end: Size? = none, main_verb: Size? = none
+  var ended_by: Size? = none, main_verb: Size? = none
   for at in first..end {
     if all_tokens[at].depth > level { continue }
     is_verb = all_tokens[at].verb is not none
-    if phrase_end is none and (is_verb or is_relative(all_tokens, at)) {
-      phrase_end = if all_tokens[at].follows_preposition { at + 1 } else { at }
-    }
-
-    if is_verb and not follows_relative(all_tokens, at) {
-      if is_in_subject(all_tokens[..first]) { main_verb = at }
-      break
-    }
+    is_ender = at > first and all_tokens[at].ender is not none
+    if ended_by is none and (is_verb or is_ender or is_relative(all_tokens, at)) { ended_by = at }
+    if not is_verb or follows_relative(all_tokens, at) { continue }
+    if follows_own_subject(all_tokens, at, first, ended_by) { continue }
+    if is_in_subject(all_tokens[..first]) { main_verb = at }
+    break
   }
 
-  Clause { count, first, phrase_end: phrase_end else end, end, level, main_verb }
+  // A preposition keeps the word after it, or it would be taken for the head.
+  var phrase_end = ended_by else end
+  if all_tokens.get(phrase_end) is some(next) and next.follows_preposition { phrase_end += 1 }
+  Clause { count, first, phrase_end, end, level, main_verb }
 }
 
 // Returns true if just words like "all these" lead up to the count since the last stop.
@@ -85,10 +88,14 @@ fn follows_relative(all_tokens: [Token], at: Size) -> Bool {
   straight_before(all_tokens, at) is not none and is_relative(all_tokens, at - 1)
 }
 
-fn word_before(all_tokens: [Token], at: Size) -> Str {
+// Returns true at the "have" of "file you have" and "file that you have". In "user who mentioned
+// you is online", the verb isn't the pronoun's.
+fn follows_own_subject(all_tokens: [Token], at: Size, first: Size, ended_by: Size?) -> Bool {
   require at < all_tokens.size
 
-  if straight_before(all_tokens, at) is some(before) { before.whole_word() } else { "" }
+  at - 1 > first
+    and straight_before(all_tokens, at)?.ender is some(:pronoun)
+    and (ended_by == at - 1 or word_before(all_tokens, at - 1) is "that" | "which" | "who")
 }
 
 pub fn demonstrative(word: Str) -> Pair? {

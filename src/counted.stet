@@ -14,13 +14,14 @@ pub type Kind =
   | uncountable  // Nothing agrees with it.
   | no_noun      // As in "{count} more", "{count} new" and "{count} selected".
 
-// Drops the adverbs and the joining words that end a phrase.
-pub fn without_closing_words(phrase: Str, vocabulary: Vocabulary) -> Str {
+// Drops the adverbs and the joining words that end a phrase. The outer `level` of its brackets hide
+// nothing.
+pub fn without_closing_words(phrase: Str, level: Size, vocabulary: Vocabulary) -> Str {
   claim phrase.is_boundary(result.size) and result == phrase[..result.size]
 
   all_words = words.split(phrase)
   for at, word in reverse all_words {
-    if not heads.is_left_out(all_words, at, vocabulary) { return phrase[..word.end] }
+    if not heads.is_left_out(all_words, at, level, vocabulary) { return phrase[..word.end] }
   }
 
   ""

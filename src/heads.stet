@@ -133,14 +133,15 @@ pub fn find(words: [Word], vocabulary: Vocabulary) -> Head {
 }
 
 // Returns true for an adverb or a joining word that a message would leave out, were it to end the
-// counted phrase.
-pub fn is_left_out(words: [Word], at: Size, vocabulary: Vocabulary) -> Bool {
+// counted phrase. A word in more than `level` brackets is hidden.
+pub fn is_left_out(words: [Word], at: Size, level: Size, vocabulary: Vocabulary) -> Bool {
   require at < words.size
 
   word = words[at].key
   if at > 0 and words[at].is_hyphenated or vocabulary.has_entry_at(words, at) { return false }
   adverbs.has(word)
     or word is "still" | "now" | "long"
+    or word is "later" | "earlier" | "ahead" | "behind" and at > 0 and words[at].depth <= level
     or word is "and" | "but" | "or" | "then" | "also"
     or word.ends_with("ly") and not is_known_noun_in_ly(words, at, vocabulary)
 }

@@ -81,7 +81,9 @@ pub fn read(message: Str, vocabulary: Vocabulary) -> Outline {
     start
   }
 
-  end = start + counted.without_closing_words(message[start..end], vocabulary).size
+  // The brackets around a count open before its phrase does.
+  level = if clause.count is none { clause.level } else { 0 }
+  end = start + counted.without_closing_words(message[start..end], level, vocabulary).size
 
   // A preposition keeps the word after it, or it would be taken for the head.
   in_phrase = all_tokens[clause.first..clause.phrase_end]

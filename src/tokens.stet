@@ -1,4 +1,5 @@
-// Splits a message into its words and its "{count}"s, and marks the verbs.
+// Splits a message into its words and its "{count}"s, and marks the verbs and the words that come
+// past a noun.
 import ./addresses
 import ./heads
 import ./lexicon { Pair }
@@ -25,7 +26,14 @@ pub data Token {
   // Whether it's straight after a preposition that isn't part of a noun.
   follows_preposition: Bool = false,
   verb: Pair? = none,
+  ender: Ender? = none,
 }
+
+// A word that ends the counted phrase, unless it opens that phrase or brackets hide it.
+pub type Ender =
+  | stop      // As in "because" and "if".
+  | pronoun   // One that may be a subject, as in "people you may know".
+  | ahead_of  // It's the "ahead" of "ahead of".
 
 pub spec fn Token.is_in(self, message: Str) -> Bool {
   @start < @end and message.is_boundary(@start) and message.is_boundary(@end)
@@ -99,7 +107,27 @@ pub fn split(message: Str, vocabulary: Vocabulary) -> List<Token> {
     }
   }
 
+  for at in 0..tokens.size {
+    ender = ender_at(tokens, at) else continue
+    if not vocabulary.has_entry_at(all_words, at) { tokens[at].ender = ender }
+  }
+
   tokens
+}
+
+// The prepositions have to be marked already.
+fn ender_at(tokens: [Token], at: Size) -> Ender? {
+  require at < tokens.size
+
+  if tokens[at].is_in_address { return none }
+  word = tokens[at].whole_word()
+  if word is "because" | "if" | "unless" | "when" | "while" { return :stop }
+  if word == "ahead" and tokens.get(at + 1) is some(next) {
+    if next.whole_word() == "of" and is_straight(next.gap) { return :ahead_of }
+  }
+
+  if word.cut('\'').0.cut_text("’").0 is not ("you" | "he" | "she" | "we" | "they") { return none }
+  if tokens[at].follows_preposition or word_before(tokens, at) == "thank" { none } else { :pronoun }
 }
 
 // Returns true at a preposition, apart from those of "add-on" and "check in".
@@ -134,6 +162,12 @@ pub fn straight_before(tokens: [Token], at: Size) -> read Token? {
 
   if at == 0 or not is_straight(tokens[at].gap) { return none }
   tokens[at - 1]
+}
+
+pub fn word_before(tokens: [Token], at: Size) -> Str {
+  require at < tokens.size
+
+  if straight_before(tokens, at) is some(before) { before.whole_word() } else { "" }
 }
 
 pub fn is_straight(gap: Str) -> Bool { not has_stop(gap) and gap.bytes.find_in(brackets) is none }

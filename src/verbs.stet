@@ -10,7 +10,10 @@ const changing = """
   is/are was/were has/have does/do isn't/aren't wasn't/weren't hasn't/haven't doesn't/don't
   """
 
-const unchanging = "can cannot can't could couldn't did didn't had may must should will won't would"
+const unchanging = """
+  can cannot can't could couldn't did didn't had hadn't may might must shall should shouldn't will
+  won't would wouldn't
+  """
 
 const built_in = Verbs.of(
   parse_pairs(changing) + unchanging.words().map(verb => Pair { singular: verb, plural: verb })

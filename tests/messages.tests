@@ -348,9 +348,9 @@ test "an unlisted verb, and a noun that spells a verb, are read as the limits sa
 
   var vocabulary = Vocabulary.new()
   vocabulary.add("can", "cans")
-  vocabulary.add_verb("shouldn't", "shouldn't")
+  vocabulary.add_verb("mustn't", "mustn't")
   expect_pair("# can is full", "# cans are full", vocabulary)
-  expect_pair("# in-tray shouldn’t be full", "# in-trays shouldn’t be full", vocabulary)
+  expect_pair("# in-tray mustn’t be full", "# in-trays mustn’t be full", vocabulary)
 }
 
 test "a word straight after a preposition stays in the phrase" {
