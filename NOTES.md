@@ -21,7 +21,7 @@
 13. Every tag in my message comes back exactly as I wrote it, apart from a "{count}" in it.
 14. The same words change, to the same forms, as in my message without its tags, where a tag such as "<br>" is a line break. Rules 8 and 12 come first.
 15. The rules for tags make no difference to a phrase, or to a message with no tag.
-16. Every address in my message comes back exactly as I wrote it, apart from a "{count}" in it.
+16. Every address and entity in my message comes back exactly as I wrote it, apart from a "{count}" in it.
 
 ## Other rules that a user would notice
 - A phrase that already has the wanted number comes back unchanged, so an unlisted singular that looks plural, such as "Jones", needs an entry.
@@ -70,4 +70,7 @@
 - Several underscores join two words as one does, and so do those beside curly braces. So "user__is" and "is_{role}" have no verb.
 - A preposition keeps a stop such as "when", or the "ahead" of "ahead of", as its phrase's last word, so "{count} reminder for when you are back" changes "reminder". No verb past that stop agrees.
 - A pronoun's ending is whatever follows either kind of apostrophe.
+- An entity matches only as it's listed, so "&NBSP;" and "&#039;" are read as arrows. "&rsquo;" is the curly apostrophe, and the other three are the straight one.
+- Entities are looked for once the tags are out, so a tag inside one makes no difference.
+- The apostrophes of a word pair up in order with those of its new form. A change would drop an entity if that leaves it without one.
 - A count that replaces an "an" with a tag inside it goes where the "a" was, and a second change drops the "n".

@@ -8,6 +8,7 @@ must not panic
 must terminate
 
 import ./src/changes
+import ./src/entities
 import ./src/heads
 import ./src/lexicon { Number }
 import ./src/markup
@@ -16,8 +17,8 @@ import ./src/nouns
 import ./src/phrases { inflect }
 import ./src/promises {
   changes_only_head, comes_from_its_rule, comes_from_view, fills_count, follows_precedence,
-  gives_text, has_no_tag, has_one_word_as_head, is_as_alone, is_one_word_or_count, keeps_capitals,
-  keeps_uncountable, offers_all, spares_placeholders, spares_tags,
+  gives_text, has_no_entity, has_no_tag, has_one_word_as_head, is_as_alone, is_one_word_or_count,
+  keeps_capitals, keeps_uncountable, offers_all, spares_placeholders, spares_tags,
 }
 import ./src/tags
 import ./src/vocabulary as entries
@@ -85,19 +86,20 @@ pub fn for_count(phrase: Str, count: Int, vocabulary: Vocabulary = Vocabulary.ne
 
 // Finishes a message, which may be given in either number. Each "{count}" becomes the count, and
 // the noun that it counts takes its number, as do the verbs and the "this" or "that" of that noun.
-// It's read as it would be without its HTML tags, which stay where they are.
+// It's read as it would be without its HTML tags, and with its entities as the characters that they
+// stand for. Both stay as they're written, and so do its addresses.
 pub fn agree(message: Str, count: Int, vocabulary: Vocabulary = Vocabulary.new()) -> Message {
   spec number = if count == 1 or count == -1 { Number.singular } else { Number.plural }
   spec view = tags.view(message)
-  spec to_view = messages.agree(view.text, count, vocabulary).changes
+  spec to_view = markup.agree_without_tags(view.text, count, vocabulary).changes
+  spec plain = entities.view(view.text)
+  spec to_plain = messages.agree(plain.text, count, vocabulary).changes
 
   claim gives_text(message, result)
   claim every change in result.changes { spares_placeholders(message, change) }
   claim every change in result.changes { spares_tags(message, count, change) }
 
   // The changes are those that the message gets without its tags.
-  claim every change in to_view { is_one_word_or_count(view.text, count, change) }
-  claim every change in to_view { is_as_alone(view.text, number, vocabulary, change) }
   claim if has_no_tag(message) {
     view.text == message and result.changes == to_view
   } else {
@@ -105,6 +107,18 @@ pub fn agree(message: Str, count: Int, vocabulary: Vocabulary = Vocabulary.new()
       fills_count(count, change) or comes_from_view(view.runs, to_view, change)
     }
   }
+
+  // Those in turn are the changes that it gets once its entities are read.
+  claim if has_no_entity(view.text) {
+    plain.text == view.text and to_view == to_plain
+  } else {
+    every change in to_view {
+      fills_count(count, change) or comes_from_view(plain.runs, to_plain, change)
+    }
+  }
+
+  claim every change in to_plain { is_one_word_or_count(plain.text, count, change) }
+  claim every change in to_plain { is_as_alone(plain.text, number, vocabulary, change) }
 
   markup.agree(message, count, vocabulary)
 }

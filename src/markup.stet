@@ -1,15 +1,19 @@
-// Finishes a message that may have tags, by making the changes that its view gets.
+// Finishes a message that may have tags and entities, by making the changes that its view gets.
 import ./changes { Change }
+import ./entities
 import ./messages { Message }
 import ./pieces
 import ./placeholders
 import ./promises {
-  comes_from_view, fills_count, gives_text, has_no_tag, spares_placeholders, spares_tags,
+  comes_from_view, fills_count, gives_text, has_no_entity, has_no_tag, spares_placeholders,
+  spares_tags,
 }
 import ./tags
 import ./tokens { placeholder }
+import ./views { View, are_runs }
 import ./vocabulary { Vocabulary }
 
+// The tags go first, so that one inside an entity makes no difference either.
 pub fn agree(message: Str, count: Int, vocabulary: Vocabulary) -> Message {
   spec seen = tags.view(message)
 
@@ -17,6 +21,30 @@ pub fn agree(message: Str, count: Int, vocabulary: Vocabulary) -> Message {
   claim every change in result.changes { spares_placeholders(message, change) }
   claim every change in result.changes { spares_tags(message, count, change) }
   claim if has_no_tag(message) {
+    result == agree_without_tags(message, count, vocabulary)
+  } else {
+    every change in result.changes {
+      fills_count(count, change)
+        or comes_from_view(
+          seen.runs,
+          agree_without_tags(seen.text, count, vocabulary).changes,
+          change,
+        )
+    }
+  }
+
+  if not tags.has_any(message) { return agree_without_tags(message, count, vocabulary) }
+
+  view = tags.view(message)
+  as_in_view(message, count, view, agree_without_tags(view.text, count, vocabulary).changes)
+}
+
+pub fn agree_without_tags(message: Str, count: Int, vocabulary: Vocabulary) -> Message {
+  spec seen = entities.view(message)
+
+  claim gives_text(message, result)
+  claim every change in result.changes { spares_placeholders(message, change) }
+  claim if has_no_entity(message) {
     result == messages.agree(message, count, vocabulary)
   } else {
     every change in result.changes {
@@ -25,11 +53,22 @@ pub fn agree(message: Str, count: Int, vocabulary: Vocabulary) -> Message {
     }
   }
 
-  if not tags.has_any(message) { return messages.agree(message, count, vocabulary) }
+  if not entities.has_any(message) { return messages.agree(message, count, vocabulary) }
 
-  view = tags.view(message)
+  view = entities.view(message)
+  as_in_view(message, count, view, messages.agree(view.text, count, vocabulary).changes)
+}
+
+// Makes a view's changes to the message itself.
+fn as_in_view(message: Str, count: Int, view: View, to_view: [Change]) -> Message {
+  proved require are_runs(message, view.text, view.runs) and changes.fit(view.text, to_view)
+  claim gives_text(message, result)
+  claim every change in result.changes { spares_placeholders(message, change) }
+  claim every change in result.changes {
+    fills_count(count, change) or comes_from_view(view.runs, to_view, change)
+  }
+
   in_placeholder = placeholders.mark(message)
-  to_view = messages.agree(view.text, count, vocabulary).changes
   var to_words = List<Change>()
   for at, whole in to_view {
     invariant changes.fit(message, to_words)
@@ -38,9 +77,12 @@ pub fn agree(message: Str, count: Int, vocabulary: Vocabulary) -> Message {
 
     // The counts are looked for in the message itself, since a tag may hide one or split one.
     if whole.old_text == placeholder { continue }
-    placed = pieces.place(whole, message, view)
+    placed = match view.markup {
+      :tags => pieces.around_tags(whole, message, view)
+      :entities => pieces.around_entities(whole, message, view)
+    }
 
-    // A placeholder such as "{a<br>b}" isn't one in the view.
+    // A placeholder such as "{a<br>b}" or "{a&nbsp;b}" isn't one in the view.
     if placed.any(piece => is_marked(piece, in_placeholder)) { continue }
     to_words += placed
   }
@@ -49,10 +91,12 @@ pub fn agree(message: Str, count: Int, vocabulary: Vocabulary) -> Message {
   Message { text: changes.apply(message, made), changes: made }
 }
 
+// A change that only adds text goes with the byte before it.
 fn is_marked(change: Change, marks: [Bool]) -> Bool {
   require change.at + change.old_text.size <= marks.size
 
-  marks[change.at..change.at + change.old_text.size].has(true)
+  start = if change.old_text.is_empty() { max(change.at - 1, 0) } else { change.at }
+  marks[start..change.at + change.old_text.size].has(true)
 }
 
 // Adds a change for each "{count}", and keeps them all in order.

@@ -1,11 +1,13 @@
-// Moves a change from a message's view to the message itself, where tags may split its word.
+// Moves a change from a message's view to the message itself, where tags or entities may split its
+// word.
 import ./changes { Change }
 import ./promises { is_piece_of }
-import ./tags { Run, View }
+import ./views { Run, View, are_runs }
+import ./words { split_run }
 
 // Returns a change for each run that has some of the word, unless that part stays the same.
-pub fn place(whole: Change, message: Str, view: View) -> List<Change> {
-  proved require tags.are_runs(message, view.text, view.runs) and whole.is_in(view.text)
+pub fn around_tags(whole: Change, message: Str, view: View) -> List<Change> {
+  proved require are_runs(message, view.text, view.runs) and whole.is_in(view.text)
   claim changes.fit(message, result)
   claim every piece in result { piece.new_text != piece.old_text }
   claim every piece in result {
@@ -15,15 +17,82 @@ pub fn place(whole: Change, message: Str, view: View) -> List<Change> {
   runs = view.runs
   kept = kept_ending(whole)
   var pieces = List<Change>()
-  for at in runs.partition_point(run => run.seen_end() <= whole.at)..runs.size {
+  for at in runs.partition_point(run => run.seen_end() < whole.at)..runs.size {
     invariant if pieces.last() is some(last) { at > 0 and last.end() <= runs[at - 1].end }
 
-    if runs[at].seen_at >= whole.at + whole.old_text.size { break }
+    if runs[at].seen_at > whole.at + whole.old_text.size { break }
     piece = piece_in(runs[at], message, view.text, whole, kept) else continue
     if piece.new_text != piece.old_text { pieces.push(piece) }
+
+    // An ending that's added after an entity goes before any tags there.
+    if whole.old_text.is_empty() { break }
   }
 
   pieces
+}
+
+// The same, where an entity in a word stands for an apostrophe. The old text's apostrophes pair up
+// in order with the new text's, and nothing changes if that leaves an entity without one.
+pub fn around_entities(whole: Change, message: Str, view: View) -> List<Change> {
+  proved require are_runs(message, view.text, view.runs) and whole.is_in(view.text)
+  claim changes.fit(message, result)
+  claim every piece in result { piece.new_text != piece.old_text }
+  claim every piece in result {
+    any run in view.runs { is_piece_of(whole, run, piece) }
+  }
+
+  runs = view.runs
+  var pieces = List<Change>(), rest: Str = whole.new_text
+  for at in runs.partition_point(run => run.seen_end() <= whole.at)..runs.size {
+    invariant if pieces.last() is some(last) { at > 0 and last.end() <= runs[at - 1].end }
+
+    (from, to) = bytes_in(runs[at], whole) else break
+    var new_text = rest
+    if to < whole.old_text.size {
+      (before, after) = cut_at_apostrophe(rest, whole.old_text[from..to]) else return []
+      new_text = before
+      rest = after
+    }
+
+    if new_text != whole.old_text[from..to] {
+      pieces.push(piece_of(whole, runs[at], from, to, new_text))
+    }
+  }
+
+  pieces
+}
+
+// Returns what's on each side of the first apostrophe that comes after as many as `passed` has.
+fn cut_at_apostrophe(text: Str, passed: Str) -> (Str, Str)? {
+  var rest = text
+  for c in passed.chars {
+    if not is_apostrophe(c) { continue }
+    rest = split_run(rest, other => not is_apostrophe(other)).1
+    _ = try rest.next_char()
+  }
+
+  rest = split_run(rest, other => not is_apostrophe(other)).1
+  before = text.first_bytes(text.size - rest.size)
+  _ = try rest.next_char()
+  (before, rest)
+}
+
+fn is_apostrophe(c: Char) -> Bool { c is '\'' | '’' }
+
+// Returns the bytes of the old text that are in a run, which are none if the two only touch.
+fn bytes_in(run: Run, whole: Change) -> (Size, Size)? {
+  from = max(run.seen_at - whole.at, 0)
+  to = min(run.seen_end() - whole.at, whole.old_text.size)
+  if from <= to { (from, to) } else { none }
+}
+
+fn piece_of(whole: Change, run: Run, from: Size, to: Size, new_text: Str) -> Change {
+  Change {
+    at: run.start + whole.at + from - run.seen_at,
+    old_text: whole.old_text[from..to],
+    new_text,
+    reason: whole.reason,
+  }
 }
 
 // Returns none if the run has none of the word.
@@ -31,15 +100,12 @@ fn piece_in(run: Run, message: Str, seen: Str, whole: Change, kept: Size) -> Cha
   proved require run.is_in(message, seen) and whole.is_in(seen)
   claim if result is some(piece) { piece.is_in(message) and is_piece_of(whole, run, piece) }
 
-  // These count bytes of the word.
-  from = max(run.seen_at - whole.at, 0)
-  to = min(run.seen_end() - whole.at, whole.old_text.size)
-  if from >= to { return none }
-  Change {
-    at: run.start + whole.at + from - run.seen_at,
-    old_text: whole.old_text[from..to],
-    new_text: new_part(whole, kept, from, to),
-    reason: whole.reason,
+  (from, to) = try bytes_in(run, whole)
+  if whole.old_text.is_empty() { return piece_of(whole, run, from, to, whole.new_text) }
+  if from == to {
+    none
+  } else {
+    piece_of(whole, run, from, to, new_part(whole, kept, from, to))
   }
 }
 

@@ -7,7 +7,8 @@ import ./lexicon { Number }
 import ./messages { Message }
 import ./nouns
 import ./phrases { Inflection, inflect }
-import ./tags { Run }
+import ./tags
+import ./views { Run }
 import ./vocabulary { Vocabulary }
 import ./words { Word, has_word, is_unbroken }
 
@@ -220,6 +221,22 @@ pub spec fn has_no_tag(message: Str) -> Bool {
   every open: Int, close: Int { not is_tag(message, open, close) }
 }
 
+// These two bytes are the ends of an entity. That's "&", an optional "#", one or more ASCII letters
+// or digits, and ";".
+pub spec fn is_entity(message: [u8], open: Int, close: Int) -> Bool {
+  if not (0 <= open < close < message.size) { return false }
+
+  name = if message[open + 1] == '#' { open + 2 } else { open + 1 }
+  message[open] == '&'
+    and message[close] == ';'
+    and name < close
+    and every at in name..close { message[at] is 'a'..='z' | 'A'..='Z' | '0'..='9' }
+}
+
+pub spec fn has_no_entity(message: Str) -> Bool {
+  every open: Int, close: Int { not is_entity(message, open, close) }
+}
+
 // The change touches no byte of any tag, unless it fills in a "{count}".
 pub spec fn spares_tags(message: Str, count: Int, change: Change) -> Bool {
   fills_count(count, change) or tags.is_outside(message, change.at, change.end())
@@ -239,10 +256,10 @@ pub spec fn comes_from_view(runs: [Run], to_view: [Change], change: Change) -> B
 }
 
 // The piece changes just those bytes of `whole` that are in the run, and for the same reason. If
-// that's all of them, it has the same new text.
+// that's all of them, it has the same new text. It has no bytes if it adds an ending to an entity.
 pub spec fn is_piece_of(whole: Change, run: Run, piece: Change) -> Bool {
   (from, to) = (max(whole.at, run.seen_at), min(whole.end(), run.seen_end()))
-  from < to
+  from <= to
     and piece.at - run.start == from - run.seen_at
     and piece.old_text.size == to - from
     and piece.reason == whole.reason

@@ -1,30 +1,12 @@
 // Finds a message's tags, and the text that its reader sees between them.
 import unicode
 import ./promises { has_no_tag, is_tag }
+import ./views { Run, View, are_runs }
 import ./words { split_run, word_set }
 
 const angle_brackets = ascii_set("<>")
 
 const line_breaks = word_set("br p div li td h1 h2 h3 h4 h5 h6")
-
-// A message without its tags, apart from a line break in place of each that counts as one.
-pub data View { text: Text, runs: List<Run> }
-
-// The bytes `start..end` of a message, which reach from one tag to the next, and may be none at
-// all. They start at `seen_at` in its view.
-pub data Run { start: Size, end: Size, seen_at: Size }
-
-pub fn Run.seen_end(self) -> Int { @seen_at + @end - @start }
-
-// The run is the same whole characters in the message and in its view's text.
-pub spec fn Run.is_in(self, message: Str, seen: Str) -> Bool {
-  @start <= @end
-    and message.is_boundary(@start)
-    and message.is_boundary(@end)
-    and seen.is_boundary(@seen_at)
-    and seen.is_boundary(@seen_end())
-    and message[@start..@end] == seen[@seen_at..@seen_end()]
-}
 
 // No byte in `start..end` is in a tag.
 pub spec fn is_outside(message: Str, start: Int, end: Int) -> Bool {
@@ -33,33 +15,24 @@ pub spec fn is_outside(message: Str, start: Int, end: Int) -> Bool {
   }
 }
 
-// The runs are outside the message's tags, and are in order in both texts.
-pub spec fn are_runs(message: Str, seen: Str, runs: [Run]) -> Bool {
-  (every run in runs {
-    run.is_in(message, seen) and is_outside(message, run.start, run.end)
-  })
-    and every at, run in runs {
-      every before in 0..at {
-        runs[before].end <= run.start and runs[before].seen_end() <= run.seen_at
-      }
-    }
-}
-
 pub fn has_any(message: Str) -> Bool {
   claim result == not has_no_tag(message)
 
   next_tag(message, 0) is not none
 }
 
+// Returns the message without its tags, apart from a line break for each that counts as one.
 pub fn view(message: Str) -> View {
   claim are_runs(message, result.text, result.runs)
+  claim every run in result.runs { is_outside(message, run.start, run.end) }
   claim if has_no_tag(message) { result.text == message }
 
   var text = "", runs = List<Run>(), done = 0
   while next_tag(message, done) is some((open, close)) {
     decreases message.size - done
     invariant message.is_boundary(done) and is_outside(message, done, done) and text.size <= done
-    invariant are_runs(message, text, runs) and every run in runs { run.end <= done }
+    invariant are_runs(message, text, runs)
+    invariant every run in runs { run.end <= done and is_outside(message, run.start, run.end) }
 
     runs.push(Run { start: done, end: open, seen_at: text.size })
     text += message[done..open]
@@ -70,7 +43,7 @@ pub fn view(message: Str) -> View {
   }
 
   runs.push(Run { start: done, end: message.size, seen_at: text.size })
-  View { text: text + message[done..], runs }
+  View { text: text + message[done..], runs, markup: :tags }
 }
 
 // Returns the places of the "<" and the ">" of the first tag that starts at `from` or later.

@@ -110,9 +110,8 @@ test "a placeholder keeps all of a split word or none of it" {
   expect agree(`{count} box i<a id={>s}`, 3).text == `3 boxes i<a id={>s}`
 }
 
-test "an unlisted tag and an entity are read as the limits say" {
+test "an unlisted tag is read as the limits say" {
   expect agree(`<th>{count} file</th><th>Size</th>`, 3).text == "<th>3 file</th><th>Sizes</th>"
-  expect agree(`{count}&nbsp;GB`, 3).text == "3&nbsp;GBs"
 }
 
 test "a phrase has no tags" {
