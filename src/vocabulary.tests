@@ -1,4 +1,4 @@
-import ../plurals { plural, singular, singulars }
+import ../plurals { agree, plural, singular, singulars }
 
 fn vocabulary_of(entries: [(Str, Str)]) -> Vocabulary {
   var vocabulary = Vocabulary.new()
@@ -241,4 +241,36 @@ test "a verb makes no difference to a phrase" {
   }
 
   expect plural("a box", vocabulary).text == "a boxes"
+}
+
+test "a name in camel case gives its other form as it was entered" {
+  (one, many) = each(
+    ("BodyOfWork", "BodiesOfWork"),
+    ("PersonOfInterest", "PeopleOfInterest"),
+    ("entryByKey", "entriesByKey"),
+    ("BodyOfWork index", "BodiesOfWork index"),
+  )
+
+  vocabulary = vocabulary_of([(one, many)])
+  expect_entry(one, many, vocabulary)
+  expect_entry("new {one}", "new {many}", vocabulary)
+  expect agree("\{count} {one} is new", 3, vocabulary).text == "3 {many} are new"
+}
+
+test "a name in camel case keeps the case of its first letter, and any other its style" {
+  vocabulary = vocabulary_of([("BodyOfWork", "BodiesOfWork"), ("oneCow", "manyKine")])
+  expect_entry("bodyOfWork", "bodiesOfWork", vocabulary)
+  expect_entry("OneCow", "ManyKine", vocabulary)
+  expect_entry("bodyofwork", "bodiesofwork", vocabulary)
+  expect_entry("BODYOFWORK", "BODIESOFWORK", vocabulary)
+  expect plural("BodyofWork", vocabulary).text == "Bodiesofwork"
+}
+
+test "a name in camel case has the capitals of the latest entry for its two forms" {
+  var vocabulary = vocabulary_of([("BodyOfWork", "BodiesOfWork"), ("BodyOfWork", "BodyOfWorks")])
+  expect singular("BodiesOfWork", vocabulary).text == "BodyOfWork"
+  vocabulary.add("BodyofWork", "BodiesofWork")
+  expect_entry("BodyofWork", "BodiesofWork", vocabulary)
+  vocabulary.add("bodyofwork", "bodiesofwork")
+  expect plural("BodyofWork", vocabulary).text == "Bodiesofwork"
 }
