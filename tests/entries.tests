@@ -1,6 +1,7 @@
 // Compares a vocabulary with a plain list of its entries. This covers what the proofs leave out:
 // the order of the later singulars, capitals beyond ASCII, and which entries are acronyms.
 import plurals { Vocabulary, plural, singular, singulars }
+import unicode
 
 // With so few words, entries often share a form. None is a built-in exception or a description.
 table Sample | small: Str | title: Str | upper: Str {
@@ -147,4 +148,37 @@ test "only an entry in capitals that adds a small ending is an acronym" {
   vocabulary.add("cow", "cows")
   expect plural("ÉTA", vocabulary).text == answer and singular(answer, vocabulary).text == "ÉTA"
   expect plural("COW", vocabulary).text == "COWS"
+}
+
+data Name { first: Sample, second: Sample, rest: List<(Sample, Bool)> }
+
+// A later part may be an acronym.
+fn Name.spelled(self, is_capitalized: Bool) -> Text {
+  rest = @rest.map(((part, is_acronym)) => if is_acronym { part.upper } else { part.title })
+  "{if is_capitalized { @first.title } else { @first.small }}{@second.title}{rest.join("")}"
+}
+
+test "any name in camel case gives the other as it was entered, but for its first letter" (
+  one: Name,
+  many: Name,
+  entered: (Bool, Bool),
+) {
+  if unicode.lower(one.spelled(false)) == unicode.lower(many.spelled(false)) { return }
+  for (before, after) in [("", ""), ("big ", ""), ("", " box")] {
+    var vocabulary = Vocabulary.new()
+    vocabulary.add(
+      before + one.spelled(entered.0) + after,
+      before + many.spelled(entered.1) + after,
+    )
+    for is_capitalized in [true, false] {
+      (first, second) = (
+        before + one.spelled(is_capitalized) + after,
+        before + many.spelled(is_capitalized) + after,
+      )
+      for given in [first, second] {
+        expect plural(given, vocabulary).text == second
+        expect singular(given, vocabulary).text == first
+      }
+    }
+  }
 }
