@@ -8,7 +8,7 @@
 ## Rules that must always hold
 1. My own entry beats a built-in exception, which beats the longest matching suffix rule.
 2. When I inflect a phrase, only the head word changes. Every other character of my phrase comes back as I wrote it.
-3. The head word keeps its style of capitals, apart from an acronym's small ending.
+3. The head word keeps its style of capitals, apart from an acronym's small ending, and a name in camel case that takes my entry's.
 4. Every listed irregular works in both directions, and so does each entry that I add.
 5. An uncountable noun comes back unchanged.
 6. When a plural has several singulars, I'm offered all of them, once each, with the best first.
@@ -45,6 +45,7 @@
 - A time after "s'" or any determiner is a noun, as it is after "'s". The determiners are a, an, the, my, your, his, her, its, our, their, each and every.
 - Only a message's articles and verbs are made to agree. A phrase's aren't, so "a box" becomes "a boxes".
 - Spaces, hyphens, underscores and slashes all separate words. A name in camel case is inflected by its last part, unless it's listed whole.
+- A name in camel case takes its capitals from my latest entry that has both its forms, even an entry for a phrase. One whose forms differ only in capitals leaves it unchanged.
 - Words in brackets at the end of a phrase are passed over, as in "files (optional)".
 - An acronym's ending is small even among capitals, as in "USER IDs". "IDS", "CD's" and "1990's" are understood as plurals.
 - A word in capitals that's alone or among capitals is an ordinary word, unless it's a listed acronym or couldn't be an English word.

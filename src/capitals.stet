@@ -49,6 +49,31 @@ pub fn restyle(original: Str, form: Str, is_acronym: Bool = false) -> Text {
   kept + ending
 }
 
+// Returns true if `word` is a name in camel case that has the capitals of `name`, apart from its
+// first letter.
+pub fn is_spelled_like(word: Str, name: Str) -> Bool {
+  claim if result and is_ascii_text(word) {
+    word.size > 0 and not has_no_small(word) and not has_no_capital(word.bytes[1..])
+  }
+
+  var after_first = word, name_after_first = name
+  _ = after_first.next_char()
+  _ = name_after_first.next_char()
+  after_first == name_after_first and has_small_letter(word) and last_part_start(word) > 0
+}
+
+// Writes `name` with its first letter in the case of `word`'s.
+pub fn with_first_case_of(word: Str, name: Str) -> Text {
+  claim if word.size > 0 and result.size > 0 and 'A' <= word[0] <= 'Z' {
+    has_no_small(result.bytes[..1])
+  }
+
+  var given = word, rest = name
+  (model, first) = (given.next_char() else return name, rest.next_char() else return name)
+  if unicode.is_upper(model) { return capitalized(name) }
+  if unicode.is_lower(model) { "{unicode.lower_char(first)}{rest}" } else { name }
+}
+
 // An ASCII word and its new form are both small, both capitalized or both in capitals. An acronym's
 // ending may be small.
 pub spec fn keeps_capitals(word: [u8], form: [u8], is_acronym: Bool) -> Bool {
@@ -156,9 +181,8 @@ pub fn starts_with_capital(word: Str) -> Bool {
 }
 
 fn capitalized(word: Str) -> Text {
-  claim if has_no_capital(word) and word.size > 0 {
-    result.size > 0 and has_no_small(result.bytes[..1]) and has_no_capital(result.bytes[1..])
-  }
+  claim if word.size > 0 { result.size > 0 and has_no_small(result.bytes[..1]) }
+  claim if has_no_capital(word) and word.size > 0 { has_no_capital(result.bytes[1..]) }
 
   claim if has_no_capital(word) and is_ascii_text(word) { has_letters_of(result, word) }
   claim result.is_empty() == word.is_empty()

@@ -1,5 +1,7 @@
 // The user's own entries, which beat everything that's built in.
-import ./capitals { has_no_capital, is_all_capitals, keeps_capitals, restyle }
+import ./capitals {
+  has_no_capital, is_all_capitals, is_spelled_like, keeps_capitals, restyle, with_first_case_of,
+}
 import ./lexicon { Lexicon, Number, Pair }
 import ./verbs { Verbs }
 import ./words { Word, has_word, have_no_spaces, key_of }
@@ -11,6 +13,9 @@ pub type Vocabulary {
   entries: Lexicon = Lexicon.new(),
   // The singulars that were entered like "NASA" and "NASAs".
   acronyms: Set<Text> = Set(),
+  // How the word that changes was entered, for each form's key and the key of that word's other
+  // form.
+  spellings: Map<(Text, Text), Spelling> = Map(),
   // The numbers of words that the entries for phrases have, in rising order.
   phrase_sizes: List<Size> = [],
   // Both forms of each entry for a phrase, in the order that they were added.
@@ -27,8 +32,11 @@ pub type Vocabulary {
       any size in @phrase_sizes { size == key.parts(' ').size }
     }
   }
+  claim every keys, spelling in @spellings { key_of(spelling.other) == keys.1 }
   claim @entries.has_no_capitals()
   claim @phrase_sizes.is_sorted() and every size in @phrase_sizes { size > 1 }
+
+data Spelling { word: Text, other: Text }
 
 spec fn is_entry(singular: Str, plural: Str) -> Bool {
   differ_in_one_word(singular.parts(' '), plural.parts(' '))
@@ -91,14 +99,14 @@ pub fn Vocabulary.add(edit self, singular: Str, plural: Str) fails EntryError {
   if one.is_empty() or many.is_empty() { fail :no_word }
   if one.size != many.size { fail :not_one_head }
 
-  var changed = 0, is_acronym = false
+  var changed = 0, head = 0
   for at, word in one {
     invariant (changed <= 1) == differ_in_one_word(keys_of(one)[..at], keys_of(many)[..at])
     invariant (changed == 0) == every i in 0..at { one[i].key == many[i].key }
 
     if word.key == many[at].key { continue }
     changed += 1
-    is_acronym = has_small_ending(word.spelling(singular), many[at].spelling(plural))
+    head = at
   }
 
   if changed > 1 { fail :not_one_head }
@@ -106,7 +114,15 @@ pub fn Vocabulary.add(edit self, singular: Str, plural: Str) fails EntryError {
   key = phrase_key(one)
   @entries.add(key, phrase_key(many))
   for form in [key[..], phrase_key(many)[..]] { _ = @uncountables.swap_remove(form) }
+
+  (word, other) = (one[head].spelling(singular), many[head].spelling(plural))
+  is_acronym = changed == 1 and has_small_ending(word, other)
   if is_acronym { @acronyms.add(key) } else { _ = @acronyms.swap_remove(key) }
+  if changed == 1 {
+    @spellings[(key, key_of(other))] = Spelling { word, other }
+    @spellings[(phrase_key(many), key_of(word))] = Spelling { word: other, other: word }
+  }
+
   if one.size > 1 { @phrase_history.append([key, phrase_key(many)]) }
   if one.size > 1 and not @phrase_sizes.has(one.size) {
     @phrase_sizes.push(one.size)
@@ -170,16 +186,14 @@ internal spec fn Vocabulary.leaves_unchanged(self, key: Str) -> Bool {
 internal spec fn Vocabulary.gives(self, word: Str, wanted: Number, form: [u8]) -> Bool {
   opaque
   key = key_of(word)
-  any pair in @entries.find(key, wanted) {
-    form == restyle(word, pair.form(wanted), @adds_small_ending(key, wanted))
-  }
+  any pair in @entries.find(key, wanted) { form == @spell(word, key, pair.form(wanted), wanted) }
 }
 
 // The same, for the latest of them.
 internal spec fn Vocabulary.gives_first(self, word: Str, wanted: Number, form: [u8]) -> Bool {
   opaque
   key = key_of(word)
-  form == restyle(word, @entries.best(key, wanted), @adds_small_ending(key, wanted))
+  form == @spell(word, key, @entries.best(key, wanted), wanted)
 }
 
 // Returns the forms that the entries give a word, latest first, in its own style of capitals.
@@ -190,8 +204,20 @@ internal fn Vocabulary.forms(self, word: Str, wanted: Number) -> List<Text> {
   claim if not result.is_empty() { @gives_first(word, wanted, result[0]) }
 
   key = key_of(word)
-  is_acronym = @adds_small_ending(key, wanted)
-  @entries.find(key, wanted).map(pair => restyle(word, pair.form(wanted), is_acronym))
+  @entries.find(key, wanted).map(pair => @spell(word, key, pair.form(wanted), wanted))
+}
+
+// Writes `form` in place of `word`, which is in the entry `key`. It takes the word's style of
+// capitals, unless that's a name in camel case that's written as it was entered.
+fn Vocabulary.spell(self, word: Str, key: Str, form: Str, wanted: Number) -> Text {
+  claim if has_no_capital(form) { keeps_capitals(word, result, @may_add_small_ending(wanted)) }
+  claim if form == key_of(word) { result == word }
+
+  if form != key_of(word) and @spellings.get((key, form)) is some(entered) {
+    if is_spelled_like(word, entered.word) { return with_first_case_of(word, entered.other) }
+  }
+
+  restyle(word, form, @adds_small_ending(key, wanted))
 }
 
 // Only an acronym's plural has a small ending. Its singular keeps the capitals that it's given.
@@ -262,10 +288,11 @@ internal spec fn Vocabulary.gives_change(
       (not is_first or pair.form(wanted) == @entries.best(key, wanted))
         and keys.size == end - start
         and (every at in start..end { at == index or all_words[at].key == keys[at - start] })
-        and form == restyle(
+        and form == @spell(
           all_words[index].spelling(phrase),
+          key,
           word_at(pair.form(wanted), index - start),
-          @adds_small_ending(key, wanted),
+          wanted,
         )
     }
 }
@@ -305,8 +332,7 @@ internal fn Vocabulary.phrase_changes(
   @entries.find(key, wanted).map(pair => {
     at = changed_word(pair) else (head - start)
     form = word_at(pair.form(wanted), at)
-    word = restyle(span[at].spelling(phrase), form, @adds_small_ending(key, wanted))
-    Change { index: start + at, word }
+    Change { index: start + at, word: @spell(span[at].spelling(phrase), key, form, wanted) }
   })
 }
 
