@@ -86,3 +86,42 @@ test "a closing apostrophe may be an entity" {
     expect agree(`{count} ` + many, 1, vocabulary).text == "1 {one}"
   }
 }
+
+// With so few words, entries often share a form, or all of one but its marks.
+table Stem | text: Str {
+  letter   | "d"
+  plural   | "ds"
+  owner    | "d's"
+  initials | "a.b"
+  of       | "of"
+}
+
+table Mark | text: Str {
+  nothing  | ""
+  dot      | "."
+  straight | "'"
+  curly    | "’"
+}
+
+data Word { stem: Stem, mark: Mark }
+
+fn Word.text(self) -> Text { @stem.text + @mark.text }
+
+// `closing` comes after the word that differs, in both forms.
+data Entry { before: Word?, one: Word, many: Word, closing: Mark, after: Word? }
+
+fn Entry.with_head(self, head: Word) -> Text {
+  before = if @before is some(word) { "{word.text()} " } else { "" }
+  after = if @after is some(word) { " {word.text()}" } else { "" }
+  before + head.text() + @closing.text + after
+}
+
+test "each form of the latest entry gives the other, whatever its marks" (entries: List<Entry>) {
+  var vocabulary = Vocabulary.new()
+  for entry in entries {
+    (one, many) = (entry.with_head(entry.one), entry.with_head(entry.many))
+    vocabulary.add(one, many)
+    expect (one, plural(one, vocabulary).text) == (one, many)
+    expect (many, singular(many, vocabulary).text) == (many, one)
+  }
+}
