@@ -22,6 +22,7 @@
 14. The same words change, to the same forms, as in my message without its tags, where a tag such as "<br>" is a line break. Rules 8 and 12 come first.
 15. The rules for tags make no difference to a phrase, or to a message with no tag.
 16. Every address and entity in my message comes back exactly as I wrote it, apart from a "{count}" in it.
+17. Capitals aside, each form of my latest entry gives the other, if they differ only in one word and its closing apostrophe or dot.
 
 ## Other rules that a user would notice
 - A phrase that already has the wanted number comes back unchanged, so an unlisted singular that looks plural, such as "Jones", needs an entry.
@@ -33,6 +34,9 @@
 - An entry's singular comes before the built-in ones for that word, which are still offered. They aren't if the entry leaves the word unchanged, or is for several words.
 - When a later entry replaces a plural, the earlier plural is still understood.
 - An entry for a phrase matches whatever separates its words, and only where it includes the word that would otherwise be the head.
+- A word's closing marks are all the apostrophes and dots straight after it, and the two kinds of apostrophe differ. A word whose marks differ counts as a word that differs, so the entry "St. Bernard" / "St Bernards" is refused.
+- An entry that needs a closing mark beats one that's as long and is written without it, whichever is later. So "baker's" / "bakers'" and "baker" / "bakers" both work. A longer entry beats it, and so does a later one for the same words that's written with that mark, as "Jr." / "Jrs." beats "Jr." / "Jr.s".
+- A dot that an entry makes part of a word isn't a stop in a message.
 - A word in the vocabulary is taken for a noun, and never for a description. A state, a time, a particle, an unlisted adverb in "ly", "and" or "or" is also kept as the head where an entry for a phrase includes it.
 - An entry for "off" beats "day off", and gives "day offs". One for "up" or "general" doesn't move the head of "runner up" or "attorney general".
 - An irregular participle takes a particle too, as in "tickets sold out" and "lights left on".

@@ -35,7 +35,7 @@ pub type Reason = changes.Reason
 
 // Returns the plural of a phrase. One that's already plural comes back unchanged.
 pub fn plural(phrase: Str, vocabulary: Vocabulary = Vocabulary.new()) -> Inflection {
-  claim changes_only_head(phrase, result) and has_one_word_as_head(phrase, result)
+  claim changes_only_head(phrase, result) and has_one_word_as_head(phrase, vocabulary, result)
   claim comes_from_its_rule(phrase, :plural, vocabulary, result)
   claim follows_precedence(phrase, :plural, vocabulary, result)
   claim keeps_capitals(phrase, :plural, vocabulary, result)
@@ -46,7 +46,7 @@ pub fn plural(phrase: Str, vocabulary: Vocabulary = Vocabulary.new()) -> Inflect
 
 // Returns the likeliest singular of a phrase. One that's already singular comes back unchanged.
 pub fn singular(phrase: Str, vocabulary: Vocabulary = Vocabulary.new()) -> Inflection {
-  claim changes_only_head(phrase, result) and has_one_word_as_head(phrase, result)
+  claim changes_only_head(phrase, result) and has_one_word_as_head(phrase, vocabulary, result)
   claim comes_from_its_rule(phrase, :singular, vocabulary, result)
   claim follows_precedence(phrase, :singular, vocabulary, result)
   claim keeps_capitals(phrase, :singular, vocabulary, result)
@@ -59,7 +59,7 @@ pub fn singular(phrase: Str, vocabulary: Vocabulary = Vocabulary.new()) -> Infle
 pub fn singulars(phrase: Str, vocabulary: Vocabulary = Vocabulary.new()) -> List<Inflection> {
   claim result.size > 0 and follows_precedence(phrase, :singular, vocabulary, result[0])
   claim every answer in result {
-    changes_only_head(phrase, answer) and has_one_word_as_head(phrase, answer)
+    changes_only_head(phrase, answer) and has_one_word_as_head(phrase, vocabulary, answer)
   }
 
   claim every answer in result { comes_from_its_rule(phrase, :singular, vocabulary, answer) }
@@ -75,7 +75,7 @@ pub fn singulars(phrase: Str, vocabulary: Vocabulary = Vocabulary.new()) -> List
 pub fn for_count(phrase: Str, count: Int, vocabulary: Vocabulary = Vocabulary.new()) -> Inflection {
   spec number = if count == 1 or count == -1 { Number.singular } else { Number.plural }
 
-  claim changes_only_head(phrase, result) and has_one_word_as_head(phrase, result)
+  claim changes_only_head(phrase, result) and has_one_word_as_head(phrase, vocabulary, result)
   claim comes_from_its_rule(phrase, number, vocabulary, result)
   claim follows_precedence(phrase, number, vocabulary, result)
   claim result
@@ -117,7 +117,7 @@ pub fn agree(message: Str, count: Int, vocabulary: Vocabulary = Vocabulary.new()
     }
   }
 
-  claim every change in to_plain { is_one_word_or_count(plain.text, count, change) }
+  claim every change in to_plain { is_one_word_or_count(plain.text, count, vocabulary, change) }
   claim every change in to_plain { is_as_alone(plain.text, number, vocabulary, change) }
 
   markup.agree(message, count, vocabulary)

@@ -19,7 +19,7 @@ pub type Kind =
 pub fn without_closing_words(phrase: Str, level: Size, vocabulary: Vocabulary) -> Str {
   claim phrase.is_boundary(result.size) and result == phrase[..result.size]
 
-  all_words = words.split(phrase)
+  all_words = vocabulary.split(phrase)
   for at, word in reverse all_words {
     if not heads.is_left_out(all_words, at, level, vocabulary) { return phrase[..word.end] }
   }
@@ -31,7 +31,7 @@ pub fn without_closing_words(phrase: Str, level: Size, vocabulary: Vocabulary) -
 pub fn read(phrase: Str, wanted: Number, vocabulary: Vocabulary, follows_count: Bool) -> Counted? {
   claim if result is some(found) { found.alone == inflect(phrase, wanted, vocabulary)[0] }
 
-  all_words = words.split(phrase)
+  all_words = vocabulary.split(phrase)
   if all_words.is_empty() or heads.opens_with_preposition(all_words, vocabulary) { return none }
 
   alone = inflect(phrase, wanted, vocabulary)[0]

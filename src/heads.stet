@@ -352,6 +352,7 @@ fn is_in_time(words: [Word], at: Size, vocabulary: Vocabulary) -> Bool {
   before = words[first - 1].key
   if before.ends_with("'s") or before.ends_with("’s") { return false }
   if before.ends_with("s") and words[first].follows_apostrophe { return false }
+  if before.ends_with("s'") or before.ends_with("s’") { return false }
   if before == "very" or determiners.has(before) { return false }
 
   words[first].depth == words[last].depth

@@ -11,7 +11,7 @@ const units = word_set("ms s h d mm cm m km mi ft mg g kg oz ml px kB KB MB GB T
 // Returns true if the "{count}" that's the token at `at` is part of a measure.
 pub fn is_measure(message: Str, all_tokens: [Token], at: Size, vocabulary: Vocabulary) -> Bool {
   proved require at < all_tokens.size and tokens.are_in(message, all_tokens)
-  proved require tokens.stand_for(all_tokens, words.split(message), message)
+  proved require tokens.stand_for(all_tokens, vocabulary.split(message), message)
 
   count = all_tokens[at]
   if currencies.any(sign => message[..count.start].ends_with(sign)) { return true }
@@ -23,7 +23,7 @@ pub fn is_measure(message: Str, all_tokens: [Token], at: Size, vocabulary: Vocab
   without_one_space(next.gap).is_empty()
     and units.has(next.spelling(message))
     and not next.is_hyphenated
-    and not vocabulary.has_entry_at(words.split(message), at + 1)
+    and not vocabulary.has_entry_at(vocabulary.split(message), at + 1)
 }
 
 // Drops a text's first character if it's a space, which a line break isn't.

@@ -39,7 +39,7 @@ pub fn agree(message: Str, count: Int, vocabulary: Vocabulary) -> Message {
   spec wanted = number_for(count)
 
   claim gives_text(message, result)
-  claim every change in result.changes { is_one_word_or_count(message, count, change) }
+  claim every change in result.changes { is_one_word_or_count(message, count, vocabulary, change) }
   claim every change in result.changes { is_as_alone(message, wanted, vocabulary, change) }
   claim every change in result.changes { spares_placeholders(message, change) }
 
@@ -49,7 +49,7 @@ pub fn agree(message: Str, count: Int, vocabulary: Vocabulary) -> Message {
   var made = List<Change>()
   for at in 0..outline.tokens.size {
     invariant if made.last() is some(last) { at > 0 and last.end() <= outline.tokens[at - 1].end }
-    invariant every change in made { is_one_word_or_count(message, count, change) }
+    invariant every change in made { is_one_word_or_count(message, count, vocabulary, change) }
     invariant every change in made { is_as_alone(message, wanted, vocabulary, change) }
 
     token = outline.tokens[at]
@@ -69,7 +69,7 @@ fn number_for(count: Int) -> Number {
 
 pub fn read(message: Str, vocabulary: Vocabulary) -> Outline {
   claim tokens.are_in(message, result.tokens)
-  claim tokens.stand_for(result.tokens, words.split(message), message)
+  claim tokens.stand_for(result.tokens, vocabulary.split(message), message)
   claim is_part(message, result.phrase_at, result.phrase)
 
   all_tokens = tokens.split(message, vocabulary)

@@ -30,15 +30,15 @@ pub fn inflect(phrase: Str, wanted: Number, vocabulary: Vocabulary) -> List<Infl
   claim result.size > 0
   claim every answer in result { changes_only_head(phrase, answer) }
   claim every answer in result { cuts_no_character(phrase, answer) }
-  claim every answer in result { has_one_word_as_head(phrase, answer) }
+  claim every answer in result { has_one_word_as_head(phrase, vocabulary, answer) }
   claim every answer in result { comes_from_its_rule(phrase, wanted, vocabulary, answer) }
   claim every answer in result { keeps_capitals(phrase, wanted, vocabulary, answer) }
   claim if wanted is :singular { offers_all(phrase, vocabulary, result) }
   claim follows_precedence(phrase, wanted, vocabulary, result[0])
   claim keeps_uncountable(phrase, vocabulary, result[0])
-  claim if vocabulary.has_whole(words.split(phrase)) { result[0].rule is :user_entry }
+  claim if vocabulary.has_whole(vocabulary.split(phrase)) { result[0].rule is :user_entry }
 
-  all_words = words.split(phrase)
+  all_words = vocabulary.split(phrase)
   if all_words.is_empty() {
     return [
       Inflection { text: phrase, rule: :no_word, head: "", head_at: 0, head_rule: :last_word },

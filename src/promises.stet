@@ -35,7 +35,7 @@ pub spec fn cuts_no_character(phrase: Str, answer: Inflection) -> Bool {
 
 // The head is one of the phrase's words, or the end of one from a capital on, as in "SearchIndex".
 // Only a phrase with no letter or digit has no head, and that's unchanged.
-pub spec fn has_one_word_as_head(phrase: Str, answer: Inflection) -> Bool {
+pub spec fn has_one_word_as_head(phrase: Str, vocabulary: Vocabulary, answer: Inflection) -> Bool {
   opaque
   if not has_word(phrase) {
     return answer.rule is :no_word and answer.head.is_empty() and answer.text == phrase
@@ -44,7 +44,7 @@ pub spec fn has_one_word_as_head(phrase: Str, answer: Inflection) -> Bool {
   answer.rule is not :no_word
     and not answer.head.is_empty()
     and is_unbroken(answer.head)
-    and any word in words.split(phrase) { is_head_in(word, answer.head, answer.head_at) }
+    and any word in vocabulary.split(phrase) { is_head_in(word, answer.head, answer.head_at) }
 }
 
 pub spec fn is_head_in(word: Word, head: Str, head_at: Int) -> Bool {
@@ -87,7 +87,7 @@ pub spec fn follows_precedence(
   answer: Inflection,
 ) -> Bool {
   opaque
-  all_words = words.split(phrase)
+  all_words = vocabulary.split(phrase)
   if all_words.is_empty() { return answer.rule is :no_word }
 
   head = heads.find(all_words, vocabulary)
@@ -153,7 +153,7 @@ spec fn comes_from_phrase_entry(
   answer: Inflection,
   is_first: Bool,
 ) -> Bool {
-  all_words = words.split(phrase)
+  all_words = vocabulary.split(phrase)
   if all_words.is_empty() { return false }
 
   head = heads.find(all_words, vocabulary).index
@@ -172,9 +172,14 @@ pub spec fn gives_text(message: Str, answer: Message) -> Bool {
 
 // The change makes a difference, within one word or to one "{count}". A count is the one that was
 // given.
-pub spec fn is_one_word_or_count(message: Str, count: Int, change: Change) -> Bool {
+pub spec fn is_one_word_or_count(
+  message: Str,
+  count: Int,
+  vocabulary: Vocabulary,
+  change: Change,
+) -> Bool {
   opaque
-  is_in_word = any word in words.split(message) {
+  is_in_word = any word in vocabulary.split(message) {
     word.start <= change.at and change.end() <= word.end
   }
 

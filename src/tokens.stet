@@ -62,9 +62,9 @@ pub spec fn stand_for(tokens: [Token], all_words: [Word], message: Str) -> Bool 
 }
 
 pub fn split(message: Str, vocabulary: Vocabulary) -> List<Token> {
-  claim are_in(message, result) and stand_for(result, words.split(message), message)
+  claim are_in(message, result) and stand_for(result, vocabulary.split(message), message)
 
-  all_words = words.split(message)
+  all_words = vocabulary.split(message)
   in_address = addresses.mark(message)
   var tokens = List<Token>(), done = 0, depth = 0
   for at, word in all_words {

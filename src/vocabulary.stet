@@ -2,9 +2,10 @@
 import ./capitals {
   has_no_capital, is_all_capitals, is_spelled_like, keeps_capitals, restyle, with_first_case_of,
 }
+import ./closings { Closing, Closings }
 import ./lexicon { Lexicon, Number, Pair }
 import ./verbs { Verbs }
-import ./words { Word, has_word, have_no_spaces, key_of }
+import ./words { Word, has_word, have_no_spaces, key_of, marks_after }
 
 // Extra nouns and verbs, and overrides of the built-in ones. An entry matches whatever the
 // capitals, and whatever separates its words.
@@ -16,6 +17,7 @@ pub type Vocabulary {
   // How the word that changes was entered, for each form's key and the key of that word's other
   // form.
   spellings: Map<(Text, Text), Spelling> = Map(),
+  closings: Closings = Closings.new(),
   // The numbers of words that the entries for phrases have, in rising order.
   phrase_sizes: List<Size> = [],
   // Both forms of each entry for a phrase, in the order that they were added.
@@ -74,28 +76,23 @@ pub fn Vocabulary.new() -> Vocabulary { Vocabulary {} }
 
 // Adds a noun or a phrase, which then works in both directions. It beats any earlier entry that
 // shares one of its forms. The word in which a phrase's forms differ is its head. To add an
-// acronym, write its ending in lower case, as in `add("NASA", "NASAs")`.
+// acronym, write its ending in lower case, as in `add("NASA", "NASAs")`. Where the forms differ in
+// a word's closing apostrophe or dot, that mark is part of the word.
 pub fn Vocabulary.add(edit self, singular: Str, plural: Str) fails EntryError {
   spec has_words = has_word(singular) and has_word(plural)
+  spec one_words = entry_words(singular, plural)
+  spec many_words = entry_words(plural, singular)
 
   claim (fails :no_word) == not has_words
-  claim succeeds
-    == (has_words
-      and differ_in_one_word(keys_of(words.split(singular)), keys_of(words.split(plural))))
+  claim succeeds == (has_words and differ_in_one_word(keys_of(one_words), keys_of(many_words)))
   claim if fails { identical(self, old self) }
-  claim if succeeds {
-    @has_whole(words.split(singular)) and @has_whole(words.split(plural))
-  }
+  claim if succeeds { @has_whole(@split(singular)) and @has_whole(@split(plural)) }
 
   claim if succeeds {
-    @entries.outranks(
-      old @entries,
-      phrase_key(words.split(singular)),
-      phrase_key(words.split(plural)),
-    )
+    @entries.outranks(old @entries, phrase_key(one_words), phrase_key(many_words))
   }
 
-  (one, many) = (words.split(singular), words.split(plural))
+  (one, many) = (entry_words(singular, plural), entry_words(plural, singular))
   if one.is_empty() or many.is_empty() { fail :no_word }
   if one.size != many.size { fail :not_one_head }
 
@@ -128,6 +125,71 @@ pub fn Vocabulary.add(edit self, singular: Str, plural: Str) fails EntryError {
     @phrase_sizes.push(one.size)
     @phrase_sizes.sort()
   }
+
+  @list_closings(singular, plural, head)
+}
+
+// Returns the words of an entry's form, each with its closing marks if the other form's differ.
+fn entry_words(form: Str, other: Str) -> List<Word> {
+  (plain, others) = (words.split(form), words.split(other))
+  if plain.size != others.size { return plain }
+
+  marks = List.filled_by(plain.size, at => {
+    own = marks_after(form, plain, at)
+    if own == marks_after(other, others, at) { "" } else { "{own}" }
+  })
+
+  words.with_marks(form, plain, marks)
+}
+
+// Makes `split` read both forms of a new entry as `entry_words` does.
+fn Vocabulary.list_closings(edit self, singular: Str, plural: Str, head: Size) {
+  (one, many) = (words.split(singular), words.split(plural))
+  @closings.forget(phrase_key(one), singular, one)
+  @closings.forget(phrase_key(many), plural, many)
+
+  (one_marks, many_marks) = (marks_after(singular, one, head), marks_after(plural, many, head))
+  if one_marks == many_marks { return }
+  if not one_marks.is_empty() {
+    @closings.add(phrase_key(one), Closing { at: head, marks: one_marks })
+  }
+
+  if not many_marks.is_empty() {
+    @closings.add(phrase_key(many), Closing { at: head, marks: many_marks })
+  }
+}
+
+// Splits a phrase into words, each with any closing marks that an entry makes part of it.
+internal fn Vocabulary.split(self, phrase: Str) -> List<Word> {
+  claim result.is_empty() == not has_word(phrase)
+  claim words.are_in(phrase, result)
+
+  plain = words.split(phrase)
+  if @closings.is_empty() { return plain }
+  words.with_marks(phrase, plain, List.filled_by(plain.size, at => @marks_at(phrase, plain, at)))
+}
+
+// The longest entries that include a word decide which marks are part of it. If none does, an entry
+// for the last part of a name in camel case may.
+fn Vocabulary.marks_at(self, phrase: Str, plain: [Word], index: Size) -> Text {
+  proved require index < plain.size and words.are_in(phrase, plain)
+  claim marks_after(phrase, plain, index).starts_with(result)
+
+  if marks_after(phrase, plain, index).is_empty() { return "" }
+  for size in reverse [1] + @phrase_sizes {
+    var is_entered = false
+    for start in max(0, index - size + 1)..min(index, plain.size - size) + 1 {
+      key = phrase_key(plain[start..start + size])
+      found = @closings.find(key, phrase, plain, start)
+      if found is some(closing) and start + closing.at == index { return closing.marks }
+      if found is not none or @knows(key) { is_entered = true }
+    }
+
+    if is_entered { return "" }
+  }
+
+  part = plain[index].last_part else return ""
+  @closings.find(part, phrase, plain, index)?.marks else ""
 }
 
 // Adds a noun that comes back unchanged in both directions, and that nothing in a message agrees

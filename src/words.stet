@@ -105,6 +105,40 @@ pub fn split(phrase: Str) -> List<Word> {
   words
 }
 
+// The words are unbroken pieces of the phrase, are in order, and don't overlap.
+pub spec fn are_in(phrase: Str, words: [Word]) -> Bool {
+  (every word in words {
+    word.is_in(phrase) and word.is_word_of(phrase) and has_no_capital(word.key)
+  })
+    and have_no_spaces(words)
+    and every at in 1..words.size { words[at - 1].end <= words[at].start }
+}
+
+// Returns the apostrophes and dots that come straight after the word at `at`.
+pub fn marks_after(phrase: Str, words: [Word], at: Size) -> Str {
+  proved require at < words.size and are_in(phrase, words)
+
+  next = if words.get(at + 1) is some(after) { after.start } else { phrase.size }
+  split_run(phrase[words[at].end..next], c => c is '\'' | '’' | '.').0
+}
+
+// Makes each word take in its `marks`, which are some of those after it.
+pub fn with_marks(phrase: Str, words: [Word], marks: [Text]) -> List<Word> {
+  proved require are_in(phrase, words) and marks.size == words.size
+  proved require every at, taken in marks { marks_after(phrase, words, at).starts_with(taken) }
+  claim result.size == words.size and are_in(phrase, result)
+
+  var marked = List<Word>(), done = 0
+  for at, word in words {
+    end = word.end + marks[at].size
+    is_hyphenated = is_hyphen(phrase[done..word.start])
+    marked.push(Word { ..word, end, key: key_of(phrase[word.start..end]), is_hyphenated })
+    done = end
+  }
+
+  marked
+}
+
 pub fn is_hyphen(gap: Str) -> Bool { gap is "-" | "\u{2010}" | "\u{2011}" }
 
 fn key_of_last_part(word: Str, key: Str) -> Text? {
