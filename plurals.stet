@@ -104,7 +104,7 @@ pub fn agree(message: Str, count: Int, vocabulary: Vocabulary = Vocabulary.new()
     view.text == message and result.changes == to_view
   } else {
     every change in result.changes {
-      fills_count(count, change) or comes_from_view(view.runs, to_view, change)
+      fills_count(count, change) or comes_from_view(view, to_view, change)
     }
   }
 
@@ -113,7 +113,7 @@ pub fn agree(message: Str, count: Int, vocabulary: Vocabulary = Vocabulary.new()
     plain.text == view.text and to_view == to_plain
   } else {
     every change in to_view {
-      fills_count(count, change) or comes_from_view(plain.runs, to_plain, change)
+      fills_count(count, change) or comes_from_view(plain, to_plain, change)
     }
   }
 

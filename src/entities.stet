@@ -19,16 +19,11 @@ pub spec fn is_outside(message: Str, start: Int, end: Int) -> Bool {
   }
 }
 
-pub fn has_any(message: Str) -> Bool {
-  claim result == not has_no_entity(message)
-
-  next_entity(message, 0) is not none
-}
-
 // Returns the message with one character in place of each entity.
 pub fn view(message: Str) -> View {
-  claim are_runs(message, result.text, result.runs)
+  claim result.markup is :entities and are_runs(message, result.text, result.runs)
   claim every run in result.runs { is_outside(message, run.start, run.end) }
+  claim (result.runs.size == 1) == has_no_entity(message)
   claim if has_no_entity(message) { result.text == message }
 
   var text = "", runs = List<Run>(), done = 0
@@ -36,6 +31,7 @@ pub fn view(message: Str) -> View {
     decreases message.size - done
     invariant message.is_boundary(done) and is_outside(message, done, done) and text.size <= done
     invariant are_runs(message, text, runs)
+    invariant if runs.is_empty() { done == 0 and text == "" } else { not has_no_entity(message) }
     invariant every run in runs { run.end <= done and is_outside(message, run.start, run.end) }
 
     runs.push(Run { start: done, end: open, seen_at: text.size })

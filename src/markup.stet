@@ -25,11 +25,7 @@ pub fn agree(message: Str, count: Int, vocabulary: Vocabulary) -> Message {
   } else {
     every change in result.changes {
       fills_count(count, change)
-        or comes_from_view(
-          seen.runs,
-          agree_without_tags(seen.text, count, vocabulary).changes,
-          change,
-        )
+        or comes_from_view(seen, agree_without_tags(seen.text, count, vocabulary).changes, change)
     }
   }
 
@@ -45,18 +41,17 @@ pub fn agree_without_tags(message: Str, count: Int, vocabulary: Vocabulary) -> M
   claim gives_text(message, result)
   claim every change in result.changes { spares_placeholders(message, change) }
   claim if has_no_entity(message) {
-    result == messages.agree(message, count, vocabulary)
+    seen.text == message and result == messages.agree(seen.text, count, vocabulary)
   } else {
     every change in result.changes {
       fills_count(count, change)
-        or comes_from_view(seen.runs, messages.agree(seen.text, count, vocabulary).changes, change)
+        or comes_from_view(seen, messages.agree(seen.text, count, vocabulary).changes, change)
     }
   }
 
-  if not entities.has_any(message) { return messages.agree(message, count, vocabulary) }
-
   view = entities.view(message)
-  as_in_view(message, count, view, messages.agree(view.text, count, vocabulary).changes)
+  answer = messages.agree(view.text, count, vocabulary)
+  if view.runs.size == 1 { answer } else { as_in_view(message, count, view, answer.changes) }
 }
 
 // Makes a view's changes to the message itself.
@@ -65,7 +60,7 @@ fn as_in_view(message: Str, count: Int, view: View, to_view: [Change]) -> Messag
   claim gives_text(message, result)
   claim every change in result.changes { spares_placeholders(message, change) }
   claim every change in result.changes {
-    fills_count(count, change) or comes_from_view(view.runs, to_view, change)
+    fills_count(count, change) or comes_from_view(view, to_view, change)
   }
 
   in_placeholder = placeholders.mark(message)
@@ -73,7 +68,7 @@ fn as_in_view(message: Str, count: Int, view: View, to_view: [Change]) -> Messag
   for at, whole in to_view {
     invariant changes.fit(message, to_words)
     invariant every change in to_words { spares_placeholders(message, change) }
-    invariant every change in to_words { comes_from_view(view.runs, to_view[..at], change) }
+    invariant every change in to_words { comes_from_view(view, to_view[..at], change) }
 
     // The counts are looked for in the message itself, since a tag may hide one or split one.
     if whole.old_text == placeholder { continue }

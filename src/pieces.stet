@@ -11,7 +11,7 @@ pub fn around_tags(whole: Change, message: Str, view: View) -> List<Change> {
   claim changes.fit(message, result)
   claim every piece in result { piece.new_text != piece.old_text }
   claim every piece in result {
-    any run in view.runs { is_piece_of(whole, run, piece) }
+    any run in view.runs { is_piece_of(whole, run, :tags, piece) }
   }
 
   runs = view.runs
@@ -23,9 +23,6 @@ pub fn around_tags(whole: Change, message: Str, view: View) -> List<Change> {
     if runs[at].seen_at > whole.at + whole.old_text.size { break }
     piece = piece_in(runs[at], message, view.text, whole, kept) else continue
     if piece.new_text != piece.old_text { pieces.push(piece) }
-
-    // An ending that's added after an entity goes before any tags there.
-    if whole.old_text.is_empty() { break }
   }
 
   pieces
@@ -38,25 +35,32 @@ pub fn around_entities(whole: Change, message: Str, view: View) -> List<Change> 
   claim changes.fit(message, result)
   claim every piece in result { piece.new_text != piece.old_text }
   claim every piece in result {
-    any run in view.runs { is_piece_of(whole, run, piece) }
+    any run in view.runs { is_piece_of(whole, run, :entities, piece) }
   }
 
   runs = view.runs
   var pieces = List<Change>(), rest: Str = whole.new_text
   for at in runs.partition_point(run => run.seen_end() <= whole.at)..runs.size {
     invariant if pieces.last() is some(last) { at > 0 and last.end() <= runs[at - 1].end }
+    invariant changes.fit(message, pieces)
+    invariant every piece in pieces {
+      any run in runs { is_piece_of(whole, run, :entities, piece) }
+    }
 
-    (from, to) = bytes_in(runs[at], whole) else break
-    var new_text = rest
-    if to < whole.old_text.size {
-      (before, after) = cut_at_apostrophe(rest, whole.old_text[from..to]) else return []
-      new_text = before
+    invariant every later in at..runs.size { whole.at < runs[later].seen_end() }
+    invariant rest == whole.new_text or at > 0 and whole.at < runs[at - 1].seen_end()
+
+    var piece = part_in(runs[at], message, view.text, whole) else break
+    if runs[at].seen_end() < whole.at + whole.old_text.size {
+      (before, after) = cut_at_apostrophe(rest, piece.old_text) else return []
+      piece.new_text = before
       rest = after
+    } else {
+      piece.new_text = rest
     }
 
-    if new_text != whole.old_text[from..to] {
-      pieces.push(piece_of(whole, runs[at], from, to, new_text))
-    }
+    prove is_piece_of(whole, runs[at], :entities, piece)
+    if piece.new_text != piece.old_text { pieces.push(piece) }
   }
 
   pieces
@@ -64,6 +68,8 @@ pub fn around_entities(whole: Change, message: Str, view: View) -> List<Change> 
 
 // Returns what's on each side of the first apostrophe that comes after as many as `passed` has.
 fn cut_at_apostrophe(text: Str, passed: Str) -> (Str, Str)? {
+  from text
+
   var rest = text
   for c in passed.chars {
     if not is_apostrophe(c) { continue }
@@ -79,34 +85,47 @@ fn cut_at_apostrophe(text: Str, passed: Str) -> (Str, Str)? {
 
 fn is_apostrophe(c: Char) -> Bool { c is '\'' | '’' }
 
-// Returns the bytes of the old text that are in a run, which are none if the two only touch.
-fn bytes_in(run: Run, whole: Change) -> (Size, Size)? {
+// Returns the part of a change's old text that's in a run, as a change that leaves it alone. It has
+// no bytes if the two only touch.
+fn part_in(run: Run, message: Str, seen: Str, whole: Change) -> Change? {
+  spec first = max(whole.at, run.seen_at)
+  spec size = min(whole.end(), run.seen_end()) - first
+
+  proved require run.is_in(message, seen) and whole.is_in(seen)
+  claim if result is some(part) {
+    part.is_in(message)
+      and part.at == run.start + first - run.seen_at
+      and part.old_text.size == size
+      and part.reason == whole.reason
+      and if size == whole.old_text.size { part.old_text == whole.old_text }
+  }
+
+  // These count bytes of the word.
   from = max(run.seen_at - whole.at, 0)
   to = min(run.seen_end() - whole.at, whole.old_text.size)
-  if from <= to { (from, to) } else { none }
-}
-
-fn piece_of(whole: Change, run: Run, from: Size, to: Size, new_text: Str) -> Change {
-  Change {
-    at: run.start + whole.at + from - run.seen_at,
-    old_text: whole.old_text[from..to],
-    new_text,
-    reason: whole.reason,
-  }
+  if from > to { return none }
+  text = whole.old_text[from..to]
+  at = run.start + whole.at + from - run.seen_at
+  Change { at, old_text: text, new_text: text, reason: whole.reason }
 }
 
 // Returns none if the run has none of the word.
 fn piece_in(run: Run, message: Str, seen: Str, whole: Change, kept: Size) -> Change? {
   proved require run.is_in(message, seen) and whole.is_in(seen)
-  claim if result is some(piece) { piece.is_in(message) and is_piece_of(whole, run, piece) }
-
-  (from, to) = try bytes_in(run, whole)
-  if whole.old_text.is_empty() { return piece_of(whole, run, from, to, whole.new_text) }
-  if from == to {
-    none
-  } else {
-    piece_of(whole, run, from, to, new_part(whole, kept, from, to))
+  claim if result is some(piece) {
+    piece.is_in(message) and is_piece_of(whole, run, :tags, piece)
   }
+
+  part = try part_in(run, message, seen, whole)
+
+  // An ending that's added after an entity goes before any tags there.
+  if whole.old_text.is_empty() and run.seen_at < whole.at {
+    return Change { ..part, new_text: whole.new_text }
+  }
+
+  if part.old_text.is_empty() { return none }
+  from = max(run.seen_at - whole.at, 0)
+  Change { ..part, new_text: new_part(whole, kept, from, from + part.old_text.size) }
 }
 
 // Returns the size of what follows the letters that change, such as the "by" of "passerby".

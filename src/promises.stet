@@ -8,7 +8,7 @@ import ./messages { Message }
 import ./nouns
 import ./phrases { Inflection, inflect }
 import ./tags
-import ./views { Run }
+import ./views { Markup, Run, View }
 import ./vocabulary { Vocabulary }
 import ./words { Word, has_word, is_unbroken }
 
@@ -254,17 +254,22 @@ pub spec fn fills_count(count: Int, change: Change) -> Bool {
 }
 
 // The change makes a difference, and is all or part of one of those that the message's view gets.
-pub spec fn comes_from_view(runs: [Run], to_view: [Change], change: Change) -> Bool {
+pub spec fn comes_from_view(view: View, to_view: [Change], change: Change) -> Bool {
   change.new_text != change.old_text and any whole in to_view {
-    any run in runs { is_piece_of(whole, run, change) }
+    any run in view.runs { is_piece_of(whole, run, view.markup, change) }
   }
 }
 
 // The piece changes just those bytes of `whole` that are in the run, and for the same reason. If
 // that's all of them, it has the same new text. It has no bytes if it adds an ending to an entity.
-pub spec fn is_piece_of(whole: Change, run: Run, piece: Change) -> Bool {
+pub spec fn is_piece_of(whole: Change, run: Run, markup: Markup, piece: Change) -> Bool {
   (from, to) = (max(whole.at, run.seen_at), min(whole.end(), run.seen_end()))
-  from <= to
+  is_in_run = match markup {
+    :tags => from < to or whole.old_text.is_empty() and run.seen_at < whole.at <= run.seen_end()
+    :entities => from <= to and whole.at < run.seen_end()
+  }
+
+  is_in_run
     and piece.at - run.start == from - run.seen_at
     and piece.old_text.size == to - from
     and piece.reason == whole.reason

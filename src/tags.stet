@@ -23,7 +23,7 @@ pub fn has_any(message: Str) -> Bool {
 
 // Returns the message without its tags, apart from a line break for each that counts as one.
 pub fn view(message: Str) -> View {
-  claim are_runs(message, result.text, result.runs)
+  claim result.markup is :tags and are_runs(message, result.text, result.runs)
   claim every run in result.runs { is_outside(message, run.start, run.end) }
   claim if has_no_tag(message) { result.text == message }
 

@@ -2,10 +2,10 @@
 import ./capitals {
   has_no_capital, is_all_capitals, is_spelled_like, keeps_capitals, restyle, with_first_case_of,
 }
-import ./closings { Closing, Closings }
+import ./closings { Closing, Closings, closing_of, marks_of }
 import ./lexicon { Lexicon, Number, Pair }
 import ./verbs { Verbs }
-import ./words { Word, has_word, have_no_spaces, key_of, marks_after }
+import ./words { Word, has_word, have_no_spaces, key_of, keys_of, marks_after, phrase_key }
 
 // Extra nouns and verbs, and overrides of the built-in ones. An entry matches whatever the
 // capitals, and whatever separates its words.
@@ -51,8 +51,6 @@ spec fn differ_in_one_word(one: [[u8]], many: [[u8]]) -> Bool {
   }
 }
 
-spec fn keys_of(span: [Word]) -> [[u8]] { span.map(word => word.key.bytes) }
-
 // Why an entry was refused.
 pub type EntryError = no_word | not_one_head
 
@@ -80,116 +78,226 @@ pub fn Vocabulary.new() -> Vocabulary { Vocabulary {} }
 // a word's closing apostrophe or dot, that mark is part of the word.
 pub fn Vocabulary.add(edit self, singular: Str, plural: Str) fails EntryError {
   spec has_words = has_word(singular) and has_word(plural)
-  spec one_words = entry_words(singular, plural)
-  spec many_words = entry_words(plural, singular)
 
   claim (fails :no_word) == not has_words
-  claim succeeds == (has_words and differ_in_one_word(keys_of(one_words), keys_of(many_words)))
+  claim succeeds == (has_words and have_one_head(singular, plural))
   claim if fails { identical(self, old self) }
   claim if succeeds { @has_whole(@split(singular)) and @has_whole(@split(plural)) }
-
   claim if succeeds {
-    @entries.outranks(old @entries, phrase_key(one_words), phrase_key(many_words))
+    @entries.outranks(old @entries, phrase_key(@split(singular)), phrase_key(@split(plural)))
   }
 
-  (one, many) = (entry_words(singular, plural), entry_words(plural, singular))
+  claim if succeeds and singular == plural { @leaves_unchanged(phrase_key(words.split(singular))) }
+
+  head = find_head(singular, plural)
+  one_closing = closing_of(singular, plural, head)
+  many_closing = closing_of(plural, singular, head)
+  (one, many) = (one_closing.words_of(singular), many_closing.words_of(plural))
+  @add_words(one, many, head, one[head].spelling(singular), many[head].spelling(plural))
+  @closings.add(singular, one_closing, plural, many_closing)
+  proof is_read_as(self, singular, one_closing, one)
+  proof is_read_as(self, plural, many_closing, many)
+}
+
+// The forms have the same number of words, and no more than one differs, with its closing marks.
+spec fn have_one_head(singular: Str, plural: Str) -> Bool {
+  size = words.split(singular).size
+  size == words.split(plural).size and every i in 0..size {
+    every j in 0..i {
+      are_alike(singular, plural, i) or are_alike(singular, plural, j)
+    }
+  }
+}
+
+spec fn are_alike(singular: Str, plural: Str, at: Int) -> Bool {
+  (one, many) = (words.split(singular), words.split(plural))
+  0 <= at < min(one.size, many.size)
+    and one[at].key == many[at].key
+    and marks_after(singular, one, at) == marks_after(plural, many, at)
+}
+
+// Returns the index of the word in which an entry's forms differ, or 0 if they're alike.
+fn find_head(singular: Str, plural: Str) -> Size fails EntryError {
+  spec has_words = has_word(singular) and has_word(plural)
+
+  claim (fails :no_word) == not has_words
+  claim succeeds == (has_words and have_one_head(singular, plural))
+  claim if succeeds {
+    result < words.split(singular).size and every at in 0..words.split(singular).size {
+      at == result or are_alike(singular, plural, at)
+    }
+  }
+
+  (one, many) = (words.split(singular), words.split(plural))
   if one.is_empty() or many.is_empty() { fail :no_word }
   if one.size != many.size { fail :not_one_head }
 
-  var changed = 0, head = 0
+  var head: Size? = none
   for at, word in one {
-    invariant (changed <= 1) == differ_in_one_word(keys_of(one)[..at], keys_of(many)[..at])
-    invariant (changed == 0) == every i in 0..at { one[i].key == many[i].key }
+    invariant if head is some(found) { found < at and not are_alike(singular, plural, found) }
+    invariant every before in 0..at { head == before or are_alike(singular, plural, before) }
 
-    if word.key == many[at].key { continue }
-    changed += 1
+    has_same_marks = marks_after(singular, one, at) == marks_after(plural, many, at)
+    if word.key == many[at].key and has_same_marks { continue }
+    prove not are_alike(singular, plural, at)
+    if head is not none { fail :not_one_head }
     head = at
   }
 
-  if changed > 1 { fail :not_one_head }
+  head else 0
+}
 
-  key = phrase_key(one)
-  @entries.add(key, phrase_key(many))
-  for form in [key[..], phrase_key(many)[..]] { _ = @uncountables.swap_remove(form) }
-
-  (word, other) = (one[head].spelling(singular), many[head].spelling(plural))
-  is_acronym = changed == 1 and has_small_ending(word, other)
-  if is_acronym { @acronyms.add(key) } else { _ = @acronyms.swap_remove(key) }
-  if changed == 1 {
-    @spellings[(key, key_of(other))] = Spelling { word, other }
-    @spellings[(phrase_key(many), key_of(word))] = Spelling { word: other, other: word }
+// `word` and `other` are the two spellings of the head.
+fn Vocabulary.add_words(edit self, one: [Word], many: [Word], head: Size, word: Str, other: Str) {
+  proved require head < one.size and one.size == many.size
+  proved require have_no_spaces(one) and have_no_spaces(many)
+  proved require every at in 0..one.size {
+    has_no_capital(one[at].key)
+      and has_no_capital(many[at].key)
+      and (at == head or one[at].key == many[at].key)
   }
 
-  if one.size > 1 { @phrase_history.append([key, phrase_key(many)]) }
+  claim @entries.outranks(old @entries, phrase_key(one), phrase_key(many))
+  claim @knows(phrase_key(one)) and @knows(phrase_key(many))
+  claim @has_size(one.size)
+  claim if phrase_key(one) == phrase_key(many) { @leaves_unchanged(phrase_key(one)) }
+
+  (key, plural_key) = (phrase_key(one), phrase_key(many))
+  @entries.add(key, plural_key)
+  for form in [key[..], plural_key[..]] { _ = @uncountables.swap_remove(form) }
+
+  is_acronym = key != plural_key and has_small_ending(word, other)
+  if is_acronym { @acronyms.add(key) } else { _ = @acronyms.swap_remove(key) }
+  if key != plural_key {
+    @spellings[(key, key_of(other))] = Spelling { word, other }
+    @spellings[(plural_key, key_of(word))] = Spelling { word: other, other: word }
+  }
+
+  if one.size > 1 { @phrase_history.append([key, plural_key]) }
   if one.size > 1 and not @phrase_sizes.has(one.size) {
     @phrase_sizes.push(one.size)
     @phrase_sizes.sort()
   }
-
-  @list_closings(singular, plural, head)
 }
 
-// Returns the words of an entry's form, each with its closing marks if the other form's differ.
-fn entry_words(form: Str, other: Str) -> List<Word> {
-  (plain, others) = (words.split(form), words.split(other))
-  if plain.size != others.size { return plain }
-
-  marks = List.filled_by(plain.size, at => {
-    own = marks_after(form, plain, at)
-    if own == marks_after(other, others, at) { "" } else { "{own}" }
-  })
-
-  words.with_marks(form, plain, marks)
-}
-
-// Makes `split` read both forms of a new entry as `entry_words` does.
-fn Vocabulary.list_closings(edit self, singular: Str, plural: Str, head: Size) {
-  (one, many) = (words.split(singular), words.split(plural))
-  @closings.forget(phrase_key(one), singular, one)
-  @closings.forget(phrase_key(many), plural, many)
-
-  (one_marks, many_marks) = (marks_after(singular, one, head), marks_after(plural, many, head))
-  if one_marks == many_marks { return }
-  if not one_marks.is_empty() {
-    @closings.add(phrase_key(one), Closing { at: head, marks: one_marks })
-  }
-
-  if not many_marks.is_empty() {
-    @closings.add(phrase_key(many), Closing { at: head, marks: many_marks })
-  }
-}
+// Entries of this many words are looked for.
+spec fn Vocabulary.has_size(self, size: Int) -> Bool { size == 1 or @phrase_sizes.has(size) }
 
 // Splits a phrase into words, each with any closing marks that an entry makes part of it.
 internal fn Vocabulary.split(self, phrase: Str) -> List<Word> {
+  spec given = words.split(phrase)
+  spec whole = @closings.find(phrase_key(given), phrase, given, 0)
+  spec is_entry_alone = @has_size(given.size) and (whole is not none or @knows(phrase_key(given)))
+
   claim result.is_empty() == not has_word(phrase)
-  claim words.are_in(phrase, result)
+  claim result.size == given.size and words.are_in(phrase, result)
+  claim every at, word in result { word.start == given[at].start and word.end >= given[at].end }
+
+  // An entry that's given alone decides all of its words.
+  claim if is_entry_alone {
+    every at, word in result { word.extends(given[at], marks_of(whole, at)) }
+  }
 
   plain = words.split(phrase)
   if @closings.is_empty() { return plain }
-  words.with_marks(phrase, plain, List.filled_by(plain.size, at => @marks_at(phrase, plain, at)))
+
+  var marks = List<Text>()
+  for at in 0..plain.size {
+    invariant marks.size == at
+    invariant every before, taken in marks { marks_after(phrase, plain, before).starts_with(taken) }
+    invariant if is_entry_alone {
+      every before, taken in marks { taken == marks_of(whole, before) }
+    }
+
+    marks.push(@marks_at(phrase, plain, at))
+  }
+
+  words.with_marks(phrase, plain, marks)
 }
 
 // The longest entries that include a word decide which marks are part of it. If none does, an entry
 // for the last part of a name in camel case may.
 fn Vocabulary.marks_at(self, phrase: Str, plain: [Word], index: Size) -> Text {
+  spec whole = @closings.find(phrase_key(plain), phrase, plain, 0)
+  spec is_entry_alone = @has_size(plain.size) and (whole is not none or @knows(phrase_key(plain)))
+
   proved require index < plain.size and words.are_in(phrase, plain)
   claim marks_after(phrase, plain, index).starts_with(result)
+  claim if @closings.is_empty() { result == "" }
+  claim if is_entry_alone { result == marks_of(whole, index) }
 
   if marks_after(phrase, plain, index).is_empty() { return "" }
-  for size in reverse [1] + @phrase_sizes {
-    var is_entered = false
-    for start in max(0, index - size + 1)..min(index, plain.size - size) + 1 {
-      key = phrase_key(plain[start..start + size])
-      found = @closings.find(key, phrase, plain, start)
-      if found is some(closing) and start + closing.at == index { return closing.marks }
-      if found is not none or @knows(key) { is_entered = true }
-    }
+  for rank, size in reverse @phrase_sizes {
+    invariant if is_entry_alone { plain.size == 1 or @phrase_sizes[..rank].has(plain.size) }
 
-    if is_entered { return "" }
+    if @marks_by_size(phrase, plain, index, size) is some(marks) { return marks }
   }
 
+  if @marks_by_size(phrase, plain, index, 1) is some(marks) { return marks }
   part = plain[index].last_part else return ""
-  @closings.find(part, phrase, plain, index)?.marks else ""
+  marks_of(@closings.find(part, phrase, plain, index), 0)
+}
+
+// Returns none if no entry of `size` words includes the one at `index`.
+fn Vocabulary.marks_by_size(self, phrase: Str, plain: [Word], index: Size, size: Size) -> Text? {
+  spec whole = @closings.find(phrase_key(plain), phrase, plain, 0)
+  spec is_entry_alone = size == plain.size and (whole is not none or @knows(phrase_key(plain)))
+
+  proved require index < plain.size and words.are_in(phrase, plain)
+  claim if result is some(marks) {
+    size <= plain.size
+      and marks_after(phrase, plain, index).starts_with(marks)
+      and if @closings.is_empty() { marks == "" }
+  }
+
+  claim if is_entry_alone { result is some(marks) and marks == marks_of(whole, index) }
+
+  var is_entered = false
+  for start in max(0, index - size + 1)..min(index, plain.size - size) + 1 {
+    invariant if is_entered { size <= plain.size }
+    invariant if is_entry_alone and start > 0 { is_entered and marks_of(whole, index) == "" }
+
+    span = plain[start..start + size]
+    prove if size == plain.size { identical(span, plain) }
+    key = phrase_key(span)
+    found = @closings.find(key, phrase, plain, start)
+    marks = marks_of(found, index - start)
+    if marks != "" { return marks }
+    if found is not none or @knows(key) { is_entered = true }
+  }
+
+  if is_entered { "" } else { none }
+}
+
+// A form that was just entered is split into the words that it was entered with.
+proof fn is_read_as(vocabulary: Vocabulary, form: Str, closing: Closing, entered: [Word]) {
+  require closing.is_in(form, words.split(form), 0), identical(entered, closing.words_of(form)[..])
+  require vocabulary.closings.gives(form, closing), vocabulary.knows(phrase_key(entered))
+  require vocabulary.has_size(entered.size)
+  claim if vocabulary.split(form) returns found { phrase_key(found) == phrase_key(entered) }
+  claim if vocabulary.split(form) returns found { vocabulary.has_whole(found) }
+  claim if closing.marks == "" { phrase_key(entered) == phrase_key(words.split(form)) }
+
+  plain = words.split(form)
+  if closing.marks == "" { same_words(form, entered, plain) }
+  whole = vocabulary.closings.find(phrase_key(plain), form, plain, 0)
+  prove whole is not none or vocabulary.knows(phrase_key(plain))
+  prove every at in 0..plain.size { marks_of(whole, at) == marks_of(closing, at) }
+  prove every at, word in entered { word.extends(plain[at], marks_of(closing, at)) }
+  if vocabulary.split(form) returns found {
+    prove every at, word in found { word.extends(plain[at], marks_of(whole, at)) }
+    same_words(form, found, entered)
+  }
+}
+
+proof fn same_words(phrase: Str, one: [Word], other: [Word]) {
+  require words.are_in(phrase, one), words.are_in(phrase, other), one.size == other.size
+  require every at, word in one { word.start == other[at].start and word.end == other[at].end }
+  claim every at, word in one { word.key == other[at].key }
+  claim phrase_key(one) == phrase_key(other)
+
+  prove every at, word in one { word.key == other[at].key }
+  prove one.map(word => word.key) == other.map(word => word.key)
 }
 
 // Adds a noun that comes back unchanged in both directions, and that nothing in a message agrees
@@ -222,13 +330,6 @@ internal fn Vocabulary.find_verb(self, key: Str) -> Pair? { @verbs.find(key) }
 
 fn has_small_ending(singular: Str, plural: Str) -> Bool {
   is_all_capitals(singular) and plural.starts_with(singular) and not is_all_capitals(plural)
-}
-
-fn phrase_key(span: [Word]) -> Text {
-  claim if every word in span { has_no_capital(word.key) } { has_no_capital(result) }
-  claim if span.size > 0 and have_no_spaces(span) { result.parts(' ') == keys_of(span) }
-
-  span.map(word => word.key).join(" ")
 }
 
 proof fn parts_decide_key(key: [u8]) {
@@ -317,12 +418,14 @@ internal spec fn Vocabulary.has_phrase(self, all_words: [Word], head: Int) -> Bo
 
 // There's an entry for all of these words together.
 internal spec fn Vocabulary.has_whole(self, all_words: [Word]) -> Bool {
+  opaque
   all_words.size > 0
     and if all_words.size == 1 {
       @knows(all_words[0].key)
     } else {
-      @matches(phrase_key(all_words), all_words, 0, 0)
-        and phrase_key(all_words).parts(' ').size == all_words.size
+      any key: Text {
+        @matches(key, all_words, 0, 0) and key.parts(' ').size == all_words.size
+      }
     }
 }
 

@@ -55,6 +55,16 @@ pub spec fn Word.is_word_of(self, phrase: Str) -> Bool {
 // Returns the spelling by which a word is looked up. It has one character for each of the word's.
 pub fn key_of(word: Str) -> Text { unicode.lower_simple(word) }
 
+pub spec fn keys_of(span: [Word]) -> [[u8]] { span.map(word => word.key.bytes) }
+
+// Returns the spelling by which a phrase is looked up.
+pub fn phrase_key(span: [Word]) -> Text {
+  claim if every word in span { has_no_capital(word.key) } { has_no_capital(result) }
+  claim if span.size > 0 and have_no_spaces(span) { result.parts(' ') == keys_of(span) }
+
+  span.map(word => word.key).join(" ")
+}
+
 pub fn split(phrase: Str) -> List<Word> {
   claim result.is_empty() == not has_word(phrase)
   claim every word in result { word.is_word_of(phrase) }
@@ -116,27 +126,57 @@ pub spec fn are_in(phrase: Str, words: [Word]) -> Bool {
 
 // Returns the apostrophes and dots that come straight after the word at `at`.
 pub fn marks_after(phrase: Str, words: [Word], at: Size) -> Str {
+  spec end = words[at].end + result.size
+
   proved require at < words.size and are_in(phrase, words)
+  claim phrase.is_boundary(end) and phrase[words[at].end..end] == result
+  claim if at + 1 < words.size { end <= words[at + 1].start }
+  claim every c in result.chars { c is '\'' | '’' | '.' }
 
   next = if words.get(at + 1) is some(after) { after.start } else { phrase.size }
   split_run(phrase[words[at].end..next], c => c is '\'' | '’' | '.').0
 }
 
-// Makes each word take in its `marks`, which are some of those after it.
+// Makes each word take in its `marks`, which are the first of those after it.
 pub fn with_marks(phrase: Str, words: [Word], marks: [Text]) -> List<Word> {
   proved require are_in(phrase, words) and marks.size == words.size
   proved require every at, taken in marks { marks_after(phrase, words, at).starts_with(taken) }
   claim result.size == words.size and are_in(phrase, result)
+  claim every at, word in result { word.extends(words[at], marks[at]) }
 
   var marked = List<Word>(), done = 0
   for at, word in words {
+    invariant marked.size == at and are_in(phrase, marked)
+    invariant every before, made in marked { made.extends(words[before], marks[before]) }
+    invariant done == (if at == 0 { 0 } else { marked[at - 1].end }) and phrase.is_boundary(done)
+    invariant if at < words.size { done <= words[at].start }
+
     end = word.end + marks[at].size
-    is_hyphenated = is_hyphen(phrase[done..word.start])
-    marked.push(Word { ..word, end, key: key_of(phrase[word.start..end]), is_hyphenated })
+    proof chars_cut(marks_after(phrase, words, at), marks[at].size)
+    prove phrase.is_boundary(end) and phrase[word.end..end] == marks[at]
+    longer = word.up_to(phrase, end, is_hyphenated: is_hyphen(phrase[done..word.start]))
+    marked.push(longer)
     done = end
   }
 
   marked
+}
+
+pub spec fn Word.extends(self, plain: Word, marks: Str) -> Bool {
+  @start == plain.start and @end == plain.end + marks.size
+}
+
+fn Word.up_to(self, phrase: Str, end: Size, is_hyphenated: Bool) -> Word {
+  proved require @is_in(phrase) and @is_word_of(phrase) and @end <= end and phrase.is_boundary(end)
+  proved require is_unbroken(phrase[@end..end])
+  claim result.start == @start and result.end == end and result.is_word_of(phrase)
+  claim has_no_capital(result.key) and not result.key.bytes.has(' ')
+
+  spelling = phrase[@start..end]
+  proof chars_cut(spelling, @end - @start)
+  prove is_unbroken(spelling)
+  proof has_no_space(spelling)
+  Word { ..self, end, key: key_of(spelling), is_hyphenated }
 }
 
 pub fn is_hyphen(gap: Str) -> Bool { gap is "-" | "\u{2010}" | "\u{2011}" }
