@@ -18,7 +18,8 @@ import ./src/phrases { inflect }
 import ./src/promises {
   changes_only_head, comes_from_its_rule, comes_from_view, fills_count, follows_precedence,
   gives_text, has_no_entity, has_no_tag, has_one_word_as_head, is_as_alone, is_one_word_or_count,
-  keeps_capitals, keeps_uncountable, offers_all, spares_placeholders, spares_tags,
+  keeps_capitals, keeps_uncountable, offers_all, spares_addresses, spares_entities,
+  spares_placeholders, spares_tags,
 }
 import ./src/tags
 import ./src/vocabulary as entries
@@ -98,6 +99,7 @@ pub fn agree(message: Str, count: Int, vocabulary: Vocabulary = Vocabulary.new()
   claim gives_text(message, result)
   claim every change in result.changes { spares_placeholders(message, change) }
   claim every change in result.changes { spares_tags(message, count, change) }
+  claim every change in result.changes { spares_entities(message, change) }
 
   // The changes are those that the message gets without its tags.
   claim if has_no_tag(message) {
@@ -119,6 +121,7 @@ pub fn agree(message: Str, count: Int, vocabulary: Vocabulary = Vocabulary.new()
 
   claim every change in to_plain { is_one_word_or_count(plain.text, count, vocabulary, change) }
   claim every change in to_plain { is_as_alone(plain.text, number, vocabulary, change) }
+  claim every change in to_plain { spares_addresses(plain.text, count, change) }
 
   markup.agree(message, count, vocabulary)
 }

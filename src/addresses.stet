@@ -1,16 +1,34 @@
 // Finds a message's addresses, such as "minh@example.com" and "/var/log".
 import unicode
+import ./promises { is_address, shows_address }
+
+// No byte in `from..to` is in an address.
+pub spec fn is_outside(message: [u8], from: Int, to: Int) -> Bool {
+  every start: Int, end: Int {
+    if is_address(message, start, end) { to <= start or end <= from }
+  }
+}
+
+// Each address that starts before `done` has all its bytes marked.
+pub spec fn covers(message: [u8], marks: [Bool], done: Int) -> Bool {
+  marks.size == message.size and every start: Int, end: Int {
+    if is_address(message, start, end) and start < done {
+      every at in start..end { marks[at] }
+    }
+  }
+}
 
 // Says for each byte of the message whether it's in an address.
 pub fn mark(message: [u8]) -> List<Bool> {
-  claim result.size == message.size
+  claim covers(message, result, message.size)
 
   var marks = List.filled(message.size, false), start = 0
   while start < message.size {
     decreases message.size - start
+    invariant covers(message, marks, start)
 
     end = end_of_run(message, start)
-    if is_address(message, start, end) { marks[start..end].fill(true) }
+    if has_address(message, start, end) { marks[start..end].fill(true) }
     start = end + 1
   }
 
@@ -21,6 +39,7 @@ pub fn mark(message: [u8]) -> List<Bool> {
 fn end_of_run(message: [u8], start: Size) -> Size {
   require start <= message.size
   claim start <= result <= message.size
+  claim result == message.size or message.decode_char(result) is some((c, _)) and c.is_space()
 
   for at in start..message.size {
     if message.decode_char(at) is some((c, _)) and c.is_space() { return at }
@@ -30,11 +49,15 @@ fn end_of_run(message: [u8], start: Size) -> Size {
 }
 
 // Returns true if a run has two slashes, or an "@" between letters or digits.
-fn is_address(message: [u8], start: Size, end: Size) -> Bool {
+fn has_address(message: [u8], start: Size, end: Size) -> Bool {
   require start <= end <= message.size
+  claim result or every at in start..end { not shows_address(message, start, at) }
 
   var has_slash = false
   for at in start..end {
+    invariant has_slash or every before in start..at { message[before] != '/' }
+    invariant every before in start..at { not shows_address(message, start, before) }
+
     if message[at] == '/' {
       if has_slash { return true }
       has_slash = true

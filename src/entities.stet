@@ -1,5 +1,9 @@
 // Finds a message's entities, such as "&nbsp;", and the text that they're read as.
-import ./promises { has_no_entity, is_entity }
+import ./changes { Change }
+import ./promises {
+  comes_from_view, fills_count, has_no_entity, is_entity, is_piece_of, spares_entities,
+}
+import ./tags
 import ./views { Run, View, are_runs }
 
 const letters_and_digits = ascii_set_where(c => c is 'a'..='z' | 'A'..='Z' | '0'..='9')
@@ -61,4 +65,52 @@ fn next_entity(message: [u8], from: Size) -> (Size, Size)? {
   }
 
   none
+}
+
+// An entity has no angle bracket, so one that a change touches is all in that change's run. It's
+// then an entity in the message without its tags too, where no change touches one.
+pub proof fn are_spared(message: Str, count: Int, view: View, to_view: [Change], change: Change) {
+  require view.markup is :tags, are_runs(message, view.text, view.runs), change.is_in(message)
+  require every run in view.runs { tags.is_between_tags(message, run) }
+  require every whole in to_view { spares_entities(view.text, whole) }
+  require fills_count(count, change) or comes_from_view(view, to_view, change)
+  claim spares_entities(message, change)
+
+  if fills_count(count, change) { count_is_outside(message, change) }
+  prove every run in view.runs {
+    every open: Int, close: Int {
+      if is_entity(message, open, close) and open < run.end and run.start <= close {
+        is_entity(view.text, open - run.start + run.seen_at, close - run.start + run.seen_at)
+      }
+    }
+  } by {
+    are_seen(message, view.text, run)
+  }
+}
+
+proof fn are_seen(message: Str, seen: Str, run: Run) {
+  require run.is_in(message, seen), tags.is_between_tags(message, run)
+  claim every open: Int, close: Int {
+    if is_entity(message, open, close) and open < run.end and run.start <= close {
+      is_entity(seen, open - run.start + run.seen_at, close - run.start + run.seen_at)
+    }
+  }
+
+  prove every at in run.start..run.end { message[at] == seen[at - run.start + run.seen_at] }
+  prove every at in run.seen_at..run.seen_end() {
+    seen[at] == message[at - run.seen_at + run.start]
+  }
+
+  prove every open: Int, close: Int {
+    if is_entity(message, open, close) and open < run.end and run.start <= close {
+      run.start <= open and close < run.end
+    }
+  }
+}
+
+pub proof fn count_is_outside(message: Str, change: Change) {
+  require change.is_in(message), change.old_text == "\{count}"
+  claim spares_entities(message, change)
+
+  prove message[change.at] == '{' and every at in change.at..change.end() { message[at] != '&' }
 }

@@ -5,8 +5,8 @@ import ./messages { Message }
 import ./pieces
 import ./placeholders
 import ./promises {
-  comes_from_view, fills_count, gives_text, has_no_entity, has_no_tag, spares_placeholders,
-  spares_tags,
+  comes_from_view, fills_count, gives_text, has_no_entity, has_no_tag, spares_entities,
+  spares_placeholders, spares_tags,
 }
 import ./tags
 import ./tokens { placeholder }
@@ -20,6 +20,7 @@ pub fn agree(message: Str, count: Int, vocabulary: Vocabulary) -> Message {
   claim gives_text(message, result)
   claim every change in result.changes { spares_placeholders(message, change) }
   claim every change in result.changes { spares_tags(message, count, change) }
+  claim every change in result.changes { spares_entities(message, change) }
   claim if has_no_tag(message) {
     result == agree_without_tags(message, count, vocabulary)
   } else {
@@ -32,7 +33,13 @@ pub fn agree(message: Str, count: Int, vocabulary: Vocabulary) -> Message {
   if not tags.has_any(message) { return agree_without_tags(message, count, vocabulary) }
 
   view = tags.view(message)
-  as_in_view(message, count, view, agree_without_tags(view.text, count, vocabulary).changes)
+  to_view = agree_without_tags(view.text, count, vocabulary).changes
+  answer = as_in_view(message, count, view, to_view)
+  prove every change in answer.changes { spares_entities(message, change) } by {
+    entities.are_spared(message, count, view, to_view, change)
+  }
+
+  answer
 }
 
 pub fn agree_without_tags(message: Str, count: Int, vocabulary: Vocabulary) -> Message {
@@ -40,6 +47,7 @@ pub fn agree_without_tags(message: Str, count: Int, vocabulary: Vocabulary) -> M
 
   claim gives_text(message, result)
   claim every change in result.changes { spares_placeholders(message, change) }
+  claim every change in result.changes { spares_entities(message, change) }
   claim if has_no_entity(message) {
     seen.text == message and result == messages.agree(seen.text, count, vocabulary)
   } else {
@@ -51,7 +59,14 @@ pub fn agree_without_tags(message: Str, count: Int, vocabulary: Vocabulary) -> M
 
   view = entities.view(message)
   answer = messages.agree(view.text, count, vocabulary)
-  if view.runs.size == 1 { answer } else { as_in_view(message, count, view, answer.changes) }
+  if view.runs.size == 1 { return answer }
+
+  placed = as_in_view(message, count, view, answer.changes)
+  prove every change in placed.changes { spares_entities(message, change) } by {
+    if fills_count(count, change) { entities.count_is_outside(message, change) }
+  }
+
+  placed
 }
 
 // Makes a view's changes to the message itself.

@@ -6,7 +6,8 @@ import ./lexicon { Number }
 import ./measures
 import ./placeholders
 import ./promises {
-  gives_text, inflects, is_as_alone, is_one_word_or_count, is_part, spares_placeholders,
+  gives_text, inflects, is_as_alone, is_one_word_or_count, is_part, spares_addresses,
+  spares_placeholders,
 }
 import ./tokens { Token }
 import ./verbs { respell }
@@ -42,6 +43,7 @@ pub fn agree(message: Str, count: Int, vocabulary: Vocabulary) -> Message {
   claim every change in result.changes { is_one_word_or_count(message, count, vocabulary, change) }
   claim every change in result.changes { is_as_alone(message, wanted, vocabulary, change) }
   claim every change in result.changes { spares_placeholders(message, change) }
+  claim every change in result.changes { spares_addresses(message, count, change) }
 
   outline = read(message, vocabulary)
   head = outline.find_head(message, number_for(count), vocabulary)
@@ -51,6 +53,7 @@ pub fn agree(message: Str, count: Int, vocabulary: Vocabulary) -> Message {
     invariant if made.last() is some(last) { at > 0 and last.end() <= outline.tokens[at - 1].end }
     invariant every change in made { is_one_word_or_count(message, count, vocabulary, change) }
     invariant every change in made { is_as_alone(message, wanted, vocabulary, change) }
+    invariant every change in made { spares_addresses(message, count, change) }
 
     token = outline.tokens[at]
     is_kept = token.is_in_address or in_placeholder[token.start..token.end].has(true)
@@ -68,7 +71,7 @@ fn number_for(count: Int) -> Number {
 }
 
 pub fn read(message: Str, vocabulary: Vocabulary) -> Outline {
-  claim tokens.are_in(message, result.tokens)
+  claim tokens.are_in(message, result.tokens) and tokens.know_addresses(message, result.tokens)
   claim tokens.stand_for(result.tokens, vocabulary.split(message), message)
   claim is_part(message, result.phrase_at, result.phrase)
 

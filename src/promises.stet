@@ -1,6 +1,9 @@
 // The terms in which the public functions' claims describe an answer.
+import unicode
+import ./addresses
 import ./capitals { starts_with_capital }
 import ./changes { Change }
+import ./entities
 import ./exceptions
 import ./heads
 import ./lexicon { Number }
@@ -209,6 +212,30 @@ pub spec fn is_placeholder(message: [u8], open: Int, close: Int) -> Bool {
     }
 }
 
+// These bytes have no white space, and have two slashes or an "@" between letters or digits.
+pub spec fn is_address(message: [u8], start: Int, end: Int) -> Bool {
+  0 <= start < end <= message.size
+    and (every at in start..end {
+      not (message.decode_char(at) is some((c, _)) and c.is_space())
+    })
+    and any at in start..end { shows_address(message, start, at) }
+}
+
+// There's a second slash at `at`, or a letter or digit that's followed by an "@" and another.
+pub spec fn shows_address(message: [u8], start: Int, at: Int) -> Bool {
+  message.get(at) == '/' and (any before in start..at { message.get(before) == '/' })
+    or message.decode_char(at) is some((c, size))
+      and (unicode.is_letter(c) or unicode.is_digit(c))
+      and message.get(at + size) == '@'
+      and message.decode_char(at + size + 1) is some((next, _))
+      and (unicode.is_letter(next) or unicode.is_digit(next))
+}
+
+// The change touches no byte of any address, unless it fills in a "{count}".
+pub spec fn spares_addresses(message: Str, count: Int, change: Change) -> Bool {
+  fills_count(count, change) or addresses.is_outside(message, change.at, change.end())
+}
+
 // These two bytes are the ends of a tag. That's "<", an optional "/", a letter from A to Z, and
 // everything up to the next ">", with no other "<" between.
 pub spec fn is_tag(message: [u8], open: Int, close: Int) -> Bool {
@@ -245,6 +272,11 @@ pub spec fn has_no_entity(message: Str) -> Bool {
 // The change touches no byte of any tag, unless it fills in a "{count}".
 pub spec fn spares_tags(message: Str, count: Int, change: Change) -> Bool {
   fills_count(count, change) or tags.is_outside(message, change.at, change.end())
+}
+
+// The change touches no byte of any entity, and adds nothing inside one.
+pub spec fn spares_entities(message: Str, change: Change) -> Bool {
+  entities.is_outside(message, change.at, change.end())
 }
 
 pub spec fn fills_count(count: Int, change: Change) -> Bool {

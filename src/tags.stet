@@ -15,6 +15,12 @@ pub spec fn is_outside(message: Str, start: Int, end: Int) -> Bool {
   }
 }
 
+// The run has a tag's angle bracket or an end of the message on each side.
+pub spec fn is_between_tags(message: [u8], run: Run) -> Bool {
+  (run.start == 0 or message.get(run.start - 1) == '>')
+    and (run.end == message.size or message.get(run.end) == '<')
+}
+
 pub fn has_any(message: Str) -> Bool {
   claim result == not has_no_tag(message)
 
@@ -25,6 +31,7 @@ pub fn has_any(message: Str) -> Bool {
 pub fn view(message: Str) -> View {
   claim result.markup is :tags and are_runs(message, result.text, result.runs)
   claim every run in result.runs { is_outside(message, run.start, run.end) }
+  claim every run in result.runs { is_between_tags(message, run) }
   claim if has_no_tag(message) { result.text == message }
 
   var text = "", runs = List<Run>(), done = 0
@@ -33,6 +40,8 @@ pub fn view(message: Str) -> View {
     invariant message.is_boundary(done) and is_outside(message, done, done) and text.size <= done
     invariant are_runs(message, text, runs)
     invariant every run in runs { run.end <= done and is_outside(message, run.start, run.end) }
+    invariant done == 0 or message[done - 1] == '>'
+    invariant every run in runs { is_between_tags(message, run) }
 
     runs.push(Run { start: done, end: open, seen_at: text.size })
     text += message[done..open]

@@ -61,7 +61,15 @@ pub spec fn stand_for(tokens: [Token], all_words: [Word], message: Str) -> Bool 
     and every at, token in tokens { token.stands_for(all_words[at], message) }
 }
 
+// A token that has any byte of an address says so.
+pub spec fn know_addresses(message: Str, tokens: [Token]) -> Bool {
+  every token in tokens {
+    token.is_in_address or addresses.is_outside(message, token.start, token.end)
+  }
+}
+
 pub fn split(message: Str, vocabulary: Vocabulary) -> List<Token> {
+  claim know_addresses(message, result)
   claim are_in(message, result) and stand_for(result, vocabulary.split(message), message)
 
   all_words = vocabulary.split(message)
@@ -71,6 +79,7 @@ pub fn split(message: Str, vocabulary: Vocabulary) -> List<Token> {
     invariant tokens.size == at
       and are_in(message, tokens)
       and stand_for(tokens, all_words, message)
+    invariant know_addresses(message, tokens)
     invariant done == (if at == 0 { 0 } else { tokens[at - 1].end }) and 0 <= depth <= done
 
     next = if all_words.get(at + 1) is some(after) { after.start } else { message.size }

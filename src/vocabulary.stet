@@ -191,7 +191,10 @@ internal fn Vocabulary.split(self, phrase: Str) -> List<Word> {
 
   claim result.is_empty() == not has_word(phrase)
   claim result.size == given.size and words.are_in(phrase, result)
-  claim every at, word in result { word.start == given[at].start and word.end >= given[at].end }
+  claim every at, word in result {
+    word.start == given[at].start
+      and given[at].end <= word.end <= given[at].end + marks_after(phrase, given, at).size
+  }
 
   // An entry that's given alone decides all of its words.
   claim if is_entry_alone {
@@ -375,6 +378,11 @@ internal fn Vocabulary.forms(self, word: Str, wanted: Number) -> List<Text> {
 fn Vocabulary.spell(self, word: Str, key: Str, form: Str, wanted: Number) -> Text {
   claim if has_no_capital(form) { keeps_capitals(word, result, @may_add_small_ending(wanted)) }
   claim if form == key_of(word) { result == word }
+  claim result == restyle(word, form, @adds_small_ending(key, wanted)) or any entered: Spelling {
+    is_spelled_like(word, entered.word)
+      and key_of(entered.other) == form
+      and result == with_first_case_of(word, entered.other)
+  }
 
   if form != key_of(word) and @spellings.get((key, form)) is some(entered) {
     if is_spelled_like(word, entered.word) { return with_first_case_of(word, entered.other) }
