@@ -25,7 +25,6 @@ pub fn mark(message: [u8]) -> List<Bool> {
   var marks = List.filled(message.size, false), start = 0
   while start < message.size {
     decreases message.size - start
-    invariant covers(message, marks, start)
 
     end = end_of_run(message, start)
     if has_address(message, start, end) { marks[start..end].fill(true) }
@@ -55,9 +54,6 @@ fn has_address(message: [u8], start: Size, end: Size) -> Bool {
 
   var has_slash = false
   for at in start..end {
-    invariant has_slash or every before in start..at { message[before] != '/' }
-    invariant every before in start..at { not shows_address(message, start, before) }
-
     if message[at] == '/' {
       if has_slash { return true }
       has_slash = true

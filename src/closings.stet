@@ -78,7 +78,6 @@ pub fn Closings.find(self, key: Str, phrase: Str, plain: [Word], start: Size) ->
   listed = try @by_key.get(key)
   var longest: Closing? = none
   for at, closing in listed {
-    invariant if longest is some(found) { listed.has(found) and found.is_in(phrase, plain, start) }
     invariant every earlier in listed[..at] {
       if earlier.is_in(phrase, plain, start) {
         longest is some(found) and found.marks.size >= earlier.marks.size

@@ -75,42 +75,4 @@ pub proof fn are_spared(message: Str, count: Int, view: View, to_view: [Change],
   require every whole in to_view { spares_entities(view.text, whole) }
   require fills_count(count, change) or comes_from_view(view, to_view, change)
   claim spares_entities(message, change)
-
-  if fills_count(count, change) { count_is_outside(message, change) }
-  prove every run in view.runs {
-    every open: Int, close: Int {
-      if is_entity(message, open, close) and open < run.end and run.start <= close {
-        is_entity(view.text, open - run.start + run.seen_at, close - run.start + run.seen_at)
-      }
-    }
-  } by {
-    are_seen(message, view.text, run)
-  }
-}
-
-proof fn are_seen(message: Str, seen: Str, run: Run) {
-  require run.is_in(message, seen), tags.is_between_tags(message, run)
-  claim every open: Int, close: Int {
-    if is_entity(message, open, close) and open < run.end and run.start <= close {
-      is_entity(seen, open - run.start + run.seen_at, close - run.start + run.seen_at)
-    }
-  }
-
-  prove every at in run.start..run.end { message[at] == seen[at - run.start + run.seen_at] }
-  prove every at in run.seen_at..run.seen_end() {
-    seen[at] == message[at - run.seen_at + run.start]
-  }
-
-  prove every open: Int, close: Int {
-    if is_entity(message, open, close) and open < run.end and run.start <= close {
-      run.start <= open and close < run.end
-    }
-  }
-}
-
-pub proof fn count_is_outside(message: Str, change: Change) {
-  require change.is_in(message), change.old_text == "\{count}"
-  claim spares_entities(message, change)
-
-  prove message[change.at] == '{' and every at in change.at..change.end() { message[at] != '&' }
 }

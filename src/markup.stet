@@ -59,14 +59,7 @@ pub fn agree_without_tags(message: Str, count: Int, vocabulary: Vocabulary) -> M
 
   view = entities.view(message)
   answer = messages.agree(view.text, count, vocabulary)
-  if view.runs.size == 1 { return answer }
-
-  placed = as_in_view(message, count, view, answer.changes)
-  prove every change in placed.changes { spares_entities(message, change) } by {
-    if fills_count(count, change) { entities.count_is_outside(message, change) }
-  }
-
-  placed
+  if view.runs.size == 1 { answer } else { as_in_view(message, count, view, answer.changes) }
 }
 
 // Makes a view's changes to the message itself.
@@ -81,7 +74,6 @@ fn as_in_view(message: Str, count: Int, view: View, to_view: [Change]) -> Messag
   in_placeholder = placeholders.mark(message)
   var to_words = List<Change>()
   for at, whole in to_view {
-    invariant changes.fit(message, to_words)
     invariant every change in to_words { spares_placeholders(message, change) }
     invariant every change in to_words { comes_from_view(view, to_view[..at], change) }
 

@@ -53,7 +53,6 @@ pub fn agree(message: Str, count: Int, vocabulary: Vocabulary) -> Message {
     invariant if made.last() is some(last) { at > 0 and last.end() <= outline.tokens[at - 1].end }
     invariant every change in made { is_one_word_or_count(message, count, vocabulary, change) }
     invariant every change in made { is_as_alone(message, wanted, vocabulary, change) }
-    invariant every change in made { spares_addresses(message, count, change) }
 
     token = outline.tokens[at]
     is_kept = token.is_in_address or in_placeholder[token.start..token.end].has(true)

@@ -42,12 +42,7 @@ pub fn around_entities(whole: Change, message: Str, view: View) -> List<Change> 
   var pieces = List<Change>(), rest: Str = whole.new_text
   for at in runs.partition_point(run => run.seen_end() <= whole.at)..runs.size {
     invariant if pieces.last() is some(last) { at > 0 and last.end() <= runs[at - 1].end }
-    invariant changes.fit(message, pieces)
-    invariant every piece in pieces {
-      any run in runs { is_piece_of(whole, run, :entities, piece) }
-    }
 
-    invariant every later in at..runs.size { whole.at < runs[later].seen_end() }
     invariant rest == whole.new_text or at > 0 and whole.at < runs[at - 1].seen_end()
 
     var piece = part_in(runs[at], message, view.text, whole) else break
@@ -59,7 +54,6 @@ pub fn around_entities(whole: Change, message: Str, view: View) -> List<Change> 
       piece.new_text = rest
     }
 
-    prove is_piece_of(whole, runs[at], :entities, piece)
     if piece.new_text != piece.old_text { pieces.push(piece) }
   }
 

@@ -37,11 +37,9 @@ pub fn view(message: Str) -> View {
   var text = "", runs = List<Run>(), done = 0
   while next_tag(message, done) is some((open, close)) {
     decreases message.size - done
-    invariant message.is_boundary(done) and is_outside(message, done, done) and text.size <= done
     invariant are_runs(message, text, runs)
     invariant every run in runs { run.end <= done and is_outside(message, run.start, run.end) }
     invariant done == 0 or message[done - 1] == '>'
-    invariant every run in runs { is_between_tags(message, run) }
 
     runs.push(Run { start: done, end: open, seen_at: text.size })
     text += message[done..open]

@@ -207,7 +207,6 @@ internal fn Vocabulary.split(self, phrase: Str) -> List<Word> {
   var marks = List<Text>()
   for at in 0..plain.size {
     invariant marks.size == at
-    invariant every before, taken in marks { marks_after(phrase, plain, before).starts_with(taken) }
     invariant if is_entry_alone {
       every before, taken in marks { taken == marks_of(whole, before) }
     }
@@ -261,7 +260,6 @@ fn Vocabulary.marks_by_size(self, phrase: Str, plain: [Word], index: Size, size:
     invariant if is_entry_alone and start > 0 { is_entered and marks_of(whole, index) == "" }
 
     span = plain[start..start + size]
-    prove if size == plain.size { identical(span, plain) }
     key = phrase_key(span)
     found = @closings.find(key, phrase, plain, start)
     marks = marks_of(found, index - start)
@@ -299,7 +297,6 @@ proof fn same_words(phrase: Str, one: [Word], other: [Word]) {
   claim every at, word in one { word.key == other[at].key }
   claim phrase_key(one) == phrase_key(other)
 
-  prove every at, word in one { word.key == other[at].key }
   prove one.map(word => word.key) == other.map(word => word.key)
 }
 

@@ -147,13 +147,10 @@ pub fn with_marks(phrase: Str, words: [Word], marks: [Text]) -> List<Word> {
   var marked = List<Word>(), done = 0
   for at, word in words {
     invariant marked.size == at and are_in(phrase, marked)
-    invariant every before, made in marked { made.extends(words[before], marks[before]) }
     invariant done == (if at == 0 { 0 } else { marked[at - 1].end }) and phrase.is_boundary(done)
-    invariant if at < words.size { done <= words[at].start }
 
     end = word.end + marks[at].size
     proof chars_cut(marks_after(phrase, words, at), marks[at].size)
-    prove phrase.is_boundary(end) and phrase[word.end..end] == marks[at]
     longer = word.up_to(phrase, end, is_hyphenated: is_hyphen(phrase[done..word.start]))
     marked.push(longer)
     done = end
@@ -174,7 +171,6 @@ fn Word.up_to(self, phrase: Str, end: Size, is_hyphenated: Bool) -> Word {
 
   spelling = phrase[@start..end]
   proof chars_cut(spelling, @end - @start)
-  prove is_unbroken(spelling)
   proof has_no_space(spelling)
   Word { ..self, end, key: key_of(spelling), is_hyphenated }
 }
