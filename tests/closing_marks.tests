@@ -74,6 +74,11 @@ test "a mark that differs makes its word differ" {
   expect_pair("boss", "boss'", vocabulary)
 }
 
+test "one capital with a closing mark is read as the limits say" {
+  expect_pair("Maître D'", "Maître D'S", vocabulary_of([("maître d'", "maître d's")]))
+  expect_pair("Maître D'", "Maître D's", vocabulary_of([("Maître D'", "Maître D's")]))
+}
+
 test "a closing apostrophe may be an entity" {
   vocabulary = vocabulary_of([("maître d'", "maître d's"), ("baker's", "bakers'")])
   for (one, many) in [

@@ -124,3 +124,14 @@ test "a word that's first, hyphenated, in brackets, in an address or in an entry
   expect_pair("# later", "# laters")
   expect_pair("# see-you-later", "# see-you-laters")
 }
+
+// These are bad English. README.md gives them as limits.
+test "a conjunction inside a noun is read as the limits say" {
+  expect_pair("# big while loop", "# bigs while loop")
+  expect_pair("# user with notify_if_late was found", "# users with notify_if_late was found")
+  expect agree("An if statement was found", 3).text == "3 if statement was found"
+
+  var vocabulary = Vocabulary.new()
+  vocabulary.add("if statement", "if statements")
+  expect agree("An if statement was found", 3, vocabulary).text == "3 if statements were found"
+}
