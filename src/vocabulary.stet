@@ -502,7 +502,15 @@ internal fn Vocabulary.phrase_changes(
   @entries.find(key, wanted).map(pair => {
     at = changed_word(pair) else (head - start)
     form = word_at(pair.form(wanted), at)
-    Change { index: start + at, word: @spell(span[at].spelling(phrase), key, form, wanted) }
+    word = @spell(all_words[start + at].spelling(phrase), key, form, wanted)
+
+    // These steps make the proof much quicker.
+    prove every other in start..end {
+      other == start + at or all_words[other].key == pair.form(wanted).parts(' ')[other - start]
+    }
+
+    prove @gives_change(phrase, all_words, head, wanted, start + at, word, is_first: false)
+    Change { index: start + at, word }
   })
 }
 
