@@ -1,28 +1,18 @@
 # Notes
 
-## Open questions
-- **Should "if" or "you" end the counted phrase when it's in an address?** It doesn't, though the ticket doesn't list addresses among the words that are passed over. Otherwise "{count} file at https://example.com/if/x was deleted" would keep its "was".
-- **Should it do so in a name with underscores?** It does, as the ticket is written, so "{count} user with notify_if_late was found" keeps its "was".
-- **With no "{count}", should the word after an opening article be passed over too?** It isn't, since the article is the phrase's first word. So "An if statement was found" gives "3 if statement was found", unless "if statement" has an entry.
-
 ## Rules that must always hold
 1. My own entry beats a built-in exception, which beats the longest matching suffix rule.
 2. When I inflect a phrase, only the head word changes. Every other character of my phrase comes back as I wrote it.
 3. The head word keeps its style of capitals, apart from an acronym's small ending, and a name in camel case that takes my entry's.
-4. Every listed irregular works in both directions, and so does each entry that I add.
+4. Every listed irregular works in both directions, and so does each entry that I add. Capitals aside, each form of my latest entry gives exactly the other, with its closing apostrophe or dot.
 5. An uncountable noun comes back unchanged.
 6. When a plural has several singulars, I'm offered all of them, once each, with the best first.
-7. Any text gets an answer, and the rule that's named is the one that gave it.
+7. Any phrase, any message and any count get an answer, and the rule that's named is the one that gave it.
 8. Making the listed changes to my message gives exactly the answer's text. Each is within one word or one "{count}".
 9. A noun that changes in a message gets the form and the rule that its phrase gets alone.
-10. Any message and any count get an answer.
-11. The verbs that I add make no difference to how a phrase is inflected.
-12. Every placeholder in my message but "{count}" comes back exactly as I wrote it.
-13. Every tag in my message comes back exactly as I wrote it, apart from a "{count}" in it.
-14. The same words change, to the same forms, as in my message without its tags, where a tag such as "<br>" is a line break. Rules 8 and 12 come first.
-15. The rules for tags make no difference to a phrase, or to a message with no tag.
-16. Every address and entity in my message comes back exactly as I wrote it, apart from a "{count}" in it.
-17. Capitals aside, each form of my latest entry gives the other, if they differ only in one word and its closing apostrophe or dot.
+10. The verbs that I add make no difference to how a phrase is inflected.
+11. Every placeholder, tag, entity and address in my message comes back exactly as I wrote it, apart from a "{count}", which is filled in.
+12. The same words change, to the same forms, as in my message without its tags, where a tag such as "<br>" is a line break. The rules for the list of changes (8) and for placeholders (11) come first. The one known exception is a hyphen straight after an opening tag such as "<li>".
 
 ## Other rules that a user would notice
 - A phrase that already has the wanted number comes back unchanged, so an unlisted singular that looks plural, such as "Jones", needs an entry.
