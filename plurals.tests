@@ -1,19 +1,11 @@
+import ./tests/helpers { expect_phrases, singular_texts }
+
 fn is_answer(answer: Inflection, text: Str, rule: Rule) -> Bool {
   answer.text == text and answer.rule == rule
 }
 
-// Expects either form to lead to both.
-fn expect_pair(one: Str, many: Str) {
-  for given in [one, many] {
-    expect plural(given).text == many
-    expect singular(given).text == one
-  }
-}
-
 expect is_answer(plural("category"), "categories", :suffix("y", "ies"))
 expect is_answer(singular("categories"), "category", :suffix("y", "ies"))
-
-fn singular_texts(phrase: Str) -> List<Text> { singulars(phrase).map(answer => answer.text) }
 
 test "a plural with several singulars offers them all in order" {
   expect singular_texts("axes") == ["axis", "axe", "ax"]
@@ -47,11 +39,11 @@ test "a second plural is understood, but isn't given" {
 }
 
 test "the rest of a phrase is kept exactly" {
-  expect_pair("Product Category", "Product Categories")
-  expect_pair("  \"naïve\u{a0}child\":\n", "  \"naïve\u{a0}children\":\n")
-  expect_pair("user_status", "user_statuses")
-  expect_pair("children's book", "children's books")
-  expect_pair("field-mouse", "field-mice")
+  expect_phrases("Product Category", "Product Categories")
+  expect_phrases("  \"naïve\u{a0}child\":\n", "  \"naïve\u{a0}children\":\n")
+  expect_phrases("user_status", "user_statuses")
+  expect_phrases("children's book", "children's books")
+  expect_phrases("field-mouse", "field-mice")
   expect singular_texts("Two AXES!") == ["Two AXIS!", "Two AXE!", "Two AX!"]
 }
 
@@ -67,13 +59,13 @@ test "a phrase with no word is unchanged" {
 }
 
 test "a name in camel case is inflected by its last part" {
-  expect_pair("SearchIndex", "SearchIndices")
-  expect_pair("userInformation", "userInformation")
-  expect_pair("userID", "userIDs")
-  expect_pair("macOS", "macOSes")
-  expect_pair("PhD", "PhDs")
-  expect_pair("Ph.D.", "Ph.D.s")
-  expect_pair("WoodLouse", "WoodLice")
+  expect_phrases("SearchIndex", "SearchIndices")
+  expect_phrases("userInformation", "userInformation")
+  expect_phrases("userID", "userIDs")
+  expect_phrases("macOS", "macOSes")
+  expect_phrases("PhD", "PhDs")
+  expect_phrases("Ph.D.", "Ph.D.s")
+  expect_phrases("WoodLouse", "WoodLice")
 }
 
 test "only a count of one takes the singular" {
@@ -98,18 +90,18 @@ expect "{plural("advice").rule}" == "uncountable"
 expect "{plural("?").rule}" == "no word"
 
 test "nouns that a suffix rule would misread are listed" {
-  expect_pair("standby", "standbys")
-  expect_pair("walkie-talkie", "walkie-talkies")
-  expect_pair("thank-you", "thank-yous")
-  expect_pair("chrysalis", "chrysalises")
-  expect_pair("miniseries", "miniseries")
-  expect_pair("misery", "miseries")
+  expect_phrases("standby", "standbys")
+  expect_phrases("walkie-talkie", "walkie-talkies")
+  expect_phrases("thank-you", "thank-yous")
+  expect_phrases("chrysalis", "chrysalises")
+  expect_phrases("miniseries", "miniseries")
+  expect_phrases("misery", "miseries")
 }
 
 test "passerby changes in the middle" {
-  expect_pair("passerby", "passersby")
-  expect_pair("Passerby", "Passersby")
-  expect_pair("PasserBy", "PassersBy")
+  expect_phrases("passerby", "passersby")
+  expect_phrases("Passerby", "Passersby")
+  expect_phrases("PasserBy", "PassersBy")
 }
 
 test "everyday nouns that can't be counted come back unchanged" {
@@ -119,7 +111,7 @@ test "everyday nouns that can't be counted come back unchanged" {
 }
 
 test "an uncountable noun gives way to a later head, or to an entry" {
-  expect_pair("storage unit", "storage units")
+  expect_phrases("storage unit", "storage units")
 
   var vocabulary = Vocabulary.new()
   vocabulary.add("storage", "storages")
@@ -128,20 +120,20 @@ test "an uncountable noun gives way to a later head, or to an entry" {
 
 test "a rare word doesn't take an everyday noun's plural" {
   expect for_count("tries left", 1).text == "try left"
-  expect_pair("yoga pose", "yoga poses")
+  expect_phrases("yoga pose", "yoga poses")
   expect singular_texts("annexes") == ["annex", "annexe"]
   expect singular_texts("means") == ["means", "mean"]
 }
 
 test "a closing apostrophe, a capital S and a combining accent are read as the limits say" {
-  expect_pair("baker'", "bakers'")
-  expect_pair("KPIS", "KPISes")
-  expect_pair("cha\u{302}teau", "cha\u{302}teaus")
-  expect_pair("error logged in production", "error logged in productions")
+  expect_phrases("baker'", "bakers'")
+  expect_phrases("KPIS", "KPISes")
+  expect_phrases("cha\u{302}teau", "cha\u{302}teaus")
+  expect_phrases("error logged in production", "error logged in productions")
 }
 
 test "a suffix rule doesn't misspell a particle or a second plural" {
-  expect_pair("stand-by", "stand-bys")
-  expect_pair("drive-by", "drive-bys")
+  expect_phrases("stand-by", "stand-bys")
+  expect_phrases("drive-by", "drive-bys")
   expect singular("syllabuses").text == "syllabus"
 }

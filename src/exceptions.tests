@@ -1,5 +1,6 @@
 import unicode
 import ../plurals { plural, singular, singulars }
+import ../tests/helpers { titled }
 
 test "every listed irregular works in both directions" {
   for pair in preferred_pairs {
@@ -42,7 +43,7 @@ test "every uncountable noun comes back unchanged" {
 test "every listed irregular keeps its style of capitals" {
   for pair in preferred_pairs {
     for (one, many) in [
-      (title(pair.singular), title(pair.plural)),
+      (titled(pair.singular), titled(pair.plural)),
       (unicode.upper(pair.singular), unicode.upper(pair.plural)),
     ] {
       expect plural(one).text == many
@@ -89,5 +90,3 @@ test "no exception hides a noun that has the same plural" {
 
   expect hidden.filter(word => not hidden_singulars.words().has(word)) == []
 }
-
-fn title(word: Str) -> Text { word[..1].upper_ascii() + word[1..] }

@@ -1,10 +1,5 @@
 import ../plurals { agree, plural, singular, singulars }
-
-fn vocabulary_of(entries: [(Str, Str)]) -> Vocabulary {
-  var vocabulary = Vocabulary.new()
-  for (one, many) in entries { vocabulary.add(one, many) }
-  vocabulary
-}
+import ../tests/helpers { singular_texts, vocabulary_of }
 
 // Expects either form to lead to both, by an entry.
 fn expect_entry(one: Str, many: Str, vocabulary: Vocabulary) {
@@ -14,10 +9,6 @@ fn expect_entry(one: Str, many: Str, vocabulary: Vocabulary) {
     expect plural(given, vocabulary).rule is :user_entry
     expect singular(given, vocabulary).rule is :user_entry
   }
-}
-
-fn singular_texts(phrase: Str, vocabulary: Vocabulary) -> List<Text> {
-  singulars(phrase, vocabulary).map(answer => answer.text)
 }
 
 test "an entry beats each kind of built-in rule" {

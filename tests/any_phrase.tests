@@ -1,6 +1,7 @@
 // Rules that have to hold of any phrase, tried through the public interface.
 import plurals { Vocabulary, plural, singular, singulars }
 import unicode
+import ./helpers { titled }
 
 // Phrases that are built from these reach every rule, which random text seldom does.
 const pieces_listing = "child|Axes|CITY|advice|URL|CPUS|OSes|s|'s|es|x|of|in|the|not|changed|"
@@ -88,8 +89,6 @@ test "an ordinary word's capitals carry over" (letters: List<Letter>, ending: En
 }
 
 type Ending = y | ies | s | ch | man | men | life | lives | sis | mouse | mice | t
-
-fn titled(word: Str) -> Text { word[..1].upper_ascii() + word[1..] }
 
 test "long phrases and words have no limit" {
   filler = "big ".repeat(20_000)

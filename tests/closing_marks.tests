@@ -1,19 +1,6 @@
 // Entries whose forms differ in a word's closing apostrophe or dot.
 import plurals { Vocabulary, agree, plural, singular }
-
-fn vocabulary_of(entries: [(Str, Str)]) -> Vocabulary {
-  var vocabulary = Vocabulary.new()
-  for (one, many) in entries { vocabulary.add(one, many) }
-  vocabulary
-}
-
-// Expects either form to lead to both.
-fn expect_pair(one: Str, many: Str, vocabulary: Vocabulary) {
-  for given in [one, many] {
-    expect plural(given, vocabulary).text == many
-    expect singular(given, vocabulary).text == one
-  }
-}
+import ./helpers { expect_phrases, vocabulary_of }
 
 test "each form gives the other, alone, in a phrase and in a message" {
   (one, many) = each(
@@ -28,7 +15,7 @@ test "each form gives the other, alone, in a phrase and in a message" {
 
   vocabulary = vocabulary_of([(one, many)])
   for (before, after) in [("", ""), ("serial ", ""), ("'", "' of ours")] {
-    expect_pair(before + one + after, before + many + after, vocabulary)
+    expect_phrases(before + one + after, before + many + after, vocabulary)
   }
 
   expect agree(`{count} ` + one, 3, vocabulary).text == "3 {many}"
@@ -37,9 +24,9 @@ test "each form gives the other, alone, in a phrase and in a message" {
 
 test "the mark is part of the head" {
   vocabulary = vocabulary_of([("maître d'", "maître d's"), ("Jr.", "Jr.s")])
-  expect_pair("Head Maître d'", "Head Maître d's", vocabulary)
-  expect_pair("maître d'-in-chief", "maître d's-in-chief", vocabulary)
-  expect_pair("teamJr.", "teamJr.s", vocabulary)
+  expect_phrases("Head Maître d'", "Head Maître d's", vocabulary)
+  expect_phrases("maître d'-in-chief", "maître d's-in-chief", vocabulary)
+  expect_phrases("teamJr.", "teamJr.s", vocabulary)
   expect plural("Head Maître d'", vocabulary).head == "d'"
   expect agree(`{count} Jr. was hired`, 3, vocabulary).text == "3 Jr.s were hired"
   expect agree(`{count} Jr. developer is in`, 3, vocabulary).text == "3 Jr. developers are in"
@@ -47,36 +34,36 @@ test "the mark is part of the head" {
 
 test "the mark must be there to match, unless both forms have it" {
   vocabulary = vocabulary_of([("baker's", "bakers'"), ("Jr.", "Jr.s"), ("no.", "noz.")])
-  expect_pair("baker", "bakers", vocabulary)
-  expect_pair("Jr", "Jrs", vocabulary)
-  expect_pair("no", "noz", vocabulary)
-  expect_pair("bakers' last year", "bakers' last years", vocabulary)
+  expect_phrases("baker", "bakers", vocabulary)
+  expect_phrases("Jr", "Jrs", vocabulary)
+  expect_phrases("no", "noz", vocabulary)
+  expect_phrases("bakers' last year", "bakers' last years", vocabulary)
 }
 
 test "the same word without the mark may have an entry of its own" {
   marked = ("baker's", "bakers'")
   plain = ("baker", "bakers")
   for vocabulary in [vocabulary_of([marked, plain]), vocabulary_of([plain, marked])] {
-    expect_pair("baker's", "bakers'", vocabulary)
-    expect_pair("baker", "bakers", vocabulary)
+    expect_phrases("baker's", "bakers'", vocabulary)
+    expect_phrases("baker", "bakers", vocabulary)
   }
 }
 
 test "a later entry that's written with the mark wins, and so does a longer one" {
-  expect_pair("Jr.", "Jrs.", vocabulary_of([("Jr.", "Jr.s"), ("Jr.", "Jrs.")]))
-  expect_pair("big Jr.", "big Jrz.", vocabulary_of([("big Jr.", "big Jrz."), ("Jr.", "Jr.s")]))
+  expect_phrases("Jr.", "Jrs.", vocabulary_of([("Jr.", "Jr.s"), ("Jr.", "Jrs.")]))
+  expect_phrases("big Jr.", "big Jrz.", vocabulary_of([("big Jr.", "big Jrz."), ("Jr.", "Jr.s")]))
 }
 
 test "a mark that differs makes its word differ" {
   var vocabulary = Vocabulary.new()
   expect vocabulary.add("dogs' home", "dogs homes") fails :not_one_head
   vocabulary.add("boss", "boss'")
-  expect_pair("boss", "boss'", vocabulary)
+  expect_phrases("boss", "boss'", vocabulary)
 }
 
 test "one capital with a closing mark is read as the limits say" {
-  expect_pair("Maître D'", "Maître D'S", vocabulary_of([("maître d'", "maître d's")]))
-  expect_pair("Maître D'", "Maître D's", vocabulary_of([("Maître D'", "Maître D's")]))
+  expect_phrases("Maître D'", "Maître D'S", vocabulary_of([("maître d'", "maître d's")]))
+  expect_phrases("Maître D'", "Maître D's", vocabulary_of([("Maître D'", "Maître D's")]))
 }
 
 test "a closing apostrophe may be an entity" {

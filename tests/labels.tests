@@ -1,6 +1,7 @@
 // Labels that are built around a known noun, so that the right answer doesn't come from the code.
 // For the same reason, the words are written out here and not read from the package's lists.
 import plurals { Vocabulary, plural, singular, singulars }
+import ./helpers { expect_phrases }
 
 table Noun | one: Str           | many: Str {
   regular  | "item"             | "items"
@@ -43,18 +44,10 @@ fn Frame.around(self, middle: Str) -> Text {
   }
 }
 
-// Expects either form to lead to both.
-fn expect_pair(one: Str, many: Str, vocabulary: Vocabulary = Vocabulary.new()) {
-  for given in [one, many] {
-    expect plural(given, vocabulary).text == many
-    expect singular(given, vocabulary).text == one
-  }
-}
-
 test "each noun changes in any label, and one in front of it doesn't" (frame: Frame, other: Noun) {
   for noun in Noun.all {
     for before in ["", "{other.one} "] {
-      expect_pair(frame.around(before + noun.one), frame.around(before + noun.many))
+      expect_phrases(frame.around(before + noun.one), frame.around(before + noun.many))
     }
   }
 }
@@ -90,14 +83,14 @@ test "the noun changes, whatever descriptions follow it" (
 ) {
   var ending = " {descriptions[first]}"
   for (link, other) in others { ending += link.spelling + descriptions[other] }
-  expect_pair(frame.around(noun.one + ending), frame.around(noun.many + ending))
+  expect_phrases(frame.around(noun.one + ending), frame.around(noun.many + ending))
 }
 
 test "the noun changes before any two descriptions" {
   for first in descriptions {
     for second in descriptions {
       for link in [" ", " and ", " or "] {
-        expect_pair("user {first}{link}{second}", "users {first}{link}{second}")
+        expect_phrases("user {first}{link}{second}", "users {first}{link}{second}")
       }
     }
   }
@@ -115,12 +108,12 @@ test "a conjunction isn't the head, whatever it joins" (
 
   // A description and a preposition both describe the noun before them.
   ending = " {descriptions[description]} {conjunction} {first.name} a list{closing.spelling}"
-  expect_pair(noun.one + ending, noun.many + ending)
+  expect_phrases(noun.one + ending, noun.many + ending)
 
   // Two prepositions that open a phrase describe the noun after them.
   for article in ["", "the "] {
     opening = "{article}{first.name} {conjunction} {second.name} "
-    expect_pair(opening + noun.one + closing.spelling, opening + noun.many + closing.spelling)
+    expect_phrases(opening + noun.one + closing.spelling, opening + noun.many + closing.spelling)
   }
 
   // With no noun to describe, the head is one of the words after the conjunction.
@@ -143,7 +136,7 @@ test "the noun changes, whatever adverb closes its description" (
 ) {
   for adverb in closing_adverbs.words() {
     ending = " {descriptions[description]} {adverb}"
-    expect_pair(frame.around(noun.one + ending), frame.around(noun.many + ending))
+    expect_phrases(frame.around(noun.one + ending), frame.around(noun.many + ending))
   }
 }
 
@@ -167,15 +160,15 @@ test "the noun changes, whatever adverb in -ly is beside its description" (
       " {one} {adverb}{link.spelling}{other}",
       " {one}{link.spelling}{adverb} {other} {adverb}",
     ] {
-      expect_pair(frame.around(noun.one + ending), frame.around(noun.many + ending))
+      expect_phrases(frame.around(noun.one + ending), frame.around(noun.many + ending))
     }
   }
 }
 
 test "any unknown word in -ly is passed over beside a description" (letters: List<Capital>) {
   adverb = "X{letters.map(letter => "{Char(letter)}").join("")}LY"
-  expect_pair("FILE SAVED {adverb}", "FILES SAVED {adverb}")
-  expect_pair("FILE {adverb} SAVED", "FILES {adverb} SAVED")
+  expect_phrases("FILE SAVED {adverb}", "FILES SAVED {adverb}")
+  expect_phrases("FILE {adverb} SAVED", "FILES {adverb} SAVED")
 }
 
 // Expects a word in "ly" to be the head, and to take the usual ending.
@@ -185,7 +178,7 @@ fn expect_noun_in_ly(
   after: Str,
   vocabulary: Vocabulary = Vocabulary.new(),
 ) {
-  expect_pair(before + noun + after, "{before}{noun.trim_suffix("y")}ies{after}", vocabulary)
+  expect_phrases(before + noun + after, "{before}{noun.trim_suffix("y")}ies{after}", vocabulary)
 }
 
 const nouns_in_ly = """
@@ -227,7 +220,7 @@ test "a word in -ly is the head if no noun comes before it" (description: Descri
   }
 
   expect_noun_in_ly("printed ", "weekly", "")
-  expect_pair("forget-me-not watered daily", "forget-me-nots watered daily")
+  expect_phrases("forget-me-not watered daily", "forget-me-nots watered daily")
 }
 
 test "a word in -ly is the head if no description is straight beside it" {
@@ -249,7 +242,7 @@ test "a word in -ly is the head if no description is straight beside it" {
 test "a note in brackets doesn't make a description of the noun before it" {
   note = each("", " (new)", " [a] (b c)")
   for noun in ["alien being", "winged being", "world first", "shoe last", "old abandoned still"] {
-    expect_pair("{noun}{note}", "{noun}s{note}")
+    expect_phrases("{noun}{note}", "{noun}s{note}")
   }
 }
 
@@ -264,8 +257,8 @@ test "a label has the same noun before and after its placeholder is filled in" (
   for adverb in adverbs_or_nouns.words() {
     for filling in [placeholder, descriptions[description][..]] {
       ending = " {adverb} {filling}"
-      expect_pair(frame.around(noun.one + ending), frame.around(noun.many + ending))
-      expect_pair("({noun.one}{ending})", "({noun.many}{ending})")
+      expect_phrases(frame.around(noun.one + ending), frame.around(noun.many + ending))
+      expect_phrases("({noun.one}{ending})", "({noun.many}{ending})")
     }
   }
 }
@@ -273,10 +266,10 @@ test "a label has the same noun before and after its placeholder is filled in" (
 test "a placeholder inside a note, or after an entry, doesn't make an adverb of a noun" {
   for noun in adverbs_or_nouns.words() {
     for note in ["(\{color})", "[in \{color}]", "\{} (color)"] {
-      expect_pair("old film {noun} {note}", "old film {noun}s {note}")
+      expect_phrases("old film {noun} {note}", "old film {noun}s {note}")
     }
 
-    expect_pair("\{old film {noun} (color)}", "\{old film {noun}s (color)}")
+    expect_phrases("\{old film {noun} (color)}", "\{old film {noun}s (color)}")
     for (one, many) in [
       ("{noun}", "{noun}s"),
       ("film {noun}", "film {noun}s"),
@@ -284,20 +277,20 @@ test "a placeholder inside a note, or after an entry, doesn't make an adverb of 
     ] {
       var vocabulary = Vocabulary.new()
       vocabulary.add(one, many)
-      expect_pair("old film {noun} \{color}", "old film {noun}s \{color}", vocabulary)
+      expect_phrases("old film {noun} \{color}", "old film {noun}s \{color}", vocabulary)
     }
   }
 }
 
 test "a state is the head if it's alone, joined by a hyphen or entered" {
   for state in states.words() {
-    expect_pair(state, "{state}s")
-    expect_pair("user-{state}", "user-{state}s")
+    expect_phrases(state, "{state}s")
+    expect_phrases("user-{state}", "user-{state}s")
 
     for entry in ["{state}", "daily {state}"] {
       var vocabulary = Vocabulary.new()
       vocabulary.add(entry, "{entry}z")
-      expect_pair("user daily {state}", "user daily {state}z", vocabulary)
+      expect_phrases("user daily {state}", "user daily {state}z", vocabulary)
     }
   }
 }
@@ -337,7 +330,7 @@ test "a repeated word has the head that it would have with hyphens" (
 
 test "the noun changes after a repeated word" (frame: Frame, noun: Noun, preposition: Preposition) {
   repeat = "step {preposition.name} step"
-  expect_pair(frame.around("{repeat} {noun.one}"), frame.around("{repeat} {noun.many}"))
+  expect_phrases(frame.around("{repeat} {noun.one}"), frame.around("{repeat} {noun.many}"))
 }
 
 const times: List<Text> = ["tomorrow"] + ["this", "last", "next"].flat_map(which => {
@@ -360,7 +353,7 @@ test "the noun changes before any time, alone or among other descriptions" (
       " briefly {time}",
       " {time} only",
     ] {
-      expect_pair(frame.around(noun.one + ending), frame.around(noun.many + ending))
+      expect_phrases(frame.around(noun.one + ending), frame.around(noun.many + ending))
     }
   }
 }
@@ -391,7 +384,7 @@ test "a time is the head if it opens the phrase, or follows a determiner, a poss
   before = each("", "the ", "Every ", "student's ", "the new CEO’S ", "my very ", "user Very ")
   for time in times {
     for after in ["", " booked", " of term", " last year"] {
-      expect_pair(before + time + after, "{before}{time}s{after}")
+      expect_phrases(before + time + after, "{before}{time}s{after}")
     }
   }
 }
@@ -401,7 +394,7 @@ test "a time after s' or any determiner is read as one after 's" {
   for before in determiners.list() + ["students'", "STUDENTS’", "James'"] {
     for time in times {
       for after in ["", " booked", " of term"] {
-        expect_pair("visit paid {before} {time}{after}", "visit paid {before} {time}s{after}")
+        expect_phrases("visit paid {before} {time}{after}", "visit paid {before} {time}s{after}")
       }
     }
   }
@@ -409,18 +402,18 @@ test "a time after s' or any determiner is read as one after 's" {
 
 test "a time still describes a noun after any other quote" {
   for time in times {
-    expect_pair("'child' {time}", "'children' {time}")
-    expect_pair("visit '{time}'", "visits '{time}'")
+    expect_phrases("'child' {time}", "'children' {time}")
+    expect_phrases("visit '{time}'", "visits '{time}'")
   }
 }
 
 test "a time is the head if it has a hyphen, is split by brackets or is entered" {
   for time in times {
     hyphenated = time.replace(" ", "-")
-    for phrase in ["visit-{time}", "visit-{hyphenated}"] { expect_pair(phrase, "{phrase}s") }
+    for phrase in ["visit-{time}", "visit-{hyphenated}"] { expect_phrases(phrase, "{phrase}s") }
     if time == "tomorrow" { continue }
     for phrase in ["visit {hyphenated}", "visit ({time.replace(" ", ") ")}"] {
-      expect_pair(phrase, "{phrase}s")
+      expect_phrases(phrase, "{phrase}s")
     }
   }
 
@@ -428,7 +421,7 @@ test "a time is the head if it has a hyphen, is split by brackets or is entered"
     for entry in time.words().map(word => "{word}") + ["visit {time}"] {
       var vocabulary = Vocabulary.new()
       vocabulary.add(entry, "{entry}s")
-      expect_pair("paid visit {time}", "paid visit {time}s", vocabulary)
+      expect_phrases("paid visit {time}", "paid visit {time}s", vocabulary)
     }
   }
 }

@@ -1,5 +1,6 @@
 // Messages with their answers written out. They're in backticks, so that "{count}" is plain text.
 import plurals { Change, Vocabulary, agree }
+import ./helpers { expect_messages }
 
 test "each count is filled in, with commas between thousands" {
   expect agree(`{count}`, 999).text == "999"
@@ -22,38 +23,24 @@ test "a change starts at a byte of the message as it was given" {
   ]
 }
 
-// Expects either form to lead to both. A "#" stands for the count.
-fn expect_pair(one: Str, many: Str, vocabulary: Vocabulary = Vocabulary.new()) {
-  for given in [one, many] {
-    message = given.replace("#", `{count}`)
-    for count in [1, -1] {
-      expect agree(message, count, vocabulary).text == one.replace("#", "{count}")
-    }
-
-    for count in [0, 2, -2, 21] {
-      expect agree(message, count, vocabulary).text == many.replace("#", "{count}")
-    }
-  }
-}
-
 fn expect_only_count(message: Str, vocabulary: Vocabulary = Vocabulary.new()) {
-  expect_pair(message, message, vocabulary)
+  expect_messages(message, message, vocabulary)
 }
 
 test "the counted noun takes the count's number" {
-  expect_pair(
+  expect_messages(
     "You have # new message. Your inbox is full.",
     "You have # new messages. Your inbox is full.",
   )
-  expect_pair("Must be at least # character long", "Must be at least # characters long")
-  expect_pair("The folder with # file was moved", "The folder with # files was moved")
-  expect_pair("Trash (# item) is full", "Trash (# items) is full")
-  expect_pair(
+  expect_messages("Must be at least # character long", "Must be at least # characters long")
+  expect_messages("The folder with # file was moved", "The folder with # files was moved")
+  expect_messages("Trash (# item) is full", "Trash (# items) is full")
+  expect_messages(
     "# U.S. order (the limit is 5, sorry) will be held",
     "# U.S. orders (the limit is 5, sorry) will be held",
   )
-  expect_pair("Attorney General", "Attorneys General")
-  expect_pair("# SearchIndex of # shard", "# SearchIndices of # shard")
+  expect_messages("Attorney General", "Attorneys General")
+  expect_messages("# SearchIndex of # shard", "# SearchIndices of # shard")
 }
 
 test "the counted phrase ends at a stop, a verb or a clause, unless brackets hide it" {
@@ -70,38 +57,38 @@ test "the counted phrase ends at a stop, a verb or a clause, unless brackets hid
     " can ",
     " that ",
   ] {
-    expect_pair("See # box{end}top", "See # boxes{end}top")
+    expect_messages("See # box{end}top", "See # boxes{end}top")
     for (open, close) in [("(", ")"), ("[", "]"), ("\{", "}"), ("((a)", ")")] {
-      expect_pair("See # {open}big{end}red{close} box", "See # {open}big{end}red{close} boxes")
-      expect_pair("See {open}# box{close} top", "See {open}# boxes{close} top")
+      expect_messages("See # {open}big{end}red{close} box", "See # {open}big{end}red{close} boxes")
+      expect_messages("See {open}# box{close} top", "See {open}# boxes{close} top")
     }
   }
 
-  expect_pair("See # user who left town", "See # users who left town")
-  expect_pair("See # box which fell", "See # boxes which fell")
-  expect_pair("See # big,red 1.5 Ph.D. box", "See # big,red 1.5 Ph.D. boxes")
-  expect_pair("See # big) box", "See # big) boxes")
+  expect_messages("See # user who left town", "See # users who left town")
+  expect_messages("See # box which fell", "See # boxes which fell")
+  expect_messages("See # big,red 1.5 Ph.D. box", "See # big,red 1.5 Ph.D. boxes")
+  expect_messages("See # big) box", "See # big) boxes")
 }
 
 test "a word that's hyphenated, or follows to or not, isn't a verb" {
   for name in ["to-do", "must-have", "can-do", "this-or-that", "big not do", "has\u{2011}been"] {
-    expect_pair("See # {name} list", "See # {name} lists")
+    expect_messages("See # {name} list", "See # {name} lists")
   }
 
-  expect_pair("See # how-to can help", "See # how-tos can help")
-  expect_pair("See # user (or not) may vote", "See # users (or not) may vote")
+  expect_messages("See # how-to can help", "See # how-tos can help")
+  expect_messages("See # user (or not) may vote", "See # users (or not) may vote")
 }
 
 test "adverbs that end the phrase are left out" {
   for adverbs in ["now", "long", "still", "yet", "briefly", "not only NOW", "(briefly)"] {
-    expect_pair("See # box {adverbs}", "See # boxes {adverbs}")
+    expect_messages("See # box {adverbs}", "See # boxes {adverbs}")
     expect_only_count("See # {adverbs}")
   }
 
-  expect_pair("# new reply now", "# new replies now")
-  expect_pair("# new userReply", "# new userReplies")
-  expect_pair("# forget-me-not", "# forget-me-nots")
-  expect_pair("# long box", "# long boxes")
+  expect_messages("# new reply now", "# new replies now")
+  expect_messages("# new userReply", "# new userReplies")
+  expect_messages("# forget-me-not", "# forget-me-nots")
+  expect_messages("# long box", "# long boxes")
 }
 
 test "a phrase that opens with a preposition is unchanged" {
@@ -109,16 +96,16 @@ test "a phrase that opens with a preposition is unchanged" {
     expect_only_count("# {phrase}")
   }
 
-  expect_pair("# to-do", "# to-dos")
-  expect_pair("# out-of-office reply", "# out-of-office replies")
+  expect_messages("# to-do", "# to-dos")
+  expect_messages("# out-of-office reply", "# out-of-office replies")
 }
 
 test "an entry beats an opening preposition that it covers" {
   var vocabulary = Vocabulary.new()
   vocabulary.add("in tray", "in trays")
   vocabulary.add("out", "outs")
-  expect_pair("# in tray is full", "# in trays are full", vocabulary)
-  expect_pair("See # in tray that is full", "See # in trays that are full", vocabulary)
+  expect_messages("# in tray is full", "# in trays are full", vocabulary)
+  expect_messages("See # in tray that is full", "See # in trays that are full", vocabulary)
   for phrase in ["in stock", "in the in tray", "out of 5 stars"] {
     expect_only_count("# {phrase}", vocabulary)
   }
@@ -130,101 +117,104 @@ test "a phrase is unchanged if its head would be more, a demonstrative or a desc
   for phrase in listing.split('|') { expect_only_count("Only # {phrase}") }
 
   expect_only_count("Not found")
-  expect_pair("# more file", "# more files")
-  expect_pair("# selected file", "# selected files")
-  expect_pair("# hand-held", "# hand-helds")
-  expect_pair("# five-year-old", "# five-year-olds")
-  expect_pair("Last week", "Last weeks")
+  expect_messages("# more file", "# more files")
+  expect_messages("# selected file", "# selected files")
+  expect_messages("# hand-held", "# hand-helds")
+  expect_messages("# five-year-old", "# five-year-olds")
+  expect_messages("Last week", "Last weeks")
 }
 
 test "a word that an entry covers is never a verb, an adverb or a description" {
   for noun in ["will", "trash can", "filly", "film still", "accused", "open", "pending order"] {
     var vocabulary = Vocabulary.new()
     vocabulary.add(noun, "{noun}z")
-    expect_pair("See # {noun}", "See # {noun}z", vocabulary)
+    expect_messages("See # {noun}", "See # {noun}z", vocabulary)
   }
 
   var vocabulary = Vocabulary.new()
   vocabulary.add("trash can", "trash cans")
-  expect_pair("# user can vote", "# users can vote", vocabulary)
+  expect_messages("# user can vote", "# users can vote", vocabulary)
 }
 
 test "the main verb agrees, and so does a later one after and or but" {
-  expect_pair("# file was deleted.", "# files were deleted.")
+  expect_messages("# file was deleted.", "# files were deleted.")
   expect agree(`{count} file was deleted.`, 1234567).text == "1,234,567 files were deleted."
-  expect_pair("All # check has passed", "All # checks have passed")
-  expect_pair("# CHILD HASN’T REPLIED", "# CHILDREN HAVEN’T REPLIED")
-  expect_pair("# user currently does not have access", "# users currently do not have access")
-  expect_pair("# of your files was deleted", "# of your files were deleted")
-  expect_pair("# is ready, and # more", "# are ready, and # more")
-  expect_pair("# thing to do is left", "# things to do are left")
-  expect_pair("# job will run but has (and is) stale", "# jobs will run but have (and is) stale")
-  expect_pair("# file (it is old) was moved", "# files (it is old) were moved")
-  expect_pair(
+  expect_messages("All # check has passed", "All # checks have passed")
+  expect_messages("# CHILD HASN’T REPLIED", "# CHILDREN HAVEN’T REPLIED")
+  expect_messages("# user currently does not have access", "# users currently do not have access")
+  expect_messages("# of your files was deleted", "# of your files were deleted")
+  expect_messages("# is ready, and # more", "# are ready, and # more")
+  expect_messages("# thing to do is left", "# things to do are left")
+  expect_messages(
+    "# job will run but has (and is) stale",
+    "# jobs will run but have (and is) stale",
+  )
+  expect_messages("# file (it is old) was moved", "# files (it is old) were moved")
+  expect_messages(
     "Warning: only # Attorney General is online and has voted, but the poll is open",
     "Warning: only # Attorneys General are online and have voted, but the poll is open",
   )
 }
 
 test "no verb is looked for past a stop" {
-  expect_pair("# file, it seems, is old", "# files, it seems, is old")
-  expect_pair("(# file) is old", "(# files) is old")
-  expect_pair("# file is old. And is big", "# files are old. And is big")
-  expect_pair("# file is old\nand is big", "# files are old\nand is big")
+  expect_messages("# file, it seems, is old", "# files, it seems, is old")
+  expect_messages("(# file) is old", "(# files) is old")
+  expect_messages("# file is old. And is big", "# files are old. And is big")
+  expect_messages("# file is old\nand is big", "# files are old\nand is big")
 }
 
 test "the main verb stays as written if another word leads up to the count" {
   for start in ["The ", "only your ", "Hello there! All the ", "Done\n", "(A note, "] {
-    expect_pair("{start}# file is old and has gone", "{start}# files are old and have gone")
+    expect_messages("{start}# file is old and has gone", "{start}# files are old and have gone")
   }
 
   for start in ["One of the ", "Hi. Just ", "[Info] ", "Done:"] {
-    expect_pair("{start}# file is old and has gone", "{start}# files is old and has gone")
+    expect_messages("{start}# file is old and has gone", "{start}# files is old and has gone")
   }
 }
 
 test "a verb agrees in a clause that's straight after the head" {
-  expect_pair("You have # task that is overdue", "You have # tasks that are overdue")
-  expect_pair("You have # user who is late", "You have # users who are late")
-  expect_pair("# more which is late", "# more which are late")
-  expect_pair(
+  expect_messages("You have # task that is overdue", "You have # tasks that are overdue")
+  expect_messages("You have # user who is late", "You have # users who are late")
+  expect_messages("# more which is late", "# more which are late")
+  expect_messages(
     "# file that doesn't have a name was skipped",
     "# files that don't have a name were skipped",
   )
-  expect_pair(
+  expect_messages(
     "# file in a folder that is shared was deleted",
     "# files in a folder that is shared were deleted",
   )
-  expect_pair("# of the files that are shared is old", "# of the files that are shared are old")
-  expect_pair("See # file. That is all", "See # files. That is all")
-  expect_pair("See # task, which is late", "See # tasks, which is late")
+  expect_messages("# of the files that are shared is old", "# of the files that are shared are old")
+  expect_messages("See # file. That is all", "See # files. That is all")
+  expect_messages("See # task, which is late", "See # tasks, which is late")
 }
 
 test "a verb agrees if it's alone between there and a count" {
-  expect_pair("There is only # thing to do", "There are only # things to do")
-  expect_pair("There was # box, so there ISN'T #", "There were # boxes, so there AREN'T #")
+  expect_messages("There is only # thing to do", "There are only # things to do")
+  expect_messages("There was # box, so there ISN'T #", "There were # boxes, so there AREN'T #")
   for start in ["There has been", "There is just", "There is only only", "There, is", "There is:"] {
-    expect_pair("{start} # box", "{start} # boxes")
+    expect_messages("{start} # box", "{start} # boxes")
   }
 }
 
 test "this or that agrees straight before the first count" {
-  expect_pair("Delete this # file permanently?", "Delete these # files permanently?")
-  expect_pair("THAT # BOX IS FULL", "THOSE # BOXES ARE FULL")
-  expect_pair("This box has # file of this # kind", "This box has # files of this # kind")
-  expect_pair("See this: # file", "See this: # files")
-  expect_pair("See this (# file)", "See this (# files)")
+  expect_messages("Delete this # file permanently?", "Delete these # files permanently?")
+  expect_messages("THAT # BOX IS FULL", "THOSE # BOXES ARE FULL")
+  expect_messages("This box has # file of this # kind", "This box has # files of this # kind")
+  expect_messages("See this: # file", "See this: # files")
+  expect_messages("See this (# file)", "See this (# files)")
 }
 
 test "a message with no count agrees from its start" {
-  expect_pair("That box is empty", "Those boxes are empty")
-  expect_pair("This is ready", "These are ready")
-  expect_pair("That is ready", "Those are ready")
-  expect_pair("This mouse has escaped", "These mice have escaped")
-  expect_pair("This week is full", "These weeks are full")
-  expect_pair("That box that is full was moved", "Those boxes that are full were moved")
-  expect_pair("(This file is ready)", "(These files are ready)")
-  expect_pair("[Draft] file is ready", "[Draft] files are ready")
+  expect_messages("That box is empty", "Those boxes are empty")
+  expect_messages("This is ready", "These are ready")
+  expect_messages("That is ready", "Those are ready")
+  expect_messages("This mouse has escaped", "These mice have escaped")
+  expect_messages("This week is full", "These weeks are full")
+  expect_messages("That box that is full was moved", "Those boxes that are full were moved")
+  expect_messages("(This file is ready)", "(These files are ready)")
+  expect_messages("[Draft] file is ready", "[Draft] files are ready")
 }
 
 test "an opening a or an becomes any count but 1" {
@@ -232,21 +222,21 @@ test "an opening a or an becomes any count but 1" {
   expect agree("An error has occurred", 1000).text == "1,000 errors have occurred"
   expect agree("An error has occurred", -1).text == "-1 error has occurred"
   expect agree("\"A FILE IS IN A BOX\"", 0).text == "\"0 FILES ARE IN A BOX\""
-  expect_pair("A box has # file", "A box has # files")
-  expect_pair("A-list star is here", "A-list stars are here")
-  expect_pair("A/B test has ended", "A/B tests have ended")
-  expect_pair("(a) file is missing", "(a) files are missing")
+  expect_messages("A box has # file", "A box has # files")
+  expect_messages("A-list star is here", "A-list stars are here")
+  expect_messages("A/B test has ended", "A/B tests have ended")
+  expect_messages("(a) file is missing", "(a) files are missing")
 }
 
 test "a vocabulary's verbs agree, and its nouns beat them" {
   var vocabulary = Vocabulary.new()
   vocabulary.add_verb("needs", "need")
   vocabulary.add("trash can", "trash cans")
-  expect_pair("# to-do still needs review", "# to-dos still need review", vocabulary)
-  expect_pair("# trash can is full", "# trash cans are full", vocabulary)
+  expect_messages("# to-do still needs review", "# to-dos still need review", vocabulary)
+  expect_messages("# trash can is full", "# trash cans are full", vocabulary)
 
   vocabulary.add("special need", "special needs")
-  expect_pair("# special need needs review", "# special needs need review", vocabulary)
+  expect_messages("# special need needs review", "# special needs need review", vocabulary)
 }
 
 test "the changes are listed in order, each with its reason" {
@@ -265,30 +255,30 @@ test "the changes are listed in order, each with its reason" {
 }
 
 test "a joining word that ends the phrase is left out" {
-  expect_pair("# job failed and was retried", "# jobs failed and were retried")
-  expect_pair("# job failed or was cancelled", "# jobs failed or were cancelled")
-  expect_pair(
+  expect_messages("# job failed and was retried", "# jobs failed and were retried")
+  expect_messages("# job failed or was cancelled", "# jobs failed or were cancelled")
+  expect_messages(
     "# job failed completely but still has logs",
     "# jobs failed completely but still have logs",
   )
-  expect_pair("# job failed and then was dropped", "# jobs failed and then were dropped")
-  expect_pair("# file also has changes", "# files also have changes")
+  expect_messages("# job failed and then was dropped", "# jobs failed and then were dropped")
+  expect_messages("# file also has changes", "# files also have changes")
 }
 
 test "a joining word stays if it's hyphenated or has an entry" {
-  expect_pair("# if-then was run", "# if-thens were run")
+  expect_messages("# if-then was run", "# if-thens were run")
 
   var vocabulary = Vocabulary.new()
   vocabulary.add("logical and", "logical ands")
-  expect_pair("# logical and also was run", "# logical ands also were run", vocabulary)
+  expect_messages("# logical and also was run", "# logical ands also were run", vocabulary)
 }
 
 test "an entry after a preposition, or a verb before a joining word, gives the same answer" {
   var vocabulary = Vocabulary.new()
   vocabulary.add("July", "Julys")
   vocabulary.add_verb("failed", "failed")
-  expect_pair("# order in July", "# orders in July", vocabulary)
-  expect_pair("# job failed and was retried", "# jobs failed and were retried", vocabulary)
+  expect_messages("# order in July", "# orders in July", vocabulary)
+  expect_messages("# job failed and was retried", "# jobs failed and were retried", vocabulary)
 }
 
 test "with an uncountable head, only the count changes" {
@@ -306,18 +296,18 @@ test "with an uncountable head, only the count changes" {
     }
   }
 
-  expect_pair("This mail box is full", "These mail boxes are full", vocabulary)
-  expect_pair("# of the scissors is missing", "# of the scissors are missing")
+  expect_messages("This mail box is full", "These mail boxes are full", vocabulary)
+  expect_messages("# of the scissors is missing", "# of the scissors are missing")
 }
 
 test "a noun that's the same in both numbers is countable" {
-  expect_pair("# sheep is missing", "# sheep are missing")
+  expect_messages("# sheep is missing", "# sheep are missing")
   expect agree(`{count} sheep`, 3).changes.size == 1
 
   var vocabulary = Vocabulary.new()
   for noun in ["elk", "advice"] {
     vocabulary.add(noun, noun)
-    expect_pair("This {noun} was seen", "These {noun} were seen", vocabulary)
+    expect_messages("This {noun} was seen", "These {noun} were seen", vocabulary)
   }
 }
 
@@ -328,63 +318,63 @@ test "the latest and longest entry says whether a noun can be counted" {
   expect_only_count("This mail was sent", vocabulary)
 
   vocabulary.add("voice mail", "voice mails")
-  expect_pair("This voice mail was sent", "These voice mails were sent", vocabulary)
+  expect_messages("This voice mail was sent", "These voice mails were sent", vocabulary)
 
   (one, many) = each(("mail", "mail"), ("mail", "mails"), ("letter", "mail"))
   vocabulary.add(one, many)
-  expect_pair("This {one} was sent", "These {many} were sent", vocabulary)
+  expect_messages("This {one} was sent", "These {many} were sent", vocabulary)
 }
 
 test "a placeholder isn't a verb, even if count is one" {
   var vocabulary = Vocabulary.new()
   vocabulary.add_verb("counts", "count")
-  expect_pair("# counts", "# count", vocabulary)
-  expect_pair("# vote of # counts", "# votes of # count", vocabulary)
+  expect_messages("# counts", "# count", vocabulary)
+  expect_messages("# vote of # counts", "# votes of # count", vocabulary)
 }
 
 test "an unlisted verb, and a noun that spells a verb, are read as the limits say" {
-  expect_pair("# file needs review", "# file needs reviews")
+  expect_messages("# file needs review", "# file needs reviews")
   expect_only_count("# can is full")
 
   var vocabulary = Vocabulary.new()
   vocabulary.add("can", "cans")
   vocabulary.add_verb("mustn't", "mustn't")
-  expect_pair("# can is full", "# cans are full", vocabulary)
-  expect_pair("# in-tray mustn’t be full", "# in-trays mustn’t be full", vocabulary)
+  expect_messages("# can is full", "# cans are full", vocabulary)
+  expect_messages("# in-tray mustn’t be full", "# in-trays mustn’t be full", vocabulary)
 }
 
 test "a word straight after a preposition stays in the phrase" {
-  expect_pair("# order in July", "# orders in July")
-  expect_pair("# order in early July", "# orders in early July")
-  expect_pair("You have # message from Emily", "You have # messages from Emily")
-  expect_pair("# item for now", "# items for now")
-  expect_pair(`# item for {now}`, `# items for {now}`)
-  expect_pair("That order in July is late", "Those orders in July are late")
+  expect_messages("# order in July", "# orders in July")
+  expect_messages("# order in early July", "# orders in early July")
+  expect_messages("You have # message from Emily", "You have # messages from Emily")
+  expect_messages("# item for now", "# items for now")
+  expect_messages(`# item for {now}`, `# items for {now}`)
+  expect_messages("That order in July is late", "Those orders in July are late")
 }
 
 test "that, which and who are ordinary words straight after a preposition" {
-  expect_pair("# file in that folder", "# files in that folder")
-  expect_pair("# file in that folder was deleted", "# files in that folder were deleted")
-  expect_pair("Ten files, # of which is new", "Ten files, # of which are new")
-  expect_pair("This box has # file of that # kind", "This box has # files of that # kind")
+  expect_messages("# file in that folder", "# files in that folder")
+  expect_messages("# file in that folder was deleted", "# files in that folder were deleted")
+  expect_messages("Ten files, # of which is new", "Ten files, # of which are new")
+  expect_messages("This box has # file of that # kind", "This box has # files of that # kind")
 }
 
 test "a verb straight after a preposition stays in the phrase, and still agrees" {
-  expect_pair("# item paid for was sent", "# items paid for were sent")
-  expect_pair("# user logged on is idle", "# users logged on are idle")
-  expect_pair("# user logged on may have mail", "# users logged on may have mail")
-  expect_pair("# order in May was sent", "# orders in May were sent")
+  expect_messages("# item paid for was sent", "# items paid for were sent")
+  expect_messages("# user logged on is idle", "# users logged on are idle")
+  expect_messages("# user logged on may have mail", "# users logged on may have mail")
+  expect_messages("# order in May was sent", "# orders in May were sent")
 }
 
 test "a preposition that's part of the noun keeps no word in the phrase" {
-  expect_pair("# check in that was late", "# check ins that were late")
-  expect_pair("# sign in was blocked", "# sign ins were blocked")
-  expect_pair("# add-on currently is off", "# add-ons currently are off")
+  expect_messages("# check in that was late", "# check ins that were late")
+  expect_messages("# sign in was blocked", "# sign ins were blocked")
+  expect_messages("# add-on currently is off", "# add-ons currently are off")
 
   var vocabulary = Vocabulary.new()
   vocabulary.add("stand in", "stand ins")
-  expect_pair("# stand in who has replied", "# stand ins who have replied", vocabulary)
-  expect_pair("# stand in now has replied", "# stand ins now have replied", vocabulary)
+  expect_messages("# stand in who has replied", "# stand ins who have replied", vocabulary)
+  expect_messages("# stand in now has replied", "# stand ins now have replied", vocabulary)
 }
 
 test "with a measure, only the count changes" {
@@ -403,32 +393,32 @@ test "with a measure, only the count changes" {
 }
 
 test "a count that only looks like a measure is a number of things" {
-  expect_pair("# 30-day trial has ended", "# 30-day trials have ended")
-  expect_pair("# d-pad was sold", "# d-pads were sold")
-  expect_pair("# kilogram was added", "# kilograms were added")
-  expect_pair("# file of # GB was sent", "# files of # GB were sent")
-  expect_pair("See top-# hit", "See top-# hits")
+  expect_messages("# 30-day trial has ended", "# 30-day trials have ended")
+  expect_messages("# d-pad was sold", "# d-pads were sold")
+  expect_messages("# kilogram was added", "# kilograms were added")
+  expect_messages("# file of # GB was sent", "# files of # GB were sent")
+  expect_messages("See top-# hit", "See top-# hits")
   for start in ["$ #", "¥#", "#  %", "#  GB", "# Gb", "# M", "# (GB)", "# - big", "# $5"] {
-    expect_pair("{start} plan was sold", "{start} plans were sold")
+    expect_messages("{start} plan was sold", "{start} plans were sold")
   }
 
-  expect_pair("There is #\nms", "There are #\nms")
+  expect_messages("There is #\nms", "There are #\nms")
 }
 
 test "a word that an entry covers isn't a unit" {
   var vocabulary = Vocabulary.new()
   vocabulary.add("kg", "kgs")
   vocabulary.add("g force", "g forces")
-  expect_pair("# kg was added", "# kgs were added", vocabulary)
-  expect_pair("# g force was felt", "# g forces were felt", vocabulary)
+  expect_messages("# kg was added", "# kgs were added", vocabulary)
+  expect_messages("# g force was felt", "# g forces were felt", vocabulary)
   expect_only_count("# g was added", vocabulary)
   expect_only_count("This #-kg bag was added", vocabulary)
 }
 
 test "a head in a placeholder is unchanged, and the other words agree" {
-  expect_pair(`This # {item} was sold`, `These # {item} were sold`)
-  expect_pair(`# {item_names} was sold`, `# {item_names} were sold`)
-  expect_pair(`This {item} is sold`, `These {item} are sold`)
+  expect_messages(`This # {item} was sold`, `These # {item} were sold`)
+  expect_messages(`# {item_names} was sold`, `# {item_names} were sold`)
+  expect_messages(`This {item} is sold`, `These {item} are sold`)
   expect_only_count(`# {{item}} left`)
   expect_only_count(`{item}`)
   expect_only_count(`# {data} was sold`)
@@ -443,12 +433,12 @@ test "a verb, a determiner or an article in a placeholder is unchanged" {
 }
 
 test "a word that's in no placeholder still changes" {
-  expect_pair(`# file in {folder} was moved`, `# files in {folder} were moved`)
-  expect_pair(`# {b}file{/b}`, `# {b}files{/b}`)
-  expect_pair(`# {big item}`, `# {big items}`)
-  expect_pair("# \{item\u{a0}}", "# \{items\u{a0}}")
-  expect_pair(`# {item{s}}`, `# {items{s}}`)
-  expect_pair(`# {item`, `# {items`)
+  expect_messages(`# file in {folder} was moved`, `# files in {folder} were moved`)
+  expect_messages(`# {b}file{/b}`, `# {b}files{/b}`)
+  expect_messages(`# {big item}`, `# {big items}`)
+  expect_messages("# \{item\u{a0}}", "# \{items\u{a0}}")
+  expect_messages(`# {item{s}}`, `# {items{s}}`)
+  expect_messages(`# {item`, `# {items`)
 }
 
 test "a unit or a placeholder is still a noun in a phrase" {
@@ -457,11 +447,11 @@ test "a unit or a placeholder is still a noun in a phrase" {
 }
 
 test "a head that's new is unchanged, and the other words agree" {
-  expect_pair(`# new {item} was added`, `# new {item} were added`)
-  expect_pair("See # NEW that is unread", "See # NEW that are unread")
+  expect_messages(`# new {item} was added`, `# new {item} were added`)
+  expect_messages("See # NEW that is unread", "See # NEW that are unread")
   expect_only_count("Inbox: # new")
   expect_only_count("# brand-new")
-  expect_pair(`# new file {status}`, `# new files {status}`)
+  expect_messages(`# new file {status}`, `# new files {status}`)
   expect agree(`A new {item} was added`, 3).text == `3 new {item} were added`
   expect plurals.plural(`new {item}`).text == `news {item}`
 }
@@ -470,14 +460,14 @@ test "an entry doesn't make new or more change in a message" {
   word = each("new", "more")
   var vocabulary = Vocabulary.new()
   vocabulary.add(word, "{word}z")
-  expect_pair("# {word} is here", "# {word} are here", vocabulary)
+  expect_messages("# {word} is here", "# {word} are here", vocabulary)
 }
 
 // These are bad English. README.md gives them as limits.
 test "a pair, and a word in brackets, are read as the limits say" {
-  expect_pair("# log in that folder", "# log ins that folder")
-  expect_pair("# carry on was checked", "# carries on were checked")
-  expect_pair("# order in (July)", "# order ins (July)")
+  expect_messages("# log in that folder", "# log ins that folder")
+  expect_messages("# carry on was checked", "# carries on were checked")
+  expect_messages("# order in (July)", "# order ins (July)")
   expect agree(`{count} big {item}`, 3).text == `3 bigs {item}`
   expect_only_count(`See # {item} that is late`)
 }

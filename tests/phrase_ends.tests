@@ -1,70 +1,68 @@
 // Messages whose counted phrase ends before a pronoun, a clause or a word like "later".
 import plurals { Vocabulary, agree }
-
-// Expects either form to lead to both. A "#" stands for the count.
-fn expect_pair(one: Str, many: Str, vocabulary: Vocabulary = Vocabulary.new()) {
-  for given in [one, many] {
-    message = given.replace("#", `{count}`)
-    expect agree(message, 1, vocabulary).text == one.replace("#", "1")
-    expect agree(message, 3, vocabulary).text == many.replace("#", "3")
-  }
-}
+import ./helpers { expect_messages }
 
 test "the phrase ends before a pronoun, whose own verb stays as written" {
-  expect_pair("# person you may know", "# people you may know")
-  expect_pair("# file you have shared was deleted", "# files you have shared were deleted")
-  expect_pair("# file you've uploaded is public", "# files you've uploaded are public")
-  expect_pair("You have # message and they are unread", "You have # messages and they are unread")
-  expect_pair(
+  expect_messages("# person you may know", "# people you may know")
+  expect_messages("# file you have shared was deleted", "# files you have shared were deleted")
+  expect_messages("# file you've uploaded is public", "# files you've uploaded are public")
+  expect_messages(
+    "You have # message and they are unread",
+    "You have # messages and they are unread",
+  )
+  expect_messages(
     "# file that you have shared was deleted",
     "# files that you have shared were deleted",
   )
-  expect_pair("# box in which she has mail is full", "# boxes in which she has mail are full")
+  expect_messages("# box in which she has mail is full", "# boxes in which she has mail are full")
 }
 
 test "a pronoun that's an object, or part of the noun, has no verb of its own" {
-  expect_pair("# file shared with you was deleted", "# files shared with you were deleted")
-  expect_pair("# user who mentioned you is online", "# users who mentioned you are online")
-  expect_pair("# user ahead of you is waiting", "# users ahead of you are waiting")
-  expect_pair("# thank you note was sent", "# thank you notes were sent")
+  expect_messages("# file shared with you was deleted", "# files shared with you were deleted")
+  expect_messages("# user who mentioned you is online", "# users who mentioned you are online")
+  expect_messages("# user ahead of you is waiting", "# users ahead of you are waiting")
+  expect_messages("# thank you note was sent", "# thank you notes were sent")
 }
 
 test "a word like because is a stop" {
-  expect_pair("Deleted # file because they were old", "Deleted # files because they were old")
-  expect_pair(
+  expect_messages("Deleted # file because they were old", "Deleted # files because they were old")
+  expect_messages(
     "# request timed out while the server was busy",
     "# requests timed out while the server was busy",
   )
-  expect_pair("# file (if any) was moved", "# files (if any) were moved")
-  expect_pair("# if statement was found", "# if statements were found")
-  expect_pair(
+  expect_messages("# file (if any) was moved", "# files (if any) were moved")
+  expect_messages("# if statement was found", "# if statements were found")
+  expect_messages(
     "This file is kept if it is new and has data",
     "These files are kept if it is new and has data",
   )
 }
 
 test "a stop before the count is an ordinary word" {
-  expect_pair("Tell me when # file is ready", "Tell me when # files is ready")
+  expect_messages("Tell me when # file is ready", "Tell me when # files is ready")
 }
 
 test "a phrase that ends in a preposition keeps its noun" {
-  expect_pair("# user logged on when it was down", "# users logged on when it was down")
-  expect_pair("# reminder for when you are back", "# reminders for when you are back")
-  expect_pair("# item paid for ahead of time was sent", "# items paid for ahead of time were sent")
-  expect_pair("# item for later", "# items for later")
+  expect_messages("# user logged on when it was down", "# users logged on when it was down")
+  expect_messages("# reminder for when you are back", "# reminders for when you are back")
+  expect_messages(
+    "# item paid for ahead of time was sent",
+    "# items paid for ahead of time were sent",
+  )
+  expect_messages("# item for later", "# items for later")
 }
 
 test "a word like later is left out at the phrase's end" {
-  expect_pair("# day later", "# days later")
-  expect_pair("# earlier message", "# earlier messages")
-  expect_pair("# commit ahead of main", "# commits ahead of main")
-  expect_pair("# commit behind", "# commits behind")
-  expect_pair("# look ahead buffer", "# look ahead buffers")
+  expect_messages("# day later", "# days later")
+  expect_messages("# earlier message", "# earlier messages")
+  expect_messages("# commit ahead of main", "# commits ahead of main")
+  expect_messages("# commit behind", "# commits behind")
+  expect_messages("# look ahead buffer", "# look ahead buffers")
 }
 
 test "wouldn't and might are verbs that never change" {
-  expect_pair("# file wouldn't open", "# files wouldn't open")
-  expect_pair("# file might have moved", "# files might have moved")
+  expect_messages("# file wouldn't open", "# files wouldn't open")
+  expect_messages("# file might have moved", "# files might have moved")
 }
 
 // The words are written out, so that one that's lost from a list fails a test.
@@ -84,8 +82,8 @@ test "no word past the noun alters the phrase before it" {
   for word in enders {
     for between in [" ", " and ", " now ", " (old) "] {
       for ending in ["{between}{word}", "{between}{word.upper_ascii()}."] {
-        expect_pair("# {phrase}{ending}", "# {many}{ending}")
-        expect_pair("This {phrase}{ending}", "These {many}{ending}")
+        expect_messages("# {phrase}{ending}", "# {many}{ending}")
+        expect_messages("This {phrase}{ending}", "These {many}{ending}")
       }
     }
   }
@@ -93,14 +91,14 @@ test "no word past the noun alters the phrase before it" {
 
 test "no verb past a stop agrees, and nor does a pronoun's" {
   for stop in stops {
-    expect_pair("# box {stop} it was and is", "# boxes {stop} it was and is")
+    expect_messages("# box {stop} it was and is", "# boxes {stop} it was and is")
   }
 
   for pronoun in pronouns {
     for before in ["", "that ", "which ", "who "] {
       for verb in ["has", "have", "can"] {
         clause = "{before}{pronoun} {verb}"
-        expect_pair("# box {clause} seen was lost", "# boxes {clause} seen were lost")
+        expect_messages("# box {clause} seen was lost", "# boxes {clause} seen were lost")
       }
     }
   }
@@ -109,26 +107,26 @@ test "no verb past a stop agrees, and nor does a pronoun's" {
 test "a word that's first, hyphenated, in brackets, in an address or in an entry ends nothing" {
   for word in stops + pronouns {
     for name in [word, "big {word}-x", "big x-{word}", "big ({word})", "big /{word}/"] {
-      expect_pair("# {name} box is full", "# {name} boxes are full")
+      expect_messages("# {name} box is full", "# {name} boxes are full")
     }
   }
 
   for word in stops + pronouns + ["later", "earlier", "ahead", "behind"] {
     var vocabulary = Vocabulary.new()
     vocabulary.add("big {word}", "big {word}z")
-    expect_pair("# big {word}, it seems", "# big {word}z, it seems", vocabulary)
+    expect_messages("# big {word}, it seems", "# big {word}z, it seems", vocabulary)
   }
 
-  expect_pair("# big ahead-of-time build", "# big ahead-of-time builds")
-  expect_pair("# box (ahead of it) is full", "# boxes (ahead of it) are full")
-  expect_pair("# later", "# laters")
-  expect_pair("# see-you-later", "# see-you-laters")
+  expect_messages("# big ahead-of-time build", "# big ahead-of-time builds")
+  expect_messages("# box (ahead of it) is full", "# boxes (ahead of it) are full")
+  expect_messages("# later", "# laters")
+  expect_messages("# see-you-later", "# see-you-laters")
 }
 
 // These are bad English. README.md gives them as limits.
 test "a conjunction inside a noun is read as the limits say" {
-  expect_pair("# big while loop", "# bigs while loop")
-  expect_pair("# user with notify_if_late was found", "# users with notify_if_late was found")
+  expect_messages("# big while loop", "# bigs while loop")
+  expect_messages("# user with notify_if_late was found", "# users with notify_if_late was found")
   expect agree("An if statement was found", 3).text == "3 if statement was found"
 
   var vocabulary = Vocabulary.new()
