@@ -1,5 +1,9 @@
-// Messages that have HTML entities.
+// Messages that have HTML entities. The first tests have their answers written out, and the rest
+// compare a message with a slow model.
 import plurals { Change, Vocabulary, agree }
+import ./any_message { Scrap, expect_sound, scraps }
+import ./message_model { Piece, spelled }
+import ./tags { Markup, expect_tags_kept, with_markup }
 
 test "an entity for a no-break space is read as one" {
   expect agree(`{count} file&nbsp;was deleted`, 3).text == "3 files&nbsp;were deleted"
@@ -58,4 +62,103 @@ test "an entity that a tag splits is read as it is without the tag" {
 
 test "a phrase has no entities" {
   expect plurals.plural("file&hellip;").text == "file&hellips;"
+}
+
+// A slow model of entities. It returns the text that's read, and the entities in order.
+fn without_entities(message: Str) -> (Text, List<Text>) {
+  var seen = "", found = List<Text>()
+  for at, part in message.split('&').list() {
+    (inside, after) = part.cut(';')
+    name = inside.trim_prefix("#")
+    is_name = not name.is_empty() and name.bytes.all(byte => byte.is_letter() or byte.is_digit())
+    if at > 0 and is_name and after is some(rest) {
+      found.push("&{inside};")
+      seen += match inside {
+        "nbsp" | "#160" => "\u{a0}"
+        "#39" | "#x27" | "apos" => "'"
+        "rsquo" => "’"
+        else => "→"
+      }
+
+      seen += rest
+    } else {
+      seen += if at > 0 { "&{part}" } else { "{part}" }
+    }
+  }
+
+  (seen, found)
+}
+
+const entities: List<Text> =
+  "&nbsp; &#160; &#39; &#x27; &apos; &rsquo; &amp; &is; &#10003; &NBSP; &#039; &7;".words()
+    .map(entity => "{entity}")
+
+type Entity = Int where 0 <= it < 12
+
+expect entities.size == 12
+
+// Puts each entity before one of the parts, or after the last.
+fn with_entities(take parts: List<Text>, added: [(u8, Entity)]) -> List<Text> {
+  for (at, entity) in added { parts.insert(Int(at) % (parts.size + 1), entities[entity]) }
+  parts
+}
+
+fn apostrophes(text: Str) -> Int { text.count("'") + text.count("’") }
+
+fn expect_as_without_entities(message: Str) {
+  (seen, written) = without_entities(message)
+  for count in [1, 2000] {
+    expect_sound(message, count, Vocabulary.new())
+    (answer, kept) = without_entities(agree(message, count).text)
+    expect (message, kept) == (message, written)
+
+    // These messages have no apostrophe but their entities', so a change that drops one isn't made.
+    var wanted = seen
+    for change in reverse agree(seen, count).changes {
+      if apostrophes(change.new_text) < apostrophes(change.old_text) { continue }
+      wanted = wanted[..change.at] + change.new_text + wanted[change.at + change.old_text.size..]
+    }
+
+    expect (message, answer) == (message, wanted)
+  }
+}
+
+test "any message with entities keeps them, and changes as it does with what they stand for" (
+  pieces: List<Piece>,
+  added: List<(u8, Entity)>,
+) {
+  parts =
+    spelled(pieces).replace(`{count}`, "#").char_list().map(c => "{c}".replace("#", `{count}`))
+  for opening in ["", `{count} `] {
+    expect_as_without_entities(opening + with_entities(parts, added).join(""))
+  }
+}
+
+test "any entity, put anywhere in a message, is read as what it stands for" {
+  frame = each("This # mouse is", "An axis hasnt", "There are # CDs", "# kg is", "# box weve has")
+  parts = frame.char_list().map(c => "{c}".replace("#", `{count}`))
+  for at in 0..=parts.size {
+    for entity in 0..entities.size {
+      expect_as_without_entities(with_entities(parts, [(u8(at), entity)]).join(""))
+    }
+  }
+}
+
+test "any mix of awkward words and tags keeps its entities" (
+  parts: List<Scrap>,
+  added: List<(u8, Entity)>,
+  markup: List<(u8, Markup)>,
+) {
+  message = with_markup(with_entities(parts.map(part => scraps[part]), added), markup)
+  for count in [1, 1000] {
+    expect_tags_kept(message, count)
+    expect without_entities(agree(message, count).text).1 == without_entities(message).1
+  }
+}
+
+test "there's no limit on entities" {
+  (word, ending) = ("a&#39;".repeat(10_000), "&nbsp;and isn&apos;t".repeat(10_000))
+  unclosed = " &a".repeat(10_000)
+  expect agree(`{count} ` + "{word}x is{ending}{unclosed}", 2).text
+    == "2 {word}xes are{ending.replace("is", "are")}{unclosed}"
 }

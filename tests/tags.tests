@@ -1,5 +1,9 @@
-// Messages that have HTML tags, with their answers written out.
+// Messages that have HTML tags. The first tests have their answers written out, and the rest
+// compare a message with a slow model.
 import plurals { Change, Vocabulary, agree }
+import unicode
+import ./any_message { Scrap, expect_sound, scraps }
+import ./message_model { Piece, spelled }
 
 test "tags stay around the count or the noun" {
   expect agree(`<strong>{count} file</strong>`, 3).text == "<strong>3 files</strong>"
@@ -116,4 +120,103 @@ test "an unlisted tag is read as the limits say" {
 
 test "a phrase has no tags" {
   expect plurals.plural("<em>file</em>").text == "<em>file</ems>"
+}
+
+// A slow model of tags. It returns the text that a reader sees, and the tags that were taken out.
+pub fn without_tags(message: Str) -> (Text, List<Text>) {
+  var seen = "", tags = List<Text>()
+  for at, part in message.split('<').list() {
+    (inside, after) = part.cut('>')
+    name = inside.trim_prefix("/").lower_ascii()
+    if at > 0 and name.get(0) is some('a'..='z') and after is some(rest) {
+      tags.push("<{inside}>")
+      is_break = "br p div li td h1 h2 h3 h4 h5 h6".words().any(listed => has_name(name, listed))
+      if is_break and not seen.is_blank() { seen += "\n" }
+      seen += rest
+    } else {
+      seen += if at > 0 { "<{part}" } else { "{part}" }
+    }
+  }
+
+  (seen, tags)
+}
+
+fn has_name(inside: Str, name: Str) -> Bool {
+  rest = inside.strip_prefix(name) else return false
+  not (rest.char_list().first() is some(c) and (unicode.is_letter(c) or unicode.is_digit(c)))
+}
+
+pub fn expect_tags_kept(message: Str, count: Int) {
+  filled = without_tags(message).1.map(tag => tag.replace(`{count}`, count.with_commas()))
+  expect (message, without_tags(agree(message, count).text).1) == (message, filled)
+  expect_sound(message, count, Vocabulary.new())
+}
+
+// Another sign stands for each "<" that's left, or "<<b>i>" would gain a tag by losing one.
+fn as_plain_text(message: Str) -> Text { without_tags(message).0.replace("<", "≤") }
+
+fn expect_as_without_tags(message: Str) {
+  for count in [1, 2000] {
+    expect_tags_kept(message, count)
+    expect (message, as_plain_text(agree(message, count).text))
+      == (message, agree(as_plain_text(message), count).text)
+  }
+}
+
+pub table Markup | text: Str {
+  bold           | "<b>"
+  end_bold       | "</b>"
+  link           | `<a title='This {count} box, (is' href={url}>`
+  line_break     | "<BR/>"
+  paragraph      | "</p>"
+  less           | "<"
+  greater        | ">"
+}
+
+// Puts each piece of markup before one of the parts, or after the last.
+pub fn with_markup(take parts: List<Text>, markup: [(u8, Markup)]) -> Text {
+  for (at, item) in markup { parts.insert(Int(at) % (parts.size + 1), item.text) }
+  parts.join("")
+}
+
+test "any message with tags changes as it does without them" (
+  pieces: List<Piece>,
+  markup: List<(u8, Markup)>,
+) {
+  // A tag may go anywhere but inside a "{count}".
+  letters = spelled(pieces).replace(`{count}`, "#").char_list()
+  parts = letters.map(c => "{c}".replace("#", `{count}`))
+  for opening in ["", `{count} `] { expect_as_without_tags(opening + with_markup(parts, markup)) }
+}
+
+test "any two tags, put anywhere in a message, leave it to change as it does without them" {
+  frame = each(
+    "This # mouse is",
+    "An axis hasn’t",
+    "There are # PassersBy",
+    " $# was",
+    "# kg is",
+    "#&nbsp;ox isn&apos;t",
+  )
+
+  parts = frame.char_list().map(c => "{c}".replace("#", `{count}`))
+  for first in 0..=parts.size {
+    for second in 0..=parts.size + 1 {
+      for item in Markup.all {
+        expect_as_without_tags(with_markup(parts, [(u8(first), :bold), (u8(second), item)]))
+      }
+    }
+  }
+}
+
+test "any mix of awkward words keeps its tags" (parts: List<Scrap>, markup: List<(u8, Markup)>) {
+  message = with_markup(parts.map(part => scraps[part]), markup)
+  for count in [1, -1, 1000] { expect_tags_kept(message, count) }
+}
+
+test "there's no limit on tags" {
+  (word, ending) = ("<b>a</b>".repeat(10_000), ` and <a id={count}>is`.repeat(10_000))
+  unclosed = " <a".repeat(10_000)
+  expect agree(`{count} ` + "{word}x is{ending}{unclosed}", 2).text
+    == "2 {word}xes are{ending.replace("is", "are").replace(`{count}`, "2")}{unclosed}"
 }
