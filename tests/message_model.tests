@@ -88,11 +88,49 @@ fn is_pronoun(pieces: [Piece], start: Int, at: Int) -> Bool {
 
 // The message has to start with a word.
 fn model(pieces: [Piece], count: Int) -> Text {
+  var out = pieces.map(piece => if piece is :count { count.with_commas() } else { "{piece.one}" })
   first_count = pieces.find(:count)
   start = (first_count else -1) + 1
-  level = depth_after(pieces[..start])
+  if first_count is not none and pieces.get(start) is some(:unit) { return with_spaces(out) }
 
-  // The places from the phrase's start to the stop, less those that brackets hide.
+  clause = clause_from(pieces, start)
+  phrase = pieces[start..phrase_end(pieces, clause)]
+  var agreeing = main_verbs(pieces, clause) + verbs_after_there(pieces)
+  if has_head(phrase) {
+    alone = for_count(spelled(phrase), count)
+    if alone.rule is :uncountable { return with_spaces(out) }
+
+    index = spelled(phrase)[..alone.head_at].count(" ")
+    head = start + index
+    if is_noun(phrase, index) { out[head] = alone.text.split(' ').list()[index] }
+    if is_relative(pieces, head + 1) and is_verb(pieces, head + 2) { agreeing.push(head + 2) }
+  }
+
+  pointer = if first_count is some(at) { at - 1 } else { 0 }
+  if pieces.get(pointer) is some(:this | :that) { agreeing.push(pointer) }
+  if first_count is none and pieces[0] is :article and count != 1 { out[0] = count.with_commas() }
+
+  for at in agreeing {
+    out[at] = if count.abs() == 1 { pieces[at].one } else { pieces[at].many }
+  }
+
+  with_spaces(out)
+}
+
+fn with_spaces(words: [Text]) -> Text { words.map(word => word + " ").join("") }
+
+// The pieces from the phrase's start to the next stop.
+data Clause {
+  start: Int,
+  stop: Int,
+  // The places in between, less those that brackets hide.
+  seen: List<Int>,
+  // The first of those that ends the phrase.
+  ender: Int?,
+}
+
+fn clause_from(pieces: [Piece], start: Int) -> Clause {
+  level = depth_after(pieces[..start])
   var seen = List<Int>(), stop = pieces.size
   for at in start..pieces.size {
     if depth_after(pieces[..at]) > level { continue }
@@ -112,71 +150,65 @@ fn model(pieces: [Piece], count: Int) -> Text {
       or pieces[at..] is [:ahead, :of, ..] and may_end_phrase(pieces, start, at)
   })
 
-  var end = ender else stop
+  Clause { start, stop, seen, ender }
+}
+
+fn phrase_end(pieces: [Piece], clause: Clause) -> Int {
+  var end = clause.ender else clause.stop
   if follows_preposition(pieces, end) { end += 1 }
-  while end > start and not follows_preposition(pieces, end - 1) {
+  while end > clause.start and not follows_preposition(pieces, end - 1) {
     last = pieces[end - 1]
-    is_later = last is :later | :ahead and may_end_phrase(pieces, start, end - 1)
+    is_later = last is :later | :ahead and may_end_phrase(pieces, clause.start, end - 1)
     if last.is_word() and last is not (:only | :now | :but) and not is_later { break }
     end -= 1
   }
 
-  var out = pieces.map(piece => if piece is :count { count.with_commas() } else { "{piece.one}" })
-  if first_count is not none and pieces.get(start) is some(:unit) {
-    return out.map(word => word + " ").join("")
-  }
+  end
+}
 
-  var agreeing = List<Int>()
-  phrase = pieces[start..end]
-  if phrase.first_where(piece => piece.is_word()) is some(opening)
-      and opening is not (:to | :inside | :of) {
-    alone = for_count(spelled(phrase), count)
-    if alone.rule is :uncountable { return out.map(word => word + " ").join("") }
+fn has_head(phrase: [Piece]) -> Bool {
+  phrase.first_where(piece => piece.is_word()) is some(opening)
+    and opening is not (:to | :inside | :of)
+}
 
-    index = spelled(phrase)[..alone.head_at].count(" ")
-    head = start + index
-    is_adverb = pieces[head] is :only and phrase.get(index + 1) is some(:selected)
-      or pieces[head] is :only and phrase.get(index - 1) is some(:selected)
-    is_particle = pieces[head] is :inside
-      and phrase[..index].last_where(piece => piece.is_word()) is some(:selected)
-    is_description = pieces[head] is :selected or is_adverb or is_particle
-    if pieces[head] is not (:count | :address | :more | :new | :this | :that)
-        and not is_description {
-      out[head] = alone.text.split(' ').list()[index]
-    }
+// Returns true if the phrase's head, which is at `index`, is one that may change.
+fn is_noun(phrase: [Piece], index: Int) -> Bool {
+  head = phrase[index]
+  is_adverb = head is :only
+    and (phrase.get(index + 1) is some(:selected) or phrase.get(index - 1) is some(:selected))
+  is_particle =
+    head is :inside and phrase[..index].last_where(piece => piece.is_word()) is some(:selected)
+  is_description = head is :selected or is_adverb or is_particle
+  head is not (:count | :address | :more | :new | :this | :that) and not is_description
+}
 
-    if is_relative(pieces, head + 1) and is_verb(pieces, head + 2) { agreeing.push(head + 2) }
-  }
-
-  pointer = if first_count is some(at) { at - 1 } else { 0 }
-  if pieces.get(pointer) is some(:this | :that) { agreeing.push(pointer) }
-  if first_count is none and pieces[0] is :article and count != 1 { out[0] = count.with_commas() }
-
+// The main verb and those that "but" joins to it, if the count is in their subject.
+fn main_verbs(pieces: [Piece], clause: Clause) -> List<Int> {
+  start = clause.start
   leading = pieces[(pieces[..start].find_last_where(piece => piece is :comma) else 0)..start]
   is_subject =
     leading.all(piece => piece is :count | :only | :article | :this | :that or not piece.is_word())
-  main = seen.first_where(at => {
-    is_pronouns =
-      is_pronoun(pieces, start, at - 1) and (ender == at - 1 or pieces[at - 2] is :that | :who)
+  if not is_subject { return [] }
+
+  main = clause.seen.first_where(at => {
+    is_pronouns = is_pronoun(pieces, start, at - 1)
+      and (clause.ender == at - 1 or pieces[at - 2] is :that | :who)
     is_verb(pieces, at) and not is_relative(pieces, at - 1) and not is_pronouns
   })
 
-  if is_subject and main is some(first) {
-    agreeing.push(first)
-    agreeing += seen.filter(at => at > first and is_verb(pieces, at) and pieces[at - 1] is :but)
-  }
+  first = main else return []
+  [first] + clause.seen.filter(at => at > first and is_verb(pieces, at) and pieces[at - 1] is :but)
+}
 
+fn verbs_after_there(pieces: [Piece]) -> List<Int> {
+  var found = List<Int>()
   for at in 0..pieces.size {
     if pieces[at..] is [:there, _, :count, ..] | [:there, _, :only, :count, ..] {
-      if is_verb(pieces, at + 1) { agreeing.push(at + 1) }
+      if is_verb(pieces, at + 1) { found.push(at + 1) }
     }
   }
 
-  for at in agreeing {
-    out[at] = if count.abs() == 1 { pieces[at].one } else { pieces[at].many }
-  }
-
-  out.map(word => word + " ").join("")
+  found
 }
 
 fn expect_as_model(pieces: [Piece]) {
