@@ -1,61 +1,37 @@
-// Finds the part of a message that its count belongs to, and the words that agree with that count.
+// Finds the verbs and the determiners of a message that agree with its count.
 import ./heads
 import ./lexicon { Pair }
-import ./tokens { Token, has_stop, has_stop_at_level, is_straight, straight_before, word_before }
+import ./phrase_ends { Bounds, is_pronoun, is_relative, relatives }
+import ./tokens { Token, has_stop, is_straight, straight_before, word_before }
+import ./vocabulary { Vocabulary }
+import ./words { Word }
 
-// These are indexes of tokens. The clause runs from the first "{count}", or else from the start, to
-// the next stop.
+// The clause runs from the first "{count}", or else from the start, to the next stop.
 pub data Clause {
-  count: Size?,
-  // The counted phrase is `first..phrase_end`.
-  first: Size,
-  phrase_end: Size,
-  end: Size,
-  // A token in more brackets than this is hidden.
-  level: Size,
-  // There's none if the count isn't in the subject, as in "the folder with {count} files is full".
+  phrase: Bounds,
+  // The index of its token. There's none if the count isn't in the subject, as in "the folder with
+  // {count} files is full".
   main_verb: Size?,
 }
 
-pub fn find(all_tokens: [Token]) -> Clause {
-  claim result.first <= result.phrase_end <= all_tokens.size
-  claim result.first == if result.count is some(at) { at + 1 } else { 0 }
+pub fn find(
+  all_tokens: [Token],
+  all_words: [Word],
+  phrase: Bounds,
+  vocabulary: Vocabulary,
+) -> Clause {
+  require phrase.first <= phrase.stop <= all_tokens.size <= all_words.size
+  claim result.phrase == phrase
 
-  count = all_tokens.find_where(token => token.is_count)
-  (first, level) = match count {
-    some(at) => (at + 1, all_tokens[at].depth)
-    none => (0, all_tokens.map(token => token.depth).min() else 0)
+  if not is_in_subject(all_tokens[..phrase.first]) { return Clause { phrase, main_verb: none } }
+  for at in phrase.first..phrase.stop {
+    if all_tokens[at].depth > phrase.level or all_tokens[at].verb is none { continue }
+    if follows_relative(all_tokens, at) { continue }
+    if follows_own_subject(all_tokens, all_words, at, phrase, vocabulary) { continue }
+    return Clause { phrase, main_verb: at }
   }
 
-  var end = first
-  while end < all_tokens.size {
-    decreases all_tokens.size - end
-
-    if end > 0 and has_stop_at_level(all_tokens[end].gap, all_tokens[end - 1].depth, level) {
-      break
-    }
-
-    token = all_tokens[end]
-    if token.ender is some(:stop) and end > first and token.depth <= level { break }
-    end += 1
-  }
-
-  var ended_by: Size? = none, main_verb: Size? = none
-  for at in first..end {
-    if all_tokens[at].depth > level { continue }
-    is_verb = all_tokens[at].verb is not none
-    is_ender = at > first and all_tokens[at].ender is not none
-    if ended_by is none and (is_verb or is_ender or is_relative(all_tokens, at)) { ended_by = at }
-    if not is_verb or follows_relative(all_tokens, at) { continue }
-    if follows_own_subject(all_tokens, at, first, ended_by) { continue }
-    if is_in_subject(all_tokens[..first]) { main_verb = at }
-    break
-  }
-
-  // A preposition keeps the word after it, or it would be taken for the head.
-  var phrase_end = ended_by else end
-  if all_tokens.get(phrase_end) is some(next) and next.follows_preposition { phrase_end += 1 }
-  Clause { count, first, phrase_end, end, level, main_verb }
+  Clause { phrase, main_verb: none }
 }
 
 // Returns true if just words like "all these" lead up to the count since the last stop.
@@ -72,16 +48,6 @@ fn is_in_subject(up_to_count: [Token]) -> Bool {
   true
 }
 
-// A "that" that opens a message points at its noun, and starts no clause. Nor do the words of "in
-// that folder" and "of which".
-fn is_relative(all_tokens: [Token], at: Size) -> Bool {
-  require at < all_tokens.size
-
-  if all_tokens[at].follows_preposition { return false }
-  word = all_tokens[at].whole_word()
-  word is "which" | "who" or word == "that" and at > 0
-}
-
 fn follows_relative(all_tokens: [Token], at: Size) -> Bool {
   require at < all_tokens.size
 
@@ -90,12 +56,19 @@ fn follows_relative(all_tokens: [Token], at: Size) -> Bool {
 
 // Returns true at the "have" of "file you have" and "file that you have". In "user who mentioned
 // you is online", the verb isn't the pronoun's.
-fn follows_own_subject(all_tokens: [Token], at: Size, first: Size, ended_by: Size?) -> Bool {
-  require at < all_tokens.size
+fn follows_own_subject(
+  all_tokens: [Token],
+  all_words: [Word],
+  at: Size,
+  phrase: Bounds,
+  vocabulary: Vocabulary,
+) -> Bool {
+  require at < all_tokens.size <= all_words.size
 
-  at - 1 > first
-    and straight_before(all_tokens, at)?.ender is some(:pronoun)
-    and (ended_by == at - 1 or word_before(all_tokens, at - 1) is "that" | "which" | "who")
+  at - 1 > phrase.first
+    and (phrase.ender == at - 1 or relatives.has(word_before(all_tokens, at - 1)))
+    and straight_before(all_tokens, at) is not none
+    and is_pronoun(all_tokens, all_words, at - 1, vocabulary)
 }
 
 pub fn demonstrative(word: Str) -> Pair? {
@@ -110,7 +83,7 @@ pub fn demonstrative(word: Str) -> Pair? {
 pub fn Clause.is_determiner_place(self, all_tokens: [Token], at: Size) -> Bool {
   require at < all_tokens.size
 
-  count = @count else return at == 0 and all_tokens[at].depth == @level
+  count = @phrase.count else return at == 0 and all_tokens[at].depth == @phrase.level
   at + 1 == count and all_tokens.get(count) is some(token) and is_straight(token.gap)
 }
 
@@ -118,7 +91,7 @@ pub fn Clause.is_determiner_place(self, all_tokens: [Token], at: Size) -> Bool {
 pub fn Clause.is_counting_article(self, all_tokens: [Token], at: Size) -> Bool {
   require at < all_tokens.size
 
-  @count is none
+  @phrase.count is none
     and @is_determiner_place(all_tokens, at)
     and all_tokens[at].whole_word() is "a" | "an"
     and not (all_tokens.get(at + 1) is some(next) and next.gap == "/")
@@ -146,8 +119,8 @@ fn Clause.is_main(self, all_tokens: [Token], at: Size) -> Bool {
 
   main = @main_verb else return false
   at == main
-    or main < at < @end
-      and all_tokens[at].depth == @level
+    or main < at < @phrase.stop
+      and all_tokens[at].depth == @phrase.level
       and word_before(all_tokens, at) is "and" | "but"
 }
 

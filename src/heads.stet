@@ -132,50 +132,13 @@ pub fn find(words: [Word], vocabulary: Vocabulary) -> Head {
   find_in_compound(words, head.index, vocabulary) else head
 }
 
-// Returns true for an adverb or a joining word that a message would leave out, were it to end the
-// counted phrase. A word in more than `level` brackets is hidden.
-pub fn is_left_out(words: [Word], at: Size, level: Size, vocabulary: Vocabulary) -> Bool {
-  require at < words.size
-
-  word = words[at].key
-  if at > 0 and words[at].is_hyphenated or vocabulary.has_entry_at(words, at) { return false }
-  adverbs.has(word)
-    or word is "still" | "now" | "long"
-    or word is "later" | "earlier" | "ahead" | "behind" and at > 0 and words[at].depth <= level
-    or word is "and" | "but" | "or" | "then" | "also"
-    or word.ends_with("ly") and not is_known_noun_in_ly(words, at, vocabulary)
-}
+pub fn is_adverb(word: Str) -> Bool { adverbs.has(word) }
 
 pub fn is_determiner(word: Str) -> Bool { determiners.has(word) }
 
 pub fn is_preposition(word: Str) -> Bool { prepositions.has(word) }
 
 pub fn is_bound_pair(first: Str, second: Str) -> Bool { bound_pairs.has((first, second)) }
-
-// Returns true for "of your files" and "out of 5 stars", and not for "to-do" or an entry's "in
-// tray".
-pub fn opens_with_preposition(words: [Word], vocabulary: Vocabulary) -> Bool {
-  require not words.is_empty()
-
-  is_out_of = words.size > 1 and words[0].key == "out" and words[1].key == "of"
-  if not prepositions.has(words[0].key) and not is_out_of { return false }
-  if words.first_items(2).any(word => word.is_hyphenated) { return false }
-  not vocabulary.has_entry_at(words, 0) or is_out_of and not vocabulary.has_entry_at(words, 1)
-}
-
-// Returns true for "selected" and "left in stock", whose head would describe a noun if one came
-// first. A time only does so after a count, since "this week" may be what a message is about.
-pub fn has_description_as_head(words: [Word], vocabulary: Vocabulary, follows_count: Bool) -> Bool {
-  require not words.is_empty()
-
-  head = find(words, vocabulary)
-  if head.rule is :compound { return false }
-  if not follows_count and end_of_time(words, 0) == head.index { return false }
-
-  var after_noun: List<Word> = [Word { ..words[0], key: "" }]
-  after_noun.extend(words)
-  ends_description(after_noun, head.index + 1, vocabulary)
-}
 
 // Drops words from the end of the phrase until the head is the last that's left.
 fn find_by_grammar(words: [Word], vocabulary: Vocabulary) -> Head {
@@ -234,10 +197,10 @@ fn skip_descriptions(words: [Word], last: Size, outer_depth: Size, vocabulary: V
     decreases at
 
     is_conjunction = at < words.size - 1 and conjunctions.has(words[at].key)
-    is_adverb = is_adverb_in_ly(words, at, vocabulary)
-    if not is_conjunction and not is_adverb and not is_state(words, at, vocabulary) { break }
+    is_in_ly = is_adverb_in_ly(words, at, vocabulary)
+    if not is_conjunction and not is_in_ly and not is_state(words, at, vocabulary) { break }
     if vocabulary.has_entry_at(words, at) { break }
-    if is_adverb and last_in_ly is none { last_in_ly = at }
+    if is_in_ly and last_in_ly is none { last_in_ly = at }
 
     // In "right or left" and "lost and found", there's no noun for the last word to describe.
     if is_conjunction and not ends_description(words, at - 1, vocabulary) {
@@ -290,7 +253,7 @@ fn starts_complement(words: [Word], at: Int) -> Bool {
   prepositions.has(word) or relatives.has(word) or word == "out" and after == "of"
 }
 
-fn ends_description(words: [Word], at: Size, vocabulary: Vocabulary) -> Bool {
+pub fn ends_description(words: [Word], at: Size, vocabulary: Vocabulary) -> Bool {
   require at < words.size
 
   is_modifier(words, at, vocabulary)
@@ -310,7 +273,7 @@ fn is_adverb_in_ly(words: [Word], at: Size, vocabulary: Vocabulary) -> Bool {
     or at + 1 < words.size and is_description(words, at + 1, word.depth, vocabulary)
 }
 
-fn is_known_noun_in_ly(words: [Word], at: Size, vocabulary: Vocabulary) -> Bool {
+pub fn is_known_noun_in_ly(words: [Word], at: Size, vocabulary: Vocabulary) -> Bool {
   require at < words.size
 
   nouns_in_ly.has(words[at].key)
@@ -362,7 +325,7 @@ fn is_in_time(words: [Word], at: Size, vocabulary: Vocabulary) -> Bool {
 }
 
 // Returns the index of the last word of the time that starts at `first`, if one does.
-fn end_of_time(words: [Word], first: Size) -> Size? {
+pub fn end_of_time(words: [Word], first: Size) -> Size? {
   require first < words.size
 
   if words[first].key == "tomorrow" { return first }

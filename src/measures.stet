@@ -1,7 +1,7 @@
 // Tells a measure, such as "{count}%" or "{count} GB", from a number of things.
 import ./tokens { Token }
 import ./vocabulary { Vocabulary }
-import ./words { word_set }
+import ./words { Word, word_set }
 
 const currencies: List<Text> = ["$", "£", "€"]
 
@@ -9,9 +9,15 @@ const currencies: List<Text> = ["$", "£", "€"]
 const units = word_set("ms s h d mm cm m km mi ft mg g kg oz ml px kB KB MB GB TB")
 
 // Returns true if the "{count}" that's the token at `at` is part of a measure.
-pub fn is_measure(message: Str, all_tokens: [Token], at: Size, vocabulary: Vocabulary) -> Bool {
+pub fn is_measure(
+  message: Str,
+  all_tokens: [Token],
+  all_words: [Word],
+  at: Size,
+  vocabulary: Vocabulary,
+) -> Bool {
   proved require at < all_tokens.size and tokens.are_in(message, all_tokens)
-  proved require tokens.stand_for(all_tokens, vocabulary.split(message), message)
+  proved require all_tokens.size <= all_words.size
 
   count = all_tokens[at]
   if currencies.any(sign => message[..count.start].ends_with(sign)) { return true }
@@ -23,7 +29,7 @@ pub fn is_measure(message: Str, all_tokens: [Token], at: Size, vocabulary: Vocab
   without_one_space(next.gap).is_empty()
     and units.has(next.spelling(message))
     and not next.is_hyphenated
-    and not vocabulary.has_entry_at(vocabulary.split(message), at + 1)
+    and not vocabulary.has_entry_at(all_words, at + 1)
 }
 
 // Drops a text's first character if it's a space, which a line break isn't.

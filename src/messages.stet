@@ -4,6 +4,7 @@ import ./clauses { Clause, demonstrative }
 import ./counted
 import ./lexicon { Number }
 import ./measures
+import ./phrase_ends
 import ./placeholders
 import ./promises {
   gives_text, inflects, is_as_alone, is_one_word_or_count, is_part, spares_addresses,
@@ -25,7 +26,7 @@ pub Message is Shown {
 pub data Outline {
   tokens: List<Token>,
   clause: Clause,
-  // The counted phrase, less what's left out at its end, and the byte at which it starts.
+  // The counted phrase, and the byte at which it starts.
   phrase: Text,
   phrase_at: Size,
   // Whether the first "{count}" is in a measure, which nothing agrees with.
@@ -74,27 +75,14 @@ pub fn read(message: Str, vocabulary: Vocabulary) -> Outline {
   claim tokens.stand_for(result.tokens, vocabulary.split(message), message)
   claim is_part(message, result.phrase_at, result.phrase)
 
-  all_tokens = tokens.split(message, vocabulary)
-  clause = clauses.find(all_tokens)
-  start = if clause.count is some(at) { all_tokens[at].end } else { 0 }
-  var end = if clause.phrase_end > clause.first {
-    all_tokens[clause.phrase_end - 1].end
-  } else {
-    start
-  }
-
-  // The brackets around a count open before its phrase does.
-  level = if clause.count is none { clause.level } else { 0 }
-  end = start + counted.without_closing_words(message[start..end], level, vocabulary).size
-
-  // A preposition keeps the word after it, or it would be taken for the head.
-  in_phrase = all_tokens[clause.first..clause.phrase_end]
-  if in_phrase.last_where(token => token.follows_preposition) is some(kept) {
-    end = max(end, kept.end)
-  }
-
-  is_measure = clause.count is some(at) and measures.is_measure(message, all_tokens, at, vocabulary)
-  Outline { tokens: all_tokens, clause, phrase: message[start..end], phrase_at: start, is_measure }
+  all_words = vocabulary.split(message)
+  all_tokens = tokens.split(message, all_words, vocabulary)
+  bounds = phrase_ends.find(message, all_tokens, all_words, vocabulary)
+  clause = clauses.find(all_tokens, all_words, bounds, vocabulary)
+  is_measure =
+    bounds.count is some(at) and measures.is_measure(message, all_tokens, all_words, at, vocabulary)
+  phrase = message[bounds.start..bounds.end]
+  Outline { tokens: all_tokens, clause, phrase, phrase_at: bounds.start, is_measure }
 }
 
 fn Outline.find_head(self, message: Str, wanted: Number, vocabulary: Vocabulary) -> Head? {
@@ -103,7 +91,8 @@ fn Outline.find_head(self, message: Str, wanted: Number, vocabulary: Vocabulary)
     head.is_in(message, @tokens) and inflects(@phrase, @phrase_at, wanted, vocabulary, head.change)
   }
 
-  found = try counted.read(@phrase, wanted, vocabulary, follows_count: @clause.count is not none)
+  follows_count = @clause.phrase.count is not none
+  found = try counted.read(@phrase, wanted, vocabulary, follows_count)
   alone = found.alone
   after = @phrase.size - alone.head_at - alone.head.size
   change = Change {

@@ -1,5 +1,4 @@
-// Splits a message into its words and its "{count}"s, and marks the verbs and the words that come
-// past a noun.
+// Splits a message into its words and its "{count}"s, and marks its verbs.
 import ./addresses
 import ./heads
 import ./lexicon { Pair }
@@ -26,14 +25,7 @@ pub data Token {
   // Whether it's straight after a preposition that isn't part of a noun.
   follows_preposition: Bool = false,
   verb: Pair? = none,
-  ender: Ender? = none,
 }
-
-// A word that ends the counted phrase, unless it opens that phrase or brackets hide it.
-pub type Ender =
-  | stop      // As in "because" and "if".
-  | pronoun   // One that may be a subject, as in "people you may know".
-  | ahead_of  // It's the "ahead" of "ahead of".
 
 pub spec fn Token.is_in(self, message: Str) -> Bool {
   @start < @end and message.is_boundary(@start) and message.is_boundary(@end)
@@ -68,11 +60,12 @@ pub spec fn know_addresses(message: Str, tokens: [Token]) -> Bool {
   }
 }
 
-pub fn split(message: Str, vocabulary: Vocabulary) -> List<Token> {
+// Returns a token for each of the message's words.
+pub fn split(message: Str, all_words: [Word], vocabulary: Vocabulary) -> List<Token> {
+  proved require words.are_in(message, all_words)
   claim know_addresses(message, result)
-  claim are_in(message, result) and stand_for(result, vocabulary.split(message), message)
+  claim are_in(message, result) and stand_for(result, all_words, message)
 
-  all_words = vocabulary.split(message)
   in_address = addresses.mark(message)
   var tokens = List<Token>(), done = 0, depth = 0
   for at, word in all_words {
@@ -116,27 +109,7 @@ pub fn split(message: Str, vocabulary: Vocabulary) -> List<Token> {
     }
   }
 
-  for at in 0..tokens.size {
-    ender = ender_at(tokens, at) else continue
-    if not vocabulary.has_entry_at(all_words, at) { tokens[at].ender = ender }
-  }
-
   tokens
-}
-
-// The prepositions have to be marked already.
-fn ender_at(tokens: [Token], at: Size) -> Ender? {
-  require at < tokens.size
-
-  if tokens[at].is_in_address { return none }
-  word = tokens[at].whole_word()
-  if word is "because" | "if" | "unless" | "when" | "while" { return :stop }
-  if word == "ahead" and tokens.get(at + 1) is some(next) {
-    if next.whole_word() == "of" and is_straight(next.gap) { return :ahead_of }
-  }
-
-  if word.cut('\'').0.cut_text("’").0 is not ("you" | "he" | "she" | "we" | "they") { return none }
-  if tokens[at].follows_preposition or word_before(tokens, at) == "thank" { none } else { :pronoun }
 }
 
 // Returns true at a preposition, apart from those of "add-on" and "check in".
