@@ -21,7 +21,7 @@ pub data Token {
   depth: Size,
   is_in_address: Bool,
   // Whether a hyphen joins it to a token on either side.
-  is_hyphenated: Bool = false,
+  is_hyphenated: Bool,
   // Whether it's straight after a preposition that isn't part of a noun.
   follows_preposition: Bool = false,
   verb: Pair? = none,
@@ -66,6 +66,22 @@ pub fn split(message: Str, all_words: [Word], vocabulary: Vocabulary) -> List<To
   claim know_addresses(message, result)
   claim are_in(message, result) and stand_for(result, all_words, message)
 
+  // A word's part in the sentence depends on the words before it, so they're marked in order.
+  var tokens = unmarked(message, all_words)
+  for at in 0..tokens.size {
+    tokens[at].follows_preposition = follows_preposition(tokens, all_words, at, vocabulary)
+    tokens[at].verb = verb_at(message, tokens, all_words, at, vocabulary)
+  }
+
+  tokens
+}
+
+// Returns the tokens with just what their spelling shows.
+fn unmarked(message: Str, all_words: [Word]) -> List<Token> {
+  proved require words.are_in(message, all_words)
+  claim know_addresses(message, result)
+  claim are_in(message, result) and stand_for(result, all_words, message)
+
   in_address = addresses.mark(message)
   var tokens = List<Token>(), done = 0, depth = 0
   for at, word in all_words {
@@ -85,31 +101,53 @@ pub fn split(message: Str, all_words: [Word], vocabulary: Vocabulary) -> List<To
     gap = message[done..start]
     depth = words.depth_after(gap, depth)
     is_in_address = in_address[start..end].has(true)
-    tokens.push(Token { start, end, key: word.key, is_count, gap, depth, is_in_address })
+    is_hyphenated = at > 0 and words.is_hyphen(gap)
+    if is_hyphenated { tokens[at - 1].is_hyphenated = true }
+    tokens.push(Token {
+      start,
+      end,
+      key: word.key,
+      is_count,
+      gap,
+      depth,
+      is_in_address,
+      is_hyphenated,
+    })
+
     done = end
   }
 
-  for at in 1..tokens.size {
-    if not words.is_hyphen(tokens[at].gap) { continue }
-    tokens[at - 1].is_hyphenated = true
-    tokens[at].is_hyphenated = true
-  }
-
-  for at in 1..tokens.size {
-    tokens[at].follows_preposition = is_lone_preposition(tokens, at - 1)
-      and is_straight(tokens[at].gap_before_braces())
-      and not vocabulary.has_entry_at(all_words, at - 1)
-  }
-
-  for at in 0..tokens.size {
-    pair = vocabulary.find_verb(tokens[at].key) else continue
-    if tokens[at].follows_preposition and tokens[at].spelling(message) == "May" { continue }
-    if may_be_verb(tokens, at) and not vocabulary.has_entry_at(all_words, at) {
-      tokens[at].verb = pair
-    }
-  }
-
   tokens
+}
+
+fn follows_preposition(
+  tokens: [Token],
+  all_words: [Word],
+  at: Size,
+  vocabulary: Vocabulary,
+) -> Bool {
+  require at < tokens.size <= all_words.size
+
+  at > 0
+    and is_lone_preposition(tokens, at - 1)
+    and is_straight(tokens[at].gap_before_braces())
+    and not vocabulary.has_entry_at(all_words, at - 1)
+}
+
+// Returns the forms of the token at `at`, if it's a verb. It has to know already whether it follows
+// a preposition, for the sake of "in May".
+fn verb_at(
+  message: Str,
+  tokens: [Token],
+  all_words: [Word],
+  at: Size,
+  vocabulary: Vocabulary,
+) -> Pair? {
+  proved require at < tokens.size <= all_words.size and tokens[at].is_in(message)
+
+  pair = try vocabulary.find_verb(tokens[at].key)
+  if tokens[at].follows_preposition and tokens[at].spelling(message) == "May" { return none }
+  if may_be_verb(tokens, at) and not vocabulary.has_entry_at(all_words, at) { pair } else { none }
 }
 
 // Returns true at a preposition, apart from those of "add-on" and "check in".
