@@ -46,11 +46,11 @@ pub fn inflect(phrase: Str, wanted: Number, vocabulary: Vocabulary) -> List<Infl
   }
 
   head = heads.find(all_words, vocabulary)
-  changes = vocabulary.phrase_changes(phrase, all_words, head.index, wanted)
-  if not changes.is_empty() {
-    return changes.map(change => {
-      form = Form { word: change.word, rule: :user_entry }
-      replace_head(phrase, all_words[change.index], form, :user_entry)
+  new_words = vocabulary.phrase_forms(phrase, all_words, head.index, wanted)
+  if not new_words.is_empty() {
+    return new_words.map(new_word => {
+      form = Form { word: new_word.spelling, rule: :user_entry }
+      replace_head(phrase, all_words[new_word.index], form, :user_entry)
     })
   }
 

@@ -163,7 +163,7 @@ spec fn comes_from_phrase_entry(
   form = new_head(phrase, answer)
   answer.rule is :user_entry and answer.head_rule is :user_entry and any index, word in all_words {
     (answer.head_at, answer.head.size) == (word.start, word.end - word.start)
-      and vocabulary.gives_change(phrase, all_words, head, wanted, index, form, is_first)
+      and vocabulary.gives_new_word(phrase, all_words, head, wanted, index, form, is_first)
   }
 }
 

@@ -1,4 +1,6 @@
 // The user's own entries, which beat everything that's built in.
+part phrase_entries
+
 import ./capitals {
   has_no_capital, is_all_capitals, is_spelled_like, keeps_capitals, restyle, with_first_case_of,
 }
@@ -18,10 +20,7 @@ pub type Vocabulary {
   // form.
   spellings: Map<(Text, Text), Spelling> = Map(),
   closings: Closings = Closings.new(),
-  // The numbers of words that the entries for phrases have, in rising order.
-  phrase_sizes: List<Size> = [],
-  // Both forms of each entry for a phrase, in the order that they were added.
-  phrase_history: List<Text> = [],
+  phrases: PhraseIndex = PhraseIndex {},
   // Only messages use these two. They tell "mail" from "elk", whose forms are also the same.
   uncountables: Set<Text> = Set(),
   verbs: Verbs = Verbs.new(),
@@ -31,12 +30,11 @@ pub type Vocabulary {
   }
   claim every key: Text {
     if @entries.knows(key) and key.parts(' ').size > 1 {
-      any size in @phrase_sizes { size == key.parts(' ').size }
+      any size in @phrases.sizes { size == key.parts(' ').size }
     }
   }
   claim every keys, spelling in @spellings { key_of(spelling.other) == keys.1 }
   claim @entries.has_no_capitals()
-  claim @phrase_sizes.is_sorted() and every size in @phrase_sizes { size > 1 }
 
 data Spelling { word: Text, other: Text }
 
@@ -173,15 +171,11 @@ fn Vocabulary.add_words(edit self, one: [Word], many: [Word], head: Size, word: 
     @spellings[(plural_key, key_of(word))] = Spelling { word: other, other: word }
   }
 
-  if one.size > 1 { @phrase_history.append([key, plural_key]) }
-  if one.size > 1 and not @phrase_sizes.has(one.size) {
-    @phrase_sizes.push(one.size)
-    @phrase_sizes.sort()
-  }
+  @phrases.add(key, plural_key, one.size)
 }
 
 // Entries of this many words are looked for.
-spec fn Vocabulary.has_size(self, size: Int) -> Bool { size == 1 or @phrase_sizes.has(size) }
+spec fn Vocabulary.has_size(self, size: Int) -> Bool { size == 1 or @phrases.sizes.has(size) }
 
 // Splits a phrase into words, each with any closing marks that an entry makes part of it.
 internal fn Vocabulary.split(self, phrase: Str) -> List<Word> {
@@ -229,8 +223,8 @@ fn Vocabulary.marks_at(self, phrase: Str, plain: [Word], index: Size) -> Text {
   claim if is_entry_alone { result == marks_of(whole, index) }
 
   if marks_after(phrase, plain, index).is_empty() { return "" }
-  for rank, size in reverse @phrase_sizes {
-    invariant if is_entry_alone { plain.size == 1 or @phrase_sizes[..rank].has(plain.size) }
+  for rank, size in reverse @phrases.sizes {
+    invariant if is_entry_alone { plain.size == 1 or @phrases.sizes[..rank].has(plain.size) }
 
     if @marks_by_size(phrase, plain, index, size) is some(marks) { return marks }
   }
@@ -332,12 +326,6 @@ fn has_small_ending(singular: Str, plural: Str) -> Bool {
   is_all_capitals(singular) and plural.starts_with(singular) and not is_all_capitals(plural)
 }
 
-proof fn parts_decide_key(key: [u8]) {
-  claim every other: Text {
-    if other.parts(' ') == key.parts(' ') { other == key }
-  }
-}
-
 internal fn Vocabulary.knows(self, key: Str) -> Bool { @entries.knows(key) }
 
 // The latest entries for `key`, in both directions, make it uncountable.
@@ -397,123 +385,6 @@ internal spec fn Vocabulary.may_add_small_ending(self, wanted: Number) -> Bool {
   wanted is :plural and not @acronyms.is_empty()
 }
 
-// A new spelling for the word at `index`.
-internal data Change { index: Size, word: Text }
-
-// `key` is an entry of several words, which are the ones from `start` on and include the head.
-spec fn Vocabulary.matches(self, key: Str, all_words: [Word], start: Int, head: Int) -> Bool {
-  end = start + key.parts(' ').size
-  @entries.knows(key)
-    and end - start > 1
-    and 0 <= start <= head < end <= all_words.size
-    and keys_of(all_words[start..end]) == key.parts(' ')
-}
-
-// No entry of more than `size` words includes the head.
-spec fn Vocabulary.has_none_longer(self, size: Int, all_words: [Word], head: Int) -> Bool {
-  every key: Text, start: Size {
-    if @matches(key, all_words, start, head) { key.parts(' ').size <= size }
-  }
-}
-
-// An entry of several words includes the head.
-internal spec fn Vocabulary.has_phrase(self, all_words: [Word], head: Int) -> Bool {
-  not @has_none_longer(1, all_words, head)
-}
-
-// There's an entry for all of these words together.
-internal spec fn Vocabulary.has_whole(self, all_words: [Word]) -> Bool {
-  opaque
-  all_words.size > 0
-    and if all_words.size == 1 {
-      @knows(all_words[0].key)
-    } else {
-      any key: Text {
-        @matches(key, all_words, 0, 0) and key.parts(' ').size == all_words.size
-      }
-    }
-}
-
-// The change makes the words of the longest entry that includes the head into one of that entry's
-// forms, in the changed word's style of capitals. If `is_first`, that's its latest form.
-internal spec fn Vocabulary.gives_change(
-  self,
-  phrase: Str,
-  all_words: [Word],
-  head: Size,
-  wanted: Number,
-  index: Int,
-  form: [u8],
-  is_first: Bool,
-) -> Bool {
-  opaque
-  (start, end) = @find_phrase(all_words, head) else return false
-  key = phrase_key(all_words[start..end])
-  @matches(key, all_words, start, head)
-    and @has_none_longer(end - start, all_words, head)
-    and start <= index < end
-    and all_words[index].is_in(phrase)
-    and any pair in @entries.find(key, wanted) {
-      keys = pair.form(wanted).parts(' ')
-      (not is_first or pair.form(wanted) == @entries.best(key, wanted))
-        and keys.size == end - start
-        and (every at in start..end { at == index or all_words[at].key == keys[at - start] })
-        and form == @spell(
-          all_words[index].spelling(phrase),
-          key,
-          word_at(pair.form(wanted), index - start),
-          wanted,
-        )
-    }
-}
-
-// Returns the changes that the longest entry of several words offers, latest first, if one includes
-// the word at `head`. An entry that doesn't include that word only describes the head, as "attorney
-// general" does in "attorney general election".
-internal fn Vocabulary.phrase_changes(
-  self,
-  phrase: Str,
-  all_words: [Word],
-  head: Size,
-  wanted: Number,
-) -> List<Change> {
-  proved require have_no_spaces(all_words) and every word in all_words { word.is_in(phrase) }
-  claim result.is_empty() == not @has_phrase(all_words, head)
-  claim every change in result { change.index < all_words.size }
-  claim every change in result {
-    keeps_capitals(
-      all_words[change.index].spelling(phrase),
-      change.word,
-      @may_add_small_ending(wanted),
-    )
-  }
-
-  claim every change in result {
-    @gives_change(phrase, all_words, head, wanted, change.index, change.word, is_first: false)
-  }
-
-  claim if result.first() is some(change) {
-    @gives_change(phrase, all_words, head, wanted, change.index, change.word, is_first: true)
-  }
-
-  (start, end) = @find_phrase(all_words, head) else return []
-  span = all_words[start..end]
-  key = phrase_key(span)
-  @entries.find(key, wanted).map(pair => {
-    at = changed_word(pair) else (head - start)
-    form = word_at(pair.form(wanted), at)
-    word = @spell(all_words[start + at].spelling(phrase), key, form, wanted)
-
-    // These steps make the proof much quicker.
-    prove every other in start..end {
-      other == start + at or all_words[other].key == pair.form(wanted).parts(' ')[other - start]
-    }
-
-    prove @gives_change(phrase, all_words, head, wanted, start + at, word, is_first: false)
-    Change { index: start + at, word }
-  })
-}
-
 // Returns true if an entry, of one word or of several, includes the word at `index`.
 internal fn Vocabulary.has_entry_at(self, all_words: [Word], index: Size) -> Bool {
   require index < all_words.size
@@ -526,79 +397,4 @@ internal fn Vocabulary.has_entry_at(self, all_words: [Word], index: Size) -> Boo
 internal fn Vocabulary.is_uncountable(self, all_words: [Word], index: Size, head: Str) -> Bool {
   (start, end) = @find_phrase(all_words, index) else return @uncountables.has(key_of(head))
   @uncountables.has(phrase_key(all_words[start..end]))
-}
-
-// Finds the start and the end of the longest entry of several words that includes the one at
-// `index`. If several are that long, it's the latest.
-fn Vocabulary.find_phrase(self, all_words: [Word], index: Size) -> (Size, Size)? {
-  claim if result is some((start, end)) { start <= index < end <= all_words.size }
-  claim if have_no_spaces(all_words) {
-    match result {
-      some((start, end)) => @matches(phrase_key(all_words[start..end]), all_words, start, index)
-        and @has_none_longer(end - start, all_words, index)
-      none => @has_none_longer(1, all_words, index)
-    }
-  }
-
-  for rank, size in reverse @phrase_sizes {
-    invariant if have_no_spaces(all_words) {
-      every key: Text, start: Size {
-        if @matches(key, all_words, start, index) {
-          any untried in @phrase_sizes[..rank] { untried == key.parts(' ').size }
-        }
-      }
-    }
-
-    var latest: Size? = none
-    for start in max(0, index - size + 1)..min(index, all_words.size - size) + 1 {
-      invariant if latest is some(at) {
-        at <= index < at + size <= all_words.size and @knows(phrase_key(all_words[at..at + size]))
-      }
-
-      invariant if have_no_spaces(all_words) and latest is none {
-        every key: Text, at: Size {
-          if @matches(key, all_words, at, index) and key.parts(' ').size == size { at >= start }
-        }
-      }
-
-      tried = phrase_key(all_words[start..start + size])
-      proof parts_decide_key(tried)
-      if not @knows(tried) { continue }
-      if latest is some(at) and @is_later(phrase_key(all_words[at..at + size]), tried) { continue }
-      latest = start
-    }
-
-    if latest is some(start) { return (start, start + size) }
-  }
-
-  none
-}
-
-// Returns true if the phrase `key` was entered more recently than `other`.
-fn Vocabulary.is_later(self, key: Str, other: Str) -> Bool {
-  @phrase_history.last_where(form => form == key or form == other) is some(last) and last == key
-}
-
-fn word_at(key: Str, at: Int) -> Str {
-  proved require 0 <= at < key.parts(' ').size
-  claim result == key.parts(' ')[at]
-  claim if has_no_capital(key) { has_no_capital(result) }
-
-  key.split(' ').list()[at]
-}
-
-// Returns none for an uncountable entry.
-fn changed_word(pair: Pair) -> Int? {
-  proved require is_entry(pair.singular, pair.plural)
-  claim if result is some(at) { 0 <= at < pair.singular.parts(' ').size }
-  claim every at, key in pair.singular.parts(' ') {
-    (key != pair.plural.parts(' ')[at]) == (result == at)
-  }
-
-  (one, many) = (pair.singular.split(' ').list(), pair.plural.split(' ').list())
-  for at, key in one {
-    if key != many[at] { return at }
-  }
-
-  none
 }
