@@ -1,10 +1,9 @@
 // The user's own entries, which beat everything that's built in.
-part phrase_entries
+part closings, phrase_entries
 
 import ./capitals {
   has_no_capital, is_all_capitals, is_spelled_like, keeps_capitals, restyle, with_first_case_of,
 }
-import ./closings { Closing, Closings, closing_of, marks_of }
 import ./lexicon { Lexicon, Number, Pair }
 import ./verbs { Verbs }
 import ./words { Word, has_word, have_no_spaces, key_of, keys_of, marks_after, phrase_key }
@@ -19,7 +18,7 @@ pub type Vocabulary {
   // How the word that changes was entered, for each form's key and the key of that word's other
   // form.
   spellings: Map<(Text, Text), Spelling> = Map(),
-  closings: Closings = Closings.new(),
+  closings: Closings = Closings {},
   phrases: PhraseIndex = PhraseIndex {},
   // Only messages use these two. They tell "mail" from "elk", whose forms are also the same.
   uncountables: Set<Text> = Set(),
@@ -176,123 +175,6 @@ fn Vocabulary.add_words(edit self, one: [Word], many: [Word], head: Size, word: 
 
 // Entries of this many words are looked for.
 spec fn Vocabulary.has_size(self, size: Int) -> Bool { size == 1 or @phrases.sizes.has(size) }
-
-// Splits a phrase into words, each with any closing marks that an entry makes part of it.
-internal fn Vocabulary.split(self, phrase: Str) -> List<Word> {
-  spec given = words.split(phrase)
-  spec whole = @closings.find(phrase_key(given), phrase, given, 0)
-  spec is_entry_alone = @has_size(given.size) and (whole is not none or @knows(phrase_key(given)))
-
-  claim result.is_empty() == not has_word(phrase)
-  claim result.size == given.size and words.are_in(phrase, result)
-  claim every at, word in result {
-    word.start == given[at].start
-      and given[at].end <= word.end <= given[at].end + marks_after(phrase, given, at).size
-  }
-
-  // An entry that's given alone decides all of its words.
-  claim if is_entry_alone {
-    every at, word in result { word.extends(given[at], marks_of(whole, at)) }
-  }
-
-  plain = words.split(phrase)
-  if @closings.is_empty() { return plain }
-
-  var marks = List<Text>()
-  for at in 0..plain.size {
-    invariant marks.size == at
-    invariant if is_entry_alone {
-      every before, taken in marks { taken == marks_of(whole, before) }
-    }
-
-    marks.push(@marks_at(phrase, plain, at))
-  }
-
-  words.with_marks(phrase, plain, marks)
-}
-
-// The longest entries that include a word decide which marks are part of it. If none does, an entry
-// for the last part of a name in camel case may.
-fn Vocabulary.marks_at(self, phrase: Str, plain: [Word], index: Size) -> Text {
-  spec whole = @closings.find(phrase_key(plain), phrase, plain, 0)
-  spec is_entry_alone = @has_size(plain.size) and (whole is not none or @knows(phrase_key(plain)))
-
-  proved require index < plain.size and words.are_in(phrase, plain)
-  claim marks_after(phrase, plain, index).starts_with(result)
-  claim if @closings.is_empty() { result == "" }
-  claim if is_entry_alone { result == marks_of(whole, index) }
-
-  if marks_after(phrase, plain, index).is_empty() { return "" }
-  for rank, size in reverse @phrases.sizes {
-    invariant if is_entry_alone { plain.size == 1 or @phrases.sizes[..rank].has(plain.size) }
-
-    if @marks_by_size(phrase, plain, index, size) is some(marks) { return marks }
-  }
-
-  if @marks_by_size(phrase, plain, index, 1) is some(marks) { return marks }
-  part = plain[index].last_part else return ""
-  marks_of(@closings.find(part, phrase, plain, index), 0)
-}
-
-// Returns none if no entry of `size` words includes the one at `index`.
-fn Vocabulary.marks_by_size(self, phrase: Str, plain: [Word], index: Size, size: Size) -> Text? {
-  spec whole = @closings.find(phrase_key(plain), phrase, plain, 0)
-  spec is_entry_alone = size == plain.size and (whole is not none or @knows(phrase_key(plain)))
-
-  proved require index < plain.size and words.are_in(phrase, plain)
-  claim if result is some(marks) {
-    size <= plain.size
-      and marks_after(phrase, plain, index).starts_with(marks)
-      and if @closings.is_empty() { marks == "" }
-  }
-
-  claim if is_entry_alone { result is some(marks) and marks == marks_of(whole, index) }
-
-  var is_entered = false
-  for start in max(0, index - size + 1)..min(index, plain.size - size) + 1 {
-    invariant if is_entered { size <= plain.size }
-    invariant if is_entry_alone and start > 0 { is_entered and marks_of(whole, index) == "" }
-
-    span = plain[start..start + size]
-    key = phrase_key(span)
-    found = @closings.find(key, phrase, plain, start)
-    marks = marks_of(found, index - start)
-    if marks != "" { return marks }
-    if found is not none or @knows(key) { is_entered = true }
-  }
-
-  if is_entered { "" } else { none }
-}
-
-// A form that was just entered is split into the words that it was entered with.
-proof fn is_read_as(vocabulary: Vocabulary, form: Str, closing: Closing, entered: [Word]) {
-  require closing.is_in(form, words.split(form), 0), identical(entered, closing.words_of(form)[..])
-  require vocabulary.closings.gives(form, closing), vocabulary.knows(phrase_key(entered))
-  require vocabulary.has_size(entered.size)
-  claim if vocabulary.split(form) returns found { phrase_key(found) == phrase_key(entered) }
-  claim if vocabulary.split(form) returns found { vocabulary.has_whole(found) }
-  claim if closing.marks == "" { phrase_key(entered) == phrase_key(words.split(form)) }
-
-  plain = words.split(form)
-  if closing.marks == "" { same_words(form, entered, plain) }
-  whole = vocabulary.closings.find(phrase_key(plain), form, plain, 0)
-  prove whole is not none or vocabulary.knows(phrase_key(plain))
-  prove every at in 0..plain.size { marks_of(whole, at) == marks_of(closing, at) }
-  prove every at, word in entered { word.extends(plain[at], marks_of(closing, at)) }
-  if vocabulary.split(form) returns found {
-    prove every at, word in found { word.extends(plain[at], marks_of(whole, at)) }
-    same_words(form, found, entered)
-  }
-}
-
-proof fn same_words(phrase: Str, one: [Word], other: [Word]) {
-  require words.are_in(phrase, one), words.are_in(phrase, other), one.size == other.size
-  require every at, word in one { word.start == other[at].start and word.end == other[at].end }
-  claim every at, word in one { word.key == other[at].key }
-  claim phrase_key(one) == phrase_key(other)
-
-  prove one.map(word => word.key) == other.map(word => word.key)
-}
 
 // Adds a noun that comes back unchanged in both directions, and that nothing in a message agrees
 // with. For one that can be counted, write `add("elk", "elk")`.
