@@ -28,17 +28,15 @@ spec fn Closings.gives(self, form: Str, closing: Closing) -> Bool {
 }
 
 // Lists the closings of an entry's forms, in place of any earlier ones that those forms have.
-fn Closings.add(edit self, singular: Str, one: Closing, plural: Str, many: Closing) {
-  proved require one.at == many.at
-    and one.at < min(words.split(singular).size, words.split(plural).size)
+fn Closings.add(edit self, singular: Given, one: Closing, plural: Given, many: Closing) {
+  proved require one.at == many.at and one.at < min(singular.plain.size, plural.plain.size)
   proved require one == closing_of(singular, plural, one.at)
   proved require many == closing_of(plural, singular, many.at)
-  claim @gives(singular, one) and @gives(plural, many)
+  claim @gives(singular.text, one) and @gives(plural.text, many)
 
-  (one_words, many_words) = (words.split(singular), words.split(plural))
-  (one_key, many_key) = (phrase_key(one_words), phrase_key(many_words))
-  @forget(one_key, singular, one_words)
-  @forget(many_key, plural, many_words)
+  (one_key, many_key) = (phrase_key(singular.plain), phrase_key(plural.plain))
+  @forget(one_key, singular.text, singular.plain)
+  @forget(many_key, plural.text, plural.plain)
   @list(one_key, one)
   @list(many_key, many)
 }
@@ -102,27 +100,22 @@ fn marks_of(closing: Closing?, at: Int) -> Text {
 }
 
 // Returns the marks that close a form's word at `at`, or no marks if the other form has the same.
-fn closing_of(form: Str, other: Str, at: Size) -> Closing {
-  proved require at < words.split(form).size and at < words.split(other).size
+fn closing_of(form: Given, other: Given, at: Size) -> Closing {
+  proved require at < form.plain.size and at < other.plain.size
 
-  marks = marks_after(form, words.split(form), at)
-  Closing {
-    at,
-    marks: if marks == marks_after(other, words.split(other), at) { "" } else { marks },
-  }
+  marks = form.marks_after(at)
+  Closing { at, marks: if marks == other.marks_after(at) { "" } else { marks } }
 }
 
-// Splits a form into words, one of which takes in these marks.
-fn Closing.words_of(self, form: Str) -> List<Word> {
-  spec given = words.split(form)
+// Returns a form's words, one of which takes in these marks.
+fn Closing.words_of(self, form: Given) -> List<Word> {
+  proved require @is_in(form.text, form.plain, 0)
+  claim result.size == form.plain.size and words.are_in(form.text, result)
+  claim every at, word in result { word.extends(form.plain[at], marks_of(self, at)) }
+  claim every at, word in result { at == @at or word.key == form.plain[at].key }
 
-  proved require @is_in(form, words.split(form), 0)
-  claim result.size == given.size and words.are_in(form, result)
-  claim every at, word in result { word.extends(given[at], marks_of(self, at)) }
-  claim every at, word in result { at == @at or word.key == given[at].key }
-
-  plain = words.split(form)
-  words.with_marks(form, plain, List.filled_by(plain.size, at => marks_of(self, at)))
+  marks = List.filled_by(form.plain.size, at => marks_of(self, at))
+  words.with_marks(form.text, form.plain, marks)
 }
 
 // An entry has to be found when one of its forms is given alone, with no other word around it.
@@ -232,7 +225,8 @@ fn Vocabulary.marks_by_size(self, phrase: Str, plain: [Word], index: Size, size:
 
 // A form that was just entered is split into the words that it was entered with.
 proof fn is_read_as(vocabulary: Vocabulary, form: Str, closing: Closing, entered: [Word]) {
-  require closing.is_in(form, words.split(form), 0), identical(entered, closing.words_of(form)[..])
+  require closing.is_in(form, words.split(form), 0),
+    identical(entered, closing.words_of(Given.new(form))[..])
   require vocabulary.closings.gives(form, closing), vocabulary.knows(phrase_key(entered))
   require vocabulary.has_size(entered.size)
   claim if vocabulary.split(form) returns found { phrase_key(found) == phrase_key(entered) }
