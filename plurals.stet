@@ -8,7 +8,6 @@ must not panic
 must terminate
 
 import ./src/changes
-import ./src/entities
 import ./src/heads
 import ./src/lexicon { Number }
 import ./src/markup
@@ -21,7 +20,7 @@ import ./src/promises {
   keeps_capitals, keeps_uncountable, offers_all, spares_addresses, spares_entities,
   spares_placeholders, spares_tags,
 }
-import ./src/tags
+import ./src/views
 import ./src/vocabulary as entries
 
 pub type Inflection = phrases.Inflection
@@ -91,9 +90,9 @@ pub fn for_count(phrase: Str, count: Int, vocabulary: Vocabulary = Vocabulary.ne
 // stand for. Both stay as they're written, and so do its addresses.
 pub fn agree(message: Str, count: Int, vocabulary: Vocabulary = Vocabulary.new()) -> Message {
   spec number = if count == 1 or count == -1 { Number.singular } else { Number.plural }
-  spec view = tags.view(message)
+  spec view = views.of(message, :tags)
   spec to_view = markup.agree_without_tags(view.text, count, vocabulary).changes
-  spec plain = entities.view(view.text)
+  spec plain = views.of(view.text, :entities)
   spec to_plain = messages.agree(plain.text, count, vocabulary).changes
 
   claim gives_text(message, result)

@@ -8,14 +8,13 @@ import ./promises {
   comes_from_view, fills_count, gives_text, has_no_entity, has_no_tag, spares_entities,
   spares_placeholders, spares_tags,
 }
-import ./tags
 import ./tokens { placeholder }
 import ./views { View, are_runs }
 import ./vocabulary { Vocabulary }
 
 // The tags go first, so that one inside an entity makes no difference either.
 pub fn agree(message: Str, count: Int, vocabulary: Vocabulary) -> Message {
-  spec seen = tags.view(message)
+  spec seen = views.of(message, :tags)
 
   claim gives_text(message, result)
   claim every change in result.changes { spares_placeholders(message, change) }
@@ -30,9 +29,8 @@ pub fn agree(message: Str, count: Int, vocabulary: Vocabulary) -> Message {
     }
   }
 
-  if not tags.has_any(message) { return agree_without_tags(message, count, vocabulary) }
-
-  view = tags.view(message)
+  view = views.of(message, :tags)
+  if view.runs.size == 1 { return agree_without_tags(message, count, vocabulary) }
   to_view = agree_without_tags(view.text, count, vocabulary).changes
   answer = as_in_view(message, count, view, to_view)
   prove every change in answer.changes { spares_entities(message, change) } by {
@@ -43,7 +41,7 @@ pub fn agree(message: Str, count: Int, vocabulary: Vocabulary) -> Message {
 }
 
 pub fn agree_without_tags(message: Str, count: Int, vocabulary: Vocabulary) -> Message {
-  spec seen = entities.view(message)
+  spec seen = views.of(message, :entities)
 
   claim gives_text(message, result)
   claim every change in result.changes { spares_placeholders(message, change) }
@@ -57,7 +55,7 @@ pub fn agree_without_tags(message: Str, count: Int, vocabulary: Vocabulary) -> M
     }
   }
 
-  view = entities.view(message)
+  view = views.of(message, :entities)
   answer = messages.agree(view.text, count, vocabulary)
   if view.runs.size == 1 { answer } else { as_in_view(message, count, view, answer.changes) }
 }

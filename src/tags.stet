@@ -1,7 +1,7 @@
-// Finds a message's tags, and the text that its reader sees between them.
+// Finds a message's tags, and the text that they're read as.
 import unicode
-import ./promises { has_no_tag, is_tag }
-import ./views { Run, View, are_runs }
+import ./promises { is_tag }
+import ./views { Run }
 import ./words { split_run, word_set }
 
 const angle_brackets = ascii_set("<>")
@@ -21,40 +21,8 @@ pub spec fn is_between_tags(message: [u8], run: Run) -> Bool {
     and (run.end == message.size or message.get(run.end) == '<')
 }
 
-pub fn has_any(message: Str) -> Bool {
-  claim result == not has_no_tag(message)
-
-  next_tag(message, 0) is not none
-}
-
-// Returns the message without its tags, apart from a line break for each that counts as one.
-pub fn view(message: Str) -> View {
-  claim result.markup is :tags and are_runs(message, result.text, result.runs)
-  claim every run in result.runs { is_outside(message, run.start, run.end) }
-  claim every run in result.runs { is_between_tags(message, run) }
-  claim if has_no_tag(message) { result.text == message }
-
-  var text = "", runs = List<Run>(), done = 0
-  while next_tag(message, done) is some((open, close)) {
-    decreases message.size - done
-    invariant are_runs(message, text, runs)
-    invariant every run in runs { run.end <= done and is_outside(message, run.start, run.end) }
-    invariant done == 0 or message[done - 1] == '>'
-
-    runs.push(Run { start: done, end: open, seen_at: text.size })
-    text += message[done..open]
-
-    // A tag that opens the message needs no exception, since no stop before the first word counts.
-    if is_line_break(message[open + 1..close]) { text += "\n" }
-    done = close + 1
-  }
-
-  runs.push(Run { start: done, end: message.size, seen_at: text.size })
-  View { text: text + message[done..], runs, markup: :tags }
-}
-
 // Returns the places of the "<" and the ">" of the first tag that starts at `from` or later.
-fn next_tag(message: [u8], from: Size) -> (Size, Size)? {
+pub fn find(message: [u8], from: Size) -> (Size, Size)? {
   claim if result is some((open, close)) { from <= open and is_tag(message, open, close) }
   claim every open: Int, close: Int {
     if from <= open and is_tag(message, open, close) {
@@ -73,8 +41,11 @@ fn next_tag(message: [u8], from: Size) -> (Size, Size)? {
   none
 }
 
-// Takes what's between a tag's "<" and ">".
-fn is_line_break(inside: Str) -> Bool {
-  name = split_run(inside.trim_prefix("/"), c => unicode.is_letter(c) or unicode.is_digit(c)).0
-  line_breaks.has(name.lower_ascii())
+// A tag is read as a line break or as nothing. One that opens the message is a line break too,
+// which nearly always makes no difference, since no stop before the first word counts. But it keeps
+// the "-" of "<li>-On call" from being a hyphen, which README.md gives as a limit.
+pub fn reading(tag: Str) -> Str {
+  from_name = tag.trim_prefix("<").trim_prefix("/")
+  name = split_run(from_name, c => unicode.is_letter(c) or unicode.is_digit(c)).0
+  if line_breaks.has(name.lower_ascii()) { "\n" } else { "" }
 }

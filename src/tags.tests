@@ -1,3 +1,9 @@
+import ./views { View }
+
+fn view(message: Str) -> View { views.of(message, :tags) }
+
+fn has_any(message: Str) -> Bool { find(message, 0) is not none }
+
 test "a tag isn't seen" {
   tag = each("<b>", "</B>", "<z/>", "<a href='/x?y=é'\n>", `<a title="{count}">`, "<i, or so >")
   expect has_any(tag) and view("x{tag}y{tag}").text == "xy"

@@ -1,4 +1,7 @@
 // The text that a message is read as, and where each part of it came from.
+import ./entities
+import ./promises { has_no_entity, has_no_tag }
+import ./tags
 
 pub data View { text: Text, runs: List<Run>, markup: Markup }
 
@@ -27,5 +30,69 @@ pub spec fn are_runs(message: Str, seen: Str, runs: [Run]) -> Bool {
     every before in 0..at {
       runs[before].end <= run.start and runs[before].seen_end() <= run.seen_at
     }
+  }
+}
+
+// Returns the message with each tag, or each entity, replaced by what it's read as.
+pub fn of(message: Str, markup: Markup) -> View {
+  claim result.markup == markup and are_runs(message, result.text, result.runs)
+  claim every run in result.runs { markup.is_around(message, run) }
+  claim (result.runs.size == 1) == markup.is_absent(message)
+  claim if markup.is_absent(message) { result.text == message }
+
+  var text = "", runs = List<Run>(), done = 0
+  while markup.find(message, done) is some((open, close)) {
+    decreases message.size - done
+    invariant message.is_boundary(done) and text.size <= done
+    invariant markup.may_start_run(message, done)
+    invariant are_runs(message, text, runs)
+    invariant if runs.is_empty() { done == 0 and text == "" } else { not markup.is_absent(message) }
+    invariant every run in runs { run.end <= done and markup.is_around(message, run) }
+
+    runs.push(Run { start: done, end: open, seen_at: text.size })
+    text += message[done..open]
+    text += markup.reading(message[open..close + 1])
+    done = close + 1
+  }
+
+  runs.push(Run { start: done, end: message.size, seen_at: text.size })
+  text += message[done..]
+  View { text, runs, markup }
+}
+
+// Returns the first and the last byte of the first tag or entity that starts at `from` or later.
+fn Markup.find(self, message: Str, from: Size) -> (Size, Size)? {
+  match self {
+    :tags => tags.find(message, from)
+    :entities => entities.find(message, from)
+  }
+}
+
+fn Markup.reading(self, written: Str) -> Str {
+  match self {
+    :tags => tags.reading(written)
+    :entities => entities.reading(written)
+  }
+}
+
+pub spec fn Markup.is_absent(self, message: Str) -> Bool {
+  match self {
+    :tags => has_no_tag(message)
+    :entities => has_no_entity(message)
+  }
+}
+
+// The run has no byte of this markup. A run between tags also reaches all the way to them.
+pub spec fn Markup.is_around(self, message: Str, run: Run) -> Bool {
+  match self {
+    :tags => tags.is_outside(message, run.start, run.end) and tags.is_between_tags(message, run)
+    :entities => entities.is_outside(message, run.start, run.end)
+  }
+}
+
+spec fn Markup.may_start_run(self, message: Str, at: Int) -> Bool {
+  match self {
+    :tags => at == 0 or message.get(at - 1) == '>'
+    :entities => entities.is_outside(message, at, at)
   }
 }

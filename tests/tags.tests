@@ -118,6 +118,13 @@ test "an unlisted tag is read as the limits say" {
   expect agree(`<th>{count} file</th><th>Size</th>`, 3).text == "<th>3 file</th><th>Sizes</th>"
 }
 
+// This is bad English. README.md gives it as a limit.
+test "a hyphen straight after an opening tag is read as the limits say" {
+  expect agree("-On call engineer was paged", 3).text == "-On call engineers were paged"
+  expect agree("<li>-On call engineer was paged", 3).text == "<li>-On call engineer were paged"
+  expect agree("<li>On-call engineer was paged", 3).text == "<li>On-call engineers were paged"
+}
+
 test "a phrase has no tags" {
   expect plurals.plural("<em>file</em>").text == "<em>file</ems>"
 }
