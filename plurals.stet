@@ -91,9 +91,10 @@ pub fn for_count(phrase: Str, count: Int, vocabulary: Vocabulary = Vocabulary.ne
 pub fn agree(message: Str, count: Int, vocabulary: Vocabulary = Vocabulary.new()) -> Message {
   spec number = if count == 1 or count == -1 { Number.singular } else { Number.plural }
   spec view = views.of(message, :tags)
-  spec to_view = markup.agree_without_tags(view.text, count, vocabulary).changes
   spec plain = views.of(view.text, :entities)
-  spec to_plain = messages.agree(plain.text, count, vocabulary).changes
+  spec for_plain = messages.finish_plain(plain.text, count, vocabulary)
+  spec to_plain = for_plain.changes
+  spec to_view = markup.carry_back(view.text, count, plain, for_plain).changes
 
   claim gives_text(message, result)
   claim every change in result.changes { spares_placeholders(message, change) }
@@ -122,5 +123,10 @@ pub fn agree(message: Str, count: Int, vocabulary: Vocabulary = Vocabulary.new()
   claim every change in to_plain { is_as_alone(plain.text, number, vocabulary, change) }
   claim every change in to_plain { spares_addresses(plain.text, count, change) }
 
-  markup.agree(message, count, vocabulary)
+  // The tags go first, so that one inside an entity makes no difference either.
+  without_tags = views.of(message, :tags)
+  without_entities = views.of(without_tags.text, :entities)
+  plain_answer = messages.finish_plain(without_entities.text, count, vocabulary)
+  with_entities = markup.carry_back(without_tags.text, count, without_entities, plain_answer)
+  markup.carry_back(message, count, without_tags, with_entities)
 }

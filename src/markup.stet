@@ -1,73 +1,57 @@
-// Finishes a message that may have tags and entities, by making the changes that its view gets.
+// Carries the changes that a view gets back to the message, around its tags or its entities.
 import ./changes { Change }
 import ./entities
 import ./messages { Message }
 import ./pieces
 import ./placeholders
 import ./promises {
-  comes_from_view, fills_count, gives_text, has_no_entity, has_no_tag, spares_entities,
-  spares_placeholders, spares_tags,
+  comes_from_view, fills_count, gives_text, spares_entities, spares_placeholders, spares_tags,
 }
 import ./tokens { placeholder }
 import ./views { View, are_runs }
-import ./vocabulary { Vocabulary }
 
-// The tags go first, so that one inside an entity makes no difference either.
-pub fn agree(message: Str, count: Int, vocabulary: Vocabulary) -> Message {
-  spec seen = views.of(message, :tags)
-
-  claim gives_text(message, result)
-  claim every change in result.changes { spares_placeholders(message, change) }
-  claim every change in result.changes { spares_tags(message, count, change) }
-  claim every change in result.changes { spares_entities(message, change) }
-  claim if has_no_tag(message) {
-    result == agree_without_tags(message, count, vocabulary)
-  } else {
-    every change in result.changes {
-      fills_count(count, change)
-        or comes_from_view(seen, agree_without_tags(seen.text, count, vocabulary).changes, change)
-    }
+// Turns the answer for a message's view into the answer for the message itself.
+pub fn carry_back(message: Str, count: Int, view: View, take answer: Message) -> Message {
+  proved require identical(view, views.of(message, view.markup)) and gives_text(view.text, answer)
+  proved require every change in answer.changes { spares_placeholders(view.text, change) }
+  proved require if view.markup is :tags {
+    every change in answer.changes { spares_entities(view.text, change) }
   }
-
-  view = views.of(message, :tags)
-  if view.runs.size == 1 { return agree_without_tags(message, count, vocabulary) }
-  to_view = agree_without_tags(view.text, count, vocabulary).changes
-  answer = as_in_view(message, count, view, to_view)
-  prove every change in answer.changes { spares_entities(message, change) } by {
-    entities.are_spared(message, count, view, to_view, change)
-  }
-
-  answer
-}
-
-pub fn agree_without_tags(message: Str, count: Int, vocabulary: Vocabulary) -> Message {
-  spec seen = views.of(message, :entities)
 
   claim gives_text(message, result)
   claim every change in result.changes { spares_placeholders(message, change) }
   claim every change in result.changes { spares_entities(message, change) }
-  claim if has_no_entity(message) {
-    seen.text == message and result == messages.agree(seen.text, count, vocabulary)
+  claim if view.markup is :tags {
+    every change in result.changes { spares_tags(message, count, change) }
+  }
+
+  claim if view.markup.is_absent(message) {
+    result == old answer
   } else {
     every change in result.changes {
-      fills_count(count, change)
-        or comes_from_view(seen, messages.agree(seen.text, count, vocabulary).changes, change)
+      fills_count(count, change) or comes_from_view(view, (old answer).changes, change)
     }
   }
 
-  view = views.of(message, :entities)
-  answer = messages.agree(view.text, count, vocabulary)
-  if view.runs.size == 1 { answer } else { as_in_view(message, count, view, answer.changes) }
+  // A view with one run is the message itself.
+  if view.runs.size == 1 { return answer }
+
+  made = with_counts(message, changes_to_words(message, view, answer.changes), count)
+  prove every change in made {
+    if view.markup is :tags { spares_entities(message, change) }
+  } by {
+    entities.are_spared(message, count, view, answer.changes, change)
+  }
+
+  Message { text: changes.apply(message, made), changes: made }
 }
 
-// Makes a view's changes to the message itself.
-fn as_in_view(message: Str, count: Int, view: View, to_view: [Change]) -> Message {
+// Moves a view's changes to the message itself, apart from those that fill in a "{count}".
+fn changes_to_words(message: Str, view: View, to_view: [Change]) -> List<Change> {
   proved require are_runs(message, view.text, view.runs) and changes.fit(view.text, to_view)
-  claim gives_text(message, result)
-  claim every change in result.changes { spares_placeholders(message, change) }
-  claim every change in result.changes {
-    fills_count(count, change) or comes_from_view(view, to_view, change)
-  }
+  claim changes.fit(message, result)
+  claim every change in result { spares_placeholders(message, change) }
+  claim every change in result { comes_from_view(view, to_view, change) }
 
   in_placeholder = placeholders.mark(message)
   var to_words = List<Change>()
@@ -87,8 +71,7 @@ fn as_in_view(message: Str, count: Int, view: View, to_view: [Change]) -> Messag
     to_words += placed
   }
 
-  made = with_counts(message, to_words, count)
-  Message { text: changes.apply(message, made), changes: made }
+  to_words
 }
 
 // A change that only adds text goes with the byte before it.

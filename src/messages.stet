@@ -1,4 +1,4 @@
-// Makes a whole message agree with its count.
+// Makes the plain text of a message agree with its count.
 import ./changes { Change, Reason }
 import ./clauses { Clause, demonstrative }
 import ./counted
@@ -37,7 +37,8 @@ pub data Outline {
 // it gets alone.
 data Head { index: Size, change: Change, kind: counted.Kind }
 
-pub fn agree(message: Str, count: Int, vocabulary: Vocabulary) -> Message {
+// Finishes a message that's plain text, with its tags and entities already read.
+pub fn finish_plain(message: Str, count: Int, vocabulary: Vocabulary) -> Message {
   spec wanted = number_for(count)
 
   claim gives_text(message, result)
