@@ -61,10 +61,7 @@ fn changes_to_words(message: Str, view: View, to_view: [Change]) -> List<Change>
 
     // The counts are looked for in the message itself, since a tag may hide one or split one.
     if whole.old_text == placeholder { continue }
-    placed = match view.markup {
-      :tags => pieces.around_tags(whole, message, view)
-      :entities => pieces.around_entities(whole, message, view)
-    }
+    placed = pieces.of(whole, message, view)
 
     // A placeholder such as "{a<br>b}" or "{a&nbsp;b}" isn't one in the view.
     if placed.any(piece => is_marked(piece, in_placeholder)) { continue }

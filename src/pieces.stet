@@ -2,56 +2,39 @@
 // word.
 import ./changes { Change }
 import ./promises { is_piece_of }
-import ./views { Run, View, are_runs }
+import ./views { Markup, Run, View, are_runs }
 import ./words { split_run }
 
-// Returns a change for each run that has some of the word, unless that part stays the same.
-pub fn around_tags(whole: Change, message: Str, view: View) -> List<Change> {
+// Returns a change for each run that has some of the word, unless that part stays the same. It
+// returns no change at all if one would drop an entity.
+pub fn of(whole: Change, message: Str, view: View) -> List<Change> {
   proved require are_runs(message, view.text, view.runs) and whole.is_in(view.text)
   claim changes.fit(message, result)
   claim every piece in result { piece.new_text != piece.old_text }
   claim every piece in result {
-    any run in view.runs { is_piece_of(whole, run, :tags, piece) }
+    any run in view.runs { is_piece_of(whole, run, view.markup, piece) }
   }
 
   runs = view.runs
   kept = kept_ending(whole)
-  var pieces = List<Change>()
+  var pieces = List<Change>(), rest: Str = whole.new_text
   for at in runs.partition_point(run => run.seen_end() < whole.at)..runs.size {
     invariant if pieces.last() is some(last) { at > 0 and last.end() <= runs[at - 1].end }
-
-    if runs[at].seen_at > whole.at + whole.old_text.size { break }
-    piece = piece_in(runs[at], message, view.text, whole, kept) else continue
-    if piece.new_text != piece.old_text { pieces.push(piece) }
-  }
-
-  pieces
-}
-
-// The same, where an entity in a word stands for an apostrophe. The old text's apostrophes pair up
-// in order with the new text's, and nothing changes if that leaves an entity without one.
-pub fn around_entities(whole: Change, message: Str, view: View) -> List<Change> {
-  proved require are_runs(message, view.text, view.runs) and whole.is_in(view.text)
-  claim changes.fit(message, result)
-  claim every piece in result { piece.new_text != piece.old_text }
-  claim every piece in result {
-    any run in view.runs { is_piece_of(whole, run, :entities, piece) }
-  }
-
-  runs = view.runs
-  var pieces = List<Change>(), rest: Str = whole.new_text
-  for at in runs.partition_point(run => run.seen_end() <= whole.at)..runs.size {
-    invariant if pieces.last() is some(last) { at > 0 and last.end() <= runs[at - 1].end }
-
     invariant rest == whole.new_text or at > 0 and whole.at < runs[at - 1].seen_end()
 
-    var piece = part_in(runs[at], message, view.text, whole) else break
-    if runs[at].seen_end() < whole.at + whole.old_text.size {
-      (before, after) = cut_at_apostrophe(rest, piece.old_text) else return []
-      piece.new_text = before
-      rest = after
-    } else {
-      piece.new_text = rest
+    run = runs[at]
+    var piece = overlap(run, message, view.text, whole) else break
+    if not has_piece(run, whole, piece.old_text, view.markup) { continue }
+    match view.markup {
+      :tags => piece.new_text = share_between_tags(whole, kept, run, piece.old_text)
+
+      // An entity in a word stands for an apostrophe, so it takes the place of one in the new text.
+      :entities if run.seen_end() < whole.at + whole.old_text.size => {
+        (before, after) = cut_at_apostrophe(rest, piece.old_text) else return []
+        piece.new_text = before
+        rest = after
+      }
+      :entities => piece.new_text = rest
     }
 
     if piece.new_text != piece.old_text { pieces.push(piece) }
@@ -60,28 +43,9 @@ pub fn around_entities(whole: Change, message: Str, view: View) -> List<Change> 
   pieces
 }
 
-// Returns what's on each side of the first apostrophe that comes after as many as `passed` has.
-fn cut_at_apostrophe(text: Str, passed: Str) -> (Str, Str)? {
-  from text
-
-  var rest = text
-  for c in passed.chars {
-    if not is_apostrophe(c) { continue }
-    rest = split_run(rest, other => not is_apostrophe(other)).1
-    _ = try rest.next_char()
-  }
-
-  rest = split_run(rest, other => not is_apostrophe(other)).1
-  before = text.first_bytes(text.size - rest.size)
-  _ = try rest.next_char()
-  (before, rest)
-}
-
-fn is_apostrophe(c: Char) -> Bool { c is '\'' | '’' }
-
 // Returns the part of a change's old text that's in a run, as a change that leaves it alone. It has
 // no bytes if the two only touch.
-fn part_in(run: Run, message: Str, seen: Str, whole: Change) -> Change? {
+fn overlap(run: Run, message: Str, seen: Str, whole: Change) -> Change? {
   spec first = max(whole.at, run.seen_at)
   spec size = min(whole.end(), run.seen_end()) - first
 
@@ -103,23 +67,13 @@ fn part_in(run: Run, message: Str, seen: Str, whole: Change) -> Change? {
   Change { at, old_text: text, new_text: text, reason: whole.reason }
 }
 
-// Returns none if the run has none of the word.
-fn piece_in(run: Run, message: Str, seen: Str, whole: Change, kept: Size) -> Change? {
-  proved require run.is_in(message, seen) and whole.is_in(seen)
-  claim if result is some(piece) {
-    piece.is_in(message) and is_piece_of(whole, run, :tags, piece)
+// Returns true if the run takes a share of the new text, given its `part` of the old. One with no
+// part only does so to add an ending after an entity, and that goes before any tags there.
+fn has_piece(run: Run, whole: Change, part: Str, markup: Markup) -> Bool {
+  match markup {
+    :tags => not part.is_empty() or whole.old_text.is_empty() and run.seen_at < whole.at
+    :entities => whole.at < run.seen_end()
   }
-
-  part = try part_in(run, message, seen, whole)
-
-  // An ending that's added after an entity goes before any tags there.
-  if whole.old_text.is_empty() and run.seen_at < whole.at {
-    return Change { ..part, new_text: whole.new_text }
-  }
-
-  if part.old_text.is_empty() { return none }
-  from = max(run.seen_at - whole.at, 0)
-  Change { ..part, new_text: new_part(whole, kept, from, from + part.old_text.size) }
 }
 
 // Returns the size of what follows the letters that change, such as the "by" of "passerby".
@@ -128,9 +82,12 @@ fn kept_ending(whole: Change) -> Size {
   whole.old_text[same..].common_suffix(whole.new_text[same..]).size
 }
 
-// Returns the part of the new text that replaces the bytes `from..to` of the old.
-fn new_part(whole: Change, kept: Size, from: Size, to: Size) -> Str {
-  so_far = whole.new_text.first_bytes(new_place(whole, kept, to))
+// Returns the part of the new text that replaces a run's `part` of the old.
+fn share_between_tags(whole: Change, kept: Size, run: Run, part: Str) -> Str {
+  if part.size == whole.old_text.size { return whole.new_text }
+
+  from = max(run.seen_at - whole.at, 0)
+  so_far = whole.new_text.first_bytes(new_place(whole, kept, from + part.size))
   so_far[so_far.first_bytes(new_place(whole, kept, from)).size..]
 }
 
@@ -143,3 +100,23 @@ fn new_place(whole: Change, kept: Size, at: Size) -> Int {
   after = whole.old_text.size - at
   if after <= kept { whole.new_text.size - after } else { min(at, whole.new_text.size - kept) }
 }
+
+// The old text's apostrophes pair up in order with the new text's. So this returns what's on each
+// side of the first apostrophe that comes after as many as `passed` has.
+fn cut_at_apostrophe(text: Str, passed: Str) -> (Str, Str)? {
+  from text
+
+  var rest = text
+  for c in passed.chars {
+    if not is_apostrophe(c) { continue }
+    rest = split_run(rest, other => not is_apostrophe(other)).1
+    _ = try rest.next_char()
+  }
+
+  rest = split_run(rest, other => not is_apostrophe(other)).1
+  before = text.first_bytes(text.size - rest.size)
+  _ = try rest.next_char()
+  (before, rest)
+}
+
+fn is_apostrophe(c: Char) -> Bool { c is '\'' | '’' }
