@@ -1,4 +1,5 @@
 // Acronyms, letters and numbers, which keep their spelling and add a small ending, as in "URLs".
+import ./apostrophes
 import ./capitals { is_all_capitals, is_possessive_in_capitals }
 import ./lexicon { Lexicon, Number, Pair }
 import ./words { key_of, word_set }
@@ -81,7 +82,7 @@ pub fn is_spelled_as_plural(word: Str) -> Bool { stem_in_capitals(word) is not n
 fn without_small_ending(word: Str) -> Str? {
   claim if result is some(stem) { has_ending(word, stem) }
 
-  if (word.strip_suffix("'s") else word.strip_suffix("’s")) is some(owner) {
+  if apostrophes.strip_ending(word, "s") is some(owner) {
     return if is_letter(owner) or is_code(owner) { owner } else { none }
   }
 

@@ -1,5 +1,6 @@
 // Reads a word's style of capitals, and carries it over to another form of the word.
 import unicode
+import ./apostrophes
 import ./words { chars_cut, is_end_of, split_run }
 
 // Writes `form`, which is in lower case, in the style of `original`. The letters that they start
@@ -146,7 +147,8 @@ pub fn last_part_start(word: Str) -> Size {
   last_capital = find_last(word, unicode.is_upper) else return 0
   var tail = word[last_capital..]
   _ = tail.next_char()
-  if has_small_letter(tail) and tail is not ("s" | "es" | "'s" | "’s") { return last_capital }
+  is_ending = tail is "s" | "es" or apostrophes.strip_prefix(tail) == "s"
+  if has_small_letter(tail) and not is_ending { return last_capital }
 
   // The name ends in an acronym, which starts at the first capital after its other small letters.
   last_small = find_last(word[..last_capital], unicode.is_lower) else return 0
@@ -156,7 +158,9 @@ pub fn last_part_start(word: Str) -> Size {
 }
 
 // The "S" of "MP3'S" or "Baker'S" is an ending, and isn't a letter of an acronym.
-pub fn is_possessive_in_capitals(word: Str) -> Bool { word.ends_with("'S") or word.ends_with("’S") }
+pub fn is_possessive_in_capitals(word: Str) -> Bool {
+  apostrophes.strip_ending(word, "S") is not none
+}
 
 // Returns the byte at which the last character that `accepts` is true of starts.
 inline fn find_last(text: Str, accepts: fn(Char) -> Bool) -> Size? {

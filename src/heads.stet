@@ -1,4 +1,5 @@
 // Finds the word of a phrase that carries its number.
+import ./apostrophes
 import ./nouns
 import ./vocabulary { Vocabulary }
 import ./words { Word, word_set }
@@ -313,15 +314,25 @@ fn is_in_time(words: [Word], at: Size, vocabulary: Vocabulary) -> Bool {
 
   // As in "student's last year", "students' last year" and "my very last weekend".
   before = words[first - 1].key
-  if before.ends_with("'s") or before.ends_with("’s") { return false }
-  if before.ends_with("s") and words[first].follows_apostrophe { return false }
-  if before.ends_with("s'") or before.ends_with("s’") { return false }
-  if before == "very" or determiners.has(before) { return false }
+  if follows_possessive(words, first) or before == "very" or determiners.has(before) {
+    return false
+  }
 
   words[first].depth == words[last].depth
     and [first, last].all(
       part => not is_joined(words, part) and not vocabulary.has_entry_at(words, part)
     )
+}
+
+// Returns true after "student's" and "students'".
+fn follows_possessive(words: [Word], at: Size) -> Bool {
+  require 0 < at < words.size
+
+  before = words[at - 1].key
+  if not words[at].follows_apostrophe { return apostrophes.strip_ending(before, "s") is not none }
+
+  // A closing apostrophe is only in the word's key if an entry makes it part of the word.
+  (apostrophes.strip_suffix(before) else before).ends_with("s")
 }
 
 // Returns the index of the last word of the time that starts at `first`, if one does.
@@ -393,8 +404,8 @@ fn is_participle(word: Str) -> Bool {
 
 // As in "coup d'état".
 fn is_french_complement(word: Str) -> Bool {
-  rest = word.strip_prefix("d'") else word.strip_prefix("d’") else return false
-  rest != "s"
+  after_d = word.strip_prefix("d") else return false
+  apostrophes.strip_prefix(after_d) is some(rest) and rest != "s"
 }
 
 // Looks for a compound that includes the word at `index`, so that "attorney general" counts in

@@ -5,6 +5,7 @@
 // 2. It ends before the first verb, relative, pronoun or "ahead of".
 // 3. The adverbs and the joining words that close it are left out.
 // 4. A preposition keeps the word after it, whatever the other steps say of that word.
+import ./apostrophes
 import ./heads
 import ./tokens { Token, has_stop_at_level, is_straight, word_before }
 import ./vocabulary { Vocabulary }
@@ -141,7 +142,7 @@ pub fn is_pronoun(
 ) -> Bool {
   require at < all_tokens.size <= all_words.size
 
-  pronouns.has(all_tokens[at].whole_word().cut('\'').0.cut_text("’").0)
+  pronouns.has(apostrophes.before_first(all_tokens[at].whole_word()))
     and not all_tokens[at].follows_preposition
     and word_before(all_tokens, at) != "thank"
     and not is_in_name(all_tokens, all_words, at, vocabulary)

@@ -1,5 +1,6 @@
 // Moves a change from a message's view to the message itself, where tags or entities may split its
 // word.
+import ./apostrophes { is_apostrophe }
 import ./changes { Change }
 import ./promises { is_piece_of }
 import ./views { Markup, Run, View, are_runs }
@@ -118,5 +119,3 @@ fn cut_at_apostrophe(text: Str, passed: Str) -> (Str, Str)? {
   _ = try rest.next_char()
   (before, rest)
 }
-
-fn is_apostrophe(c: Char) -> Bool { c is '\'' | '’' }

@@ -1,4 +1,5 @@
 // The verbs that a message's rules know.
+import ./apostrophes { straightened }
 import ./capitals { restyle }
 import ./lexicon { Number, Pair, parse_pairs }
 import ./words { key_of }
@@ -28,13 +29,13 @@ fn Verbs.of(pairs: [Pair]) -> Verbs {
 }
 
 pub fn Verbs.add(edit self, pair: Pair) {
-  @pair_of[with_plain_apostrophes(pair.singular)] = pair
-  @pair_of[with_plain_apostrophes(pair.plural)] = pair
+  @pair_of[straightened(pair.singular)] = pair
+  @pair_of[straightened(pair.plural)] = pair
 }
 
 // Looks for a word's key among these verbs, and then among the built-in ones.
 pub fn Verbs.find(self, key: Str) -> Pair? {
-  plain = with_plain_apostrophes(key)
+  plain = straightened(key)
   if @pair_of.get(plain) is some(pair) { return pair }
   if built_in.pair_of.get(plain) is some(pair) { return pair }
   none
@@ -43,10 +44,6 @@ pub fn Verbs.find(self, key: Str) -> Pair? {
 // Writes a pair's form in place of `word`, with that word's capitals and its kind of apostrophe.
 pub fn respell(word: Str, pair: Pair, wanted: Number) -> Text {
   form = pair.form(wanted)
-  if with_plain_apostrophes(form) == with_plain_apostrophes(key_of(word)) { return word }
-  if word.contains("’") { return restyle(word, form.replace("'", "’")) }
-  if word.contains("'") { return restyle(word, with_plain_apostrophes(form)) }
-  restyle(word, form)
+  if straightened(form) == straightened(key_of(word)) { return word }
+  restyle(word, apostrophes.in_style_of(word, form))
 }
-
-fn with_plain_apostrophes(word: Str) -> Text { word.replace("’", "'") }

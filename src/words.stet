@@ -1,5 +1,6 @@
 // Splits a phrase into words, and remembers where each one was.
 import unicode
+import ./apostrophes { is_apostrophe }
 import ./capitals { has_no_capital, last_part_start }
 
 pub data Word {
@@ -97,7 +98,7 @@ pub fn split(phrase: Str) -> List<Word> {
     depth = depth_after(gap, depth)
     braces = depth_after(gap, braces, opening: "\{", closing: "}")
     is_hyphenated = is_hyphen(gap)
-    follows_apostrophe = gap.starts_with("'") or gap.starts_with("’")
+    follows_apostrophe = apostrophes.strip_prefix(gap) is not none
     key = key_of(phrase[start..end])
     last_part = key_of_last_part(phrase[start..end], key)
     words.push(Word {
@@ -134,7 +135,7 @@ pub fn marks_after(phrase: Str, words: [Word], at: Size) -> Str {
   claim every c in result.chars { c is '\'' | '’' | '.' }
 
   next = if words.get(at + 1) is some(after) { after.start } else { phrase.size }
-  split_run(phrase[words[at].end..next], c => c is '\'' | '’' | '.').0
+  split_run(phrase[words[at].end..next], c => is_apostrophe(c) or c == '.').0
 }
 
 // Makes each word take in its `marks`, which are the first of those after it.
@@ -226,7 +227,7 @@ fn after_word(text: Str) -> Str {
       continue
     }
 
-    if part.is_empty() or mark is not ('\'' | '’' | '&' | '.') {
+    if part.is_empty() or not (is_apostrophe(mark) or mark is '&' | '.') {
       return if mark == '.' and ends_in_initial { ahead } else { rest }
     }
 
@@ -236,7 +237,7 @@ fn after_word(text: Str) -> Str {
 }
 
 fn starts_with_possessive(text: Str) -> Bool {
-  ending = text.strip_prefix("'") else text.strip_prefix("’") else return false
+  ending = apostrophes.strip_prefix(text) else return false
   split_run(ending, continues_word).0 is "s" | "S"
 }
 
