@@ -1,6 +1,6 @@
 // Finds a message's addresses, such as "minh@example.com" and "/var/log".
-import unicode
 import ./promises { is_address, shows_address }
+import ./words { is_letter_or_digit }
 
 // No byte in `from..to` is in an address.
 pub spec fn is_outside(message: [u8], from: Int, to: Int) -> Bool {
@@ -68,5 +68,3 @@ fn has_address(message: [u8], start: Size, end: Size) -> Bool {
 
   false
 }
-
-fn is_letter_or_digit(c: Char) -> Bool { unicode.is_letter(c) or unicode.is_digit(c) }

@@ -80,7 +80,8 @@ const periods = word_set("month quarter week weekend year")
 // One of these makes a state of the participle before it, as in "user signed in".
 const particles = word_set("down in off on out up")
 
-const conjunctions = word_set("and or")
+// These join two descriptions, or two prepositions.
+const and_or = word_set("and or")
 
 // These belong to the modifier or preposition after them, as in "page not found", or else to the
 // description before them, as in "file saved recently".
@@ -197,16 +198,16 @@ fn skip_descriptions(words: [Word], last: Size, outer_depth: Size, vocabulary: V
   while at > 0 {
     decreases at
 
-    is_conjunction = at < words.size - 1 and conjunctions.has(words[at].key)
+    is_and_or = at < words.size - 1 and and_or.has(words[at].key)
     is_in_ly = is_adverb_in_ly(words, at, vocabulary)
-    if not is_conjunction and not is_in_ly and not is_state(words, at, vocabulary) { break }
+    if not is_and_or and not is_in_ly and not is_state(words, at, vocabulary) { break }
     if vocabulary.has_entry_at(words, at) { break }
     if is_in_ly and last_in_ly is none { last_in_ly = at }
 
     // In "right or left" and "lost and found", there's no noun for the last word to describe.
-    if is_conjunction and not ends_description(words, at - 1, vocabulary) {
+    if is_and_or and not ends_description(words, at - 1, vocabulary) {
       if last_in_ly is some(noun) { return noun }
-      if not conjunctions.has(words[before_modifiers].key) { return before_modifiers }
+      if not and_or.has(words[before_modifiers].key) { return before_modifiers }
       return words[..last + 1].find_last_where(word => word.depth == outer_depth) else last
     }
 
@@ -244,9 +245,7 @@ fn starts_complement(words: [Word], at: Int) -> Bool {
   if is_opening(words, at) { return false }
 
   // As in "before and after photo".
-  if conjunctions.has(before)
-      and is_opening(words, at - 2)
-      and prepositions.has(words[at - 2].key) {
+  if and_or.has(before) and is_opening(words, at - 2) and prepositions.has(words[at - 2].key) {
     return false
   }
 

@@ -199,7 +199,7 @@ test "two descriptions may be joined" {
   expect_head("user signed in and not away", "users signed in and not away", :before_modifier)
 }
 
-test "a conjunction between two words isn't the head" {
+test "the word that joins two others isn't the head" {
   expect_head("before and after photo", "before and after photos", :last_word)
   expect_head("lost and found", "lost and founds", :last_word)
   expect_head("user online or on call", "users online or on call", :before_modifier)

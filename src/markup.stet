@@ -7,7 +7,7 @@ import ./placeholders
 import ./promises {
   comes_from_view, fills_count, gives_text, spares_entities, spares_placeholders, spares_tags,
 }
-import ./tokens { placeholder }
+import ./tokens { count_placeholder }
 import ./views { View, are_runs }
 
 // Turns the answer for a message's view into the answer for the message itself.
@@ -60,7 +60,7 @@ fn changes_to_words(message: Str, view: View, to_view: [Change]) -> List<Change>
     invariant every change in to_words { comes_from_view(view, to_view[..at], change) }
 
     // The counts are looked for in the message itself, since a tag may hide one or split one.
-    if whole.old_text == placeholder { continue }
+    if whole.old_text == count_placeholder { continue }
     placed = pieces.of(whole, message, view)
 
     // A placeholder such as "{a<br>b}" or "{a&nbsp;b}" isn't one in the view.
@@ -103,12 +103,18 @@ fn counts_between(message: Str, start: Size, end: Size, count: Int) -> List<Chan
   }
 
   var made = List<Change>(), done: Int = start
-  while message.bytes[done..end].find_bytes(placeholder) is some(offset) {
+  while message.bytes[done..end].find_bytes(count_placeholder) is some(offset) {
     decreases end - done
 
     at = done + offset
-    made.push(Change { at, old_text: placeholder, new_text: count.with_commas(), reason: :count })
-    done = at + placeholder.size
+    made.push(Change {
+      at,
+      old_text: count_placeholder,
+      new_text: count.with_commas(),
+      reason: :count,
+    })
+
+    done = at + count_placeholder.size
   }
 
   made

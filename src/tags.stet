@@ -1,8 +1,7 @@
 // Finds a message's tags, and the text that they're read as.
-import unicode
 import ./promises { is_tag }
 import ./views { Run }
-import ./words { split_run, word_set }
+import ./words { is_letter_or_digit, split_run, word_set }
 
 const angle_brackets = ascii_set("<>")
 
@@ -46,6 +45,6 @@ pub fn find(message: [u8], from: Size) -> (Size, Size)? {
 // the "-" of "<li>-On call" from being a hyphen, which README.md gives as a limit.
 pub fn reading(tag: Str) -> Str {
   from_name = tag.trim_prefix("<").trim_prefix("/")
-  name = split_run(from_name, c => unicode.is_letter(c) or unicode.is_digit(c)).0
+  name = split_run(from_name, is_letter_or_digit).0
   if line_breaks.has(name.lower_ascii()) { "\n" } else { "" }
 }

@@ -5,7 +5,7 @@ import ./lexicon { Pair }
 import ./vocabulary { Vocabulary }
 import ./words { Word }
 
-pub const placeholder = "\{count}"
+pub const count_placeholder = "\{count}"
 
 const brackets = ascii_set("()[]\{}")
 
@@ -35,7 +35,7 @@ pub spec fn Token.is_in(self, message: Str) -> Bool {
 pub spec fn Token.stands_for(self, word: Word, message: Str) -> Bool {
   @is_in(message)
     and if @is_count {
-      message[@start..@end] == placeholder
+      message[@start..@end] == count_placeholder
     } else {
       @start == word.start and @end == word.end
     }

@@ -86,7 +86,7 @@ pub fn split(phrase: Str) -> List<Word> {
     invariant every word in words { has_no_capital(word.key) }
     invariant if words.last() is some(last) { last.end <= phrase.size - rest.size }
 
-    (gap, from_word) = split_run(rest, c => not starts_word(c))
+    (gap, from_word) = split_run(rest, c => not is_letter_or_digit(c))
     var after_first = from_word
     if after_first.next_char() is none { break }
     start = phrase.size - from_word.size
@@ -301,11 +301,11 @@ proof fn has_no_space(text: Str) {
   claim not text.bytes.has(' ')
 }
 
-fn starts_word(c: Char) -> Bool { unicode.is_letter(c) or unicode.is_digit(c) }
+pub fn is_letter_or_digit(c: Char) -> Bool { unicode.is_letter(c) or unicode.is_digit(c) }
 
 // The symbols are those of "C++", "C#" and "10%", and the range is that of combining accents.
 fn continues_word(c: Char) -> Bool {
-  starts_word(c) or c is '+' | '#' | '%' | '\u{300}'..='\u{36f}'
+  is_letter_or_digit(c) or c is '+' | '#' | '%' | '\u{300}'..='\u{36f}'
 }
 
 // Reads a built-in list of words.

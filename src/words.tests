@@ -12,12 +12,12 @@ test "words are in order, and hold every letter and digit" (phrase: Text) {
   var at = 0
   for word in split(phrase) {
     expect at <= word.start < word.end
-    expect not phrase[at..word.start].char_list().any(starts_word)
+    expect not phrase[at..word.start].char_list().any(is_letter_or_digit)
     expect word.key.char_count() == phrase[word.start..word.end].char_count()
     at = word.end
   }
 
-  expect not phrase[at..].char_list().any(starts_word)
+  expect not phrase[at..].char_list().any(is_letter_or_digit)
 }
 
 expect split("a) (b [c]) d").map(word => word.depth) == [0, 1, 2, 0]
