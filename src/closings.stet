@@ -34,11 +34,10 @@ fn Closings.add(edit self, singular: Given, one: Closing, plural: Given, many: C
   proved require many == closing_of(plural, singular, many.at)
   claim @gives(singular.text, one) and @gives(plural.text, many)
 
-  (one_key, many_key) = (phrase_key(singular.plain), phrase_key(plural.plain))
-  @forget(one_key, singular.text, singular.plain)
-  @forget(many_key, plural.text, plural.plain)
-  @list(one_key, one)
-  @list(many_key, many)
+  @forget(singular.plain_key, singular.text, singular.plain)
+  @forget(plural.plain_key, plural.text, plural.plain)
+  @list(singular.plain_key, one)
+  @list(plural.plain_key, many)
 }
 
 fn Closings.list(edit self, key: Str, closing: Closing) {
@@ -225,8 +224,10 @@ fn Vocabulary.marks_by_size(self, phrase: Str, plain: [Word], index: Size, size:
 
 // A form that was just entered is split into the words that it was entered with.
 proof fn is_read_as(vocabulary: Vocabulary, form: Str, closing: Closing, entered: [Word]) {
-  require closing.is_in(form, words.split(form), 0),
-    identical(entered, closing.words_of(Given.new(form))[..])
+  require words.split(form) returns _, closing.is_in(form, words.split(form), 0)
+  require entered.size == words.split(form).size, words.are_in(form, entered)
+  require every at, word in entered { word.extends(words.split(form)[at], marks_of(closing, at)) }
+  require phrase_key(entered) returns _
   require vocabulary.closings.gives(form, closing), vocabulary.knows(phrase_key(entered))
   require vocabulary.has_size(entered.size)
   claim if vocabulary.split(form) returns found { phrase_key(found) == phrase_key(entered) }

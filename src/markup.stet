@@ -12,7 +12,7 @@ import ./views { View, are_runs }
 
 // Turns the answer for a message's view into the answer for the message itself.
 pub fn carry_back(message: Str, count: Int, view: View, take answer: Message) -> Message {
-  proved require identical(view, views.of(message, view.markup)) and gives_text(view.text, answer)
+  proved require view.is_of(message) and gives_text(view.text, answer)
   proved require every change in answer.changes { spares_placeholders(view.text, change) }
   proved require if view.markup is :tags {
     every change in answer.changes { spares_entities(view.text, change) }

@@ -16,14 +16,25 @@ EntryError is Shown {
 // An entry that has been accepted.
 data NounEntry { singular: Form, plural: Form, is_uncountable: Bool }
 
-// `head` is the word that may differ from the other form's, as it was written.
-data Form { given: Given, key: Text, head: Text, closing: Closing }
+// A form of an entry. `marked` is its words, one of which has taken in the closing's marks, and
+// `key` is for those.
+type Form { given: Given, closing: Closing, marked: List<Word>, key: Text }
+  claim @closing.is_in(@given.text, @given.plain, 0)
+  claim @marked.size == @given.plain.size and words.are_in(@given.text, @marked)
+  claim every at, word in @marked { word.extends(@given.plain[at], marks_of(@closing, at)) }
+  claim phrase_key(@marked) returns _ and @key == phrase_key(@marked)
 
-// A form as the user gave it, and its words without any closing marks.
-type Given { text: Str, plain: List<Word> }
-  claim identical(@plain, words.split(@text))
+// A form as the user gave it, with its words and their key, without any closing marks.
+type Given { text: Str, plain: List<Word>, plain_key: Text }
+  claim words.split(@text) returns _ and identical(@plain, words.split(@text))
+  claim words.are_in(@text, @plain) and @plain.is_empty() == not has_word(@text)
+  claim phrase_key(@plain) returns _ and @plain_key == phrase_key(@plain)
 
-fn Given.new(text: Str) -> Given { Given { text, plain: words.split(text) } }
+fn Given.new(text: Str) -> Given {
+  plain = words.split(text)
+  plain_key = phrase_key(plain)
+  Given { text, plain, plain_key }
+}
 
 fn Given.marks_after(self, at: Size) -> Str {
   proved require at < @plain.size
@@ -45,42 +56,43 @@ fn NounEntry.read(singular: Str, plural: Str, is_uncountable: Bool) -> NounEntry
   (one, many) = (Given.new(singular), Given.new(plural))
   at = find_head(one, many)
   (one_closing, many_closing) = (closing_of(one, many, at), closing_of(many, one, at))
-  NounEntry {
-    singular: Form.new(one, one_closing),
-    plural: Form.new(many, many_closing),
-    is_uncountable,
+  (one_form, many_form) = (Form.new(one, one_closing), Form.new(many, many_closing))
+
+  // This step makes the proof much quicker.
+  prove every other, word in one_form.marked {
+    other == at or word.key == many_form.marked[other].key
   }
+
+  NounEntry { singular: one_form, plural: many_form, is_uncountable }
 }
 
 fn Form.new(take given: Given, take closing: Closing) -> Form {
   proved require closing.is_in(given.text, given.plain, 0)
+  claim identical(result.given, old given) and result.closing == old closing
+  claim every at, word in result.marked {
+    at == result.closing.at or word.key == result.given.plain[at].key
+  }
 
   marked = closing.words_of(given)
-  head: Text = marked[closing.at].spelling(given.text)
-  Form { given, key: phrase_key(marked), head, closing }
+  key = phrase_key(marked)
+  Form { given, closing, marked, key }
 }
 
-// The entry is what `read` makes of its two texts.
+// Returns the word that may differ from the other form's, as it was written.
+fn Form.head(self) -> Str { @marked[@closing.at].spelling(@given.text) }
+
+// The two forms belong together, with the closings that `read` gives them.
 spec fn NounEntry.is_valid(self) -> Bool {
-  @singular.is_read_beside(@plural.given)
-    and @plural.is_read_beside(@singular.given)
-    and @singular.closing.at == @plural.closing.at
-    and @singular.given.plain.size == @plural.given.plain.size
-    and is_entry(@singular.key, @plural.key)
-}
-
-// The form has the closing and the key that it should, in an entry whose other form is `other`.
-spec fn Form.is_read_beside(self, other: Given) -> Bool {
-  @closing.at < min(@given.plain.size, other.plain.size)
-    and @closing == closing_of(@given, other, @closing.at)
-    and @key == phrase_key(@closing.words_of(@given))
-    and @key.parts(' ').size == @given.plain.size
-    and has_no_capital(@key)
+  (one, many, at) = (@singular, @plural, @singular.closing.at)
+  one.marked.size == many.marked.size
+    and one.closing == closing_of(one.given, many.given, at)
+    and many.closing == closing_of(many.given, one.given, at)
+    and is_entry(one.key, many.key)
 }
 
 // Returns true if it was entered like "NASA" and "NASAs".
 fn NounEntry.is_acronym(self) -> Bool {
-  (one, many) = (@singular.head[..], @plural.head[..])
+  (one, many) = (@singular.head(), @plural.head())
   @singular.key != @plural.key
     and is_all_capitals(one)
     and many.starts_with(one)
@@ -166,7 +178,7 @@ fn Details.update(edit self, entry: NounEntry, number: Number) {
   if number is :singular { @is_acronym = entry.is_acronym() }
   if entry.singular.key == entry.plural.key { return }
 
-  (one, many) = (entry.singular.head[..], entry.plural.head[..])
+  (one, many) = (entry.singular.head(), entry.plural.head())
   (word, other) = if number is :singular { (one, many) } else { (many, one) }
   @spellings[key_of(other)] = Spelling { word, other }
 }

@@ -12,9 +12,8 @@ type PhraseIndex {
 
 // An entry of one word isn't listed.
 fn PhraseIndex.add(edit self, singular: Str, plural: Str, size: Size) {
-  claim every other: Size {
-    @sizes.has(other) == ((old @sizes).has(other) or other == size and size > 1)
-  }
+  claim size <= 1 or @sizes.has(size)
+  claim every other in old @sizes { @sizes.has(other) }
 
   if size <= 1 { return }
   @history.append([singular, plural])

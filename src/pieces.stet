@@ -85,6 +85,8 @@ fn kept_ending(whole: Change) -> Size {
 
 // Returns the part of the new text that replaces a run's `part` of the old.
 fn share_between_tags(whole: Change, kept: Size, run: Run, part: Str) -> Str {
+  require max(run.seen_at - whole.at, 0) + part.size <= whole.old_text.size
+
   if part.size == whole.old_text.size { return whole.new_text }
 
   from = max(run.seen_at - whole.at, 0)

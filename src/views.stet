@@ -33,12 +33,18 @@ pub spec fn are_runs(message: Str, seen: Str, runs: [Run]) -> Bool {
   }
 }
 
+// The view's runs are in the message, and have none of its markup. A message with no such markup is
+// one run, and is its own view.
+pub spec fn View.is_of(self, message: Str) -> Bool {
+  are_runs(message, @text, @runs)
+    and (every run in @runs { @markup.is_around(message, run) })
+    and (@runs.size == 1) == @markup.is_absent(message)
+    and if @markup.is_absent(message) { @text == message }
+}
+
 // Returns the message with each tag, or each entity, replaced by what it's read as.
 pub fn of(message: Str, markup: Markup) -> View {
-  claim result.markup == markup and are_runs(message, result.text, result.runs)
-  claim every run in result.runs { markup.is_around(message, run) }
-  claim (result.runs.size == 1) == markup.is_absent(message)
-  claim if markup.is_absent(message) { result.text == message }
+  claim result.markup == markup and result.is_of(message)
 
   var text = "", runs = List<Run>(), done = 0
   while markup.find(message, done) is some((open, close)) {

@@ -70,24 +70,33 @@ pub fn Vocabulary.add_uncountable(edit self, noun: Str) fails EntryError {
 
 // Every noun goes in by way of this, so nothing else has to keep the fields in step.
 fn Vocabulary.insert(edit self, entry: NounEntry) {
+  spec singular = entry.singular.given.text
+  spec plural = entry.plural.given.text
+
   proved require entry.is_valid()
-  claim @entries.outranks(old @entries, entry.singular.key, entry.plural.key)
-  claim @finds(entry.singular) and @finds(entry.plural)
-  claim if entry.singular.key == entry.plural.key { @leaves_unchanged(entry.singular.key) }
+  claim @has_whole(@split(singular)) and @has_whole(@split(plural))
+  claim @entries.outranks(old @entries, phrase_key(@split(singular)), phrase_key(@split(plural)))
+  claim if singular == plural { @leaves_unchanged(phrase_key(words.split(singular))) }
 
   (one, many) = (entry.singular, entry.plural)
-  @entries.add(one.key, many.key)
+  @list_keys(one.key, many.key, one.marked.size)
   @details.get_or_insert(one.key, Details {}).update(entry, :singular)
   @details.get_or_insert(many.key, Details {}).update(entry, :plural)
-  @phrases.add(one.key, many.key, one.given.plain.size)
   @closings.add(one.given, one.closing, many.given, many.closing)
-  proof is_read_as(self, one.given.text, one.closing, one.closing.words_of(one.given))
-  proof is_read_as(self, many.given.text, many.closing, many.closing.words_of(many.given))
+  proof is_read_as(self, one.given.text, one.closing, one.marked)
+  proof is_read_as(self, many.given.text, many.closing, many.marked)
 }
 
-// The form's text is split into the words of its key, and there's an entry for those.
-spec fn Vocabulary.finds(self, form: Form) -> Bool {
-  phrase_key(@split(form.given.text)) == form.key and @has_whole(@split(form.given.text))
+// Lists the keys of an entry's forms, each of which has `size` words.
+fn Vocabulary.list_keys(edit self, singular: Str, plural: Str, size: Size) {
+  proved require is_entry(singular, plural) and singular.parts(' ').size == size
+  proved require has_no_capital(singular) and has_no_capital(plural)
+  claim @entries.outranks(old @entries, singular, plural)
+  claim @knows(singular) and @knows(plural) and @has_size(size)
+  claim if singular == plural { @leaves_unchanged(singular) }
+
+  @entries.add(singular, plural)
+  @phrases.add(singular, plural, size)
 }
 
 // Entries of this many words are looked for.
