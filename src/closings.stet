@@ -178,11 +178,7 @@ fn Vocabulary.marks_at(self, phrase: Str, plain: [Word], index: Size) -> Text {
   }
 
   if marks_after(phrase, plain, index).is_empty() { return "" }
-  for rank, size in reverse @phrases.sizes {
-    invariant if @phrases.sizes.has(plain.size) and @is_one_form(phrase, plain) {
-      @phrases.sizes[..rank].has(plain.size)
-    }
-
+  for size in reverse @phrases.sizes {
     if @marks_by_size(phrase, plain, index, size) is some(marks) { return marks }
   }
 

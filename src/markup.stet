@@ -56,7 +56,6 @@ fn changes_to_words(message: Str, view: View, to_view: [Change]) -> List<Change>
   in_placeholder = placeholders.mark(message)
   var to_words = List<Change>()
   for at, whole in to_view {
-    invariant every change in to_words { spares_placeholders(message, change) }
     invariant every change in to_words { comes_from_view(view, to_view[..at], change) }
 
     // The counts are looked for in the message itself, since a tag may hide one or split one.

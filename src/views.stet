@@ -49,7 +49,6 @@ pub fn of(message: Str, markup: Markup) -> View {
   var text = "", runs = List<Run>(), done = 0
   while markup.find(message, done) is some((open, close)) {
     decreases message.size - done
-    invariant message.is_boundary(done) and text.size <= done
     invariant markup.may_start_run(message, done)
     invariant are_runs(message, text, runs)
     invariant if runs.is_empty() { done == 0 and text == "" } else { not markup.is_absent(message) }

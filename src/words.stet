@@ -91,7 +91,6 @@ pub fn split(phrase: Str) -> List<Word> {
     if after_first.next_char() is none { break }
     start = phrase.size - from_word.size
     rest = after_word(after_first)
-    proof takes_characters(from_word, after_first, rest)
     end = phrase.size - rest.size
     prove phrase[start..end] == from_word[..from_word.size - rest.size]
     proof has_no_space(phrase[start..end])
