@@ -9,23 +9,25 @@ import ./apostrophes
 import ./heads
 import ./tokens { Token, has_stop_at_level, is_straight, word_before }
 import ./vocabulary { Vocabulary }
-import ./words { Word, word_set }
+import ./words { Word }
+
+// The lists here are so short that searching one is quicker than hashing a word for a set.
 
 // Each of these is a stop, as a comma is.
-const conjunctions = word_set("because if unless when while")
+const conjunctions: List<Text> = ["because", "if", "unless", "when", "while"]
 
 // These start a clause whose verb may agree with the count, which that of "whose" never does.
-pub const relatives = word_set("that which who")
+pub const relatives: List<Text> = ["that", "which", "who"]
 
 // These may be the subject of a clause, as in "people you may know".
-const pronouns = word_set("you he she we they")
+const pronouns: List<Text> = ["you", "he", "she", "we", "they"]
 
 // These are left out at the phrase's end, along with the adverbs that any phrase has.
-const closing_adverbs = word_set("still now long")
-const joining_words = word_set("and but or then also")
+const closing_adverbs: List<Text> = ["still", "now", "long"]
+const joining_words: List<Text> = ["and", "but", "or", "then", "also"]
 
 // So are these, unless they open the phrase or brackets hide them.
-const words_like_later = word_set("later earlier ahead behind")
+const words_like_later: List<Text> = ["later", "earlier", "ahead", "behind"]
 
 pub data Bounds {
   // The counted phrase is these bytes of the message.

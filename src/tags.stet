@@ -1,11 +1,11 @@
 // Finds a message's tags, and the text that they're read as.
 import ./promises { is_tag }
 import ./views { Run }
-import ./words { is_letter_or_digit, split_run, word_set }
+import ./words { is_letter_or_digit, split_run }
 
 const angle_brackets = ascii_set("<>")
 
-const line_breaks = word_set("br p div li td h1 h2 h3 h4 h5 h6")
+const line_breaks: List<Text> = ["br", "p", "div", "li", "td", "h1", "h2", "h3", "h4", "h5", "h6"]
 
 // No byte in `start..end` is in a tag.
 pub spec fn is_outside(message: Str, start: Int, end: Int) -> Bool {
@@ -46,5 +46,5 @@ pub fn find(message: [u8], from: Size) -> (Size, Size)? {
 pub fn reading(tag: Str) -> Str {
   from_name = tag.trim_prefix("<").trim_prefix("/")
   name = split_run(from_name, is_letter_or_digit).0
-  if line_breaks.has(name.lower_ascii()) { "\n" } else { "" }
+  if line_breaks.any(listed => listed.equals_no_case_ascii(name)) { "\n" } else { "" }
 }
