@@ -21,7 +21,8 @@ const prepositions = word_set("""
   versus via vs with within without à de du
   """)
 
-// These start a clause, which ends the head's part as a preposition does.
+// These start a clause, which ends the head's part as a preposition does. A message's counted
+// phrase has a shorter list, in src/phrase_ends.stet.
 const relatives = word_set("that which who whose")
 
 // The word after one of these is part of the name, as in "the on switch" and "the accused".

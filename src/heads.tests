@@ -354,7 +354,7 @@ test "an entry for a compound's other word doesn't move its head" {
   expect plural("runner up", vocabulary).text == "runners up"
 }
 
-// A conjunction needs a description after it, and "d's" isn't French.
+// An "and" needs a description after it, and "d's" isn't French.
 expect plural("value masked or").head == "or"
 expect singular("small d's").text == "small d"
 

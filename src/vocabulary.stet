@@ -1,4 +1,5 @@
-// The user's own entries, which beat everything that's built in.
+// The user's own entries, which beat everything that's built in. This file adds them, and gives a
+// word its forms. Its parts read a noun entry, and find closing marks and entries of several words.
 part closings, noun_entries, phrase_entries
 
 import ./capitals {

@@ -96,7 +96,7 @@ test "the noun changes before any two descriptions" {
   }
 }
 
-test "a conjunction isn't the head, whatever it joins" (
+test "a joining word isn't the head, whatever it joins" (
   noun: Noun,
   description: Description,
   others: List<(Link, Description)>,
@@ -104,21 +104,21 @@ test "a conjunction isn't the head, whatever it joins" (
   second: Preposition,
   closing: Closing,
 ) {
-  conjunction = each("and", "or")
+  and_or = each("and", "or")
 
   // A description and a preposition both describe the noun before them.
-  ending = " {descriptions[description]} {conjunction} {first.name} a list{closing.spelling}"
+  ending = " {descriptions[description]} {and_or} {first.name} a list{closing.spelling}"
   expect_phrases(noun.one + ending, noun.many + ending)
 
   // Two prepositions that open a phrase describe the noun after them.
   for article in ["", "the "] {
-    opening = "{article}{first.name} {conjunction} {second.name} "
+    opening = "{article}{first.name} {and_or} {second.name} "
     expect_phrases(opening + noun.one + closing.spelling, opening + noun.many + closing.spelling)
   }
 
-  // With no noun to describe, the head is one of the words after the conjunction.
+  // With no noun to describe, the head is one of the words after the joining word.
   for next in ["found", "not found", descriptions[description][..]] {
-    var phrase = "lost {conjunction} {next}"
+    var phrase = "lost {and_or} {next}"
     for (link, other) in others { phrase += link.spelling + descriptions[other] }
     answer = plural(phrase + closing.spelling)
     expect answer.head_at > 5 and answer.head is not ("and" | "or")
