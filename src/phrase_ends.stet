@@ -53,8 +53,8 @@ pub fn find(
   claim result.start <= result.end
     and message.is_boundary(result.start)
     and message.is_boundary(result.end)
-  claim result.first <= result.stop <= all_tokens.size
-  claim if result.count is some(at) { at < all_tokens.size }
+  claim result.first <= result.ender <= result.stop <= all_tokens.size
+  claim result.first == if result.count is some(at) { at + 1 } else { 0 }
 
   count = all_tokens.find_where(token => token.is_count)
   (first, start, level) = match count {
